@@ -1,0 +1,29 @@
+import test_tabs { css }
+import server/scenarios
+import ./account { joined, signed_in }
+import ./main { play }
+
+test "a maintainer lists a step, but not twice" with scenarios, test_tabs {
+  play(() => {
+    tab = signed_in("admin").open_tab("/steps")
+    expect tab.is_visible("No steps have been listed yet.")
+    for name in ["Flat-fielding", " FLAT-fielding"] {
+      tab.click("Add a step")
+      tab.type("Name", name)
+      tab.click("Add")
+    }
+
+    expect tab.is_visible("There's already a step with that name.")
+    tab.click("Cancel")
+    expect tab.texts(css("tbody strong")) == ["Flat-fielding"]
+  })
+}
+
+test "an astronomer can't add a step" with scenarios, test_tabs {
+  play(() => {
+    ann = joined("ann")
+    expect not ann.open_tab("/steps").is_visible("Add a step")
+    expect ann.send(Server.steps.add(Wording { name: "Stacking", purpose: "" })) fails e
+      and e.message == "Only a maintainer can add a step."
+  })
+}

@@ -1,0 +1,54 @@
+// Versions of the collaboration's software, and ranges of them.
+
+// Versions compare by their numbers from left to right, so 2.10 comes after 2.9.
+pub data Version { major: u32, minor: u32 = 0, patch: u32 = 0 }
+
+Version is Ordered
+
+pub Version is Shown {
+  fn text(self) -> Text { "{@major}.{@minor}.{@patch}" }
+}
+
+pub Version is FromText {
+  misfit = "Enter a version such as 2.4 or 2.4.1."
+
+  // A number that's left out is 0, and the "v" of a git tag is allowed.
+  fn read(text: Str) -> Version? {
+    typed = text.trim()
+    match (typed.strip_prefix("v") else typed).split('.').list() {
+      [major] => Version { major: try part(major) }
+      [major, minor] => Version { major: try part(major), minor: try part(minor) }
+      [major, minor, patch] => Version {
+        major: try part(major),
+        minor: try part(minor),
+        patch: try part(patch),
+      }
+      else => none
+    }
+  }
+}
+
+fn part(digits: Str) -> u32? { u32.of(try digits.parse_digits(10)) }
+
+// A range ends at the version with the fix, and not at the last one without it, since "up to 2.4"
+// wouldn't say whether 2.4.1 is affected. With no fix yet, it has no end.
+pub data VersionRange { first: Version, fixed_in: Version? }
+  where fixed_in is not some(fix) or first < fix,
+    "The fix has to be in a later version than the first one affected."
+
+pub fn VersionRange.has(self, version: Version) -> Bool {
+  claim if version == @first { result }
+  claim if version < @first { not result }
+  claim if @fixed_in is some(fix) {
+    result == (@first <= version < fix)
+  } else {
+    result == (@first <= version)
+  }
+
+  if @fixed_in is some(fix) and version >= fix { return false }
+  version >= @first
+}
+
+pub fn VersionRange.describe(self) -> Text {
+  if @fixed_in is some(fix) { "from {@first}, fixed in {fix}" } else { "from {@first}, no fix yet" }
+}

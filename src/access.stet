@@ -3,7 +3,7 @@
 // ask for a User, which a visitor doesn't have.
 import calls
 import server/backend { User }
-import ./records { Step, StepNumber }
+import ./records { Result, ResultNumber, Step, StepNumber }
 import ./roles { Role }
 import ./state { State }
 
@@ -15,3 +15,21 @@ pub fn check_maintainer(user: User, task: Str) {
 }
 
 pub fn steps(db: State, _member: User) -> Map<StepNumber, Step> { db.steps.all().to_map() }
+
+pub fn any_result(db: State, _member: User, number: ResultNumber) -> Result {
+  db.results.get(number) else fail calls.not_found("There's no result R{number}.")
+}
+
+pub fn is_author(user: User, saved: Result) -> Bool { saved.author_id == user.id }
+
+// `verb` finishes the sentence "Only its author can …". No role lets anyone else.
+pub fn own_result(db: State, user: User, number: ResultNumber, verb: Str) -> Result {
+  claim succeeds == (db.results.get(number)?.author_id == user.id)
+
+  saved = any_result(db, user, number)
+  if not is_author(user, saved) {
+    fail calls.forbidden("Only its author can {verb} R{number}.")
+  }
+
+  saved
+}

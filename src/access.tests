@@ -2,8 +2,11 @@ import server/access_test { Customer }
 import server/scenarios { anonymous }
 import server/two_worlds
 import ./account { joined, signed_in }
+import ./helpers { collaboration, recipe, record, stacking, titled }
 import ./main { play }
 import ./people { invited }
+import ./steps { Wording }
+import ./recording
 
 // This fails if a member can see or change what's another's, or use what's only for maintainers.
 // It finds each export by itself, so whatever is meant to be shared has to be listed here.
@@ -13,6 +16,10 @@ test "each route keeps users apart" with scenarios {
     :shared("/_calls/account/join"),
     :shared("/_calls/reset/*"),
     :shared("/_calls/steps/list"),
+    :shared("/_calls/recording/record"),
+    // A replacement may use any listed step, and anyone's result as an input.
+    :shared_input("POST /_calls/recording/replace", "steps"),
+    :shared_input("POST /_calls/recording/replace", "inputs"),
   ])
 }
 
@@ -21,12 +28,13 @@ test "each route keeps users apart" with scenarios {
 test "only maintainers can tell what a member's email address is" with scenarios {
   set_time_limit(5m)
   two_worlds.run(play, worlds => {
-    (admin, (bo, _)) = (signed_in("admin"), invited("bo"))
+    (_, bo, mo) = collaboration()
+    record(bo, "Stack", recipe("2.0", stacking))
     _ = worlds.secretly_either(
-      owner: admin,
+      owner: mo,
       outsiders: [bo, anonymous()],
-      () => admin.post_call(Server.people.invite("Ann", "ann@example.com", :astronomer)),
-      () => admin.post_call(Server.people.invite("Ann", "amy@example.com", :astronomer)),
+      () => mo.post_call(Server.people.invite("Cy", "cy@example.com", :astronomer)),
+      () => mo.post_call(Server.people.invite("Cy", "cj@example.com", :astronomer)),
     )
   })
 }
@@ -44,6 +52,10 @@ fn set_up_users(name: Str) -> Customer {
   expect signed_out.post("/_calls/sign_out", "").status() == 204
   ((clerk, _), (leaver, leaver_id)) =
     (invited("clerk-{name}", :maintainer), invited("left-{name}", :maintainer))
+  step = clerk.send(Server.steps.add(Wording { name: "Step of {name}", purpose: "" }))
+  (details, made_by) = (titled("Result of {name}"), recipe("2.0", step))
+  first = user.send(Server.recording.record(details, made_by))
+  _ = user.send(Server.recording.replace(first, details, made_by))
   Customer {
     people: [user],
     staff: [copy admin, copy clerk],  // They may see every user's data.

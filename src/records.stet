@@ -1,4 +1,6 @@
 // The rows that the register saves. A form shows the message that follows each `where`.
+import ../share/kinds { Kind }
+import ../share/versions { Version }
 
 // ## Processing steps
 
@@ -10,3 +12,35 @@ pub type StepName = Text
 pub type StepPurpose = Text where it.char_count() <= 200, "Keep this to 200 characters."
 
 pub data Step { name: StepName, purpose: StepPurpose }
+
+// ## Results
+
+// Results are numbered from 1 as they're recorded, and people know them as R1, R2 and so on.
+pub type ResultNumber = distinct Int
+
+pub type Title = Text
+  where not it.is_blank() and it.char_count() <= 120, "Enter a title of up to 120 characters."
+
+pub type Location = Text where it.char_count() <= 300, "Keep the location to 300 characters."
+pub type Remarks = Text where it.char_count() <= 2_000, "Keep this to 2,000 characters."
+
+// What a result is. Its author can edit this, since none of it bears on what's suspect.
+pub data Details { title: Title, kind: Kind, location: Location, description: Remarks }
+
+pub type StepsUsed = List<StepNumber> where 1 <= it.size, "Tick each step that you used."
+
+// How a result was made, which never changes.
+pub data Recipe { version: Version, steps: StepsUsed, inputs: List<ResultNumber> }
+
+// A retired result is one that its author no longer needs, and won't rerun.
+pub type Fate = in_use | retired | replaced(by: ResultNumber)
+
+// Each input has a lower number, so a result can't be derived from itself.
+pub data Result {
+  number: ResultNumber,
+  author_id: Text,
+  recorded_at: Moment,
+  details: Details,
+  recipe: Recipe,
+  fate: Fate = :in_use,
+} where every input in recipe.inputs { input < number }

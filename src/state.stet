@@ -3,7 +3,7 @@
 import server/members
 import server/saved_state
 import server/store
-import ./records { Step, StepNumber }
+import ./records { Result, ResultNumber, Step, StepNumber }
 import ./roles { Role }
 
 // A form shows the message that follows each `where`.
@@ -14,6 +14,7 @@ pub type State {
   // By user id. Show these to others, and not email addresses.
   pub names: store.Table<Text, UserName> = store.Table(),
   pub steps: store.Table<StepNumber, Step> = store.Table(),
+  pub results: store.Table<ResultNumber, Result> = store.Table(),
 }
 
 pub State is store.Tables
@@ -39,7 +40,7 @@ pub State is saved_state.Stored {
   // This runs after every change, whichever mutation, job or sign-up made it. If a rule is broken,
   // nothing is saved, and `stet prove` shows that none ever is.
   fn rules(before: State, after: State, edit tx: saved_state.Tx) {
-    State { names, steps } = after
+    State { names, steps, results } = after
     is_maintainer = tx.role >= Role.maintainer.rank()
 
     only_own_name = names.all_changes(before.names, (member_id, _, _) => member_id == tx.user_id)
@@ -50,5 +51,54 @@ pub State is saved_state.Stored {
     kept_steps =
       tx.keeps_rule("only a maintainer can list a step, and nobody can delete one", steps_are_kept)
     proved require kept_steps
+
+    only_own_results = results.all_old_rows(before.results, saved => saved.author_id == tx.user_id)
+      and results.all_new_values(before.results, saved => saved.author_id, id => id == tx.user_id)
+    kept_authors =
+      tx.keeps_rule("only its author can record, change or replace a result", only_own_results)
+    proved require kept_authors
+
+    recipes_are_fixed = results.all_changes(before.results, (_, was, now) => {
+      was is none or now?.recipe == was?.recipe
+    })
+
+    kept_recipes = tx.keeps_rule(
+      "a result is never deleted, and how it was made never changes",
+      recipes_are_fixed,
+    )
+    proved require kept_recipes
+
+    are_numbered = results.all_changes(before.results, (number, was, now) => {
+      now?.number == (was?.number else number)
+        and (was is not none or Int(number) == before.results.size() + 1)
+    })
+
+    kept_numbers = tx.keeps_rule("a new result gets the next number, and keeps it", are_numbered)
+    proved require kept_numbers
+
+    sources_exist = results.all_new_values(
+      before.results,
+      saved => saved.recipe,
+      recipe => {
+        recipe.steps.all(step => steps.has(step))
+          and recipe.inputs.all(input => before.results.has(input))
+      },
+    )
+    kept_sources =
+      tx.keeps_rule("a result's steps are listed, and its inputs came before it", sources_exist)
+    proved require kept_sources
+
+    replacements_are_final = results.all_changes(
+      before.results,
+      (_, was, now) => match (was?.fate, now?.fate) {
+        (some(:replaced(_)), _) => now?.fate == was?.fate
+        (_, some(:replaced(by))) =>
+          was is not none and results.has(by) and not before.results.has(by)
+        else => true
+      },
+    )
+    kept_replacements =
+      tx.keeps_rule("a result is replaced by a new one, once and for good", replacements_are_final)
+    proved require kept_replacements
   }
 }

@@ -1,13 +1,36 @@
 // These tests break each rule in `State.rules` on purpose. The mutations never do, so nothing else
 // would notice if a rule were weakened or removed.
+import ./helpers { recipe, stacking, titled }
+import ./records { Fate, Recipe }
 
 const maintainer = Role.maintainer.rank()
-const stacking = StepNumber(1)
 
+// Ann has R1, which she has replaced by R2, and R3.
 fn sample_state() -> State {
   var sample = State {}
   sample.steps.insert(stacking, Step { name: "Stacking", purpose: "" })
+  put_result(edit sample, 1, "ann", fate: :replaced(ResultNumber(2)))
+  for number in 2..=3 { put_result(edit sample, number, "ann") }
   sample
+}
+
+fn put_result(
+  edit db: State,
+  at: Int,
+  author_id: Str,
+  made_by: Recipe = recipe("2.0", stacking),
+  fate: Fate = :in_use,
+) {
+  number = ResultNumber(at)
+  details = titled("Stack")
+  db.results.put(number, Result {
+    number,
+    author_id,
+    recorded_at: Moment.epoch(),
+    details,
+    recipe: made_by,
+    fate,
+  })
 }
 
 // Returns whether the rules let `user_id` make this edit to the sample.
@@ -30,4 +53,40 @@ test "only a maintainer can list a step, and nobody can delete one" {
   expect is_allowed("mo", maintainer, db => db.steps.put(number, step))
   expect not is_allowed("ann", db => db.steps.put(number, step))
   expect not is_allowed("mo", maintainer, db => db.steps.remove(stacking))
+}
+
+fn replace_r2(edit db: State, author_id: Str) {
+  put_result(edit db, 4, author_id)
+  put_result(edit db, 2, "ann", fate: :replaced(ResultNumber(4)))
+}
+
+test "only its author can record, change or replace a result" {
+  expect is_allowed("ann", db => replace_r2(edit db, "ann"))
+  expect not is_allowed("mo", Role.admin.rank(), db => replace_r2(edit db, each("ann", "mo")))
+  expect not is_allowed("bo", db => put_result(edit db, 4, "ann"))
+  expect not is_allowed(each("ann", "bo"), db => put_result(edit db, 2, "bo"))
+}
+
+test "a result is never deleted, and how it was made never changes" {
+  expect not is_allowed("ann", db => db.results.remove(ResultNumber(3)))
+  expect not is_allowed("ann", db => put_result(edit db, 3, "ann", recipe("2.1", stacking)))
+  expect not is_allowed("ann", db => put_result(edit db, 3, "ann", recipe("2.0", stacking, [2])))
+}
+
+test "a new result gets the next number, listed steps and inputs that exist" {
+  expect is_allowed("bo", db => put_result(edit db, 4, "bo", recipe("2.0", stacking, [1])))
+  expect not is_allowed("bo", db => put_result(edit db, 5, "bo"))
+  expect not is_allowed("bo", db => put_result(edit db, 4, "bo", recipe("2.0", StepNumber(9))))
+  expect not is_allowed("bo", db => put_result(edit db, 4, "bo", recipe("2.0", stacking, [0])))
+}
+
+test "a result is replaced by a new one, once and for good" {
+  expect not is_allowed(
+    "ann",
+    db => put_result(edit db, 2, "ann", fate: :replaced(ResultNumber(each(2, 3, 4)))),
+  )
+  expect not is_allowed("ann", db => {
+    put_result(edit db, 4, "ann")
+    put_result(edit db, 1, "ann", fate: each(:in_use, :retired, :replaced(ResultNumber(4))))
+  })
 }

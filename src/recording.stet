@@ -1,0 +1,68 @@
+// What an astronomer does to her own results.
+import calls
+import server/backend { Tx, User }
+import ./access
+import ./records { Details, Recipe, Result, ResultNumber }
+import ./state { State }
+
+// A suspect result is recorded like any other, since the register has to say what was really done.
+export mutation record(
+  _user: User,
+  edit db: State,
+  edit tx: Tx,
+  details: Details,
+  recipe: Recipe,
+) -> ResultNumber {
+  add_result(edit db, tx, details, recipe)
+}
+
+// The old result stays, and so whatever was built on it still has it as an input.
+export mutation replace(
+  user: User,
+  edit db: State,
+  edit tx: Tx,
+  number: ResultNumber,
+  details: Details,
+  recipe: Recipe,
+) -> ResultNumber {
+  previous = access.own_result(db, user, number, "replace")
+  check_not_replaced(previous)
+  replacement = add_result(edit db, tx, details, recipe)
+  db.results.put(number, Result { ..previous, fate: :replaced(replacement) })
+  replacement
+}
+
+fn check_not_replaced(saved: Result) {
+  if saved.fate is :replaced(by) {
+    fail calls.invalid("R{saved.number} has already been replaced, by R{by}.")
+  }
+}
+
+fn add_result(edit db: State, tx: Tx, details: Details, recipe: Recipe) -> ResultNumber {
+  check_recipe(db, recipe)
+  number = ResultNumber(db.results.size() + 1)
+  db.results.insert(number, Result {
+    number,
+    author_id: tx.user_id,
+    recorded_at: tx.now,
+    details,
+    recipe,
+  })
+
+  number
+}
+
+fn check_recipe(db: State, recipe: Recipe) {
+  if not recipe.steps.all(step => db.steps.has(step)) {
+    fail calls.invalid("One of those steps isn't on the maintainers' list.")
+  }
+
+  if recipe.inputs.first_where(input => not db.results.has(input)) is some(missing) {
+    fail calls.invalid("There's no result R{missing} to use as an input.")
+  }
+
+  if Set.of(recipe.steps).size < recipe.steps.size
+      or Set.of(recipe.inputs).size < recipe.inputs.size {
+    fail calls.invalid("List each step and each input just once.")
+  }
+}

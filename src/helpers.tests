@@ -1,11 +1,11 @@
 // What the scenes share. Results, steps and defects go by their numbers, which count from 1.
 import calls { ExportCall }
 import server/scenarios { TestClient }
-import ../share/versions { version }
+import ../share/versions { range, version }
 import ./account { joined, signed_in }
 import ./people { invited }
 import ./recording
-import ./records { Details, Recipe, ResultNumber, StepNumber }
+import ./records { Details, Fault, Recipe, Report, ResultNumber, StepNumber }
 import ./steps { Wording }
 
 pub const flat_fielding = StepNumber(1)
@@ -40,4 +40,9 @@ pub fn record(author: TestClient, title: Str, made_by: Recipe) {
 
 pub fn replacing(number: Int, title: Str, made_by: Recipe) -> ExportCall<ResultNumber> {
   Server.recording.replace(ResultNumber(number), titled(title), made_by)
+}
+
+// `fixed_in` is "" if there's no fix.
+pub fn report(title: Str, step: StepNumber, first: Str, fixed_in: Str) -> Report {
+  Report { title, description: "", fault: Fault { step, versions: range(first, fixed_in) } }
 }

@@ -1,6 +1,6 @@
 // The rows that the register saves. A form shows the message that follows each `where`.
 import ../share/kinds { Kind }
-import ../share/versions { Version }
+import ../share/versions { Version, VersionRange }
 
 // ## Processing steps
 
@@ -35,7 +35,7 @@ pub data Recipe { version: Version, steps: StepsUsed, inputs: List<ResultNumber>
 // A retired result is one that its author no longer needs, and won't rerun.
 pub type Fate = in_use | retired | replaced(by: ResultNumber)
 
-// Each input has a lower number, so a result can't be derived from itself.
+// Each input has a lower number, so it exists, and a result can't be derived from itself.
 pub data Result {
   number: ResultNumber,
   author_id: Text,
@@ -43,4 +43,17 @@ pub data Result {
   details: Details,
   recipe: Recipe,
   fate: Fate = :in_use,
-} where every input in recipe.inputs { input < number }
+} where every input in recipe.inputs { ResultNumber(1) <= input < number }
+
+// ## Defects
+
+// People know these as D1, D2 and so on.
+pub type DefectNumber = distinct Int
+
+// The part of the software that's wrong.
+pub data Fault { step: StepNumber, versions: VersionRange }
+
+// What a maintainer says about a defect.
+pub data Report { title: Title, description: Remarks, fault: Fault }
+
+pub data Defect { report: Report, posted_by: Text, posted_at: Moment, is_withdrawn: Bool = false }

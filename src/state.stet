@@ -76,17 +76,13 @@ pub State is saved_state.Stored {
     kept_numbers = tx.keeps_rule("a new result gets the next number, and keeps it", are_numbered)
     proved require kept_numbers
 
-    sources_exist = results.all_new_values(
+    steps_exist = results.all_new_values(
       before.results,
       saved => saved.recipe,
-      recipe => {
-        recipe.steps.all(step => steps.has(step))
-          and recipe.inputs.all(input => before.results.has(input))
-      },
+      recipe => recipe.steps.all(step => steps.has(step)),
     )
-    kept_sources =
-      tx.keeps_rule("a result's steps are listed, and its inputs came before it", sources_exist)
-    proved require kept_sources
+    kept_listed = tx.keeps_rule("a result's steps are on the list", steps_exist)
+    proved require kept_listed
 
     replacements_are_final = results.all_changes(
       before.results,

@@ -73,11 +73,10 @@ test "a result is never deleted, and how it was made never changes" {
   expect not is_allowed("ann", db => put_result(edit db, 3, "ann", recipe("2.0", stacking, [2])))
 }
 
-test "a new result gets the next number, listed steps and inputs that exist" {
+test "a new result gets the next number, and only listed steps" {
   expect is_allowed("bo", db => put_result(edit db, 4, "bo", recipe("2.0", stacking, [1])))
   expect not is_allowed("bo", db => put_result(edit db, 5, "bo"))
   expect not is_allowed("bo", db => put_result(edit db, 4, "bo", recipe("2.0", StepNumber(9))))
-  expect not is_allowed("bo", db => put_result(edit db, 4, "bo", recipe("2.0", stacking, [0])))
 }
 
 test "a result is replaced by a new one, once and for good" {

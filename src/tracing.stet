@@ -1,0 +1,149 @@
+// Which results are suspect, and through what chain. None of this is saved. It's worked out from
+// the recipes and the defects at each read, so it can't go stale.
+import ./records { Defect, DefectNumber, Fault, Recipe, Result, ResultNumber }
+
+// Every result in the order of its number, which puts each after its inputs.
+pub type Ledger = List<Result> where every i in 0..it.size { Int(it[i].number) == i + 1 }
+
+// How a fault reaches a result, by the shortest chain. That starts at `source`, which used the
+// faulty step, and arrives `through` an input, unless this result is the source.
+pub data Link { source: ResultNumber, through: ResultNumber?, distance: Size }
+
+// The results that one fault reaches.
+pub type Trace = Map<ResultNumber, Link>
+
+pub fn is_hit(recipe: Recipe, fault: Fault) -> Bool {
+  fault.versions.has(recipe.version) and recipe.steps.has(fault.step)
+}
+
+// The brief's words, written apart from `is_hit` so that a slip there can't pass unnoticed.
+spec fn used_faulty_step(recipe: Recipe, fault: Fault) -> Bool {
+  (any step in recipe.steps { step == fault.step })
+    and fault.versions.first <= recipe.version
+    and (fault.versions.fixed_in is not some(fix) or recipe.version < fix)
+}
+
+spec fn is_traced_right(reached: Trace, entry: Result, fault: Fault) -> Bool {
+  reached.has(entry.number)
+    == (used_faulty_step(entry.recipe, fault)
+      or any input in entry.recipe.inputs { reached.has(input) })
+}
+
+// A link leads to a real input that's nearer to the same source, so every chain ends at a result
+// that used the faulty step.
+spec fn is_linked_right(reached: Trace, entry: Result, fault: Fault) -> Bool {
+  link = reached.get(entry.number) else return true
+  if link.through is not none { return extends_a_chain(link, entry.recipe.inputs, reached) }
+  link.source == entry.number and used_faulty_step(entry.recipe, fault)
+}
+
+spec fn extends_a_chain(link: Link, inputs: [ResultNumber], reached: Trace) -> Bool {
+  link.through is some(input)
+    and inputs.has(input)
+    and reached.get(input) is some(earlier)
+    and earlier.source == link.source
+    and earlier.distance + 1 == link.distance
+}
+
+pub fn trace(ledger: Ledger, fault: Fault) -> Trace {
+  claim every entry in ledger { is_traced_right(result, entry, fault) }
+  claim every entry in ledger { is_linked_right(result, entry, fault) }
+
+  var reached = Trace()
+  for at, entry in ledger {
+    invariant every number, _ in reached { 1 <= Int(number) <= at }
+    invariant every i in 0..at { is_traced_right(reached, ledger[i], fault) }
+    invariant every i in 0..at { is_linked_right(reached, ledger[i], fault) }
+
+    if is_hit(entry.recipe, fault) {
+      reached[entry.number] = Link { source: entry.number, through: none, distance: 0 }
+    } else if link_through(entry.recipe.inputs, reached) is some(link) {
+      reached[entry.number] = link
+    }
+  }
+
+  reached
+}
+
+// Extends the shortest chain that reaches one of these inputs, if any does.
+fn link_through(inputs: [ResultNumber], reached: Trace) -> Link? {
+  claim (result is none) == (every input in inputs { not reached.has(input) })
+  claim if result is some(link) { extends_a_chain(link, inputs, reached) }
+
+  var shortest: Link? = none
+  for at, input in inputs {
+    invariant (shortest is none) == (every i in 0..at { not reached.has(inputs[i]) })
+    invariant if shortest is some(link) { extends_a_chain(link, inputs, reached) }
+
+    earlier = reached.get(input) else continue
+    if shortest is some(best) and best.distance <= earlier.distance + 1 { continue }
+    shortest = Link { source: earlier.source, through: input, distance: earlier.distance + 1 }
+  }
+
+  shortest
+}
+
+// The trace of each defect that hasn't been withdrawn.
+pub type Suspicion { pub readonly traces: Map<DefectNumber, Trace> }
+
+pub fn Suspicion.is_suspect(self, number: ResultNumber) -> Bool {
+  @traces.any((_, reached) => reached.has(number))
+}
+
+// A result is suspect just if it used a faulty step in an affected version, or has a suspect input.
+spec fn Suspicion.follows_the_rule(
+  self,
+  ledger: Ledger,
+  defects: Map<DefectNumber, Defect>,
+) -> Bool {
+  every entry in ledger {
+    @is_suspect(entry.number)
+      == ((any _, defect in defects {
+        not defect.is_withdrawn and used_faulty_step(entry.recipe, defect.report.fault)
+      }) or any input in entry.recipe.inputs { @is_suspect(input) })
+  }
+}
+
+pub fn Suspicion.new(ledger: Ledger, defects: Map<DefectNumber, Defect>) -> Suspicion {
+  claim result.follows_the_rule(ledger, defects)
+
+  var traces = Map<DefectNumber, Trace>()
+  for number, defect in defects {
+    invariant every done, posted in defects {
+      if not _rest.has(done) and not posted.is_withdrawn { traces.has(done) }
+    }
+
+    invariant every done, reached in traces {
+      defects.get(done) is some(posted)
+        and not posted.is_withdrawn
+        and every entry in ledger { is_traced_right(reached, entry, posted.report.fault) }
+    }
+
+    if not defect.is_withdrawn { traces[number] = trace(ledger, defect.report.fault) }
+  }
+
+  Suspicion { traces }
+}
+
+// Replacing a result never clears the ones that were built on it. `State.rules` only lets a change
+// add results and leave the older recipes alone, and no such change clears any result.
+pub proof fn recording_clears_nothing(
+  before: Ledger,
+  after: Ledger,
+  defects: Map<DefectNumber, Defect>,
+  earlier: Suspicion,
+  later: Suspicion,
+  count: Size,
+) {
+  require count <= before.size <= after.size
+  require every i in 0..before.size { after[i].recipe == before[i].recipe }
+  require earlier.follows_the_rule(before, defects) and later.follows_the_rule(after, defects)
+  claim every i in 0..count {
+    if earlier.is_suspect(before[i].number) { later.is_suspect(before[i].number) }
+  }
+
+  if count == 0 { return }
+  recording_clears_nothing(before, after, defects, earlier, later, count - 1)
+  prove every input in before[count - 1].recipe.inputs { before[Int(input) - 1].number == input }
+  prove after[count - 1].number == before[count - 1].number
+}

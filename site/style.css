@@ -11,6 +11,13 @@
 .me > a { display: flex; align-items: center; gap: 0.5rem; flex: 1; min-width: 0; color: inherit; text-decoration: none }
 .me > a > .wide-only { overflow: hidden; text-overflow: ellipsis; white-space: nowrap }
 
+/* Results and defects, wherever they're mentioned */
+
+.tag, .version { font-family: var(--font-mono, ui-monospace, monospace); font-size: 0.9em; font-weight: 400 }
+.tag { color: var(--muted-foreground) }
+.badges, .with-icon { display: inline-flex; align-items: center; gap: 0.375rem }
+.with-icon > svg { flex: none; color: var(--muted-foreground) }
+
 /* Signing in */
 
 .welcome { display: grid; grid-template-columns: repeat(auto-fit, minmax(min(100%, 26rem), 1fr)); align-items: center; min-height: 100dvh }

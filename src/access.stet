@@ -4,6 +4,7 @@
 import calls
 import server/backend { User }
 import ./records { Result, ResultNumber, Step, StepNumber }
+import ./register { Register }
 import ./roles { Role }
 import ./state { State }
 
@@ -13,6 +14,8 @@ pub fn is_maintainer(user: User) -> Bool { user.role >= Role.maintainer.rank() }
 pub fn check_maintainer(user: User, task: Str) {
   if not is_maintainer(user) { fail calls.forbidden("Only a maintainer can {task}.") }
 }
+
+pub fn register(db: State, member: User) -> Register { Register(db, member.id) }
 
 pub fn steps(db: State, _member: User) -> Map<StepNumber, Step> { db.steps.all().to_map() }
 

@@ -16,6 +16,7 @@ test "each route keeps users apart" with scenarios {
     :shared("/_calls/account/join"),
     :shared("/_calls/reset/*"),
     :shared("/_calls/steps/list"),
+    :shared("/_calls/search/*"),
     :shared("/_calls/recording/record"),
     // A replacement may use any listed step, and anyone's result as an input.
     :shared_input("POST /_calls/recording/replace", "steps"),

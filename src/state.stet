@@ -3,7 +3,7 @@
 import server/members
 import server/saved_state
 import server/store
-import ./records { Result, ResultNumber, Step, StepNumber }
+import ./records { Defect, DefectNumber, Result, ResultNumber, Step, StepNumber }
 import ./roles { Role }
 
 // A form shows the message that follows each `where`.
@@ -15,6 +15,7 @@ pub type State {
   pub names: store.Table<Text, UserName> = store.Table(),
   pub steps: store.Table<StepNumber, Step> = store.Table(),
   pub results: store.Table<ResultNumber, Result> = store.Table(),
+  pub defects: store.Table<DefectNumber, Defect> = store.Table(),
 }
 
 pub State is store.Tables
@@ -40,7 +41,7 @@ pub State is saved_state.Stored {
   // This runs after every change, whichever mutation, job or sign-up made it. If a rule is broken,
   // nothing is saved, and `stet prove` shows that none ever is.
   fn rules(before: State, after: State, edit tx: saved_state.Tx) {
-    State { names, steps, results } = after
+    State { names, steps, results, defects } = after
     is_maintainer = tx.role >= Role.maintainer.rank()
 
     only_own_name = names.all_changes(before.names, (member_id, _, _) => member_id == tx.user_id)
@@ -51,6 +52,14 @@ pub State is saved_state.Stored {
     kept_steps =
       tx.keeps_rule("only a maintainer can list a step, and nobody can delete one", steps_are_kept)
     proved require kept_steps
+
+    defects_are_kept =
+      defects.all_changes(before.defects, (_, _, defect) => is_maintainer and defect is not none)
+    kept_defects = tx.keeps_rule(
+      "only a maintainer can post or change a defect, and nobody can delete one",
+      defects_are_kept,
+    )
+    proved require kept_defects
 
     only_own_results = results.all_old_rows(before.results, saved => saved.author_id == tx.user_id)
       and results.all_new_values(before.results, saved => saved.author_id, id => id == tx.user_id)

@@ -1,6 +1,6 @@
 // These tests break each rule in `State.rules` on purpose. The mutations never do, so nothing else
 // would notice if a rule were weakened or removed.
-import ./helpers { recipe, stacking, titled }
+import ./helpers { recipe, report, stacking, titled }
 import ./records { Fate, Recipe }
 
 const maintainer = Role.maintainer.rank()
@@ -11,7 +11,12 @@ fn sample_state() -> State {
   sample.steps.insert(stacking, Step { name: "Stacking", purpose: "" })
   put_result(edit sample, 1, "ann", fate: :replaced(ResultNumber(2)))
   for number in 2..=3 { put_result(edit sample, number, "ann") }
+  sample.defects.insert(DefectNumber(1), sample_defect())
   sample
+}
+
+fn sample_defect() -> Defect {
+  Defect { report: report("Bug", stacking, "2.0", ""), posted_by: "mo", posted_at: Moment.epoch() }
 }
 
 fn put_result(
@@ -88,4 +93,11 @@ test "a result is replaced by a new one, once and for good" {
     put_result(edit db, 4, "ann")
     put_result(edit db, 1, "ann", fate: each(:in_use, :retired, :replaced(ResultNumber(4))))
   })
+}
+
+test "only a maintainer can post or change a defect, and nobody can delete one" {
+  (number, withdrawn) = (DefectNumber(each(1, 2)), Defect { ..sample_defect(), is_withdrawn: true })
+  expect is_allowed("mo", maintainer, db => db.defects.put(number, withdrawn))
+  expect not is_allowed("ann", db => db.defects.put(number, withdrawn))
+  expect not is_allowed("mo", maintainer, db => db.defects.remove(DefectNumber(1)))
 }

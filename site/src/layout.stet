@@ -33,6 +33,7 @@ pub view Shell(children: view()) in Layout {
       <a class="brand" href="/"><Icon name={icons.telescope}/>"Rerun Register"</a>
       <nav>
         <NavLink href="/" section=""><Icon name={icons.list_restart}/>"My reruns"</NavLink>
+        <NavLink href="/results" section="results"><Icon name={icons.sparkles}/>"Results"</NavLink>
         <NavLink href="/steps" section="steps"><Icon name={icons.workflow}/>"Steps"</NavLink>
         if @me.is_maintainer {
           <NavLink href="/people" section="people"><Icon name={icons.users}/>"People"</NavLink>

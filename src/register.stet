@@ -1,0 +1,47 @@
+// The whole register as one member sees it. Queries get theirs from `access.register`.
+import calls
+import ./records { Defect, DefectNumber, Result, ResultNumber, Step, StepNumber }
+import ./state { State, UserName }
+import ./tracing { Ledger, Suspicion }
+
+pub type Register {
+  pub readonly viewer_id: Text,
+  pub readonly names: Map<Text, UserName>,
+  pub readonly steps: Map<StepNumber, Step>,
+  pub readonly ledger: Ledger,
+  pub readonly defects: Map<DefectNumber, Defect>,
+  pub readonly suspicion: Suspicion,
+}
+
+pub fn Register.new(db: State, viewer_id: Str) -> Register {
+  ledger = Ledger.of(db.results.all().values()) else panic("State.rules numbers results in order")
+  defects = db.defects.all().to_map()
+  suspicion = Suspicion(ledger, defects)
+  Register {
+    viewer_id,
+    names: db.names.all().to_map(),
+    steps: db.steps.all().to_map(),
+    ledger,
+    defects,
+    suspicion,
+  }
+}
+
+// For a number that a caller has sent.
+pub fn Register.find(self, number: ResultNumber) -> read Result {
+  if not 1 <= Int(number) <= @ledger.size { fail calls.not_found("There's no result R{number}.") }
+  @at(number)
+}
+
+// For a number that came from the register itself.
+pub fn Register.at(self, number: ResultNumber) -> read Result { @ledger[Int(number) - 1] }
+
+pub fn Register.is_suspect(self, number: ResultNumber) -> Bool { @suspicion.is_suspect(number) }
+
+pub fn Register.name_of(self, member_id: Str) -> Text {
+  @names.get(member_id) else panic("every member has a name")
+}
+
+pub fn Register.step_name(self, number: StepNumber) -> Text {
+  @steps.get(number)?.name else panic("a step is never deleted")
+}

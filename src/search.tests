@@ -1,0 +1,44 @@
+import test_tabs { css }
+import server/scenarios { TestClient, anonymous }
+import ./helpers { collaboration, flat_fielding, recipe, record, replacing, stacking }
+import ./main { play }
+
+with scenarios
+
+// Returns Ann, who has R1 and its replacement R3. Bo has R2.
+fn with_three_results() -> TestClient {
+  (ann, bo, _) = collaboration()
+  record(ann, "Flats", recipe("2.9", flat_fielding))
+  record(bo, "deep stack", recipe("2.10", stacking, [1]))
+  _ = ann.send(replacing(1, "Sky flats", recipe("2.2", flat_fielding)))
+  ann
+}
+
+fn found_by(member: TestClient, query: Query) -> List<Int> {
+  member.send(Server.search.results(query)).rows.map(row => Int(row.number))
+}
+
+test "results are searched, filtered, sorted and paged" {
+  play(() => {
+    ann = with_three_results()
+    expect found_by(ann, Query { search: "FLATS ann" }) == [3, 1]
+    expect found_by(ann, Query { search: "r2" }) == [2]
+    expect found_by(ann, Query {}.with_filter_value("author", "others")) == [2]
+    expect found_by(ann, Query {}.with_filter_value("status", "clear")) == [3, 2]
+    expect found_by(ann, Query {}.with_filter_value("step", "1")) == [3, 1]
+    expect found_by(ann, Query {}.with_filter_value("kind", "image")) == []
+    expect found_by(ann, Query { sort: "version" }) == [3, 1, 2]
+    expect found_by(ann, Query { sort: "title" }) == [2, 1, 3]
+    expect found_by(ann, Query { page: 2, page_size: 2 }) == [1]
+    expect found_by(anonymous(), Query {}) fails e and e.kind is :signed_out
+  })
+}
+
+test "the table has each result, newest first" with test_tabs {
+  play(() => {
+    tab = with_three_results().open_tab("/results")
+    expect tab.texts(css("tbody a")) == ["R3 Sky flats", "R2 deep stack", "R1 Flats"]
+    expect tab.texts(css("tbody .badge")) == ["Clear", "Clear", "Replaced"]
+    expect tab.texts(css("tbody .version")) == ["2.2.0", "2.10.0", "2.9.0"]
+  })
+}

@@ -1,0 +1,50 @@
+// How a result is shown wherever a screen mentions it.
+import fields
+import ../share/kinds { Kind }
+import ../share/versions { Version }
+import ./records { ResultNumber }
+import ./register { Register }
+
+// A result that's replaced or retired may be suspect too, but nobody has to rerun it.
+pub type Status = suspect | clear | replaced | retired
+
+pub data ResultSummary {
+  key number: ResultNumber,
+  title: Text,
+  kind: Kind,
+  author: Text,
+  is_mine: Bool,
+  version: Version,
+  recorded_at: Moment,
+  status: Status,
+  is_suspect: Bool,
+}
+
+pub ResultSummary is fields.Fields
+
+pub fn status_of(register: Register, number: ResultNumber) -> Status {
+  match register.at(number).fate {
+    :in_use => if register.is_suspect(number) { :suspect } else { :clear }
+    :replaced(_) => :replaced
+    :retired => :retired
+  }
+}
+
+pub fn ResultSummary.new(register: Register, number: ResultNumber) -> ResultSummary {
+  saved = register.at(number)
+  ResultSummary {
+    number,
+    title: saved.details.title,
+    kind: saved.details.kind,
+    author: register.name_of(saved.author_id),
+    is_mine: saved.author_id == register.viewer_id,
+    version: saved.recipe.version,
+    recorded_at: saved.recorded_at,
+    status: status_of(register, number),
+    is_suspect: register.is_suspect(number),
+  }
+}
+
+pub fn summarize(register: Register, numbers: [ResultNumber]) -> List<ResultSummary> {
+  numbers.map(number => ResultSummary(register, number))
+}

@@ -17,6 +17,11 @@
 .tag { color: var(--muted-foreground) }
 .badges, .with-icon { display: inline-flex; align-items: center; gap: 0.375rem }
 .with-icon > svg { flex: none; color: var(--muted-foreground) }
+.byline { display: flex; flex-wrap: wrap; align-items: center; gap: 0.25rem 0.625rem }
+.prose { max-width: 46rem; white-space: pre-line; overflow-wrap: anywhere }
+.facts { display: grid; grid-template-columns: auto minmax(0, 1fr); align-items: baseline; gap: 0.625rem 1.25rem }
+.facts > dt { color: var(--muted-foreground) }
+.facts > dd { margin: 0; overflow-wrap: anywhere }
 
 /* Signing in */
 

@@ -5,6 +5,7 @@ import ./account { joined, signed_in }
 import ./helpers { collaboration, recipe, record, stacking, titled }
 import ./main { play }
 import ./people { invited }
+import ./records { Recipe }
 import ./steps { Wording }
 import ./recording
 
@@ -16,6 +17,7 @@ test "each route keeps users apart" with scenarios {
     :shared("/_calls/account/join"),
     :shared("/_calls/reset/*"),
     :shared("/_calls/steps/list"),
+    :shared("/_calls/results/*"),
     :shared("/_calls/search/*"),
     :shared("/_calls/recording/record"),
     // A replacement may use any listed step, and anyone's result as an input.
@@ -53,8 +55,13 @@ fn set_up_users(name: Str) -> Customer {
   expect signed_out.post("/_calls/sign_out", "").status() == 204
   ((clerk, _), (leaver, leaver_id)) =
     (invited("clerk-{name}", :maintainer), invited("left-{name}", :maintainer))
-  step = clerk.send(Server.steps.add(Wording { name: "Step of {name}", purpose: "" }))
-  (details, made_by) = (titled("Result of {name}"), recipe("2.0", step))
+  listed = ["First", "Second"].map(it => clerk.send(Server.steps.add(Wording {
+    name: "{it} of {name}",
+    purpose: "",
+  })))
+
+  (details, made_by) =
+    (titled("Result of {name}"), Recipe { ..recipe("2.0", stacking), steps: listed })
   first = user.send(Server.recording.record(details, made_by))
   _ = user.send(Server.recording.replace(first, details, made_by))
   Customer {

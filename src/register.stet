@@ -36,6 +36,17 @@ pub fn Register.find(self, number: ResultNumber) -> read Result {
 // For a number that came from the register itself.
 pub fn Register.at(self, number: ResultNumber) -> read Result { @ledger[Int(number) - 1] }
 
+pub fn Register.numbers_where(self, is_wanted: fn(Result) -> Bool) -> List<ResultNumber> {
+  @ledger.filter_map(saved => if is_wanted(saved) { some(saved.number) } else { none })
+}
+
+// Follows a result's replacements to the last. One that hasn't been replaced is its own newest.
+pub fn Register.newest(self, number: ResultNumber) -> ResultNumber {
+  var latest = number
+  while @at(latest).fate is :replaced(by) { latest = by }
+  latest
+}
+
 pub fn Register.is_suspect(self, number: ResultNumber) -> Bool { @suspicion.is_suspect(number) }
 
 pub fn Register.name_of(self, member_id: Str) -> Text {

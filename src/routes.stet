@@ -6,6 +6,7 @@ import ./account_mail
 import ./people
 import ./recording
 import ./reset
+import ./results
 import ./search
 import ./state { database }
 import ./steps
@@ -23,6 +24,7 @@ pub fn add(edit router: backend.Router) {
   people.add_routes(edit router)
   recording.add_routes(edit router)
   reset.add_routes(edit router)
+  results.add_routes(edit router)
   search.add_routes(edit router)
   steps.add_routes(edit router)
   backend.add_sign_out(edit router, database)

@@ -7,6 +7,7 @@ import ./account_screen
 import ./people_screen
 import ./reruns_screen
 import ./reset_screens
+import ./result_screen
 import ./results_screen
 import ./sign_in { Welcome }
 import ./steps_screen

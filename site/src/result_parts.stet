@@ -37,3 +37,15 @@ pub view StatusBadges(shown: ResultSummary) {
     }
   </span>
 }
+
+// An item of a `list`. The children go under its byline.
+pub view ResultRow(shown: ResultSummary, children: view()) {
+  <li>
+    <div>
+      <ResultLink shown={shown}/>
+      <small>"{shown.author} · {shown.version}"</small>
+      children()
+    </div>
+    <StatusBadges shown={shown}/>
+  </li>
+}

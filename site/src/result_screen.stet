@@ -1,0 +1,78 @@
+// One result: how it was made, and what has been built on it.
+import locale
+import ../../src/records { ResultNumber }
+import ../../src/results { ResultPage }
+import ./layout { Shell }
+import ./result_parts { ResultLink, ResultRow, StatusBadges }
+
+view ResultScreen(number: ResultNumber) at "/results/{number}" in Shell {
+  live page = await Server.results.page(number)
+  live shown = @page.summary
+
+  <title>"R{number} {@shown.title}"</title>
+  <header>
+    <hgroup>
+      <h1><span class="tag">"R{number}"</span>" {@shown.title}"</h1>
+      <p class="byline">
+        <StatusBadges shown={@shown}/>
+        "{@shown.kind.label} by {@shown.author}, recorded {locale.moment_date(@shown.recorded_at)}"
+      </p>
+    </hgroup>
+  </header>
+  if @page.replaced_by is some(replacement) {
+    <div class="alert"><p>"This was replaced by " <ResultLink shown={replacement}/> "."</p></div>
+  }
+  if not @page.details.description.is_blank() { <p class="prose">{@page.details.description}</p> }
+  <div class="columns">
+    <Facts page={@page}/>
+    <Inputs page={@page}/>
+    <Uses page={@page}/>
+  </div>
+}
+
+view Facts(page: ResultPage) {
+  <section>
+    <h2>"How it was made"</h2>
+    <dl class="facts">
+      <dt>"Software"</dt>
+      <dd class="version">"{page.summary.version}"</dd>
+      <dt>"Steps"</dt>
+      <dd>{page.steps.join(", ")}</dd>
+      if not page.details.location.is_blank() {
+        <dt>"Kept at"</dt>
+        <dd><code>{page.details.location}</code></dd>
+      }
+      if page.replaces is some(earlier) {
+        <dt>"Replaces"</dt>
+        <dd><ResultLink shown={earlier}/></dd>
+      }
+    </dl>
+  </section>
+}
+
+view Inputs(page: ResultPage) {
+  <section id="inputs">
+    <h2>"Inputs"</h2>
+    if page.inputs.is_empty() { <p class="muted">"No earlier result fed this one."</p> }
+    <ul class="list">
+      for input in page.inputs key input.used.number {
+        <ResultRow shown={input.used}>
+          if input.newest is some(newest) { <small>"Now " <ResultLink shown={newest}/></small> }
+        </ResultRow>
+      }
+    </ul>
+  </section>
+}
+
+view Uses(page: ResultPage) {
+  <section id="uses">
+    <h2>"Used by"</h2>
+    if page.used_by.is_empty() { <p class="muted">"Nothing has been built on this."</p> }
+    <ul class="list">
+      for user in page.used_by { <ResultRow shown={user}/> }
+    </ul>
+    if page.use_count > page.used_by.size {
+      <p class="muted">"And {(page.use_count - page.used_by.size).with_commas()} more."</p>
+    }
+  </section>
+}

@@ -1,0 +1,49 @@
+// All that the register knows about one result.
+import server/backend { User }
+import ./access
+import ./records { Details, ResultNumber }
+import ./register { Register }
+import ./state { State }
+import ./summaries { ResultSummary, summarize }
+
+// `newest` is what stands in an input's place now, if it has been replaced.
+pub data Input { used: ResultSummary, newest: ResultSummary? }
+
+// A calibration can feed thousands of results, so `used_by` has only the first of `use_count`.
+pub data ResultPage {
+  summary: ResultSummary,
+  details: Details,
+  steps: List<Text>,
+  inputs: List<Input>,
+  used_by: List<ResultSummary>,
+  use_count: Int,
+  replaces: ResultSummary?,
+  replaced_by: ResultSummary?,
+}
+
+const max_uses_listed = 50
+
+export query page(user: User, db: State, number: ResultNumber) -> ResultPage {
+  register = access.register(db, user)
+  saved = register.find(number)
+  users = register.numbers_where(other => other.recipe.inputs.has(number))
+  predecessor = register.ledger.first_where(other => other.fate == :replaced(number))
+  ResultPage {
+    summary: ResultSummary(register, number),
+    details: saved.details,
+    steps: saved.recipe.steps.sorted().map(step => register.step_name(step)),
+    inputs: saved.recipe.inputs.map(input => Input(register, input)),
+    used_by: summarize(register, users[..min(users.size, max_uses_listed)]),
+    use_count: users.size,
+    replaces: predecessor.map(other => ResultSummary(register, other.number)),
+    replaced_by: if saved.fate is :replaced(by) { ResultSummary(register, by) } else { none },
+  }
+}
+
+pub fn Input.new(register: Register, used: ResultNumber) -> Input {
+  newest = register.newest(used)
+  Input {
+    used: ResultSummary(register, used),
+    newest: if newest == used { none } else { ResultSummary(register, newest) },
+  }
+}

@@ -10,7 +10,7 @@ pub Version is Shown {
 }
 
 pub Version is FromText {
-  misfit = "Enter a version such as 2.4 or 2.4.1."
+  misfit = "must be a version such as 2.4 or 2.4.1"
 
   // A number that's left out is 0, and the "v" of a git tag is allowed.
   fn read(text: Str) -> Version? {

@@ -23,6 +23,20 @@
 .facts > dt { color: var(--muted-foreground) }
 .facts > dd { margin: 0; overflow-wrap: anywhere }
 
+/* Forms */
+
+.long-form { max-width: 46rem }
+.long-form > hgroup { margin-top: 0.5rem; padding-top: 1.25rem; border-top: 1px solid var(--border) }
+.field-pair { display: flex; flex-wrap: wrap; gap: 1rem }
+.field-pair > * { flex: 1 1 10rem }
+.field-pair:has(select) > :first-child { flex-grow: 6 }
+input.version { max-width: 12rem }
+.step-choices { display: grid; grid-template-columns: repeat(auto-fill, minmax(13rem, 1fr)); gap: 0.5rem }
+.step-choices > label { padding: 0.5rem 0.75rem; border: 1px solid var(--border); border-radius: var(--radius) }
+.step-choices > label:has(:checked) { border-color: var(--ring); background: var(--selected) }
+.step-choices > :not(label) { grid-column: 1 / -1; order: 1 }
+.input-picker { --gap: 0.375rem }
+
 /* Signing in */
 
 .welcome { display: grid; grid-template-columns: repeat(auto-fit, minmax(min(100%, 26rem), 1fr)); align-items: center; min-height: 100dvh }

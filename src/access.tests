@@ -2,7 +2,7 @@ import server/access_test { Customer }
 import server/scenarios { anonymous }
 import server/two_worlds
 import ./account { joined, signed_in }
-import ./helpers { collaboration, recipe, record, stacking, titled }
+import ./helpers { collaboration, entry, recipe, record, replacing, stacking }
 import ./main { play }
 import ./people { invited }
 import ./records { Recipe }
@@ -39,6 +39,7 @@ test "only maintainers can tell what a member's email address is" with scenarios
       () => mo.post_call(Server.people.invite("Cy", "cy@example.com", :astronomer)),
       () => mo.post_call(Server.people.invite("Cy", "cj@example.com", :astronomer)),
     )
+    _ = bo.send(replacing(1, "Stack", recipe("2.1", stacking)))
   })
 }
 
@@ -60,10 +61,8 @@ fn set_up_users(name: Str) -> Customer {
     purpose: "",
   })))
 
-  (details, made_by) =
-    (titled("Result of {name}"), Recipe { ..recipe("2.0", stacking), steps: listed })
-  first = user.send(Server.recording.record(details, made_by))
-  _ = user.send(Server.recording.replace(first, details, made_by))
+  made = entry("Result of {name}", Recipe { ..recipe("2.0", stacking), steps: listed })
+  _ = user.send(Server.recording.replace(user.send(Server.recording.record(made)), made))
   Customer {
     people: [user],
     staff: [copy admin, copy clerk],  // They may see every user's data.

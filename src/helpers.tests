@@ -4,7 +4,7 @@ import server/scenarios { TestClient }
 import ../share/versions { range, version }
 import ./account { joined, signed_in }
 import ./people { invited }
-import ./recording
+import ./recording { Entry }
 import ./records { Details, Fault, Recipe, Report, ResultNumber, StepNumber }
 import ./steps { Wording }
 
@@ -34,12 +34,16 @@ pub fn recipe(software: Str, step: StepNumber, inputs: [Int] = []) -> Recipe {
   }
 }
 
+pub fn entry(title: Str, made_by: Recipe) -> Entry {
+  Entry { details: titled(title), recipe: made_by }
+}
+
 pub fn record(author: TestClient, title: Str, made_by: Recipe) {
-  _ = author.send(Server.recording.record(titled(title), made_by))
+  _ = author.send(Server.recording.record(entry(title, made_by)))
 }
 
 pub fn replacing(number: Int, title: Str, made_by: Recipe) -> ExportCall<ResultNumber> {
-  Server.recording.replace(ResultNumber(number), titled(title), made_by)
+  Server.recording.replace(ResultNumber(number), entry(title, made_by))
 }
 
 // `fixed_in` is "" if there's no fix.

@@ -2,18 +2,37 @@
 import calls
 import server/backend { Tx, User }
 import ./access
-import ./records { Details, Recipe, Result, ResultNumber }
+import ./records { Details, Recipe, Result, ResultNumber, StepsUsed }
+import ./results { Input }
 import ./state { State }
+import ./summaries { ResultSummary }
+
+pub data Entry { details: Details, recipe: Recipe }
 
 // A suspect result is recorded like any other, since the register has to say what was really done.
-export mutation record(
-  _user: User,
-  edit db: State,
-  edit tx: Tx,
+export mutation record(_user: User, edit db: State, edit tx: Tx, entry: Entry) -> ResultNumber {
+  add_result(edit db, tx, entry)
+}
+
+// What the form for a replacement begins with.
+pub data ReplacementStart {
+  previous: ResultSummary,
+  old_inputs: List<Input>,
   details: Details,
-  recipe: Recipe,
-) -> ResultNumber {
-  add_result(edit db, tx, details, recipe)
+  steps: StepsUsed,
+  inputs: List<ResultNumber>,
+}
+
+export query replacement_start(user: User, db: State, number: ResultNumber) -> ReplacementStart {
+  previous = access.own_result(db, user, number, "replace")
+  register = access.register(db, user)
+  ReplacementStart {
+    previous: ResultSummary(register, number),
+    old_inputs: previous.recipe.inputs.map(input => Input(register, input)),
+    details: Details { ..previous.details, location: "" },
+    steps: previous.recipe.steps,
+    inputs: register.inputs_for_rerun(number),
+  }
 }
 
 // The old result stays, and so whatever was built on it still has it as an input.
@@ -22,12 +41,11 @@ export mutation replace(
   edit db: State,
   edit tx: Tx,
   number: ResultNumber,
-  details: Details,
-  recipe: Recipe,
+  entry: Entry,
 ) -> ResultNumber {
   previous = access.own_result(db, user, number, "replace")
   check_not_replaced(previous)
-  replacement = add_result(edit db, tx, details, recipe)
+  replacement = add_result(edit db, tx, entry)
   db.results.put(number, Result { ..previous, fate: :replaced(replacement) })
   replacement
 }
@@ -38,7 +56,8 @@ fn check_not_replaced(saved: Result) {
   }
 }
 
-fn add_result(edit db: State, tx: Tx, details: Details, recipe: Recipe) -> ResultNumber {
+fn add_result(edit db: State, tx: Tx, entry: Entry) -> ResultNumber {
+  Entry { details, recipe } = entry
   check_recipe(db, recipe)
   number = ResultNumber(db.results.size() + 1)
   db.results.insert(number, Result {

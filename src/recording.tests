@@ -1,7 +1,8 @@
 import tasks
-import server/scenarios { anonymous, kill, start }
+import test_tabs { BrowserTab, css }
+import server/scenarios { anonymous, kill, start, wait }
 import ./account { signed_in }
-import ./helpers { collaboration, recipe, replacing, stacking, titled }
+import ./helpers { collaboration, flat_fielding, recipe, replacing, stacking }
 import ./main { play }
 import ./records { StepNumber }
 
@@ -49,7 +50,7 @@ test "of three replacements that are sent at once, just one is saved" {
       expect replies.count(reply => reply.status() == 200) == 1
     })
 
-    expect ann.send(Server.recording.record(titled("Next"), recipe("2.1", stacking)))
+    expect ann.send(Server.recording.record(helpers.entry("Next", recipe("2.1", stacking))))
       == ResultNumber(3)
   })
 }
@@ -65,5 +66,77 @@ test "a replacement is saved once, even if the server crashes or its disk fails"
     kill()
     start([])
     expect ann.send(rerun) fails e and e.message == "R1 has already been replaced, by R2."
+  })
+}
+
+// ## Through the page
+
+pub fn pick_input(tab: BrowserTab, typed: Str) {
+  tab.type("Earlier results that fed it", typed)
+  tab.press("down")
+  tab.press("enter")
+}
+
+test "an astronomer records a result, and her mistakes are explained" with test_tabs {
+  play(() => {
+    (ann, bo, _) = collaboration()
+    helpers.record(bo, "Flats", recipe("2.0", flat_fielding))
+    tab = ann.open_tab("/results")
+    tab.click("Record a result")
+    tab.type("Title", "Deep stack")
+    tab.type("Software version", "latest")
+    tab.click("Record result")
+    expect tab.is_visible("This must be a version such as 2.4 or 2.4.1.")
+    expect tab.is_visible("Tick each step that you used.")
+
+    tab.type("Software version", "v2.10")
+    tab.click("Stacking")
+    pick_input(tab, "flat")
+    tab.click("Record result")
+    expect tab.address() == "/results/2"
+    expect tab.texts(css(".facts dd")) == ["2.10.0", "Stacking"]
+    expect tab.texts(css("#inputs a")) == ["R1 Flats"]
+  })
+}
+
+test "a replacement begins with the newest inputs, and is saved once on a bad network"
+    with test_tabs {
+  play(() => {
+    (ann, bo, _) = collaboration()
+    helpers.record(bo, "Flats", recipe("2.0", flat_fielding))
+    helpers.record(ann, "Stack", recipe("2.0", stacking, [1]))
+    _ = bo.send(replacing(1, "Sky flats", recipe("2.1", flat_fielding)))
+
+    tab = ann.open_tab("/results/2")
+    tab.click("Record a replacement")
+    expect tab.has_text(css(".swap"), "R1 has been replaced, so R3 was filled in.")
+    tab.type("Software version", "2.1")
+    tab.set_network(each(:lost_request(1), :lost_reply(1)))
+    tab.click("Record replacement")
+    wait(45s)
+    expect tab.address() == "/"
+    tab.visit("/results/4")
+    expect tab.texts(css(".facts dd")) == ["2.1.0", "Stacking", "R2 Stack"]
+    expect tab.texts(css("#inputs a")) == ["R3 Sky flats"]
+    expect ann.send(Server.results.page(ResultNumber(5))) fails e and e.kind is :not_found
+  })
+}
+
+test "a colleague isn't offered a replacement, and a form that's out of date is refused"
+    with test_tabs {
+  play(() => {
+    (ann, bo, _) = collaboration()
+    helpers.record(ann, "Stack", recipe("2.0", stacking))
+    colleague = bo.open_tab("/results/1")
+    expect not colleague.is_visible("Record a replacement")
+    colleague.visit("/results/1/replace")
+    expect colleague.is_visible("Only its author can replace R1.")
+
+    tab = ann.open_tab("/results/1/replace")
+    tab.type("Software version", "2.1")
+    _ = ann.send(replacing(1, "Stack", recipe("2.2", stacking)))
+    wait(2s)
+    tab.click("Record replacement")
+    expect tab.is_visible("R1 has already been replaced, by R2.")
   })
 }

@@ -47,6 +47,12 @@ pub fn Register.newest(self, number: ResultNumber) -> ResultNumber {
   latest
 }
 
+// A rerun takes the newest of each input, unless that's the very result that it's to replace.
+pub fn Register.inputs_for_rerun(self, number: ResultNumber) -> List<ResultNumber> {
+  newest = Set.of(@at(number).recipe.inputs.map(input => @newest(input)))
+  newest.keys().filter(input => input != number)
+}
+
 pub fn Register.is_suspect(self, number: ResultNumber) -> Bool { @suspicion.is_suspect(number) }
 
 pub fn Register.name_of(self, member_id: Str) -> Text {

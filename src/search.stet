@@ -18,6 +18,29 @@ export query results(user: User, db: State, query: Query) -> ServerPage<ResultSu
   ServerPage { rows: summarize(register, page.rows), total: page.total, query: page.query }
 }
 
+pub data InputChoices { offered: List<ResultSummary>, chosen: List<ResultSummary> }
+
+const max_offered = 20
+
+// Offers results to use as inputs. An exact number comes first, and then the newest that are still
+// in use. The rest are offered too, since someone may really have used one.
+export query inputs(
+  user: User,
+  db: State,
+  typed: Text,
+  chosen: List<ResultNumber>,
+) -> InputChoices {
+  register = access.register(db, user)
+  (exact, picked) = (typed.trim().upper_ascii(), Set.of(chosen))
+  var found = matching(register, Query { search: typed }).filter(number => not picked.has(number))
+  found.sort_by(number => ("R{number}" != exact, register.at(number).fate != :in_use, -Int(number)))
+  found.truncate(max_offered)
+  InputChoices {
+    offered: summarize(register, found),
+    chosen: summarize(register, register.numbers_where(saved => picked.has(saved.number))),
+  }
+}
+
 fn matching(register: Register, query: Query) -> List<ResultNumber> {
   var found = register.ledger.map(saved => saved.number)
   for facet in Facet.all {

@@ -5,6 +5,7 @@ import site
 import ./layout { Layout }
 import ./account_screen
 import ./people_screen
+import ./record_screens
 import ./reruns_screen
 import ./reset_screens
 import ./result_screen

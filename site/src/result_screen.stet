@@ -18,6 +18,18 @@ view ResultScreen(number: ResultNumber) at "/results/{number}" in Shell {
         "{@shown.kind.label} by {@shown.author}, recorded {locale.moment_date(@shown.recorded_at)}"
       </p>
     </hgroup>
+    <div class="row">
+      <a class="button" href="/record?input={number}">"Build on this"</a>
+      if @shown.is_mine and @shown.status is not :replaced {
+        <a
+          class="button"
+          class.primary={@shown.status is :suspect}
+          href="/results/{number}/replace"
+        >
+          "Record a replacement"
+        </a>
+      }
+    </div>
   </header>
   if @page.replaced_by is some(replacement) {
     <div class="alert"><p>"This was replaced by " <ResultLink shown={replacement}/> "."</p></div>

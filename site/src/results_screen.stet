@@ -1,4 +1,5 @@
 // Every result in the register. The search, the filters and the order are kept in the address.
+import icons { Icon }
 import locale
 import extra/data_table { Column, FilterOption, Query, column }
 import ../../share/kinds { Kind }
@@ -68,6 +69,7 @@ view ResultsScreen(
       <h1>"Results"</h1>
       <p>"Everything that the collaboration has recorded."</p>
     </hgroup>
+    <a class="button primary" href="/record"><Icon name={icons.plus}/>"Record a result"</a>
   </header>
   <div class="row">
     <data_table.Search table={@table}/>

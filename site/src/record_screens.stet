@@ -1,0 +1,109 @@
+// Recording a new result, and recording the replacement for an old one.
+import drafts
+import editing { Draft }
+import router
+import widgets/toasts
+import ../../src/recording { Entry }
+import ../../src/records { ResultNumber }
+import ../../src/results { Input }
+import ../../src/steps
+import ./layout { Shell }
+import ./result_form { EntryFields }
+import ./result_parts { ResultLink }
+
+// With `input`, the form begins with that result among its inputs.
+view RecordScreen(input: ResultNumber? = none) at "/record" in Shell {
+  live listed = await Server.steps.list()
+  var draft = Draft<Entry>.blank().preset((edit new) => {
+    new.details.kind.set(:catalog)
+    if input is some(number) { new.recipe.inputs.set([number]) }
+  })
+
+  <title>"Record a result"</title>
+  <h1>"Record a result"</h1>
+  <form
+    class="long-form"
+    edits={edit @draft}
+    key={1}
+    on.submit={
+      number = await Server.recording.record(form)
+      router.push("/results/{number}")
+    }
+  >
+    <drafts.Autosave name="new result"/>
+    <EntryFields entry={edit @draft} listed={@listed}/>
+    <footer>
+      <button
+        type="button"
+        on.click={
+          form.reset()
+          router.push("/results")
+        }
+      >
+        "Cancel"
+      </button>
+      <button class="primary">"Record result"</button>
+    </footer>
+  </form>
+}
+
+// The version is left blank, so that she gives the one that she really ran.
+view ReplaceScreen(number: ResultNumber) at "/results/{number}/replace" in Shell {
+  live start = await Server.recording.replacement_start(number)
+  live listed = await Server.steps.list()
+  var draft = Draft<Entry>.blank().preset((edit new) => {
+    new.details.set(@start.details)
+    new.recipe.steps.set(@start.steps)
+    new.recipe.inputs.set(@start.inputs)
+  })
+
+  <title>"Replace R{number}"</title>
+  <hgroup>
+    <h1>"Record a replacement"</h1>
+    <p>
+      "For " <ResultLink shown={@start.previous}/>
+      ", made with {@start.previous.version}. Results that were built on it won't be cleared by this."
+    </p>
+  </hgroup>
+  <form
+    class="long-form"
+    edits={edit @draft}
+    key={number}
+    on.submit={
+      replacement = await Server.recording.replace(number, form)
+      toasts.show("R{replacement} has replaced R{number}.", kind: :success)
+      router.push("/")
+    }
+  >
+    <drafts.Autosave name="replacement"/>
+    <EntryFields entry={edit @draft} listed={@listed}/>
+    for input in @start.old_inputs key input.used.number {
+      <SwapNotice input={input} replacing={number}/>
+    }
+    <footer>
+      <button
+        type="button"
+        on.click={
+          form.reset()
+          router.push("/results/{number}")
+        }
+      >
+        "Cancel"
+      </button>
+      <button class="primary">"Record replacement"</button>
+    </footer>
+  </form>
+}
+
+// Points out an input that the form has changed, since a wrong one could clear a bad result.
+view SwapNotice(input: Input, replacing: ResultNumber) {
+  newest = input.newest else return
+
+  <p class="alert swap">
+    if newest.number == replacing {
+      "R{input.used.number} is an earlier run of this same result, so it was left out. Add it if your rerun used it."
+    } else {
+      "R{input.used.number} has been replaced, so R{newest.number} was filled in. Change that if your rerun used the old one."
+    }
+  </p>
+}

@@ -25,6 +25,7 @@
 
 /* Forms */
 
+dialog.roomy { width: 40rem }
 .long-form { max-width: 46rem }
 .long-form > hgroup { margin-top: 0.5rem; padding-top: 1.25rem; border-top: 1px solid var(--border) }
 .field-pair { display: flex; flex-wrap: wrap; gap: 1rem }

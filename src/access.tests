@@ -17,6 +17,7 @@ test "each route keeps users apart" with scenarios {
     :shared("/_calls/account/join"),
     :shared("/_calls/reset/*"),
     :shared("/_calls/steps/list"),
+    :shared("/_calls/impact/*"),
     :shared("/_calls/results/*"),
     :shared("/_calls/search/*"),
     :shared("/_calls/recording/record"),
@@ -66,7 +67,7 @@ fn set_up_users(name: Str) -> Customer {
   Customer {
     people: [user],
     staff: [copy admin, copy clerk],  // They may see every user's data.
-    staff_only: ["/_calls/people/*", "/_calls/steps/add"],
+    staff_only: ["/_calls/people/*", "/_calls/defects/*", "/_calls/steps/add"],
     refused: [(signed_out, "/_calls/account/me"), (clerk, only_for_admins)],
     leavers: [(leaver, admin.new_call(Server.people.set_disabled(leaver_id, true)))],
   }

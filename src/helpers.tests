@@ -3,6 +3,7 @@ import calls { ExportCall }
 import server/scenarios { TestClient }
 import ../share/versions { range, version }
 import ./account { joined, signed_in }
+import ./defects
 import ./people { invited }
 import ./recording { Entry }
 import ./records { Details, Fault, Recipe, Report, ResultNumber, StepNumber }
@@ -49,4 +50,19 @@ pub fn replacing(number: Int, title: Str, made_by: Recipe) -> ExportCall<ResultN
 // `fixed_in` is "" if there's no fix.
 pub fn report(title: Str, step: StepNumber, first: Str, fixed_in: Str) -> Report {
   Report { title, description: "", fault: Fault { step, versions: range(first, fixed_in) } }
+}
+
+pub fn post(maintainer: TestClient, title: Str, step: StepNumber, first: Str, fixed_in: Str) {
+  _ = maintainer.send(Server.defects.post(report(title, step, first, fixed_in)))
+}
+
+// The collaboration, once Ann's flats (R1) have fed Bo's stack (R2), and that her catalog (R3).
+// Only the flats were made with 2.0. Her standards (R4) have no inputs.
+pub fn survey() -> (TestClient, TestClient, TestClient) {
+  (ann, bo, mo) = collaboration()
+  record(ann, "Flats", recipe("2.0", flat_fielding))
+  record(bo, "Stack", recipe("2.1", stacking, [1]))
+  record(ann, "Catalog", recipe("2.2", photometry, [2]))
+  record(ann, "Standards", recipe("2.1", photometry))
+  (ann, bo, mo)
 }

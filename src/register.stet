@@ -2,7 +2,7 @@
 import calls
 import ./records { Defect, DefectNumber, Result, ResultNumber, Step, StepNumber }
 import ./state { State, UserName }
-import ./tracing { Ledger, Suspicion }
+import ./tracing { Ledger, Suspicion, Trace }
 
 pub type Register {
   pub readonly viewer_id: Text,
@@ -54,6 +54,11 @@ pub fn Register.inputs_for_rerun(self, number: ResultNumber) -> List<ResultNumbe
 }
 
 pub fn Register.is_suspect(self, number: ResultNumber) -> Bool { @suspicion.is_suspect(number) }
+
+// A withdrawn defect reaches nothing.
+pub fn Register.reached_by(self, defect: DefectNumber) -> Trace {
+  @suspicion.traces.get(defect) else Trace()
+}
 
 pub fn Register.name_of(self, member_id: Str) -> Text {
   @names.get(member_id) else panic("every member has a name")

@@ -3,6 +3,8 @@ import server/backend
 import server/http
 import ./account
 import ./account_mail
+import ./defects
+import ./impact
 import ./people
 import ./recording
 import ./reset
@@ -21,6 +23,8 @@ pub fn config() -> http.Config {
 // A file's add_routes serves its queries and mutations.
 pub fn add(edit router: backend.Router) {
   account.add_routes(edit router)
+  defects.add_routes(edit router)
+  impact.add_routes(edit router)
   people.add_routes(edit router)
   recording.add_routes(edit router)
   reset.add_routes(edit router)

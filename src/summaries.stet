@@ -1,8 +1,8 @@
-// How a result is shown wherever a screen mentions it.
+// How a result or a defect is shown wherever a screen mentions it.
 import fields
 import ../share/kinds { Kind }
-import ../share/versions { Version }
-import ./records { ResultNumber }
+import ../share/versions { Version, VersionRange }
+import ./records { DefectNumber, ResultNumber }
 import ./register { Register }
 
 // A result that's replaced or retired may be suspect too, but nobody has to rerun it.
@@ -47,4 +47,25 @@ pub fn ResultSummary.new(register: Register, number: ResultNumber) -> ResultSumm
 
 pub fn summarize(register: Register, numbers: [ResultNumber]) -> List<ResultSummary> {
   numbers.map(number => ResultSummary(register, number))
+}
+
+pub data DefectSummary {
+  key number: DefectNumber,
+  title: Text,
+  step: Text,
+  versions: VersionRange,
+  posted_at: Moment,
+  is_withdrawn: Bool,
+}
+
+pub fn DefectSummary.new(register: Register, number: DefectNumber) -> DefectSummary {
+  saved = register.defects.get(number) else panic("a defect is never deleted")
+  DefectSummary {
+    number,
+    title: saved.report.title,
+    step: register.step_name(saved.report.fault.step),
+    versions: saved.report.fault.versions,
+    posted_at: saved.posted_at,
+    is_withdrawn: saved.is_withdrawn,
+  }
 }

@@ -35,6 +35,7 @@ pub view Shell(children: view()) in Layout {
       <nav>
         <NavLink href="/" section=""><Icon name={icons.list_restart}/>"My reruns"</NavLink>
         <NavLink href="/results" section="results"><Icon name={icons.sparkles}/>"Results"</NavLink>
+        <NavLink href="/defects" section="defects"><Icon name={icons.bug}/>"Defects"</NavLink>
         <NavLink href="/steps" section="steps"><Icon name={icons.workflow}/>"Steps"</NavLink>
         if @me.is_maintainer {
           <NavLink href="/people" section="people"><Icon name={icons.users}/>"People"</NavLink>

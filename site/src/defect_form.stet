@@ -1,0 +1,51 @@
+// The dialogs in which a maintainer writes a defect's report.
+import editing { Draft }
+import widgets/dialog
+import ../../src/defects
+import ../../src/records { DefectNumber, Report }
+import ../../src/steps { ListedStep }
+import ./layout { Field }
+
+pub view NewDefectDialog(listed: List<ListedStep>, on.post: DefectNumber, on.close) {
+  var draft = Draft<Report>.blank()
+
+  <dialog.AlertDialog aria-label="New defect" class="roomy" on.close={on.close()}>
+    <form edits={edit @draft} key={1} on.submit={await on.post(await Server.defects.post(form))}>
+      <h2>"New defect"</h2>
+      <ReportFields report={edit @draft} listed={listed}/>
+      <footer>
+        <button type="button" on.click={on.close()}>"Cancel"</button>
+        <button class="primary">"Post"</button>
+      </footer>
+    </form>
+  </dialog.AlertDialog>
+}
+
+view ReportFields(edit report: Draft<Report>, listed: List<ListedStep>) {
+  <Field label="What goes wrong" value={edit @report.title} required autocomplete="off"/>
+  <div>
+    <label>
+      "Faulty step"
+      <select value={edit @report.fault.step} required>
+        <option value="">"Choose a step"</option>
+        for step in listed { <option value="{step.number}">{step.wording.name}</option> }
+      </select>
+    </label>
+  </div>
+  <div class="field-pair">
+    <Field
+      label="First version affected"
+      placeholder="2.3"
+      value={edit @report.fault.versions.first}
+      required
+      autocomplete="off"
+    />
+    <Field
+      label="First version with the fix"
+      placeholder="Blank if there's none yet"
+      value={edit @report.fault.versions.fixed_in}
+      autocomplete="off"
+    />
+  </div>
+  <div><label>"Details" <textarea value={edit @report.description}></textarea></label></div>
+}

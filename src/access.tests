@@ -2,7 +2,7 @@ import server/access_test { Customer }
 import server/scenarios { anonymous }
 import server/two_worlds
 import ./account { joined, signed_in }
-import ./helpers { collaboration, entry, recipe, record, replacing, stacking }
+import ./helpers { collaboration, entry, post, recipe, record, replacing, stacking }
 import ./main { play }
 import ./people { invited }
 import ./records { Recipe }
@@ -64,6 +64,7 @@ fn set_up_users(name: Str) -> Customer {
 
   made = entry("Result of {name}", Recipe { ..recipe("2.0", stacking), steps: listed })
   _ = user.send(Server.recording.replace(user.send(Server.recording.record(made)), made))
+  post(clerk, "Defect of {name}", listed[0], "2.0", "2.1")
   Customer {
     people: [user],
     staff: [copy admin, copy clerk],  // They may see every user's data.

@@ -1,8 +1,8 @@
 // The whole register as one member sees it. Queries get theirs from `access.register`.
 import calls
-import ./records { Defect, DefectNumber, Result, ResultNumber, Step, StepNumber }
+import ./records { Defect, DefectNumber, Recipe, Result, ResultNumber, Step, StepNumber }
 import ./state { State, UserName }
-import ./tracing { Ledger, Suspicion, Trace }
+import ./tracing { Ledger, Suspicion, Trace, is_hit }
 
 pub type Register {
   pub readonly viewer_id: Text,
@@ -58,6 +58,13 @@ pub fn Register.is_suspect(self, number: ResultNumber) -> Bool { @suspicion.is_s
 // A withdrawn defect reaches nothing.
 pub fn Register.reached_by(self, defect: DefectNumber) -> Trace {
   @suspicion.traces.get(defect) else Trace()
+}
+
+// The standing defects that are in one of this recipe's steps, at its version.
+pub fn Register.defects_hit_by(self, recipe: Recipe) -> List<DefectNumber> {
+  @defects
+    .filter((_, defect) => not defect.is_withdrawn and is_hit(recipe, defect.report.fault))
+    .keys()
 }
 
 pub fn Register.name_of(self, member_id: Str) -> Text {

@@ -1,10 +1,11 @@
 // All that the register knows about one result.
 import server/backend { User }
 import ./access
-import ./records { Details, ResultNumber }
+import ./chains { Chain, chains_to }
+import ./records { Details, Recipe, ResultNumber }
 import ./register { Register }
 import ./state { State }
-import ./summaries { ResultSummary, summarize }
+import ./summaries { DefectSummary, ResultSummary, summarize }
 
 // `newest` is what stands in an input's place now, if it has been replaced.
 pub data Input { used: ResultSummary, newest: ResultSummary? }
@@ -14,6 +15,7 @@ pub data ResultPage {
   summary: ResultSummary,
   details: Details,
   steps: List<Text>,
+  chains: List<Chain>,
   inputs: List<Input>,
   used_by: List<ResultSummary>,
   use_count: Int,
@@ -22,6 +24,7 @@ pub data ResultPage {
 }
 
 const max_uses_listed = 50
+const max_chain_length = 20
 
 export query page(user: User, db: State, number: ResultNumber) -> ResultPage {
   register = access.register(db, user)
@@ -32,6 +35,7 @@ export query page(user: User, db: State, number: ResultNumber) -> ResultPage {
     summary: ResultSummary(register, number),
     details: saved.details,
     steps: saved.recipe.steps.sorted().map(step => register.step_name(step)),
+    chains: chains_to(register, number, max_chain_length),
     inputs: saved.recipe.inputs.map(input => Input(register, input)),
     used_by: summarize(register, users[..min(users.size, max_uses_listed)]),
     use_count: users.size,
@@ -45,5 +49,19 @@ pub fn Input.new(register: Register, used: ResultNumber) -> Input {
   Input {
     used: ResultSummary(register, used),
     newest: if newest == used { none } else { ResultSummary(register, newest) },
+  }
+}
+
+// What would make a result suspect, if it were recorded with this recipe.
+pub data Forecast { defects: List<DefectSummary>, suspect_inputs: List<ResultSummary> }
+
+export query forecast(user: User, db: State, recipe: Recipe) -> Forecast {
+  register = access.register(db, user)
+  inputs = Set.of(recipe.inputs)
+  suspect_inputs =
+    register.numbers_where(saved => inputs.has(saved.number) and register.is_suspect(saved.number))
+  Forecast {
+    defects: register.defects_hit_by(recipe).map(number => DefectSummary(register, number)),
+    suspect_inputs: summarize(register, suspect_inputs),
   }
 }

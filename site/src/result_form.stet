@@ -4,12 +4,14 @@ import editing { Draft }
 import widgets/combobox
 import ../../share/kinds { Kind }
 import ../../src/recording { Entry }
-import ../../src/records { Details, ResultNumber }
+import ../../src/records { Details, Recipe, ResultNumber }
+import ../../src/results
 import ../../src/search
 import ../../src/steps { ListedStep }
 import ../../src/summaries { ResultSummary }
+import ./defect_parts { DefectLink }
 import ./layout { Field }
-import ./result_parts { StatusBadges }
+import ./result_parts { ResultLink, StatusBadges }
 
 pub view DetailsFields(edit details: Draft<Details>) {
   <div class="field-pair">
@@ -63,6 +65,30 @@ pub view EntryFields(edit entry: Draft<Entry>, listed: List<ListedStep>) {
     chosen={@entry.recipe.inputs.value() else []}
     on.change={@entry.recipe.inputs.set(value)}
   />
+  if @entry.recipe.value() is some(recipe) { <Forecast recipe={recipe}/> }
+}
+
+view Forecast(recipe: Recipe) {
+  live fresh = Server.results.forecast(recipe)
+  live kept = calls.keep_previous(@fresh)
+
+  forecast = @kept.value else return
+
+  if forecast.defects.is_empty() and forecast.suspect_inputs.is_empty() {
+    <p class="alert success forecast" role="status">"No known defect reaches this result."</p>
+  } else {
+    <div class="alert warning forecast" role="status">
+      <div>
+        <strong>"You can record this, but it will be suspect."</strong>
+        for defect in forecast.defects {
+          <p>"{defect.step} has a defect in this version: " <DefectLink shown={defect}/></p>
+        }
+        for input in forecast.suspect_inputs {
+          <p>"This input is suspect: " <ResultLink shown={input}/></p>
+        }
+      </div>
+    </div>
+  }
 }
 
 view InputPicker(chosen: List<ResultNumber>, on.change: List<ResultNumber>) {

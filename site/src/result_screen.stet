@@ -2,6 +2,7 @@
 import locale
 import ../../src/records { ResultNumber }
 import ../../src/results { ResultPage }
+import ./chain { Chains }
 import ./layout { Shell }
 import ./result_parts { ResultLink, ResultRow, StatusBadges }
 
@@ -35,6 +36,12 @@ view ResultScreen(number: ResultNumber) at "/results/{number}" in Shell {
     <div class="alert"><p>"This was replaced by " <ResultLink shown={replacement}/> "."</p></div>
   }
   if not @page.details.description.is_blank() { <p class="prose">{@page.details.description}</p> }
+  if not @page.chains.is_empty() {
+    <section>
+      <h2>"Why it's suspect"</h2>
+      <Chains chains={@page.chains}/>
+    </section>
+  }
   <div class="columns">
     <Facts page={@page}/>
     <Inputs page={@page}/>

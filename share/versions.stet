@@ -52,3 +52,20 @@ pub fn VersionRange.has(self, version: Version) -> Bool {
 pub fn VersionRange.describe(self) -> Text {
   if @fixed_in is some(fix) { "from {@first}, fixed in {fix}" } else { "from {@first}, no fix yet" }
 }
+
+// Returns the first version from `start` on that's in none of these ranges. It's none if a range
+// with no end leaves no such version.
+pub fn first_outside(ranges: [VersionRange], start: Version) -> Version? {
+  claim if result is some(found) {
+    start <= found and every range in ranges { not range.has(found) }
+  }
+
+  // If `start` won't do, the answer can only be where some range ends.
+  var first: Version? = none
+  for candidate in [start] + ranges.filter_map(range => range.fixed_in) {
+    if candidate < start or ranges.any(range => range.has(candidate)) { continue }
+    first = min(candidate, first else candidate)
+  }
+
+  first
+}

@@ -24,3 +24,14 @@ test "a range has its first version, and not the one with the fix" {
   expect tried.map(it => range("2.4", "2.10").has(it)) == [false, true, true, false, false]
   expect tried.map(it => range("2.4", "").has(it)) == [false, true, true, true, true]
 }
+
+test "the first safe version steps over ranges that touch or overlap" {
+  ranges = [
+    range("2.5", "2.6"), range("1", "1.5"), range("2", "2.3"), range("2.2", "2.5"), range("3", ""),
+  ]
+  expect first_outside(ranges, version("1.7")) == version("1.7")
+  expect first_outside(ranges, version("1.2")) == version("1.5")
+  expect first_outside(ranges, version("2.1")) == version("2.6")
+  expect first_outside(ranges, version("3.1")) is none
+  expect first_outside([range("2", "2.3"), range("2.3", "")], version("2.1")) is none
+}

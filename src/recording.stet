@@ -28,7 +28,7 @@ export query replacement_start(user: User, db: State, number: ResultNumber) -> R
   register = access.register(db, user)
   ReplacementStart {
     previous: ResultSummary(register, number),
-    old_inputs: previous.recipe.inputs.map(input => Input(register, input)),
+    old_inputs: previous.recipe.inputs.map(input => Input(register, number, input)),
     details: Details { ..previous.details, location: "" },
     steps: previous.recipe.steps,
     inputs: register.inputs_for_rerun(number),

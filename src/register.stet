@@ -41,17 +41,23 @@ pub fn Register.numbers_where(self, is_wanted: fn(Result) -> Bool) -> List<Resul
 }
 
 // Follows a result's replacements to the last. One that hasn't been replaced is its own newest.
-pub fn Register.newest(self, number: ResultNumber) -> ResultNumber {
+fn Register.newest(self, number: ResultNumber) -> ResultNumber {
   var latest = number
   while @at(latest).fate is :replaced(by) { latest = by }
   latest
 }
 
-// A rerun takes the newest of each input, unless that's the very result that it's to replace.
-pub fn Register.inputs_for_rerun(self, number: ResultNumber) -> List<ResultNumber> {
-  newest = Set.of(@at(number).recipe.inputs.map(input => @newest(input)))
-  newest.keys().filter(input => input != number)
+// A rerun takes the newest replacement of each input, unless that's the very result being rerun.
+pub fn Register.input_for_rerun(self, number: ResultNumber, input: ResultNumber) -> ResultNumber {
+  newest = @newest(input)
+  if newest == number { input } else { newest }
 }
+
+pub fn Register.inputs_for_rerun(self, number: ResultNumber) -> List<ResultNumber> {
+  Set.of(@at(number).recipe.inputs.map(input => @input_for_rerun(number, input))).keys()
+}
+
+pub fn Register.is_mine(self, number: ResultNumber) -> Bool { @at(number).author_id == @viewer_id }
 
 pub fn Register.is_suspect(self, number: ResultNumber) -> Bool { @suspicion.is_suspect(number) }
 

@@ -36,7 +36,7 @@ export query page(user: User, db: State, number: ResultNumber) -> ResultPage {
     details: saved.details,
     steps: saved.recipe.steps.sorted().map(step => register.step_name(step)),
     chains: chains_to(register, number, max_chain_length),
-    inputs: saved.recipe.inputs.map(input => Input(register, input)),
+    inputs: saved.recipe.inputs.map(input => Input(register, number, input)),
     used_by: summarize(register, users[..min(users.size, max_uses_listed)]),
     use_count: users.size,
     replaces: predecessor.map(other => ResultSummary(register, other.number)),
@@ -44,8 +44,8 @@ export query page(user: User, db: State, number: ResultNumber) -> ResultPage {
   }
 }
 
-pub fn Input.new(register: Register, used: ResultNumber) -> Input {
-  newest = register.newest(used)
+pub fn Input.new(register: Register, number: ResultNumber, used: ResultNumber) -> Input {
+  newest = register.input_for_rerun(number, used)
   Input {
     used: ResultSummary(register, used),
     newest: if newest == used { none } else { ResultSummary(register, newest) },

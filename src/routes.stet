@@ -7,6 +7,7 @@ import ./defects
 import ./impact
 import ./people
 import ./recording
+import ./reruns
 import ./reset
 import ./results
 import ./search
@@ -27,6 +28,7 @@ pub fn add(edit router: backend.Router) {
   impact.add_routes(edit router)
   people.add_routes(edit router)
   recording.add_routes(edit router)
+  reruns.add_routes(edit router)
   reset.add_routes(edit router)
   results.add_routes(edit router)
   search.add_routes(edit router)

@@ -64,7 +64,7 @@ fn Facet.values(self, register: Register, saved: Result) -> List<Text> {
   match self {
     :status => [status_of(register, saved.number).name]
     :kind => [saved.details.kind.name]
-    :author => [if saved.author_id == register.viewer_id { "me" } else { "others" }]
+    :author => [if register.is_mine(saved.number) { "me" } else { "others" }]
     :step => saved.recipe.steps.map(step => "{step}")
   }
 }

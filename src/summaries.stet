@@ -37,7 +37,7 @@ pub fn ResultSummary.new(register: Register, number: ResultNumber) -> ResultSumm
     title: saved.details.title,
     kind: saved.details.kind,
     author: register.name_of(saved.author_id),
-    is_mine: saved.author_id == register.viewer_id,
+    is_mine: register.is_mine(number),
     version: saved.recipe.version,
     recorded_at: saved.recorded_at,
     status: status_of(register, number),

@@ -78,7 +78,7 @@ view ReplaceScreen(number: ResultNumber) at "/results/{number}/replace" in Shell
     <drafts.Autosave name="replacement"/>
     <EntryFields entry={edit @draft} listed={@listed}/>
     for input in @start.old_inputs key input.used.number {
-      <SwapNotice input={input} replacing={number}/>
+      <SwapNotice input={input}/>
     }
     <footer>
       <button
@@ -96,14 +96,10 @@ view ReplaceScreen(number: ResultNumber) at "/results/{number}/replace" in Shell
 }
 
 // Points out an input that the form has changed, since a wrong one could clear a bad result.
-view SwapNotice(input: Input, replacing: ResultNumber) {
+view SwapNotice(input: Input) {
   newest = input.newest else return
 
   <p class="alert swap">
-    if newest.number == replacing {
-      "R{input.used.number} is an earlier run of this same result, so it was left out. Add it if your rerun used it."
-    } else {
-      "R{input.used.number} has been replaced, so R{newest.number} was filled in. Change that if your rerun used the old one."
-    }
+    "R{input.used.number} has been replaced, so R{newest.number} was filled in. Change that if your rerun used the old one."
   </p>
 }

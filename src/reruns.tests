@@ -1,5 +1,8 @@
-import server/scenarios { TestClient }
-import ./helpers { collaboration, flat_fielding, post, recipe, record, replacing, stacking, survey }
+import test_tabs { css }
+import server/scenarios { TestClient, becomes_true, kill, start, wait }
+import ./helpers {
+  collaboration, flat_fielding, photometry, post, recipe, record, replacing, stacking, survey,
+}
 import ./main { play }
 import ./records { Recipe, Result, Step, StepNumber }
 import ./tracing { DrawnDefect, DrawnResult, drawn_defects, drawn_ledger }
@@ -40,6 +43,76 @@ test "a long plan goes on where its first page ends" with scenarios {
     expect ann.send(Server.reruns.plan(2)).tally.ready == 32
   })
 }
+
+// ## Through the page
+
+test "a defect appears on her open screen, and she works through her reruns"
+    with scenarios, test_tabs {
+  play(() => {
+    (ann, bo, mo) = survey()
+    expect mo.open_tab("/").is_visible("Nothing to watch yet")
+    tab = ann.open_tab("/")
+    expect tab.is_visible("No known defect reaches your 3 results in use.")
+
+    record(ann, "Figure", recipe("2.2", photometry, [3]))
+    record(ann, "More standards", recipe("2.2", photometry))
+    record(ann, "Yet more", recipe("2.2", photometry))
+    post(mo, "Bad gain", flat_fielding, "2.0", "2.1")
+    expect becomes_true(3s, () => tab.is_visible("Round 1"))
+    expect tab.texts(css(".stats dd")) == ["1", "2", "0", "3"]
+    expect tab.texts(css(".round h3")) == ["R1 Flats", "R2 Stack", "R3 Catalog", "R5 Figure"]
+    expect tab.texts(css("#rerun-1 .advice li"))
+      == ["Use version 2.1.0 or later.", "This is holding up bo."]
+    expect tab.texts(css("#rerun-3 .chain a"))
+      == ["D1 Bad gain", "R1 Flats", "R2 Stack", "R3 Catalog"]
+    expect tab.texts(css("#rerun-3 .advice li"))
+      == ["Wait for the rerun of R2 Stack.", "Use version 2.2.0 or later."]
+    expect not tab.is_visible("Record a replacement for R2")
+
+    wait(1s)
+    tab.click("Record a replacement for R1")
+    tab.type("Software version", "2.1")
+    tab.click("Record replacement")
+    expect tab.texts(css("#round-1 h3")) == ["R2 Stack"]
+    expect tab.texts(css(".stats dd")) == ["0", "2", "0", "4"]
+
+    _ = bo.send(replacing(2, "Stack", recipe("2.1", stacking, [8])))
+    kill()
+    start([])
+    tab.reload()
+    expect tab.texts(css(".round h3")) == ["R3 Catalog", "R5 Figure"]
+    expect tab.texts(css(".round .badge")) == ["Ready", "Waiting"]
+  })
+}
+
+test "a rerun is blocked while there's no fix, and is warned of a later defect"
+    with scenarios, test_tabs {
+  play(() => {
+    (ann, _, mo) = survey()
+    post(mo, "Bad gain", flat_fielding, "2.0", "2.1")
+    post(mo, "Bad mask", flat_fielding, "2.5", "")
+    post(mo, "Bad aperture", photometry, "2.1", "")
+    tab = ann.open_tab("/")
+    expect tab.texts(css(".stats dd")) == ["1", "0", "2", "0"]
+    expect tab.texts(css("#rerun-4 .advice li")) == ["Wait for a fix to D3 Bad aperture."]
+    expect tab.texts(css("#rerun-1 .advice li"))[0]
+      == "Use version 2.1.0 or later, but beware of D2 Bad mask (from 2.5.0, no fix yet)."
+  })
+}
+
+test "where two reruns need each other, the older is told to find another input"
+    with scenarios, test_tabs {
+  play(() => {
+    (ann, bo, mo) = survey()
+    _ = ann.send(replacing(1, "Sky flats", recipe("2.1", flat_fielding, [2])))
+    post(mo, "Bad gain", flat_fielding, "2.0", "2.1")
+    expect outline(ann) == ["1 R2 blocked", "2 R3 waiting", "2 R5 waiting"]
+    expect bo.open_tab("/").texts(css(".obstacle"))
+      == ["No earlier rerun will replace R5 Sky flats, so find a clear input to use instead."]
+  })
+}
+
+// ## Generated registers
 
 // A pick retires a result if it's 0, and otherwise replaces it by a later one, if there is one.
 fn drawn_state(drawn: [(DrawnResult, u8?)], defects: [DrawnDefect]) -> State {

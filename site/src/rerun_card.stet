@@ -1,0 +1,111 @@
+// One rerun in the plan.
+import avatar { Avatar }
+import icons { Icon }
+import locale
+import ../../src/advice { VersionAdvice }
+import ../../src/reruns { Readiness, Rerun }
+import ../../src/summaries { ResultSummary }
+import ./chain { Chains }
+import ./defect_parts { DefectLink }
+import ./result_parts { KindIcon, ResultLink }
+
+const max_inputs_named = 5
+
+pub view RerunCard(rerun: Rerun) {
+  live shown = rerun.summary
+
+  <article class="card rerun" id="rerun-{Int(@shown.number)}">
+    <div class="row">
+      <h3 class="with-icon"><KindIcon kind={@shown.kind}/><ResultLink shown={@shown}/></h3>
+      <ReadinessBadge readiness={rerun.readiness}/>
+      <a
+        class="button small end"
+        class.primary={rerun.readiness is :ready}
+        href="/results/{@shown.number}/replace"
+        aria-label="Record a replacement for R{@shown.number}"
+      >
+        "Record a replacement"
+      </a>
+    </div>
+    <Chains chains={rerun.chains}/>
+    <ul class="advice">
+      if not rerun.waits_for.is_empty() {
+        <li>
+          <Icon name={icons.hourglass}/>
+          <span>"Wait for the rerun of " <Named inputs={rerun.waits_for}/> "."</span>
+        </li>
+      }
+      if not rerun.dead_ends.is_empty() {
+        <li class="obstacle">
+          <Icon name={icons.triangle_alert}/>
+          <span>
+            "No earlier rerun will replace "
+            <Named inputs={rerun.dead_ends}/>
+            ", so find a clear input to use instead."
+          </span>
+        </li>
+      }
+      <VersionLine advice={rerun.version}/>
+      if not rerun.awaited_by.is_empty() {
+        <li>
+          <Icon name={icons.users}/>
+          <span>"This is holding up {locale.list(rerun.awaited_by)}."</span>
+        </li>
+      }
+    </ul>
+  </article>
+}
+
+// Someone else's rerun, which one of the member's own is waiting for.
+pub view ColleagueCard(rerun: Rerun) {
+  live shown = rerun.summary
+
+  <article class="row colleague" id="rerun-{Int(@shown.number)}">
+    <Avatar name={@shown.author}/>
+    <div>
+      <h3><ResultLink shown={@shown}/></h3>
+      <small class="muted">"{@shown.author} has to rerun this first."</small>
+    </div>
+    <span class="end"><ReadinessBadge readiness={rerun.readiness}/></span>
+  </article>
+}
+
+view ReadinessBadge(readiness: Readiness) {
+  match readiness {
+    :ready => <span class="badge primary">"Ready"</span>
+    :waiting => <span class="badge">"Waiting"</span>
+    :blocked => <span class="badge warning">"Blocked"</span>
+  }
+}
+
+view VersionLine(advice: VersionAdvice) {
+  <li class.obstacle={advice.safe is none}>
+    <Icon name={if advice.safe is none { icons.triangle_alert } else { icons.tag }}/>
+    <span>
+      if advice.safe is some(version) {
+        "Use version {version} or later"
+        for i, defect in advice.ahead {
+          if i == 0 { ", but beware of " } else { " and " }
+          <DefectLink shown={defect}/> " ({defect.versions.describe()})"
+        }
+      } else {
+        "Wait for a fix to "
+        for i, defect in advice.ahead {
+          if i > 0 { " and " }
+          <DefectLink shown={defect}/>
+        }
+      }
+      "."
+    </span>
+  </li>
+}
+
+view Named(inputs: List<ResultSummary>) {
+  for i, input in inputs if i < max_inputs_named {
+    if i > 0 {
+      if i == inputs.size - 1 { " and " } else { ", " }
+    }
+    <ResultLink shown={input}/>
+  }
+  if inputs.size > max_inputs_named { " and {inputs.size - max_inputs_named} more" }
+}

@@ -6,7 +6,9 @@
 
 /* The frame */
 
-.shell > header { background: var(--night) }
+.shell > header, .shell > header > nav { background: var(--night) }
+.shell > header > nav > a:is([aria-current], :hover) { background: #8d9bff26 }
+h1 { overflow-wrap: anywhere }
 .me { flex-wrap: nowrap }
 .me > a { display: flex; align-items: center; gap: 0.5rem; flex: 1; min-width: 0; color: inherit; text-decoration: none }
 .me > a > .wide-only { overflow: hidden; text-overflow: ellipsis; white-space: nowrap }
@@ -15,7 +17,7 @@
 
 .tag, .version { font-family: var(--font-mono, ui-monospace, monospace); font-size: 0.9em; font-weight: 400 }
 .tag { color: var(--muted-foreground) }
-.badges, .with-icon { display: inline-flex; align-items: center; gap: 0.375rem }
+.badges, .with-icon { display: inline-flex; align-items: center; gap: 0.375rem; vertical-align: middle }
 .with-icon > svg { flex: none; color: var(--muted-foreground) }
 .byline { display: flex; flex-wrap: wrap; align-items: center; gap: 0.25rem 0.625rem }
 .prose { max-width: 46rem; white-space: pre-line; overflow-wrap: anywhere }
@@ -28,6 +30,7 @@
 dialog.roomy { width: 40rem }
 .long-form { max-width: 46rem }
 .long-form > hgroup { margin-top: 0.5rem; padding-top: 1.25rem; border-top: 1px solid var(--border) }
+form > .alert { max-width: none; margin: 0 }
 .field-pair { display: flex; flex-wrap: wrap; gap: 1rem }
 .field-pair > * { flex: 1 1 10rem }
 .field-pair:has(select) > :first-child { flex-grow: 6 }
@@ -48,15 +51,12 @@ input.version { max-width: 12rem }
   align-content: center;
   gap: 1rem;
   padding: clamp(1.5rem, 6vw, 5rem);
-  background:
-    radial-gradient(circle at 20% 30%, #fff9 1px, transparent 1.6px) 0 0 / 211px 173px,
-    radial-gradient(circle at 70% 80%, #fff5 0.7px, transparent 1.3px) 0 0 / 97px 139px,
-    radial-gradient(circle at 55% 12%, #ffd9a0cc 1.3px, transparent 2px) 0 0 / 337px 389px,
-    linear-gradient(160deg, var(--night) 40%, #262c6b);
+  background: url(/stars.svg), linear-gradient(160deg, var(--night) 40%, #262c6b);
 }
+.night-sky > * { margin: 0 }
 .night-sky > svg { width: 3rem; height: 3rem; color: var(--primary-text) }
 .night-sky > h1 { font-size: clamp(1.75rem, 4vw, 2.75rem); line-height: 1.1 }
-.night-sky > p { max-width: 30rem; font-size: 1.1rem; color: var(--muted-foreground) }
+.night-sky > p { max-width: 30rem; font-size: 1.1rem; color: #c3c8e6 }
 
 .sign-in { width: 100%; max-width: 24rem; margin-inline: auto }
 .signed-out { visibility: hidden }

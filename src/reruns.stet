@@ -7,6 +7,7 @@ import ./chains { Chain, chains_to }
 import ./ordering { Needs, Rounds, rounds_for }
 import ./records { ResultNumber }
 import ./register { Register }
+import ./results { Input }
 import ./state { State }
 import ./summaries { ResultSummary, status_of, summarize }
 
@@ -24,6 +25,7 @@ pub data Rerun {
   version: VersionAdvice,
   waits_for: List<ResultSummary>,
   dead_ends: List<ResultSummary>,
+  replaced_inputs: List<Input>,
   awaited_by: List<Text>,
 }
 
@@ -121,6 +123,11 @@ fn Planner.awaited_by(self, number: ResultNumber) -> List<Text> {
   author_ids.keys().filter(id => id != @register.viewer_id).map(id => @register.name_of(id))
 }
 
+fn Planner.replaced_inputs(self, number: ResultNumber) -> List<Input> {
+  inputs = @register.at(number).recipe.inputs.map(input => Input(@register, number, input))
+  inputs.filter(input => input.newest?.is_suspect == false)
+}
+
 fn Planner.rerun(self, number: ResultNumber) -> Rerun {
   Rerun {
     summary: ResultSummary(@register, number),
@@ -130,6 +137,7 @@ fn Planner.rerun(self, number: ResultNumber) -> Rerun {
     version: VersionAdvice(@register, @register.at(number).recipe),
     waits_for: summarize(@register, @waits_for(number)),
     dead_ends: summarize(@register, @dead_ends(number)),
+    replaced_inputs: @replaced_inputs(number),
     awaited_by: @awaited_by(number),
   }
 }

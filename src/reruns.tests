@@ -5,6 +5,7 @@ import ./helpers {
 }
 import ./main { play }
 import ./records { Recipe, Result, Step, StepNumber }
+import ./sample { busy_season }
 import ./tracing { DrawnDefect, DrawnResult, drawn_defects, drawn_ledger }
 
 // Gives each rerun's round, number and readiness.
@@ -82,6 +83,7 @@ test "a defect appears on her open screen, and she works through her reruns"
     tab.reload()
     expect tab.texts(css(".round h3")) == ["R3 Catalog", "R5 Figure"]
     expect tab.texts(css(".round .badge")) == ["Ready", "Waiting"]
+    expect tab.texts(css("#rerun-3 .advice li"))[0] == "Use R9 Stack in place of R2."
   })
 }
 
@@ -109,6 +111,18 @@ test "where two reruns need each other, the older is told to find another input"
     expect outline(ann) == ["1 R2 blocked", "2 R3 waiting", "2 R5 waiting"]
     expect bo.open_tab("/").texts(css(".obstacle"))
       == ["No earlier rerun will replace R5 Sky flats, so find a clear input to use instead."]
+  })
+}
+
+test "a season's reruns are in order, with a chain for each defect" with scenarios, test_tabs {
+  play(() => {
+    (amara, _, _) = busy_season()
+    expect outline(amara) == [
+      "1 R3 ready", "1 R4 ready", "1 R9 ready", "2 R5 waiting", "2 R10 blocked", "3 R6 waiting",
+      "4 R7 waiting",
+    ]
+    expect amara.open_tab("/").texts(css("#rerun-7 .chain .tag"))
+      == ["D1", "R1", "R3", "R5", "R7", "D2", "R5", "R7"]
   })
 }
 

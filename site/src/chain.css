@@ -1,3 +1,4 @@
+.chains { display: grid; grid-template-columns: minmax(0, 1fr); gap: 0.625rem }
 .chain { display: flex; flex-wrap: wrap; gap: 0.375rem; margin: 0; padding: 0; list-style: none; font-size: 0.9em }
 li { display: flex; align-items: center; gap: 0.375rem; max-width: 100%; margin: 0 }
 li > :global(svg) { flex: none; color: var(--destructive) }

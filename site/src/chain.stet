@@ -6,23 +6,25 @@ import ./defect_parts { DefectLink }
 import ./result_parts { ResultLink }
 
 pub view Chains(chains: List<Chain>) {
-  for chain in chains key chain.defect.number {
-    <ol class="chain" aria-label="Chain from D{chain.defect.number}">
-      <li>
-        <div class="origin">
-          <DefectLink shown={chain.defect}/>
-          <small>"{chain.defect.step}, {chain.defect.versions.describe()}"</small>
-        </div>
-      </li>
-      <ChainLink shown={chain.source}/>
-      if chain.skipped > 0 {
-        <li class="muted skipped">
-          <Icon name={icons.arrow_right}/>"{chain.skipped.with_commas()} more"
+  <div class="chains">
+    for chain in chains key chain.defect.number {
+      <ol class="chain" aria-label="Chain from D{chain.defect.number}">
+        <li>
+          <div class="origin">
+            <DefectLink shown={chain.defect}/>
+            <small>"{chain.defect.step}, {chain.defect.versions.describe()}"</small>
+          </div>
         </li>
-      }
-      for derived in chain.derived { <ChainLink shown={derived}/> }
-    </ol>
-  }
+        <ChainLink shown={chain.source}/>
+        if chain.skipped > 0 {
+          <li class="muted skipped">
+            <Icon name={icons.arrow_right}/>"{chain.skipped.with_commas()} more"
+          </li>
+        }
+        for derived in chain.derived { <ChainLink shown={derived}/> }
+      </ol>
+    }
+  </div>
 }
 
 view ChainLink(shown: ResultSummary) {

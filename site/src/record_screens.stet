@@ -76,10 +76,9 @@ view ReplaceScreen(number: ResultNumber) at "/results/{number}/replace" in Shell
     }
   >
     <drafts.Autosave name="replacement"/>
-    <EntryFields entry={edit @draft} listed={@listed}/>
-    for input in @start.old_inputs key input.used.number {
-      <SwapNotice input={input}/>
-    }
+    <EntryFields entry={edit @draft} listed={@listed}>
+      for input in @start.old_inputs key input.used.number { <SwapNotice input={input}/> }
+    </EntryFields>
     <footer>
       <button
         type="button"

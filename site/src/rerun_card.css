@@ -1,5 +1,6 @@
 .rerun { display: grid; grid-template-columns: minmax(0, 1fr); gap: 0.625rem; padding: 1rem }
-.colleague { flex-wrap: nowrap; padding: 0.625rem 1rem; border: 1px dashed var(--input); border-radius: var(--radius) }
+.rerun > :global(*), h3 { margin: 0 }
+.colleague { flex-wrap: nowrap; gap: 0.75rem; padding: 0.625rem 1rem; border: 1px dashed var(--input); border-radius: var(--radius) }
 h3 { font-size: 1.05em; overflow-wrap: anywhere }
 h3 :global(a) { color: inherit; text-decoration: none }
 h3 :global(a:hover) { text-decoration: underline }

@@ -1,3 +1,5 @@
+.rounds { margin-top: 2.5rem }
+
 /* The rounds hang from a line, like stops on a route. */
 .round { position: relative; display: grid; grid-template-columns: minmax(0, 1fr); gap: 0.75rem; margin-inline-start: 0.3rem; padding: 0 0 1.75rem; padding-inline-start: clamp(0.75rem, 2vw, 1.5rem); border-inline-start: 2px solid var(--border) }
 .round:last-child { padding-bottom: 0 }

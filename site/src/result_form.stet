@@ -33,7 +33,8 @@ pub view DetailsFields(edit details: Draft<Details>) {
   <div><label>"Description" <textarea value={edit @details.description}></textarea></label></div>
 }
 
-pub view EntryFields(edit entry: Draft<Entry>, listed: List<ListedStep>) {
+// The children go under the inputs.
+pub view EntryFields(edit entry: Draft<Entry>, listed: List<ListedStep>, children: view()) {
   <DetailsFields details={edit @entry.details}/>
   <hgroup>
     <h2>"How it was made"</h2>
@@ -65,6 +66,7 @@ pub view EntryFields(edit entry: Draft<Entry>, listed: List<ListedStep>) {
     chosen={@entry.recipe.inputs.value() else []}
     on.change={@entry.recipe.inputs.set(value)}
   />
+  children()
   if @entry.recipe.value() is some(recipe) { <Forecast recipe={recipe}/> }
 }
 

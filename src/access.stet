@@ -3,7 +3,7 @@
 // ask for a User, which a visitor doesn't have.
 import calls
 import server/backend { User }
-import ./records { Result, ResultNumber, Step, StepNumber }
+import ./records { Defect, DefectNumber, Result, ResultNumber, Step, StepNumber }
 import ./register { Register }
 import ./roles { Role }
 import ./state { State }
@@ -18,6 +18,10 @@ pub fn check_maintainer(user: User, task: Str) {
 pub fn register(db: State, member: User) -> Register { Register(db, member.id) }
 
 pub fn steps(db: State, _member: User) -> Map<StepNumber, Step> { db.steps.all().to_map() }
+
+pub fn defect(db: State, _member: User, number: DefectNumber) -> Defect {
+  db.defects.get(number) else fail calls.not_found("There's no defect D{number}.")
+}
 
 pub fn any_result(db: State, _member: User, number: ResultNumber) -> Result {
   db.results.get(number) else fail calls.not_found("There's no result R{number}.")

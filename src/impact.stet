@@ -1,11 +1,12 @@
 // How far each defect has spread, and how much of that has been dealt with.
 import fields
+import extra/data_table { Query, ServerPage }
 import server/backend { User }
 import ./access
-import ./records { ResultNumber }
+import ./records { DefectNumber, Fault, Report, ResultNumber }
 import ./register { Register }
 import ./state { State }
-import ./summaries { DefectSummary }
+import ./summaries { DefectSummary, ResultSummary }
 import ./tracing { Trace }
 
 // Of the results that a fault has `reached`, `direct` used the step themselves, and `remaining` are
@@ -13,17 +14,13 @@ import ./tracing { Trace }
 pub data Impact { reached: Int, direct: Int, remaining: Int, authors: Int }
 
 fn Impact.new(register: Register, reached: Trace) -> Impact {
-  remaining = still_in_use(register, reached)
+  shares = shares_of(register, reached)
   Impact {
     reached: reached.size,
     direct: reached.count((_, link) => link.through is none),
-    remaining: remaining.size,
-    authors: Set.of(remaining.map(number => register.at(number).author_id)).size,
+    remaining: shares.sum(share => share.remaining),
+    authors: shares.size,
   }
-}
-
-fn still_in_use(register: Register, reached: Trace) -> List<ResultNumber> {
-  reached.keys().filter(number => register.at(number).fate is :in_use)
 }
 
 pub data ListedDefect { summary: DefectSummary, impact: Impact }
@@ -36,4 +33,68 @@ export query list(user: User, db: State) -> List<ListedDefect> {
     summary: DefectSummary(register, number),
     impact: Impact(register, register.reached_by(number)),
   })
+}
+
+pub data AuthorsShare { key id: Text, name: Text, remaining: Int }
+
+pub data DefectPage {
+  summary: DefectSummary,
+  report: Report,
+  posted_by: Text,
+  impact: Impact,
+  shares: List<AuthorsShare>,
+}
+
+export query page(user: User, db: State, number: DefectNumber) -> DefectPage {
+  saved = access.defect(db, user, number)
+  register = access.register(db, user)
+  reached = register.reached_by(number)
+  DefectPage {
+    summary: DefectSummary(register, number),
+    report: saved.report,
+    posted_by: register.name_of(saved.posted_by),
+    impact: Impact(register, reached),
+    shares: shares_of(register, reached),
+  }
+}
+
+// Says how many of these results each author still has in use, beginning with who has most.
+pub fn shares_of(register: Register, reached: Trace) -> List<AuthorsShare> {
+  var counts = Map<Text, Int>()
+  for number, _ in reached {
+    saved = register.at(number)
+    if saved.fate is :in_use { counts.get_or_insert(saved.author_id, 0) += 1 }
+  }
+
+  shares = counts.map((id, remaining) => AuthorsShare { id, name: register.name_of(id), remaining })
+  shares.sorted_by(share => -share.remaining)
+}
+
+// `through` is the input that the defect arrives by, or none if this used the step itself.
+pub data Affected { summary: ResultSummary, through: ResultNumber? }
+
+pub Affected is fields.Fields
+
+// The results that a defect reaches, with those that are still in use first.
+export query affected(
+  user: User,
+  db: State,
+  number: DefectNumber,
+  query: Query,
+) -> ServerPage<Affected> {
+  register = access.register(db, user)
+  reached = register.reached_by(number)
+  found = query.page_of(reached.keys().sorted_by(it => register.at(it).fate != :in_use))
+  rows = found.rows.map(it => Affected {
+    summary: ResultSummary(register, it),
+    through: reached.get(it)?.through,
+  })
+
+  ServerPage { rows, total: found.total, query: found.query }
+}
+
+// What a defect would reach, for a maintainer to look at before she posts it.
+export query forecast(user: User, db: State, fault: Fault) -> Impact {
+  register = access.register(db, user)
+  Impact(register, tracing.trace(register.ledger, fault))
 }

@@ -15,8 +15,9 @@ import ./summaries { ResultSummary, status_of, summarize }
 // reruns, and one that's `blocked` needs a fix or another input.
 pub type Readiness = ready | waiting | blocked
 
-// `waits_for` has the suspect inputs that an earlier round replaces, and `dead_ends` has the
-// others. `awaited_by` names the colleagues whose reruns wait for this one.
+// `waits_for` has the suspect inputs that an earlier round replaces, and `dead_ends` has the other
+// suspect ones. `replaced_inputs` already have a clear replacement. `awaited_by` names the
+// colleagues whose reruns wait for this one.
 pub data Rerun {
   summary: ResultSummary,
   round: Int,

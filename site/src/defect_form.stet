@@ -1,8 +1,10 @@
 // The dialogs in which a maintainer writes a defect's report.
+import calls
 import editing { Draft }
 import widgets/dialog
 import ../../src/defects
-import ../../src/records { DefectNumber, Report }
+import ../../src/impact
+import ../../src/records { DefectNumber, Fault, Report }
 import ../../src/steps { ListedStep }
 import ./layout { Field }
 
@@ -47,5 +49,22 @@ view ReportFields(edit report: Draft<Report>, listed: List<ListedStep>) {
       autocomplete="off"
     />
   </div>
+  if @report.fault.value() is some(fault) { <Forecast fault={fault}/> }
   <div><label>"Details" <textarea value={edit @report.description}></textarea></label></div>
+}
+
+view Forecast(fault: Fault) {
+  live fresh = Server.impact.forecast(fault)
+  live kept = calls.keep_previous(@fresh)
+
+  spread = @kept.value else return
+
+  <p class="alert forecast" class.warning={spread.remaining > 0} role="status">
+    if spread.remaining == 0 {
+      "This doesn't reach any result that's in use."
+    } else {
+      "This reaches {spread.remaining.with_noun("result", "results")} in use, "
+      "by {spread.authors.with_noun("person", "people")}."
+    }
+  </p>
 }

@@ -1,6 +1,7 @@
 // Every defect, with how many results it has left to rerun.
 import icons { Icon }
 import locale
+import router
 import extra/data_table { column }
 import ../../src/account
 import ../../src/impact
@@ -58,7 +59,7 @@ view DefectsScreen() at "/defects" in Shell {
   if @is_posting {
     <NewDefectDialog
       listed={@listed_steps}
-      on.post={@is_posting = false}
+      on.post={router.push("/defects/{value}")}
       on.close={@is_posting = false}
     />
   }

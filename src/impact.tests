@@ -1,0 +1,47 @@
+import test_tabs { css }
+import server/scenarios { TestClient }
+import ./helpers { flat_fielding, photometry, post, recipe, record, replacing, survey }
+import ./main { play }
+
+with scenarios, test_tabs
+
+// Returns the maintainer. A defect in the flat-fielding of 2.0 would hit R1 and R5, and reach R2,
+// R3 and R6 through them. R1 has been replaced, and of the others only R2 is Bo's.
+fn half_rerun() -> TestClient {
+  (ann, _, mo) = survey()
+  record(ann, "Sky flats", recipe("2.0.3", flat_fielding))
+  record(ann, "Figure", recipe("2.2", photometry, [3, 5]))
+  _ = ann.send(replacing(1, "Flats", recipe("2.1", flat_fielding)))
+  mo
+}
+
+test "a defect's page counts what it reaches, and says whose reruns are left" {
+  play(() => {
+    mo = half_rerun()
+    post(mo, "Bad gain", flat_fielding, "2.0", "2.1")
+    tab = mo.open_tab("/defects")
+    expect tab.texts(css(".left")) == ["4 of 5"]
+    tab.click("D1 Bad gain")
+    expect tab.texts(css(".stats dd")) == ["2", "3", "1", "4"]
+    expect tab.texts(css("tbody .tag")) == ["R2", "R3", "R5", "R6", "R1"]
+    expect tab.texts(css(".reached"))
+      == ["Through R1", "Through R2", "Made with 2.0.3", "Through R5", "Made with 2.0.0"]
+    expect tab.texts(css("#shares li > div")) == ["ann", "bo"]
+    expect tab.texts(css("#shares strong")) == ["3", "1"]
+    tab.visit("/defects/2")
+    expect tab.is_visible("There's no defect D2.")
+  })
+}
+
+test "a maintainer sees what a defect would reach before she posts it" {
+  play(() => {
+    tab = half_rerun().open_tab("/defects")
+    tab.click("Post a defect")
+    tab.type("Faulty step", "Flat-fielding")
+    tab.type("First version affected", "2.0")
+    tab.type("First version with the fix", "2.1")
+    expect tab.texts(css(".forecast")) == ["This reaches 4 results in use, by 2 people."]
+    tab.type("First version affected", "2.0.4")
+    expect tab.texts(css(".forecast")) == ["This doesn't reach any result that's in use."]
+  })
+}

@@ -1,8 +1,8 @@
 // What maintainers do to defects.
-import calls
+import calls { Edit, Seen }
 import server/backend { Tx, User }
 import ./access
-import ./records { Defect, DefectNumber, Report }
+import ./records { Amendment, Change, Defect, DefectNumber, Reason, Report }
 import ./state { State }
 
 export mutation post(user: User, edit db: State, edit tx: Tx, report: Report) -> DefectNumber {
@@ -11,6 +11,61 @@ export mutation post(user: User, edit db: State, edit tx: Tx, report: Report) ->
   number = DefectNumber(db.defects.size() + 1)
   db.defects.insert(number, Defect { report, posted_by: user.id, posted_at: tx.now })
   number
+}
+
+export mutation revise(
+  user: User,
+  edit db: State,
+  edit tx: Tx,
+  number: DefectNumber,
+  edited: Edit<Report>,
+) -> Report {
+  access.check_maintainer(user, "revise a defect")
+  saved = access.defect(db, user, number)
+  report = edited.over(saved.report)
+  check_step(db, report)
+  if report.fault == saved.report.fault {
+    db.defects.put(number, Defect { ..saved, report })
+  } else {
+    amend(edit db, tx, number, Defect { ..saved, report }, :revised(saved.report.fault))
+  }
+
+  report
+}
+
+// `revision` is how many amendments the maintainer had seen, so a late call can't undo a newer one.
+export mutation withdraw(
+  user: User,
+  edit db: State,
+  edit tx: Tx,
+  number: DefectNumber,
+  revision: Seen<Int>,
+  reason: Reason,
+) {
+  access.check_maintainer(user, "withdraw a defect")
+  saved = access.defect(db, user, number)
+  if saved.is_withdrawn { fail calls.invalid("D{number} has already been withdrawn.") }
+  revision.check_unchanged(saved.amendments.size)
+  amend(edit db, tx, number, Defect { ..saved, is_withdrawn: true }, :withdrawn(reason))
+}
+
+export mutation reinstate(
+  user: User,
+  edit db: State,
+  edit tx: Tx,
+  number: DefectNumber,
+  revision: Seen<Int>,
+) {
+  access.check_maintainer(user, "reinstate a defect")
+  saved = access.defect(db, user, number)
+  if not saved.is_withdrawn { fail calls.invalid("D{number} isn't withdrawn.") }
+  revision.check_unchanged(saved.amendments.size)
+  amend(edit db, tx, number, Defect { ..saved, is_withdrawn: false }, :reinstated)
+}
+
+fn amend(edit db: State, tx: Tx, number: DefectNumber, take amended: Defect, change: Change) {
+  amended.amendments.push(Amendment { change, made_by: tx.user_id, made_at: tx.now })
+  db.defects.put(number, amended)
 }
 
 fn check_step(db: State, report: Report) {

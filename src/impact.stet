@@ -3,7 +3,7 @@ import fields
 import extra/data_table { Query, ServerPage }
 import server/backend { User }
 import ./access
-import ./records { DefectNumber, Fault, Report, ResultNumber }
+import ./records { Change, Defect, DefectNumber, Fault, Report, ResultNumber }
 import ./register { Register }
 import ./state { State }
 import ./summaries { DefectSummary, ResultSummary }
@@ -37,10 +37,13 @@ export query list(user: User, db: State) -> List<ListedDefect> {
 
 pub data AuthorsShare { key id: Text, name: Text, remaining: Int }
 
+pub data Event { what: Text, who: Text, at: Moment }
+
 pub data DefectPage {
   summary: DefectSummary,
   report: Report,
-  posted_by: Text,
+  revision: Int,
+  history: List<Event>,
   impact: Impact,
   shares: List<AuthorsShare>,
 }
@@ -52,9 +55,30 @@ export query page(user: User, db: State, number: DefectNumber) -> DefectPage {
   DefectPage {
     summary: DefectSummary(register, number),
     report: saved.report,
-    posted_by: register.name_of(saved.posted_by),
+    revision: saved.amendments.size,
+    history: history_of(register, saved),
     impact: Impact(register, reached),
     shares: shares_of(register, reached),
+  }
+}
+
+fn history_of(register: Register, saved: Defect) -> List<Event> {
+  posting = Event { what: "Posted", who: register.name_of(saved.posted_by), at: saved.posted_at }
+  later = saved.amendments.map(it => Event {
+    what: describe(register, it.change),
+    who: register.name_of(it.made_by),
+    at: it.made_at,
+  })
+
+  [posting] + later
+}
+
+fn describe(register: Register, change: Change) -> Text {
+  match change {
+    :revised(was) =>
+      "Revised. It had been in {register.step_name(was.step)}, {was.versions.describe()}."
+    :withdrawn(reason) => "Withdrawn: {reason}"
+    :reinstated => "Reinstated"
   }
 }
 

@@ -56,4 +56,18 @@ pub data Fault { step: StepNumber, versions: VersionRange }
 // What a maintainer says about a defect.
 pub data Report { title: Title, description: Remarks, fault: Fault }
 
-pub data Defect { report: Report, posted_by: Text, posted_at: Moment, is_withdrawn: Bool = false }
+pub type Reason = Text
+  where not it.is_blank() and it.char_count() <= 300, "Give a reason, in up to 300 characters."
+
+// A change to which results a defect reaches. These can clear results, so each is on record.
+pub type Change = revised(was: Fault) | withdrawn(reason: Reason) | reinstated
+
+pub data Amendment { change: Change, made_by: Text, made_at: Moment }
+
+pub data Defect {
+  report: Report,
+  posted_by: Text,
+  posted_at: Moment,
+  is_withdrawn: Bool = false,
+  amendments: List<Amendment> = [],
+}

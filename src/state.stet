@@ -61,6 +61,18 @@ pub State is saved_state.Stored {
     )
     proved require kept_defects
 
+    is_on_record = defects.all_changes(before.defects, (_, was, now) => {
+      (some(earlier), some(later)) = (was, now) else return true
+      later.amendments.size > earlier.amendments.size
+        or (later.amendments.size == earlier.amendments.size
+          and later.report.fault == earlier.report.fault
+          and later.is_withdrawn == earlier.is_withdrawn)
+    })
+
+    kept_history =
+      tx.keeps_rule("a change to what a defect reaches adds to its history", is_on_record)
+    proved require kept_history
+
     only_own_results = results.all_old_rows(before.results, saved => saved.author_id == tx.user_id)
       and results.all_new_values(before.results, saved => saved.author_id, id => id == tx.user_id)
     kept_authors =

@@ -96,8 +96,17 @@ test "a result is replaced by a new one, once and for good" {
 }
 
 test "only a maintainer can post or change a defect, and nobody can delete one" {
-  (number, withdrawn) = (DefectNumber(each(1, 2)), Defect { ..sample_defect(), is_withdrawn: true })
-  expect is_allowed("mo", maintainer, db => db.defects.put(number, withdrawn))
-  expect not is_allowed("ann", db => db.defects.put(number, withdrawn))
+  (number, reworded) = (
+    DefectNumber(each(1, 2)),
+    Defect { ..sample_defect(), report: report("Bad weights", stacking, "2.0", "") },
+  )
+  expect is_allowed("mo", maintainer, db => db.defects.put(number, reworded))
+  expect not is_allowed("ann", db => db.defects.put(number, reworded))
   expect not is_allowed("mo", maintainer, db => db.defects.remove(DefectNumber(1)))
+}
+
+test "a change to what a defect reaches adds to its history" {
+  narrowed = Defect { ..sample_defect(), report: report("Bug", stacking, "2.0", "2.1") }
+  unrecorded = each(narrowed, Defect { ..sample_defect(), is_withdrawn: true })
+  expect not is_allowed("mo", maintainer, db => db.defects.put(DefectNumber(1), unrecorded))
 }

@@ -23,6 +23,28 @@ pub view NewDefectDialog(listed: List<ListedStep>, on.post: DefectNumber, on.clo
   </dialog.AlertDialog>
 }
 
+pub view ReviseDialog(number: DefectNumber, report: Report, listed: List<ListedStep>, on.close) {
+  var draft = Draft.of(report)
+
+  <dialog.AlertDialog aria-label="Revise D{number}" class="roomy" on.close={on.close()}>
+    <form
+      edits={edit @draft}
+      key={number}
+      on.submit={
+        await Server.defects.revise(number, form)
+        await on.close()
+      }
+    >
+      <h2>"Revise D{number}"</h2>
+      <ReportFields report={edit @draft} listed={listed}/>
+      <footer>
+        <button type="button" on.click={on.close()}>"Cancel"</button>
+        <button class="primary">"Save"</button>
+      </footer>
+    </form>
+  </dialog.AlertDialog>
+}
+
 view ReportFields(edit report: Draft<Report>, listed: List<ListedStep>) {
   <Field label="What goes wrong" value={edit @report.title} required autocomplete="off"/>
   <div>

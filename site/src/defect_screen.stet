@@ -1,8 +1,12 @@
 // One defect: what it reaches, and who still has results to rerun.
 import avatar { Avatar }
+import locale
 import extra/data_table { Query, ServerPage, column }
-import ../../src/impact { Affected, AuthorsShare, Impact }
+import ../../src/account
+import ../../src/impact { Affected, AuthorsShare, Event, Impact }
 import ../../src/records { DefectNumber }
+import ../../src/steps
+import ./defect_actions { DefectActions }
 import ./defect_parts { FixBadge }
 import ./layout { Shell }
 import ./result_parts { ResultLink, StatusBadges }
@@ -14,6 +18,8 @@ view DefectScreen(
 ) at "/defects/{number}" in Shell {
   live defect = await Server.impact.page(number)
   live affected = await Server.impact.affected(number, Query { page: @page, page_size: @page_size })
+  live me = await Server.account.me()
+  live listed_steps = await Server.steps.list()
   live shown = @defect.summary
 
   <title>"D{number} {@shown.title}"</title>
@@ -24,18 +30,24 @@ view DefectScreen(
         <FixBadge shown={@shown}/>"In {@shown.step}, from version {@shown.versions.first}"
       </p>
     </hgroup>
+    if @me.is_maintainer { <DefectActions defect={@defect} listed={@listed_steps}/> }
   </header>
   if not @defect.report.description.is_blank() { <p class="prose">{@defect.report.description}</p> }
-  <Figures spread={@defect.impact}/>
-  <div class="columns">
-    <section class="wide">
+  if @shown.is_withdrawn {
+    <p class="alert">"This has been withdrawn, so it doesn't make any result suspect."</p>
+  } else {
+    <Figures spread={@defect.impact}/>
+    <section>
       <h2>"Results that it reaches"</h2>
       <AffectedTable
         found={@affected}
         on.query={(@page, @page_size) = (value.page, value.page_size)}
       />
     </section>
+  }
+  <div class="columns">
     <Shares shares={@defect.shares}/>
+    <History events={@defect.history}/>
   </div>
 }
 
@@ -101,6 +113,21 @@ view Shares(shares: List<AuthorsShare>) {
           <Avatar name={share.name}/>
           <div>{share.name}</div>
           <strong>{share.remaining.with_commas()}</strong>
+        </li>
+      }
+    </ul>
+  </section>
+}
+
+view History(events: List<Event>) {
+  <section id="history">
+    <h2>"History"</h2>
+    <ul class="list">
+      for i, past in events key i {
+        <li>
+          <div>
+            <span>{past.what}</span><small>"{past.who} · {locale.date_time(past.at)}"</small>
+          </div>
         </li>
       }
     </ul>

@@ -1,11 +1,11 @@
 // What an astronomer does to her own results.
-import calls
+import calls { Edit, Seen }
 import server/backend { Tx, User }
 import ./access
 import ./records { Details, Recipe, Result, ResultNumber, StepsUsed }
 import ./results { Input }
 import ./state { State }
-import ./summaries { ResultSummary }
+import ./summaries { ResultSummary, Status, status_of }
 
 pub data Entry { details: Details, recipe: Recipe }
 
@@ -48,6 +48,31 @@ export mutation replace(
   replacement = add_result(edit db, tx, entry)
   db.results.put(number, Result { ..previous, fate: :replaced(replacement) })
   replacement
+}
+
+export mutation edit_details(
+  user: User,
+  edit db: State,
+  number: ResultNumber,
+  edited: Edit<Details>,
+) -> Details {
+  saved = access.own_result(db, user, number, "edit")
+  details = edited.over(saved.details)
+  db.results.put(number, Result { ..saved, details })
+  details
+}
+
+export mutation set_retired(
+  user: User,
+  edit db: State,
+  number: ResultNumber,
+  status: Seen<Status>,
+  is_retired: Bool,
+) {
+  saved = access.own_result(db, user, number, if is_retired { "retire" } else { "restore" })
+  check_not_replaced(saved)
+  status.check_unchanged(status_of(access.register(db, user), number))
+  db.results.put(number, Result { ..saved, fate: if is_retired { :retired } else { :in_use } })
 }
 
 fn check_not_replaced(saved: Result) {

@@ -2,9 +2,10 @@ import tasks
 import test_tabs { BrowserTab, css }
 import server/scenarios { anonymous, kill, start, wait }
 import ./account { signed_in }
-import ./helpers { collaboration, flat_fielding, recipe, replacing, stacking }
+import ./helpers { collaboration, flat_fielding, recipe, replacing, stacking, survey, titled }
 import ./main { play }
 import ./records { StepNumber }
+import ./reruns { outline }
 
 with scenarios
 
@@ -66,6 +67,23 @@ test "a replacement is saved once, even if the server crashes or its disk fails"
     kill()
     start([])
     expect ann.send(rerun) fails e and e.message == "R1 has already been replaced, by R2."
+  })
+}
+
+test "only its author can edit or retire a result, and a replacement can't be undone" {
+  play(() => {
+    (ann, bo, mo) = survey()
+    (flats, renaming) = (ResultNumber(1), Edit.of(titled("Flats"), titled("Mine")))
+    for other in [bo, mo] {
+      expect other.send(Server.recording.edit_details(flats, renaming)) fails e
+        and e.message == "Only its author can edit R1."
+      expect other.send(Server.recording.set_retired(flats, Seen.of(Status.clear), true)) fails e
+        and e.message == "Only its author can retire R1."
+    }
+
+    _ = ann.send(replacing(1, "Flats", recipe("2.1", flat_fielding)))
+    expect ann.send(Server.recording.set_retired(flats, Seen.of(Status.replaced), false)) fails e
+      and e.message == "R1 has already been replaced, by R5."
   })
 }
 
@@ -138,5 +156,28 @@ test "a colleague isn't offered a replacement, and a form that's out of date is 
     wait(2s)
     tab.click("Record replacement")
     expect tab.is_visible("R1 has already been replaced, by R2.")
+  })
+}
+
+test "an author edits and retires a result, which clears nothing" with test_tabs {
+  play(() => {
+    (ann, bo, mo) = survey()
+    helpers.post(mo, "Bad gain", flat_fielding, "2.0", "2.1")
+    tab = ann.open_tab("/results/1")
+    tab.click("More")
+    tab.click("Edit details")
+    tab.type("Title", "Dome flats")
+    tab.click("Save")
+    expect tab.texts(css("h1")) == ["R1 Dome flats"]
+
+    tab.click("More")
+    tab.click("Retire")
+    tab.click("Retire it")
+    expect tab.texts(css(".byline .badge")) == ["Suspect", "Retired"]
+    expect outline(bo) == ["1 R2 blocked"]
+
+    tab.click("More")
+    tab.click("Put back in use")
+    expect outline(bo) == ["1 R1 ready", "2 R2 waiting"]
   })
 }

@@ -4,6 +4,7 @@ import ../../src/records { ResultNumber }
 import ../../src/results { ResultPage }
 import ./chain { Chains }
 import ./layout { Shell }
+import ./result_actions { AuthorActions }
 import ./result_parts { ResultLink, ResultRow, StatusBadges }
 
 view ResultScreen(number: ResultNumber) at "/results/{number}" in Shell {
@@ -21,15 +22,7 @@ view ResultScreen(number: ResultNumber) at "/results/{number}" in Shell {
     </hgroup>
     <div class="row">
       <a class="button" href="/record?input={number}">"Build on this"</a>
-      if @shown.is_mine and @shown.status is not :replaced {
-        <a
-          class="button"
-          class.primary={@shown.status is :suspect}
-          href="/results/{number}/replace"
-        >
-          "Record a replacement"
-        </a>
-      }
+      if @shown.is_mine { <AuthorActions shown={@shown} details={@page.details}/> }
     </div>
   </header>
   if @page.replaced_by is some(replacement) {

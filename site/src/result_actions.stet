@@ -1,0 +1,73 @@
+// The author's buttons on a result's page.
+import calls
+import editing { Draft }
+import icons { Icon }
+import widgets/dialog
+import widgets/menus
+import ../../src/recording
+import ../../src/records { Details, ResultNumber }
+import ../../src/summaries { ResultSummary }
+import ./result_form { DetailsFields }
+
+pub view AuthorActions(shown: ResultSummary, details: Details) {
+  live decision = calls.deciding_on(shown.status)
+  var is_editing = false
+
+  action retire() {
+    skip if running
+
+    detail = "It leaves your reruns, but stays in the register. If it's suspect, so is everything that was built on it."
+    if await dialog.confirm("Retire R{shown.number}?", detail: detail, accept: "Retire it") {
+      await Server.recording.set_retired(shown.number, @decision.seen, true)
+    }
+  }
+
+  if shown.status is not :replaced {
+    <a
+      class="button"
+      class.primary={shown.status is :suspect}
+      href="/results/{shown.number}/replace"
+    >
+      "Record a replacement"
+    </a>
+  }
+  <menus.Menu aria-label="More" class="ghost icon">
+    view label() { <Icon name={icons.ellipsis}/> }
+    <menus.MenuItem on.click={@is_editing = true}>"Edit details"</menus.MenuItem>
+    match shown.status {
+      :suspect | :clear => <menus.MenuItem on.click={retire()}>"Retire"</menus.MenuItem>
+      :retired => <menus.MenuItem
+        on.click={await Server.recording.set_retired(shown.number, @decision.seen, false)}
+      >
+        "Put back in use"
+      </menus.MenuItem>
+      :replaced => {}
+    }
+  </menus.Menu>
+  if @is_editing {
+    <DetailsDialog number={shown.number} details={details} on.close={@is_editing = false}/>
+  }
+}
+
+view DetailsDialog(number: ResultNumber, details: Details, on.close) {
+  var draft = Draft.of(details)
+
+  <dialog.Dialog aria-label="Edit R{number}" class="roomy" on.close={on.close()}>
+    <form
+      edits={edit @draft}
+      key={number}
+      on.submit={
+        await Server.recording.edit_details(number, form)
+        await on.close()
+      }
+    >
+      <h2>"Edit R{number}"</h2>
+      <DetailsFields details={edit @draft}/>
+      <p class="muted">"To correct its version, steps or inputs, record a replacement."</p>
+      <footer>
+        <button type="button" on.click={on.close()}>"Cancel"</button>
+        <button class="primary">"Save"</button>
+      </footer>
+    </form>
+  </dialog.Dialog>
+}

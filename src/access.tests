@@ -17,6 +17,7 @@ test "each route keeps users apart" with scenarios {
     :shared("/_calls/account/join"),
     :shared("/_calls/reset/*"),
     :shared("/_calls/steps/list"),
+    :shared("/_calls/lineage/around"),
     :shared("/_calls/reruns/plan"),
     :shared("/_calls/impact/*"),
     :shared("/_calls/results/*"),

@@ -5,6 +5,7 @@ import ./account
 import ./account_mail
 import ./defects
 import ./impact
+import ./lineage
 import ./people
 import ./recording
 import ./reruns
@@ -26,6 +27,7 @@ pub fn add(edit router: backend.Router) {
   account.add_routes(edit router)
   defects.add_routes(edit router)
   impact.add_routes(edit router)
+  lineage.add_routes(edit router)
   people.add_routes(edit router)
   recording.add_routes(edit router)
   reruns.add_routes(edit router)

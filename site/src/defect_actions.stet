@@ -1,5 +1,5 @@
 // A maintainer's buttons on a defect's page.
-import calls { Seen }
+import calls
 import widgets/dialog
 import ../../src/defects
 import ../../src/impact { DefectPage }
@@ -32,7 +32,7 @@ pub view DefectActions(defect: DefectPage, listed: List<ListedStep>) {
       <form
         on.submit={
           await Server.defects.withdraw(@number, @decision.seen, form)
-          @open = none
+          if @open == :withdrawing { @open = none }
         }
       >
         <h2>"Withdraw D{@number}?"</h2>

@@ -1,14 +1,17 @@
 // One result: how it was made, and what has been built on it.
 import locale
+import ../../src/lineage
 import ../../src/records { ResultNumber }
 import ../../src/results { ResultPage }
 import ./chain { Chains }
 import ./layout { Shell }
+import ./lineage_drawing { LineageDrawing }
 import ./result_actions { AuthorActions }
 import ./result_parts { ResultLink, ResultRow, StatusBadges }
 
 view ResultScreen(number: ResultNumber) at "/results/{number}" in Shell {
   live page = await Server.results.page(number)
+  live family = await Server.lineage.around(number)
   live shown = @page.summary
 
   <title>"R{number} {@shown.title}"</title>
@@ -33,6 +36,12 @@ view ResultScreen(number: ResultNumber) at "/results/{number}" in Shell {
     <section>
       <h2>"Why it's suspect"</h2>
       <Chains chains={@page.chains}/>
+    </section>
+  }
+  if @family.relatives.size > 1 {
+    <section>
+      <h2>"Lineage"</h2>
+      <LineageDrawing lineage={@family} focus={number}/>
     </section>
   }
   <div class="columns">

@@ -2,14 +2,17 @@
 import calls { Edit, Seen }
 import server/backend { Tx, User }
 import ./access
+import ./alerts
 import ./records { Amendment, Change, Defect, DefectNumber, Reason, Report }
 import ./state { State }
+import ./tracing { Trace }
 
 export mutation post(user: User, edit db: State, edit tx: Tx, report: Report) -> DefectNumber {
   access.check_maintainer(user, "post a defect")
   check_step(db, report)
   number = DefectNumber(db.defects.size() + 1)
   db.defects.insert(number, Defect { report, posted_by: user.id, posted_at: tx.now })
+  alerts.queue(edit tx, access.register(db, user), number, Trace())
   number
 }
 
@@ -27,7 +30,7 @@ export mutation revise(
   if report.fault == saved.report.fault {
     db.defects.put(number, Defect { ..saved, report })
   } else {
-    amend(edit db, tx, number, Defect { ..saved, report }, :revised(saved.report.fault))
+    amend(edit db, edit tx, user, number, Defect { ..saved, report }, :revised(saved.report.fault))
   }
 
   report
@@ -46,7 +49,7 @@ export mutation withdraw(
   saved = access.defect(db, user, number)
   if saved.is_withdrawn { fail calls.invalid("D{number} has already been withdrawn.") }
   revision.check_unchanged(saved.amendments.size)
-  amend(edit db, tx, number, Defect { ..saved, is_withdrawn: true }, :withdrawn(reason))
+  amend(edit db, edit tx, user, number, Defect { ..saved, is_withdrawn: true }, :withdrawn(reason))
 }
 
 export mutation reinstate(
@@ -60,12 +63,21 @@ export mutation reinstate(
   saved = access.defect(db, user, number)
   if not saved.is_withdrawn { fail calls.invalid("D{number} isn't withdrawn.") }
   revision.check_unchanged(saved.amendments.size)
-  amend(edit db, tx, number, Defect { ..saved, is_withdrawn: false }, :reinstated)
+  amend(edit db, edit tx, user, number, Defect { ..saved, is_withdrawn: false }, :reinstated)
 }
 
-fn amend(edit db: State, tx: Tx, number: DefectNumber, take amended: Defect, change: Change) {
-  amended.amendments.push(Amendment { change, made_by: tx.user_id, made_at: tx.now })
+fn amend(
+  edit db: State,
+  edit tx: Tx,
+  user: User,
+  number: DefectNumber,
+  take amended: Defect,
+  change: Change,
+) {
+  reached_before = access.register(db, user).reached_by(number)
+  amended.amendments.push(Amendment { change, made_by: user.id, made_at: tx.now })
   db.defects.put(number, amended)
+  alerts.queue(edit tx, access.register(db, user), number, reached_before)
 }
 
 fn check_step(db: State, report: Report) {

@@ -3,7 +3,8 @@
 // ask for a User, which a visitor doesn't have.
 import calls
 import server/backend { User }
-import ./records { Defect, DefectNumber, Result, ResultNumber, Step, StepNumber }
+import server/private_rows { Private }
+import ./records { Defect, DefectNumber, Remarks, Result, ResultNumber, Step, StepNumber }
 import ./register { Register }
 import ./roles { Role }
 import ./state { State }
@@ -39,4 +40,17 @@ pub fn own_result(db: State, user: User, number: ResultNumber, verb: Str) -> Res
   }
 
   saved
+}
+
+// Returns "" if she has no note on this result.
+pub fn own_note(db: State, user: User, number: ResultNumber) -> Remarks {
+  _ = any_result(db, user, number)
+  stored = db.notes.get((user.id, number)) else return ""
+  open_note(user, stored) else panic("a note is kept under its owner's id")
+}
+
+pub fn open_note(user: User, stored: Private<Remarks>) -> Remarks? {
+  claim if result is not none { stored.owner == user.id }
+
+  stored.read(private_rows.read_as(user.id))
 }

@@ -1,13 +1,16 @@
+import calls { Edit, Seen }
 import server/access_test { Customer }
-import server/scenarios { anonymous }
+import server/scenarios { TestClient, anonymous }
 import server/two_worlds
 import ./account { joined, signed_in }
-import ./helpers { collaboration, entry, post, recipe, record, replacing, stacking }
+import ./helpers { collaboration, entry, post, recipe, record, replacing, report, stacking }
 import ./main { play }
 import ./people { invited }
-import ./records { Recipe }
+import ./records { DefectNumber, Recipe, ResultNumber }
 import ./steps { Wording }
 import ./recording
+import ./notes
+import ./defects
 
 // This fails if a member can see or change what's another's, or use what's only for maintainers.
 // It finds each export by itself, so whatever is meant to be shared has to be listed here.
@@ -26,6 +29,8 @@ test "each route keeps users apart" with scenarios {
     // A replacement may use any listed step, and anyone's result as an input.
     :shared_input("POST /_calls/recording/replace", "steps"),
     :shared_input("POST /_calls/recording/replace", "inputs"),
+    // A note may be about anyone's result.
+    :shared_input("/_calls/notes/*", "number"),
   ])
 }
 
@@ -36,14 +41,40 @@ test "only maintainers can tell what a member's email address is" with scenarios
   two_worlds.run(play, worlds => {
     (_, bo, mo) = collaboration()
     record(bo, "Stack", recipe("2.0", stacking))
+    post(mo, "Bad weights", stacking, "2.0", "")
     _ = worlds.secretly_either(
       owner: mo,
       outsiders: [bo, anonymous()],
       () => mo.post_call(Server.people.invite("Cy", "cy@example.com", :astronomer)),
       () => mo.post_call(Server.people.invite("Cy", "cj@example.com", :astronomer)),
     )
-    _ = bo.send(replacing(1, "Stack", recipe("2.1", stacking)))
+    send_awkward_writes(bo)
   })
+}
+
+test "not even an admin can tell that a member has a note" with scenarios {
+  set_time_limit(5m)
+  two_worlds.run(play, worlds => {
+    ((ann, _, _), admin) = (collaboration(), signed_in("admin"))
+    record(admin, "Stack", recipe("2.0", stacking))
+    post(admin, "Bad weights", stacking, "2.0", "")
+    noting = Server.notes.save(ResultNumber(1), Edit.of("", "Doubtful"))
+    _ = worlds.secretly(owner: ann, outsiders: [admin], () => ann.post_call(noting))
+    send_awkward_writes(admin)
+  })
+}
+
+// two_worlds can't make up arguments that fit these.
+fn send_awkward_writes(outsider: TestClient) {
+  _ = outsider.post_call(replacing(1, "Stack", recipe("2.1", stacking)))
+  fixing = Edit.of(
+    report("Bad weights", stacking, "2.0", ""),
+    report("Bad weights", stacking, "2.0", "2.1"),
+  )
+  _ = outsider.post_call(Server.defects.revise(DefectNumber(1), fixing))
+  _ = outsider.post_call(Server.defects.withdraw(DefectNumber(1), Seen.of(1), "A false alarm"))
+  _ = outsider.post_call(Server.defects.reinstate(DefectNumber(1), Seen.of(2)))
+  _ = outsider.post_call(Server.notes.save(ResultNumber(1), Edit.of("", "Mine")))
 }
 
 // List what a lower role may use after `except`, so that a route that's added later is refused too.

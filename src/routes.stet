@@ -7,6 +7,7 @@ import ./alerts
 import ./defects
 import ./impact
 import ./lineage
+import ./notes
 import ./people
 import ./recording
 import ./reruns
@@ -29,6 +30,7 @@ pub fn add(edit router: backend.Router) {
   defects.add_routes(edit router)
   impact.add_routes(edit router)
   lineage.add_routes(edit router)
+  notes.add_routes(edit router)
   people.add_routes(edit router)
   recording.add_routes(edit router)
   reruns.add_routes(edit router)

@@ -1,21 +1,25 @@
 // What the server saves, and the rules that it follows. Rows are held in memory, and each change is
 // synced to a log on disk before the reply is sent.
 import server/members
+import server/private_rows { Private }
 import server/saved_state
 import server/store
-import ./records { Defect, DefectNumber, Result, ResultNumber, Step, StepNumber }
+import ./records { Defect, DefectNumber, Remarks, Result, ResultNumber, Step, StepNumber }
 import ./roles { Role }
 
 // A form shows the message that follows each `where`.
 pub type UserName = Text
   where not it.is_blank() and it.char_count() <= 100, "Enter a name of up to 100 characters."
 
+// Every member may see all of these rows, apart from the notes.
 pub type State {
   // By user id. Show these to others, and not email addresses.
   pub names: store.Table<Text, UserName> = store.Table(),
   pub steps: store.Table<StepNumber, Step> = store.Table(),
   pub results: store.Table<ResultNumber, Result> = store.Table(),
   pub defects: store.Table<DefectNumber, Defect> = store.Table(),
+  // By the id of the member who wrote it, and the result.
+  pub notes: store.Table<(Text, ResultNumber), Private<Remarks>> = store.Table(),
 }
 
 pub State is store.Tables
@@ -41,7 +45,7 @@ pub State is saved_state.Stored {
   // This runs after every change, whichever mutation, job or sign-up made it. If a rule is broken,
   // nothing is saved, and `stet prove` shows that none ever is.
   fn rules(before: State, after: State, edit tx: saved_state.Tx) {
-    State { names, steps, results, defects } = after
+    State { names, steps, results, defects, notes } = after
     is_maintainer = tx.role >= Role.maintainer.rank()
 
     only_own_name = names.all_changes(before.names, (member_id, _, _) => member_id == tx.user_id)
@@ -117,5 +121,12 @@ pub State is saved_state.Stored {
     kept_replacements =
       tx.keeps_rule("a result is replaced by a new one, once and for good", replacements_are_final)
     proved require kept_replacements
+
+    only_own_notes = notes.all_changes(
+      before.notes,
+      (key, _, note) => key.0 == tx.user_id and (note is none or note?.owner == tx.user_id),
+    )
+    kept_notes = tx.keeps_rule("only its owner can write or remove a note", only_own_notes)
+    proved require kept_notes
   }
 }

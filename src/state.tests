@@ -12,6 +12,7 @@ fn sample_state() -> State {
   put_result(edit sample, 1, "ann", fate: :replaced(ResultNumber(2)))
   for number in 2..=3 { put_result(edit sample, number, "ann") }
   sample.defects.insert(DefectNumber(1), sample_defect())
+  sample.notes.insert(("ann", ResultNumber(1)), Private("ann", "Job 7"))
   sample
 }
 
@@ -109,4 +110,16 @@ test "a change to what a defect reaches adds to its history" {
   narrowed = Defect { ..sample_defect(), report: report("Bug", stacking, "2.0", "2.1") }
   unrecorded = each(narrowed, Defect { ..sample_defect(), is_withdrawn: true })
   expect not is_allowed("mo", maintainer, db => db.defects.put(DefectNumber(1), unrecorded))
+}
+
+test "only its owner can write or remove a note" {
+  anns = ("ann", ResultNumber(1))
+  expect is_allowed("ann", db => db.notes.put(anns, Private("ann", "Mine")))
+  expect not is_allowed("ann", db => db.notes.put(anns, Private("bo", "Shared")))
+  expect not is_allowed(
+    "mo",
+    maintainer,
+    db => db.notes.put(anns, Private(each("ann", "mo"), "Forged")),
+  )
+  expect not is_allowed("mo", maintainer, db => db.notes.remove(anns))
 }

@@ -1,17 +1,20 @@
 // One result: how it was made, and what has been built on it.
 import locale
 import ../../src/lineage
+import ../../src/notes
 import ../../src/records { ResultNumber }
 import ../../src/results { ResultPage }
 import ./chain { Chains }
 import ./layout { Shell }
 import ./lineage_drawing { LineageDrawing }
+import ./private_note { PrivateNote }
 import ./result_actions { AuthorActions }
 import ./result_parts { ResultLink, ResultRow, StatusBadges }
 
 view ResultScreen(number: ResultNumber) at "/results/{number}" in Shell {
   live page = await Server.results.page(number)
   live family = await Server.lineage.around(number)
+  live note = await Server.notes.mine(number)
   live shown = @page.summary
 
   <title>"R{number} {@shown.title}"</title>
@@ -49,6 +52,7 @@ view ResultScreen(number: ResultNumber) at "/results/{number}" in Shell {
     <Inputs page={@page}/>
     <Uses page={@page}/>
   </div>
+  <PrivateNote number={number} saved={@note}/>
 }
 
 view Facts(page: ResultPage) {

@@ -20,6 +20,8 @@ pub fn register(db: State, member: User) -> Register { Register(db, member.id) }
 
 pub fn steps(db: State, _member: User) -> Map<StepNumber, Step> { db.steps.all().to_map() }
 
+pub fn count_results_using(db: State, _member: User, step: StepNumber) -> Int { db.results.count_by(it => it.step, step) }
+
 pub fn defect(db: State, _member: User, number: DefectNumber) -> Defect {
   db.defects.get(number) else fail calls.not_found("There's no defect D{number}.")
 }

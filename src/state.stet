@@ -11,12 +11,20 @@ import ./roles { Role }
 pub type UserName = Text
   where not it.is_blank() and it.char_count() <= 100, "Enter a name of up to 100 characters."
 
+pub data ResultIndexes { step: store.Index<StepNumber> }
+
+pub ResultIndexes is store.Indexes<ResultNumber, Result> {
+  fn add_keys(edit self, _number: ResultNumber, saved: Result) {
+    for used in saved.recipe.steps { @step.add(used) }
+  }
+}
+
 // Every member may see all of these rows, apart from the notes.
 pub type State {
   // By user id. Show these to others, and not email addresses.
   pub names: store.Table<Text, UserName> = store.Table(),
   pub steps: store.Table<StepNumber, Step> = store.Table(),
-  pub results: store.Table<ResultNumber, Result> = store.Table(),
+  pub results: store.Table<ResultNumber, Result, store.InMemory, ResultIndexes> = store.Table(),
   pub defects: store.Table<DefectNumber, Defect> = store.Table(),
   // By the id of the member who wrote it, and the result.
   pub notes: store.Table<(Text, ResultNumber), Private<Remarks>> = store.Table(),

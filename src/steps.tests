@@ -1,6 +1,7 @@
 import test_tabs { css }
 import server/scenarios
 import ./account { joined, signed_in }
+import ./helpers { photometry, survey }
 import ./main { play }
 
 test "a maintainer lists a step, but not twice" with scenarios, test_tabs {
@@ -25,5 +26,24 @@ test "an astronomer can't add a step" with scenarios, test_tabs {
     expect not ann.open_tab("/steps").is_visible("Add a step")
     expect ann.send(Server.steps.add(Wording { name: "Stacking", purpose: "" })) fails e
       and e.message == "Only a maintainer can add a step."
+  })
+}
+
+test "a maintainer renames a step, and its results follow" with scenarios, test_tabs {
+  play(() => {
+    (ann, _, mo) = survey()
+    was = Wording { name: "Photometry", purpose: "" }
+    clashing = Server.steps.reword(photometry, Edit.of(was, Wording { ..was, name: "stacking" }))
+    expect ann.send(clashing) fails e and e.message == "Only a maintainer can edit a step."
+    expect mo.send(clashing) fails e and e.message == "There's already a step with that name."
+
+    tab = mo.open_tab("/steps")
+    tab.click("Edit Photometry")
+    tab.type("Name", "PSF photometry")
+    tab.click("Save")
+    expect tab.texts(css("tbody strong")) == ["Flat-fielding", "Stacking", "PSF photometry"]
+    expect tab.texts(css("tbody a")) == ["1 result", "1 result", "2 results"]
+    tab.click("2 results")
+    expect tab.texts(css("tbody a")) == ["R4 Standards", "R3 Catalog"]
   })
 }

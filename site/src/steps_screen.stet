@@ -1,9 +1,11 @@
 // The processing steps, which maintainers list.
+import editing { Draft }
 import icons { Icon }
 import extra/data_table
 import widgets/dialog
 import ../../src/account
-import ../../src/steps
+import ../../src/records { StepNumber }
+import ../../src/steps { ListedStep }
 import ./layout { Field, Shell }
 
 view StepsScreen() at "/steps" in Shell {
@@ -12,9 +14,12 @@ view StepsScreen() at "/steps" in Shell {
   live columns = [
     data_table.column("wording.name", "Step"),
     data_table.column("wording.purpose", "What it does", sortable: false, cell_class: "wrap"),
+    data_table.column("result_count", "Used by"),
+    data_table.actions_column("Edit"),
   ]
   live table = data_table.table(@listed, step => "{step.number}", @columns, is_paged: false)
   var is_adding = false
+  var editing_number: StepNumber? = none
 
   <title>"Processing steps"</title>
   <header>
@@ -32,11 +37,16 @@ view StepsScreen() at "/steps" in Shell {
     view cell(step, field) {
       match field {
         "wording.name" => <strong>{step.wording.name}</strong>
+        "result_count" => <a href="/results?filter=step:{step.number}">{step.result_count.with_noun("result", "results")}</a>
+        "actions" => if @me.is_maintainer {
+          <button class="ghost icon small" aria-label="Edit {step.wording.name}" on.click={@editing_number = step.number}><Icon name={icons.pencil}/></button>
+        }
         else => "{@table.cell_text(step, field)}"
       }
     }
   </data_table.Table>
   if @is_adding { <NewStepDialog on.close={@is_adding = false}/> }
+  for step in @listed if @editing_number == step.number { <EditStepDialog step={step} on.close={@editing_number = none}/> }
 }
 
 view NewStepDialog(on.close) {
@@ -53,6 +63,29 @@ view NewStepDialog(on.close) {
       <footer>
         <button type="button" on.click={on.close()}>"Cancel"</button>
         <button class="primary">"Add"</button>
+      </footer>
+    </form>
+  </dialog.Dialog>
+}
+
+view EditStepDialog(step: ListedStep, on.close) {
+  var draft = Draft.of(step.wording)
+
+  <dialog.Dialog aria-label="Edit step" on.close={on.close()}>
+    <form
+      edits={edit @draft}
+      key={step.number}
+      on.submit={
+        await Server.steps.reword(step.number, form)
+        await on.close()
+      }
+    >
+      <h2>"Edit step"</h2>
+      <Field label="Name" value={edit @draft.name} required autocomplete="off"/>
+      <Field label="What it does" value={edit @draft.purpose} autocomplete="off"/>
+      <footer>
+        <button type="button" on.click={on.close()}>"Cancel"</button>
+        <button class="primary">"Save"</button>
       </footer>
     </form>
   </dialog.Dialog>

@@ -7,20 +7,27 @@ import server/private_rows { Private }
 import ./records { Defect, DefectNumber, Remarks, Result, ResultNumber, Step, StepNumber }
 import ./register { Register }
 import ./roles { Role }
-import ./state { State }
+import ./state { State, UserName }
 
 pub fn is_maintainer(user: User) -> Bool { user.role >= Role.maintainer.rank() }
+pub fn is_admin(user: User) -> Bool { user.role >= Role.admin.rank() }
 
 // `task` finishes the sentence "Only a maintainer can …".
 pub fn check_maintainer(user: User, task: Str) {
   if not is_maintainer(user) { fail calls.forbidden("Only a maintainer can {task}.") }
 }
 
+pub fn own_name(db: State, user: User) -> UserName {
+  db.names.get(user.id) else panic("every member has a name")
+}
+
 pub fn register(db: State, member: User) -> Register { Register(db, member.id) }
 
 pub fn steps(db: State, _member: User) -> Map<StepNumber, Step> { db.steps.all().to_map() }
 
-pub fn count_results_using(db: State, _member: User, step: StepNumber) -> Int { db.results.count_by(it => it.step, step) }
+pub fn count_results_using(db: State, _member: User, step: StepNumber) -> Int {
+  db.results.count_by(it => it.step, step)
+}
 
 pub fn defect(db: State, _member: User, number: DefectNumber) -> Defect {
   db.defects.get(number) else fail calls.not_found("There's no defect D{number}.")
@@ -30,14 +37,12 @@ pub fn any_result(db: State, _member: User, number: ResultNumber) -> Result {
   db.results.get(number) else fail calls.not_found("There's no result R{number}.")
 }
 
-pub fn is_author(user: User, saved: Result) -> Bool { saved.author_id == user.id }
-
 // `verb` finishes the sentence "Only its author can …". No role lets anyone else.
 pub fn own_result(db: State, user: User, number: ResultNumber, verb: Str) -> Result {
   claim succeeds == (db.results.get(number)?.author_id == user.id)
 
   saved = any_result(db, user, number)
-  if not is_author(user, saved) {
+  if saved.author_id != user.id {
     fail calls.forbidden("Only its author can {verb} R{number}.")
   }
 

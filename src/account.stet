@@ -1,24 +1,29 @@
 // Joining, signing in, and a user's own account.
-import calls
+import calls { Edit }
 import server/backend { Password, Session, User }
 import ../share/joining { anyone_may_join }
 import ./access
 import ./account_mail
-import ./roles { Role }
 import ./state { database, State }
 
 pub type UserName = state.UserName
 
 pub fn name_of(db: State, user_id: Str) -> Text { db.names.get(user_id) else "" }
 
-pub data Me { name: Text, is_maintainer: Bool, is_admin: Bool }
+pub data Me { name: UserName, is_maintainer: Bool, is_admin: Bool }
 
 export query me(user: User, db: State) -> Me {
   Me {
-    name: name_of(db, user.id),
+    name: access.own_name(db, user),
     is_maintainer: access.is_maintainer(user),
-    is_admin: user.role >= Role.admin.rank(),
+    is_admin: access.is_admin(user),
   }
+}
+
+export mutation rename(user: User, edit db: State, edited: Edit<UserName>) -> UserName {
+  name = edited.over(access.own_name(db, user))
+  db.names.put(user.id, name)
+  name
 }
 
 // The page calls this twice: the first call mails a code, and the second brings it. Without that, a

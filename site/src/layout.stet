@@ -73,12 +73,4 @@ view NavLink(section: Str, children: view(), ...a) {
 
 // An input and its label. If what's typed is refused, Stet puts the reason after the label, inside
 // the div.
-pub view Field(label: Str, hint: Str = "", ...input) {
-  <div>
-    <label>
-      {label}
-      <input .../>
-      if not hint.is_empty() { <small>{hint}</small> }
-    </label>
-  </div>
-}
+pub view Field(label: Str, ...input) {<div><label>{label} <input .../></label></div>}

@@ -37,16 +37,26 @@ view StepsScreen() at "/steps" in Shell {
     view cell(step, field) {
       match field {
         "wording.name" => <strong>{step.wording.name}</strong>
-        "result_count" => <a href="/results?filter=step:{step.number}">{step.result_count.with_noun("result", "results")}</a>
+        "result_count" => <a href="/results?filter=step:{step.number}">
+          {step.result_count.with_noun("result", "results")}
+        </a>
         "actions" => if @me.is_maintainer {
-          <button class="ghost icon small" aria-label="Edit {step.wording.name}" on.click={@editing_number = step.number}><Icon name={icons.pencil}/></button>
+          <button
+            class="ghost icon small"
+            aria-label="Edit {step.wording.name}"
+            on.click={@editing_number = step.number}
+          >
+            <Icon name={icons.pencil}/>
+          </button>
         }
         else => "{@table.cell_text(step, field)}"
       }
     }
   </data_table.Table>
   if @is_adding { <NewStepDialog on.close={@is_adding = false}/> }
-  for step in @listed if @editing_number == step.number { <EditStepDialog step={step} on.close={@editing_number = none}/> }
+  for step in @listed if @editing_number == step.number {
+    <EditStepDialog step={step} on.close={@editing_number = none}/>
+  }
 }
 
 view NewStepDialog(on.close) {

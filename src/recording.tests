@@ -154,6 +154,7 @@ test "a colleague isn't offered a replacement, and a form that's out of date is 
     tab.type("Software version", "2.1")
     _ = ann.send(replacing(1, "Stack", recipe("2.2", stacking)))
     wait(2s)
+    expect tab.is_visible("This result already has a replacement.")
     tab.click("Record replacement")
     expect tab.is_visible("R1 has already been replaced, by R2.")
   })

@@ -48,13 +48,13 @@ pub view RerunCard(rerun: Rerun) {
       for i, input in rerun.replaced_inputs if i < max_inputs_named key input.used.number {
         newest = input.newest else continue
         <li>
-          <Icon name={icons.replace}/>
+          <Icon name={icons.arrow_right_left}/>
           <span>"Use " <ResultLink shown={newest}/> " in place of R{input.used.number}."</span>
         </li>
       }
       if rerun.replaced_inputs.size > max_inputs_named {
         <li>
-          <Icon name={icons.replace}/>"Its page lists the other inputs that have been replaced."
+          <Icon name={icons.arrow_right_left}/>"Its page lists the other inputs that have been replaced."
         </li>
       }
       <VersionLine advice={rerun.version}/>

@@ -12,9 +12,9 @@ view StepsScreen() at "/steps" in Shell {
   live me = await Server.account.me()
   live listed = await Server.steps.list()
   live columns = [
-    data_table.column("wording.name", "Step"),
+    data_table.column("wording.name", "Step", width: 220, cell_class: "wrap"),
     data_table.column("wording.purpose", "What it does", sortable: false, cell_class: "wrap"),
-    data_table.column("result_count", "Used by"),
+    data_table.column("result_count", "Used by", width: 130),
     data_table.actions_column("Edit"),
   ]
   live table = data_table.table(@listed, step => "{step.number}", @columns, is_paged: false)

@@ -1,10 +1,13 @@
 import test_tabs { open_tab }
 import server/scenarios { TestClient, anonymous, checkpoint }
 import ./account { mailed_code, signed_in }
+import ./helpers { survey }
+import ./records { ResultNumber }
 import ./main { play }
 import ./people
 import ./reset
 import ./roles { Role }
+import ./results
 
 // Returns someone whom the admin has invited, and their account's id.
 pub fn invited(name: Str, role: Role = :astronomer) -> (TestClient, Text) {
@@ -59,5 +62,15 @@ test "an admin can disable another, even the first, but not themselves" with sce
     ann.send(Server.people.set_disabled(id_of(ann, "admin"), true))
     expect first.send(Server.people.list()) fails e and e.kind is :signed_out
     expect ann.send(Server.people.set_disabled(ann_id, true)) fails e and e.kind is :forbidden
+  })
+}
+
+test "someone who has accepted can't be deleted, and her results outlast her leaving"
+    with scenarios {
+  play(() => {
+    (ann, _, mo) = survey()
+    expect mo.send(Server.people.withdraw(id_of(mo, "bo"))) fails _
+    mo.send(Server.people.set_disabled(id_of(mo, "bo"), true))
+    expect ann.send(Server.results.page(ResultNumber(2))).summary.author == "bo"
   })
 }

@@ -112,3 +112,17 @@ test "a maintainer can't overwrite or withdraw a revision that she hasn't seen" 
     expect outline(ann).size == 3
   })
 }
+
+test "a slow forecast doesn't keep a defect from being posted" with test_tabs {
+  play(() => {
+    tab = survey().2.open_tab("/defects")
+    tab.click("Post a defect")
+    tab.type("What goes wrong", "Bad gain")
+    tab.type("Faulty step", "Flat-fielding")
+    tab.set_network(:late_request(2s))
+    tab.type("First version affected", "2.0")
+    tab.click("Post")
+    wait(20s)
+    expect tab.address() == "/defects/1"
+  })
+}

@@ -85,6 +85,8 @@ fn add_result(edit db: State, tx: Tx, entry: Entry) -> ResultNumber {
   Entry { details, recipe } = entry
   check_recipe(db, recipe)
   number = ResultNumber(db.results.size() + 1)
+
+  // allow(slow-guard): it only loops over this one result's inputs.
   db.results.insert(number, Result {
     number,
     author_id: tx.user_id,

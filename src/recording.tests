@@ -89,7 +89,7 @@ test "only its author can edit or retire a result, and a replacement can't be un
 
 // ## Through the page
 
-pub fn pick_input(tab: BrowserTab, typed: Str) {
+fn pick_input(tab: BrowserTab, typed: Str) {
   tab.type("Earlier results that fed it", typed)
   tab.press("down")
   tab.press("enter")
@@ -180,5 +180,52 @@ test "an author edits and retires a result, which clears nothing" with test_tabs
     tab.click("More")
     tab.click("Put back in use")
     expect outline(bo) == ["1 R1 ready", "2 R2 waiting"]
+  })
+}
+
+test "an input that was typed but not picked isn't silently left out" with test_tabs {
+  play(() => {
+    tab = survey().0.open_tab("/record")
+    tab.type("Title", "Mosaic")
+    tab.type("Software version", "2.2")
+    tab.click("Stacking")
+    tab.type("Earlier results that fed it", "flats")
+    tab.click("Record result")
+    expect tab.address() == "/record"
+    expect tab.has_text(css("form"), "“flats” isn't a result.")
+
+    tab.click(css(".chip-remove"))
+    tab.paste("Earlier results that fed it", "R1, r4, R1")
+    tab.type("Earlier results that fed it", "R2")
+    tab.click("Record result")
+    expect tab.texts(css("#inputs a")) == ["R1 Flats", "R4 Standards", "R2 Stack"]
+  })
+}
+
+test "a half-filled form keeps its inputs through a reload, and is blank once it's saved"
+    with test_tabs {
+  play(() => {
+    tab = survey().0.open_tab("/record")
+    tab.type("Title", "Mosaic")
+    tab.type("Software version", "2.2")
+    tab.click("Stacking")
+    pick_input(tab, "R2")
+    wait(2s)
+    tab.reload()
+    tab.click("Record result")
+    expect tab.texts(css("#inputs a")) == ["R2 Stack"]
+    tab.visit("/record")
+    expect tab.value("Title") == "" and tab.count(css(".chip")) == 0
+  })
+}
+
+test "a slow forecast doesn't keep a result from being recorded" with test_tabs {
+  play(() => {
+    tab = survey().0.open_tab("/results/3/replace")
+    tab.set_network(:late_request(2s))
+    tab.type("Software version", "2.3")
+    tab.click("Record replacement")
+    wait(20s)
+    expect tab.address() == "/"
   })
 }

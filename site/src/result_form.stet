@@ -1,17 +1,14 @@
 // The fields for a result, whether it's new, a replacement or being edited.
-import calls
 import editing { Draft }
-import widgets/combobox
 import ../../share/kinds { Kind }
 import ../../src/recording { Entry }
-import ../../src/records { Details, Recipe, ResultNumber }
+import ../../src/records { Details, Recipe }
 import ../../src/results
-import ../../src/search
 import ../../src/steps { ListedStep }
-import ../../src/summaries { ResultSummary }
 import ./defect_parts { DefectLink }
+import ./input_picker { InputPicker }
 import ./layout { Field }
-import ./result_parts { ResultLink, StatusBadges }
+import ./result_parts { ResultLink }
 
 pub view DetailsFields(edit details: Draft<Details>) {
   <div class="field-pair">
@@ -34,7 +31,7 @@ pub view DetailsFields(edit details: Draft<Details>) {
 }
 
 // The children go under the inputs.
-pub view EntryFields(edit entry: Draft<Entry>, listed: List<ListedStep>, children: view()) {
+pub view EntryFields(edit entry: Draft<Entry>, edit strays: List<Text>, listed: List<ListedStep>, children: view()) {
   <DetailsFields details={edit @entry.details}/>
   <hgroup>
     <h2>"How it was made"</h2>
@@ -63,6 +60,7 @@ pub view EntryFields(edit entry: Draft<Entry>, listed: List<ListedStep>, childre
     }
   </fieldset>
   <InputPicker
+    strays={edit @strays}
     chosen={@entry.recipe.inputs.value() else []}
     on.change={@entry.recipe.inputs.set(value)}
   />
@@ -71,11 +69,16 @@ pub view EntryFields(edit entry: Draft<Entry>, listed: List<ListedStep>, childre
 }
 
 view Forecast(recipe: Recipe) {
-  live fresh = Server.results.forecast(recipe)
-  live kept = calls.keep_previous(@fresh)
+  var latest: results.Forecast? = none
 
-  forecast = @kept.value else return
+  // This isn't a live query, since a form that has a list can't be sent while one is loading.
+  task look_ahead {
+    restart on recipe
 
+    @latest = await Server.results.forecast(recipe)
+  }
+
+  forecast = @latest else return
   if forecast.defects.is_empty() and forecast.suspect_inputs.is_empty() {
     <p class="alert success forecast" role="status">"No known defect reaches this result."</p>
   } else {
@@ -91,39 +94,4 @@ view Forecast(recipe: Recipe) {
       </div>
     </div>
   }
-}
-
-view InputPicker(chosen: List<ResultNumber>, on.change: List<ResultNumber>) {
-  var typed = ""
-  live fresh = Server.search.inputs(@typed, chosen)
-  live kept = calls.keep_previous(@fresh)
-  live known = @kept.value.map(found => found.offered + found.chosen) else []
-
-  <div class="stack input-picker">
-    <label for="inputs">"Earlier results that fed it"</label>
-    <combobox.MultiSelect
-      id="inputs"
-      placeholder="Search by title, author or number"
-      chosen={chosen.map(number => option_for(number, @known))}
-      options={@fresh.map(found => found.offered.map(it => option_for(it.number, found.offered)))}
-      on.search={@typed = value}
-      on.change={on.change(
-        value.filter_map(option => option.value.to_int().map(it => ResultNumber(it)))
-      )}
-    >
-      view row(option) {
-        <span>{option.label}</span>
-        if @known.first_where(it => "{it.number}" == option.value) is some(shown) {
-          <small class="muted end">{shown.author}</small>
-          <StatusBadges shown={shown}/>
-        }
-      }
-    </combobox.MultiSelect>
-  </div>
-}
-
-// Until the server has sent a result's title, it goes by its number.
-fn option_for(number: ResultNumber, known: [ResultSummary]) -> combobox.Option {
-  title = known.first_where(it => it.number == number)?.title else ""
-  combobox.Option { value: "{number}", label: "R{number} {title}" }
 }

@@ -3,6 +3,7 @@
 ## Open questions
 - **What does a version look like?** We take one line of software, numbered like 2.4 or 2.4.1. Tags such as 2.4-rc1 and commit hashes are refused, since they have no sure order. A bug that was fixed on two branches is posted as two defects.
 - **May an author correct how a result was made?** We say no, since an edit could clear everything that was built on it. She records a replacement instead. So if she left out a faulty step, the results on the old record aren't flagged. Their pages only say that an input has been replaced.
+- **What if an author has left?** The brief lets only her replace her results, so they stay suspect, and stay in her colleagues' plans. They can record their own version of such an input, and rerun from that.
 - **Who belongs to the collaboration?** Results are unpublished work, so people join by invitation only.
 
 ## Rules that always hold
@@ -18,15 +19,25 @@ Who may see and do what:
 What's suspect:
 - A result is suspect if it used a faulty step in an affected version, or has any suspect input, even when its own software was fixed. Nothing else makes it suspect.
 - Replacing a result never clears the results that were built on the old one.
-- In the order of reruns, a result's inputs come before it.
+- In the order of reruns, a result's inputs come before it. So do their replacements, if those are suspect too, unless two reruns need each other. Then the older goes first, and is told to find another input.
 
 What's kept:
 - A result is never deleted, and its author, version, steps and inputs never change.
 - A result's inputs were recorded before it, and its steps are on the maintainers' list.
 - A result is replaced at most once, by a later result of the same author, and that's never undone.
-- A defect or a step is never deleted.
+- A defect or a step is never deleted, and each change to what a defect reaches is in its history.
 
 ## Other rules
 - Versions compare by number, so 2.10 is after 2.9, and 2.4 is 2.4.0.
 - A defect's range includes its first affected version, and not the one with the fix. With no fix yet, it includes every later version.
 - A withdrawn defect makes nothing suspect.
+- A result needs at least one step. It may use a suspect, replaced or retired input, since the register has to say what was really done. The form warns if it will be suspect.
+- An author may replace any of her results, suspect or not, and may edit its title, kind, location and description.
+- She may retire a result that she won't rerun, and put it back in use. That clears nothing.
+- A replaced or retired result can still be suspect, but is left out of reruns, emails and the Suspect filter.
+- A plan has the member's own suspect results, and the colleagues' ones that those wait for.
+- A rerun is ready if it would come out clear now. It's blocked if no version from its own onward is free of defects in its steps, or if it has a suspect input that no earlier rerun replaces. Otherwise it's waiting.
+- Each defect that reaches a result is shown with one chain, the shortest.
+- An author is mailed when posting, revising or reinstating a defect makes it reach a result of hers that it didn't before.
+- Two steps can't have names that differ only in case or surrounding space.
+- Maintainers invite and disable astronomers. A disabled member's results stay.

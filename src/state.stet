@@ -39,8 +39,7 @@ pub const store_options: saved_state.Options = saved_state.Options {
   members: members.Options {
     token_transport: :cookie,
     names: :confirmed_emails,
-    // So that an admin who leaves can be removed by another. Any admin can then demote or disable
-    // the rest, so say that in your README.
+    // So that an admin who leaves can be removed by another.
     top_role: Role.admin.rank(),
   },
 }
@@ -51,7 +50,7 @@ pub State is saved_state.Stored {
   staff_role = Role.maintainer.rank()  // The lowest rank for an export that takes `Staff`.
 
   // This runs after every change, whichever mutation, job or sign-up made it. If a rule is broken,
-  // nothing is saved, and `stet prove` shows that none ever is.
+  // nothing is saved, and for each `proved require`, `stet prove` shows that it never is.
   fn rules(before: State, after: State, edit tx: saved_state.Tx) {
     State { names, steps, results, defects, notes } = after
     is_maintainer = tx.role >= Role.maintainer.rank()

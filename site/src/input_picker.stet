@@ -7,7 +7,11 @@ import ../../src/summaries { ResultSummary }
 import ./result_parts { StatusBadges }
 
 // `strays` has the words that were left in the field and name no result.
-pub view InputPicker(chosen: List<ResultNumber>, edit strays: List<Text>, on.change: List<ResultNumber>) {
+pub view InputPicker(
+  chosen: List<ResultNumber>,
+  edit strays: List<Text>,
+  on.change: List<ResultNumber>,
+) {
   var typed = ""
   var offered: List<ResultSummary>? = none
   var known = List<ResultSummary>()
@@ -33,12 +37,17 @@ pub view InputPicker(chosen: List<ResultNumber>, edit strays: List<Text>, on.cha
       id="inputs"
       placeholder="Search, or paste numbers such as R2, R7"
       allows_custom={true}
-      chosen={chosen.map(number => option_for(number, @known)) + @strays.map(it => Option { value: it, label: it })}
+      chosen={
+        chosen.map(number => option_for(number, @known))
+          + @strays.map(it => Option { value: it, label: it })
+      }
       options={@offered.map(found => found.map(it => option_for(it.number, found)))}
       on.search={@typed = value}
       on.change={choose(value)}
     >
-      view chip(option) { <span class.danger={number_in(option) is none}>{option.label}</span> }
+      view chip(option) {
+        <span class.danger={number_in(option) is none}>{option.label}</span>
+      }
       view row(option) {
         <span>{option.label}</span>
         if @known.first_where(it => number_in(option) == it.number) is some(shown) {
@@ -53,7 +62,9 @@ pub view InputPicker(chosen: List<ResultNumber>, edit strays: List<Text>, on.cha
 // A form calls this before it saves, since an input that was dropped unnoticed could hide a defect.
 pub fn check_no_strays(strays: [Text]) {
   if strays.first() is some(stray) {
-    fail calls.invalid("“{stray}” isn't a result. Remove it from the inputs, and pick one from the list.")
+    fail calls.invalid(
+      "“{stray}” isn't a result. Remove it from the inputs, and pick one from the list."
+    )
   }
 }
 

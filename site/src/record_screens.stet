@@ -69,7 +69,9 @@ view ReplaceScreen(number: ResultNumber) at "/results/{number}/replace" in Shell
       ", made with {@start.previous.version}. Results that were built on it won't be cleared by this."
     </p>
   </hgroup>
-  if @start.previous.status is :replaced { <p class="alert warning">"This result already has a replacement."</p> }
+  if @start.previous.status is :replaced {
+    <p class="alert warning">"This result already has a replacement."</p>
+  }
   <form
     class="long-form"
     edits={edit @draft}

@@ -54,7 +54,8 @@ pub view RerunCard(rerun: Rerun) {
       }
       if rerun.replaced_inputs.size > max_inputs_named {
         <li>
-          <Icon name={icons.arrow_right_left}/>"Its page lists the other inputs that have been replaced."
+          <Icon name={icons.arrow_right_left}/>
+          "Its page lists the other inputs that have been replaced."
         </li>
       }
       <VersionLine advice={rerun.version}/>

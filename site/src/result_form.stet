@@ -31,7 +31,12 @@ pub view DetailsFields(edit details: Draft<Details>) {
 }
 
 // The children go under the inputs.
-pub view EntryFields(edit entry: Draft<Entry>, edit strays: List<Text>, listed: List<ListedStep>, children: view()) {
+pub view EntryFields(
+  edit entry: Draft<Entry>,
+  edit strays: List<Text>,
+  listed: List<ListedStep>,
+  children: view(),
+) {
   <DetailsFields details={edit @entry.details}/>
   <hgroup>
     <h2>"How it was made"</h2>
@@ -79,6 +84,7 @@ view Forecast(recipe: Recipe) {
   }
 
   forecast = @latest else return
+
   if forecast.defects.is_empty() and forecast.suspect_inputs.is_empty() {
     <p class="alert success forecast" role="status">"No known defect reaches this result."</p>
   } else {

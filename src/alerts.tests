@@ -1,7 +1,7 @@
 import calls { Edit }
 import server/scenarios { Checkpoint, checkpoint, last_as_reply, wait }
 import ./defects
-import ./helpers { photometry, post, recipe, record, report, stacking, survey }
+import ./helpers { photometry, post, recipe, record, replacing, report, stacking, survey }
 import ./main { play }
 import ./people { invited }
 
@@ -15,7 +15,8 @@ fn mail_counts(since: Checkpoint) -> List<Int> {
 test "a defect is mailed to the authors that it newly reaches, and to nobody else" {
   play(() => {
     (_, bo, mo) = survey()
-    record(bo, "Old catalog", recipe("1.0", photometry))
+    record(bo, "Replaced catalog", recipe("2.0", photometry))
+    _ = bo.send(replacing(5, "Old catalog", recipe("1.0", photometry)))
     (posted, since) = (report("Bad aperture", photometry, "2.0", ""), checkpoint())
     number = mo.send(Server.defects.post(posted))
     expect mail_counts(since) == [1, 0, 0]

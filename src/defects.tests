@@ -5,6 +5,7 @@ import ./helpers { collaboration, flat_fielding, report, stacking, survey }
 import ./main { play }
 import ./records { StepNumber }
 import ./reruns { outline }
+import ./results
 
 with scenarios
 
@@ -59,6 +60,7 @@ test "revising, withdrawing and reinstating change what's suspect, and go on rec
     tab.type("Reason", "It was a bad night.")
     tab.click("Withdraw it")
     expect outline(ann) == []
+    expect ann.send(Server.results.forecast(helpers.recipe("2.1", stacking))).defects.is_empty()
 
     tab.click("Reinstate")
     expect outline(ann) == ["1 R2 ready", "2 R3 waiting"]

@@ -126,6 +126,17 @@ test "a season's reruns are in order, with a chain for each defect" with scenari
   })
 }
 
+test "a rerun names five of the inputs that it waits for, and counts the rest"
+    with scenarios, test_tabs {
+  play(() => {
+    (ann, bo, mo) = collaboration()
+    for _ in 0..7 { record(bo, "Tile", recipe("2.0", stacking)) }
+    record(ann, "Mosaic", recipe("2.1", stacking, [1, 2, 3, 4, 5, 6, 7]))
+    post(mo, "Bad weights", stacking, "2.0", "2.1")
+    expect ann.open_tab("/").has_text(css("#rerun-8 .advice"), "R4 Tile, R5 Tile and 2 more.")
+  })
+}
+
 // ## Generated registers
 
 // A pick retires a result if it's 0, and otherwise replaces it by a later one, if there is one.

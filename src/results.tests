@@ -34,3 +34,13 @@ test "a result that doesn't exist isn't found" {
       and e.kind is :not_found
   })
 }
+
+test "a much used result lists fifty of its users, and counts the rest" with test_tabs {
+  play(() => {
+    (ann, _, _) = collaboration()
+    record(ann, "Flats", recipe("2.0", flat_fielding))
+    for _ in 0..53 { record(ann, "Stack", recipe("2.0", stacking, [1])) }
+    tab = ann.open_tab("/results/1")
+    expect tab.count(css("#uses li")) == 50 and tab.is_visible("And 3 more.")
+  })
+}

@@ -72,16 +72,21 @@ pub State is saved_state.Stored {
     )
     proved require kept_defects
 
-    is_on_record = defects.all_changes(before.defects, (_, was, now) => {
+    history_is_fixed = defects.all_changes(before.defects, (_, was, now) => {
       (some(earlier), some(later)) = (was, now) else return true
-      later.amendments.size > earlier.amendments.size
-        or (later.amendments.size == earlier.amendments.size
-          and later.report.fault == earlier.report.fault
-          and later.is_withdrawn == earlier.is_withdrawn)
+      keeps_history(earlier, later)
+    })
+
+    kept_lines = tx.keeps_rule("a defect's history is never rewritten", history_is_fixed)
+    proved require kept_lines
+
+    is_on_record = defects.all_changes(before.defects, (_, was, now) => {
+      later = now else return true
+      records_the_change(was, later, tx.user_id, tx.now)
     })
 
     kept_history =
-      tx.keeps_rule("a change to what a defect reaches adds to its history", is_on_record)
+      tx.keeps_rule("a defect's history says who changed its reach, how and when", is_on_record)
     proved require kept_history
 
     only_own_results = results.all_old_rows(before.results, saved => saved.author_id == tx.user_id)
@@ -136,4 +141,34 @@ pub State is saved_state.Stored {
     kept_notes = tx.keeps_rule("only its owner can write or remove a note", only_own_notes)
     proved require kept_notes
   }
+}
+
+// A history begins with the posting, and has a line for each amendment.
+fn keeps_history(earlier: Defect, later: Defect) -> Bool {
+  count = earlier.amendments.size
+  later.posted_by == earlier.posted_by
+    and later.posted_at == earlier.posted_at
+    and count <= later.amendments.size
+    and later.amendments[..count] == earlier.amendments
+}
+
+// Whether the history has gained just the line that tells of this change, if it needs one.
+fn records_the_change(was: Defect?, later: Defect, made_by: Str, made_at: Moment) -> Bool {
+  earlier = was
+    else return later == Defect { report: later.report, posted_by: made_by, posted_at: made_at }
+
+  is_revised = later.report.fault != earlier.report.fault
+  keeps_standing = later.is_withdrawn == earlier.is_withdrawn
+  count = earlier.amendments.size
+  if keeps_standing and not is_revised { return later.amendments.size == count }
+  if later.amendments.size != count + 1 { return false }
+
+  line = later.amendments[count]
+  is_true = match line.change {
+    :revised(fault) => keeps_standing and fault == earlier.report.fault
+    :withdrawn(_) => later.is_withdrawn and not is_revised
+    :reinstated => not later.is_withdrawn and not is_revised
+  }
+
+  is_true and line.made_by == made_by and line.made_at == made_at
 }

@@ -1,23 +1,32 @@
 // These tests break each rule in `State.rules` on purpose. The mutations never do, so nothing else
 // would notice if a rule were weakened or removed.
 import ./helpers { recipe, report, stacking, titled }
-import ./records { Fate, Recipe }
+import ./records { Amendment, Change, Fate, Recipe }
 
 const maintainer = Role.maintainer.rank()
 
-// Ann has R1, which she has replaced by R2, and R3.
+// Ann has R1, which she has replaced by R2, and R3. Mo has posted D1, and D3, which he withdrew.
 fn sample_state() -> State {
   var sample = State {}
   sample.steps.insert(stacking, Step { name: "Stacking", purpose: "" })
   put_result(edit sample, 1, "ann", fate: :replaced(ResultNumber(2)))
   for number in 2..=3 { put_result(edit sample, number, "ann") }
   sample.defects.insert(DefectNumber(1), sample_defect())
+  sample.defects.insert(DefectNumber(3), withdrawn_defect())
   sample.notes.insert(("ann", ResultNumber(1)), Private("ann", "Job 7"))
   sample
 }
 
 fn sample_defect() -> Defect {
   Defect { report: report("Bug", stacking, "2.0", ""), posted_by: "mo", posted_at: Moment.epoch() }
+}
+
+fn line_of(change: Change) -> Amendment {
+  Amendment { change, made_by: "mo", made_at: Moment.epoch() }
+}
+
+fn withdrawn_defect() -> Defect {
+  Defect { ..sample_defect(), is_withdrawn: true, amendments: [line_of(:withdrawn("A bad night"))] }
 }
 
 fn put_result(
@@ -110,6 +119,63 @@ test "a change to what a defect reaches adds to its history" {
   narrowed = Defect { ..sample_defect(), report: report("Bug", stacking, "2.0", "2.1") }
   unrecorded = each(narrowed, Defect { ..sample_defect(), is_withdrawn: true })
   expect not is_allowed("mo", maintainer, db => db.defects.put(DefectNumber(1), unrecorded))
+}
+
+// Whether Mo may save this defect under this number, once these lines are added to its history.
+fn may_save(number: Int, defect: Defect, added: [Amendment]) -> Bool {
+  saved = Defect { ..defect, amendments: defect.amendments + added }
+  is_allowed("mo", maintainer, db => db.defects.put(DefectNumber(number), saved))
+}
+
+test "a defect's history is never rewritten, even by a change that adds to it" {
+  was = withdrawn_defect()
+  line = was.amendments[0]
+  rewritten = each(
+    Defect { ..was, amendments: [] },
+    Defect { ..was, amendments: [line_of(:withdrawn("Another reason"))] },
+    Defect { ..was, amendments: [Amendment { ..line, made_by: "ann" }] },
+    Defect { ..was, amendments: [Amendment { ..line, made_at: Moment.epoch() + 1h }] },
+    Defect { ..was, posted_by: "ann" },
+    Defect { ..was, posted_at: Moment.epoch() + 1h },
+  )
+  expect may_save(3, Defect { ..was, is_withdrawn: false }, [line_of(:reinstated)])
+  expect not may_save(3, rewritten, [])
+  expect not may_save(3, Defect { ..rewritten, is_withdrawn: false }, [line_of(:reinstated)])
+}
+
+test "a new line of history says just what changed, who changed it and when" {
+  posted = sample_defect()
+  narrowed = Defect { ..posted, report: report("Bug", stacking, "2.0", "2.1") }
+  (revision, withdrawal) = (line_of(:revised(posted.report.fault)), line_of(:withdrawn("No")))
+  added: List<Amendment> = each(
+    [],
+    [revision],
+    [withdrawal],
+    [line_of(:reinstated)],
+    [revision, revision],
+    [line_of(:revised(narrowed.report.fault))],
+    [Amendment { ..revision, made_by: "ann" }],
+    [Amendment { ..revision, made_at: Moment.epoch() + 1h }],
+  )
+  expect may_save(1, posted, added) == added.is_empty()
+  expect may_save(1, narrowed, added) == (added == [revision])
+  expect may_save(1, Defect { ..posted, is_withdrawn: true }, added) == (added == [withdrawal])
+  expect not may_save(1, Defect { ..narrowed, is_withdrawn: true }, added)
+
+  reinstated = Defect { ..withdrawn_defect(), is_withdrawn: false }
+  expect may_save(3, reinstated, added) == (added == [line_of(:reinstated)])
+  expect not may_save(3, Defect { ..reinstated, report: narrowed.report }, added)
+}
+
+test "a defect is posted in its poster's name, with no past" {
+  posted = sample_defect()
+  forged = each(
+    Defect { ..posted, posted_by: "ann" },
+    Defect { ..posted, posted_at: Moment.epoch() + 1h },
+    Defect { ..posted, is_withdrawn: true },
+    Defect { ..posted, amendments: [line_of(:reinstated)] },
+  )
+  expect may_save(2, posted, []) and not may_save(2, forged, [])
 }
 
 test "only its owner can write or remove a note" {

@@ -1,15 +1,32 @@
-import calls { Edit }
-import server/scenarios { Checkpoint, checkpoint, last_as_reply, wait }
+import calls { Edit, Seen }
+import server/scenarios {
+  Checkpoint, TestClient, checkpoint, kill, last_as_reply, set_peer, start, wait,
+}
 import ./defects
-import ./helpers { photometry, post, recipe, record, replacing, report, stacking, survey }
+import ./helpers {
+  collaboration, flat_fielding, photometry, post, recipe, record, replacing, report, stacking,
+  survey,
+}
 import ./main { play }
 import ./people { invited }
+import ./recording
+import ./summaries { Status }
 
 with scenarios
 
 fn mail_counts(since: Checkpoint) -> List<Int> {
   wait(1m)
   ["ann", "bo", "cy"].map(name => since.outgoing_calls("MAIL {name}@example.com").size)
+}
+
+// The results that are listed in the last mail to this member.
+fn last_listed(since: Checkpoint, name: Str) -> List<Text> {
+  body = last_as_reply(since.outgoing_calls("MAIL {name}@example.com")).body
+  body.lines().filter(line => line.starts_with("-")).map(line => "{line}")
+}
+
+fn retire(author: TestClient, number: Int, seen: Status) {
+  author.send(Server.recording.set_retired(ResultNumber(number), Seen.of(seen), true))
 }
 
 test "a defect is mailed to the authors that it newly reaches, and to nobody else" {
@@ -20,8 +37,7 @@ test "a defect is mailed to the authors that it newly reaches, and to nobody els
     (posted, since) = (report("Bad aperture", photometry, "2.0", ""), checkpoint())
     number = mo.send(Server.defects.post(posted))
     expect mail_counts(since) == [1, 0, 0]
-    body = last_as_reply(since.outgoing_calls("MAIL ann@example.com")).body
-    expect body.lines().filter(line => line.starts_with("-")) == ["- R3 Catalog", "- R4 Standards"]
+    expect last_listed(since, "ann") == ["- R3 Catalog", "- R4 Standards"]
 
     widened = report("Bad aperture", photometry, "1.0", "")
     _ = mo.send(Server.defects.revise(number, Edit.of(posted, widened)))
@@ -37,5 +53,84 @@ test "someone who has left isn't mailed" {
     since = checkpoint()
     post(mo, "Bad weights", stacking, "2.1", "")
     expect mail_counts(since) == [1, 1, 0]
+  })
+}
+
+test "reinstating a defect mails its authors again, and nothing does while it's withdrawn" {
+  play(() => {
+    ((_, _, mo), (cy, _)) = (survey(), invited("cy"))
+    (posted, since) = (report("Bad weights", stacking, "2.1", ""), checkpoint())
+    number = mo.send(Server.defects.post(posted))
+    expect mail_counts(since) == [1, 1, 0]
+
+    mo.send(Server.defects.withdraw(number, Seen.of(0), "A false alarm"))
+    record(cy, "Mosaic", recipe("2.0", stacking))
+    widened = report("Bad weights", stacking, "2.0", "")
+    _ = mo.send(Server.defects.revise(number, Edit.of(posted, widened)))
+    expect mail_counts(since) == [1, 1, 0]
+
+    mo.send(Server.defects.reinstate(number, Seen.of(2)))
+    expect mail_counts(since) == [2, 2, 1]
+    expect last_listed(since, "ann") == ["- R3 Catalog"]
+    expect last_listed(since, "bo") == ["- R2 Stack"]
+    expect last_listed(since, "cy") == ["- R5 Mosaic"]
+  })
+}
+
+test "a retired result is left out of mail, but what was built on it isn't" {
+  play(() => {
+    (ann, bo, mo) = survey()
+    retire(ann, 1, :clear)
+    retire(bo, 2, :clear)
+    since = checkpoint()
+    post(mo, "Bad gain", flat_fielding, "2.0", "2.1")
+    expect mail_counts(since) == [1, 0, 0]
+    expect last_listed(since, "ann") == ["- R3 Catalog"]
+  })
+}
+
+test "a revision that newly reaches only a retired result mails nobody" {
+  play(() => {
+    (ann, _, mo) = survey()
+    retire(ann, 4, :clear)
+    (posted, since) = (report("Bad aperture", photometry, "2.2", ""), checkpoint())
+    number = mo.send(Server.defects.post(posted))
+    expect mail_counts(since) == [1, 0, 0]
+
+    widened = report("Bad aperture", photometry, "2.1", "")
+    _ = mo.send(Server.defects.revise(number, Edit.of(posted, widened)))
+    expect mail_counts(since) == [1, 0, 0]
+  })
+}
+
+test "a mail outlasts an outage and a crash, and says what's so when it's sent" {
+  play(() => {
+    (ann, bo, mo) = survey()
+    set_peer("smtp", :down)
+    post(mo, "Bad gain", flat_fielding, "2.0", "2.1")
+    post(mo, "Bad aperture", photometry, "2.1", "")
+    wait(1s)
+    retire(ann, 1, :suspect)
+    retire(bo, 2, :suspect)
+    mo.send(Server.defects.withdraw(DefectNumber(2), Seen.of(0), "A false alarm"))
+    kill()
+
+    since = checkpoint()
+    set_peer("smtp", :ok)
+    start([])
+    wait(10m)
+    expect mail_counts(since) == [1, 0, 0]
+    expect last_listed(since, "ann") == ["- R3 Catalog"]
+  })
+}
+
+test "a mail lists twenty results, and counts the rest" {
+  play(() => {
+    (ann, _, mo) = collaboration()
+    for _ in 0..21 { record(ann, "Tile", recipe("2.0", stacking)) }
+    since = checkpoint()
+    post(mo, "Bad weights", stacking, "2.0", "")
+    expect mail_counts(since) == [1, 0, 0]
+    expect last_listed(since, "ann")[19..] == ["- R20 Tile", "- and 1 more"]
   })
 }

@@ -53,19 +53,53 @@ pub fn VersionRange.describe(self) -> Text {
   if @fixed_in is some(fix) { "from {@first}, fixed in {fix}" } else { "from {@first}, no fix yet" }
 }
 
+spec fn is_outside(ranges: [VersionRange], version: Version) -> Bool {
+  every range in ranges { not range.has(version) }
+}
+
 // Returns the first version from `start` on that's in none of these ranges. It's none if a range
 // with no end leaves no such version.
 pub fn first_outside(ranges: [VersionRange], start: Version) -> Version? {
-  claim if result is some(found) {
-    start <= found and every range in ranges { not range.has(found) }
+  claim if result is some(found) { start <= found and is_outside(ranges, found) }
+  claim every other: Version {
+    if start <= other and is_outside(ranges, other) { result is some(found) and found <= other }
   }
 
   // If `start` won't do, the answer can only be where some range ends.
+  candidates = [start] + ranges.filter_map(range => range.fixed_in)
   var first: Version? = none
-  for candidate in [start] + ranges.filter_map(range => range.fixed_in) {
+  for at, candidate in candidates {
+    invariant every i in 0..at {
+      if start <= candidates[i] and is_outside(ranges, candidates[i]) {
+        first is some(found) and found <= candidates[i]
+      }
+    }
+
     if candidate < start or ranges.any(range => range.has(candidate)) { continue }
     first = min(candidate, first else candidate)
   }
 
+  // Below any version that would do, there's a candidate that does too.
+  prove every other: Version {
+    if start <= other and is_outside(ranges, other) { first is some(found) and found <= other }
+  } by {
+    prove is_outside(ranges, last_end(ranges, start, other))
+    prove candidates.has(last_end(ranges, start, other))
+  }
+
   first
+}
+
+// The last version from `start` to `limit` at which a range ends, or `start` if none ends there.
+spec fn last_end(ranges: [VersionRange], start: Version, limit: Version) -> Version {
+  require start <= limit
+  claim start <= result <= limit
+  claim result == start or any range in ranges { range.fixed_in == result }
+  claim every range in ranges {
+    if range.fixed_in is some(fix) and fix <= limit { fix <= result }
+  }
+
+  last = ranges.last() else return start
+  others = last_end(ranges[..ranges.size - 1], start, limit)
+  if last.fixed_in is some(fix) and others < fix <= limit { fix } else { others }
 }

@@ -9,12 +9,31 @@ import ./summaries { DefectSummary }
 // waiting for a fix.
 pub data VersionAdvice { safe: Version?, ahead: List<DefectSummary> }
 
+// No standing defect is in one of the recipe's steps at this version.
+pub spec fn is_safe(register: Register, recipe: Recipe, version: Version) -> Bool {
+  every _, defect in register.defects {
+    defect.is_withdrawn
+      or not recipe.steps.has(defect.report.fault.step)
+      or not defect.report.fault.versions.has(version)
+  }
+}
+
 pub fn VersionAdvice.new(register: Register, recipe: Recipe) -> VersionAdvice {
-  in_steps = register.defects
-    .filter((_, defect) => not defect.is_withdrawn and recipe.steps.has(defect.report.fault.step))
-    .map((number, _) => DefectSummary(register, number))
-  safe = first_outside(in_steps.map(defect => defect.versions), recipe.version)
-  ahead = in_steps.filter(defect => match safe {
+  claim if result.safe is some(advised) {
+    recipe.version <= advised and is_safe(register, recipe, advised)
+  }
+
+  claim every other: Version {
+    if recipe.version <= other and is_safe(register, recipe, other) {
+      result.safe is some(advised) and advised <= other
+    }
+  }
+
+  in_steps = register.defects.filter(
+    (_, defect) => not defect.is_withdrawn and recipe.steps.has(defect.report.fault.step)
+  )
+  safe = first_outside(in_steps.map((_, defect) => defect.report.fault.versions), recipe.version)
+  ahead = in_steps.map((number, _) => DefectSummary(register, number)).filter(defect => match safe {
     some(version) => defect.versions.first > version
     none => defect.versions.fixed_in is none
   })

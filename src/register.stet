@@ -12,6 +12,7 @@ pub type Register {
   pub readonly defects: Map<DefectNumber, Defect>,
   pub readonly suspicion: Suspicion,
 }
+  claim @suspicion.traces_each(@ledger, @defects)
 
 pub fn Register.new(db: State, viewer_id: Str) -> Register {
   ledger = Ledger.of(db.results.all().values()) else panic("State.rules numbers results in order")

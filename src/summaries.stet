@@ -46,6 +46,8 @@ pub fn ResultSummary.new(register: Register, number: ResultNumber) -> ResultSumm
 }
 
 pub fn summarize(register: Register, numbers: [ResultNumber]) -> List<ResultSummary> {
+  claim result.map(shown => shown.number) == numbers
+
   numbers.map(number => ResultSummary(register, number))
 }
 

@@ -17,7 +17,7 @@ pub fn is_hit(recipe: Recipe, fault: Fault) -> Bool {
 }
 
 // The brief's words, written apart from `is_hit` so that a slip there can't pass unnoticed.
-spec fn used_faulty_step(recipe: Recipe, fault: Fault) -> Bool {
+pub spec fn used_faulty_step(recipe: Recipe, fault: Fault) -> Bool {
   (any step in recipe.steps { step == fault.step })
     and fault.versions.first <= recipe.version
     and (fault.versions.fixed_in is not some(fix) or recipe.version < fix)
@@ -45,15 +45,47 @@ spec fn extends_a_chain(link: Link, inputs: [ResultNumber], reached: Trace) -> B
     and earlier.distance + 1 == link.distance
 }
 
+// No input offers a shorter chain than this link's.
+spec fn is_nearest(link: Link, inputs: [ResultNumber], reached: Trace) -> Bool {
+  every input in inputs {
+    if reached.get(input) is some(earlier) { link.distance <= earlier.distance + 1 }
+  }
+}
+
+spec fn is_shortest(reached: Trace, entry: Result, fault: Fault) -> Bool {
+  link = reached.get(entry.number) else return true
+  if used_faulty_step(entry.recipe, fault) { return link.distance == 0 }
+  is_nearest(link, entry.recipe.inputs, reached)
+}
+
+// Each link's distance is how many links lead back from it.
+pub spec fn counts_links(reached: Trace) -> Bool {
+  every _, link in reached {
+    match link.through {
+      some(input) => reached.get(input) is some(earlier) and earlier.distance + 1 == link.distance
+      none => link.distance == 0
+    }
+  }
+}
+
+pub spec fn is_trace_of(reached: Trace, ledger: Ledger, fault: Fault) -> Bool {
+  (every number, _ in reached { 1 <= Int(number) <= ledger.size })
+    and (every entry in ledger { is_traced_right(reached, entry, fault) })
+    and (every entry in ledger { is_linked_right(reached, entry, fault) })
+    and (every entry in ledger { is_shortest(reached, entry, fault) })
+    and counts_links(reached)
+}
+
 pub fn trace(ledger: Ledger, fault: Fault) -> Trace {
-  claim every entry in ledger { is_traced_right(result, entry, fault) }
-  claim every entry in ledger { is_linked_right(result, entry, fault) }
+  claim is_trace_of(result, ledger, fault)
 
   var reached = Trace()
   for at, entry in ledger {
     invariant every number, _ in reached { 1 <= Int(number) <= at }
     invariant every i in 0..at { is_traced_right(reached, ledger[i], fault) }
     invariant every i in 0..at { is_linked_right(reached, ledger[i], fault) }
+    invariant every i in 0..at { is_shortest(reached, ledger[i], fault) }
+    invariant counts_links(reached)
 
     if is_hit(entry.recipe, fault) {
       reached[entry.number] = Link { source: entry.number, through: none, distance: 0 }
@@ -69,11 +101,13 @@ pub fn trace(ledger: Ledger, fault: Fault) -> Trace {
 fn link_through(inputs: [ResultNumber], reached: Trace) -> Link? {
   claim (result is none) == (every input in inputs { not reached.has(input) })
   claim if result is some(link) { extends_a_chain(link, inputs, reached) }
+  claim if result is some(link) { is_nearest(link, inputs, reached) }
 
   var shortest: Link? = none
   for at, input in inputs {
     invariant (shortest is none) == (every i in 0..at { not reached.has(inputs[i]) })
     invariant if shortest is some(link) { extends_a_chain(link, inputs, reached) }
+    invariant if shortest is some(link) { is_nearest(link, inputs[..at], reached) }
 
     earlier = reached.get(input) else continue
     if shortest is some(best) and best.distance <= earlier.distance + 1 { continue }
@@ -81,6 +115,30 @@ fn link_through(inputs: [ResultNumber], reached: Trace) -> Link? {
   }
 
   shortest
+}
+
+// Each of these results has the one before it as an input.
+pub spec fn is_chain(ledger: Ledger, chain: [ResultNumber]) -> Bool {
+  (every number in chain { 1 <= Int(number) <= ledger.size })
+    and every i in 1..chain.size { ledger[Int(chain[i]) - 1].recipe.inputs.has(chain[i - 1]) }
+}
+
+// Take any chain at all from a result that used the faulty step. The trace reaches its end, and by
+// no more links.
+pub proof fn no_chain_is_shorter(
+  ledger: Ledger,
+  fault: Fault,
+  reached: Trace,
+  chain: [ResultNumber],
+) {
+  require is_trace_of(reached, ledger, fault)
+  require chain.size > 0 and is_chain(ledger, chain)
+  require used_faulty_step(ledger[Int(chain[0]) - 1].recipe, fault)
+  claim reached.get(chain[chain.size - 1]) is some(link) and link.distance <= chain.size - 1
+
+  if chain.size > 1 {
+    no_chain_is_shorter(ledger, fault, reached, chain[..chain.size - 1])
+  }
 }
 
 // The trace of each defect that hasn't been withdrawn.
@@ -104,8 +162,23 @@ spec fn Suspicion.follows_the_rule(
   }
 }
 
+// Each standing defect has the trace of its own fault, and no other defect has one.
+pub spec fn Suspicion.traces_each(
+  self,
+  ledger: Ledger,
+  defects: Map<DefectNumber, Defect>,
+) -> Bool {
+  (every number, defect in defects { defect.is_withdrawn or @traces.has(number) })
+    and every number, reached in @traces {
+      defects.get(number) is some(defect)
+        and not defect.is_withdrawn
+        and is_trace_of(reached, ledger, defect.report.fault)
+    }
+}
+
 pub fn Suspicion.new(ledger: Ledger, defects: Map<DefectNumber, Defect>) -> Suspicion {
   claim result.follows_the_rule(ledger, defects)
+  claim result.traces_each(ledger, defects)
 
   var traces = Map<DefectNumber, Trace>()
   for number, defect in defects {
@@ -116,7 +189,7 @@ pub fn Suspicion.new(ledger: Ledger, defects: Map<DefectNumber, Defect>) -> Susp
     invariant every done, reached in traces {
       defects.get(done) is some(posted)
         and not posted.is_withdrawn
-        and every entry in ledger { is_traced_right(reached, entry, posted.report.fault) }
+        and is_trace_of(reached, ledger, posted.report.fault)
     }
 
     if not defect.is_withdrawn { traces[number] = trace(ledger, defect.report.fault) }

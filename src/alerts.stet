@@ -76,5 +76,12 @@ fn alert_text(
 }
 
 fn in_use(register: Register, defect: DefectNumber) -> List<ResultNumber> {
+  claim every number: ResultNumber {
+    result.has(number)
+      == (register.needs_rerun(number)
+        and register.suspicion.traces.get(defect) is some(reached)
+        and reached.has(number))
+  }
+
   register.reached_by(defect).keys().filter(number => register.at(number).fate is :in_use)
 }

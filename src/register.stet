@@ -12,9 +12,15 @@ pub type Register {
   pub readonly defects: Map<DefectNumber, Defect>,
   pub readonly suspicion: Suspicion,
 }
+  claim @suspicion.follows_the_rule(@ledger, @defects)
   claim @suspicion.traces_each(@ledger, @defects)
 
 pub fn Register.new(db: State, viewer_id: Str) -> Register {
+  // No saved result or defect is left out of the tracing.
+  claim result.ledger == db.results.entries().map(entry => entry.1)
+  claim every number: DefectNumber { result.defects.get(number) == db.defects.row(number) }
+  claim result.viewer_id == viewer_id
+
   ledger = Ledger.of(db.results.all().values()) else panic("State.rules numbers results in order")
   defects = db.defects.all().to_map()
   suspicion = Suspicion(ledger, defects)
@@ -61,6 +67,11 @@ pub fn Register.inputs_for_rerun(self, number: ResultNumber) -> List<ResultNumbe
 pub fn Register.is_mine(self, number: ResultNumber) -> Bool { @at(number).author_id == @viewer_id }
 
 pub fn Register.is_suspect(self, number: ResultNumber) -> Bool { @suspicion.is_suspect(number) }
+
+// A result has to be rerun if it's suspect, and is neither replaced nor retired.
+pub spec fn Register.needs_rerun(self, number: ResultNumber) -> Bool {
+  @ledger.get(Int(number) - 1)?.fate == :in_use and @suspicion.is_suspect(number)
+}
 
 // A withdrawn defect reaches nothing.
 pub fn Register.reached_by(self, defect: DefectNumber) -> Trace {

@@ -149,7 +149,7 @@ pub fn Suspicion.is_suspect(self, number: ResultNumber) -> Bool {
 }
 
 // A result is suspect just if it used a faulty step in an affected version, or has a suspect input.
-spec fn Suspicion.follows_the_rule(
+pub spec fn Suspicion.follows_the_rule(
   self,
   ledger: Ledger,
   defects: Map<DefectNumber, Defect>,

@@ -1,0 +1,236 @@
+// Compares each member's whole plan with a slow model, on registers that three members have built
+// together. The model is written from NOTES.md, and shares no code with the planner.
+import random
+import server/backend { fake_user }
+import ../share/versions { Version }
+import ./helpers { report, titled }
+import ./records { Defect, DefectNumber, Recipe, Result, ResultNumber, Step, StepNumber }
+import ./recording
+import ./reruns { Readiness, Rerun, Tally }
+import ./state { State }
+import ./summaries { ResultSummary }
+
+// ## Generated registers
+// These come from a seed, since drawn lists seldom have a replacement that's built on a user of the
+// result that it replaces, and it takes one to make a loop.
+
+const members: List<Text> = ["ann", "bo", "cy"]
+const step_count = 3
+const version_count = 4
+
+fn generated(seed: u32) -> State {
+  var db = State {}, rng = random.new(seed)
+  for member in members { db.names.put(member, member) }
+  for step in 0..step_count {
+    db.steps.put(StepNumber(step), Step { name: "Step", purpose: "" })
+  }
+
+  for number in 1..=3 {
+    first = rng.below(version_count)
+    fixed_in = if rng.below(5) == 0 { "" } else { "{first + 1 + rng.below(2)}" }
+    db.defects.put(DefectNumber(number), Defect {
+      report: report("Bug", StepNumber(rng.below(step_count)), "{first}", fixed_in),
+      posted_by: "ann",
+      posted_at: Moment.epoch(),
+      is_withdrawn: rng.below(6) == 0,
+    })
+  }
+
+  for count in 0..rng.below(16) {
+    picks = List.filled_by(min(count, rng.below(4)), _ => ResultNumber(1 + rng.below(count)))
+    made_by = Recipe {
+      version: Version { major: u32(rng.below(version_count)) },
+      steps: Set.of(List.filled_by(2, _ => StepNumber(rng.below(step_count)))).keys(),
+      inputs: Set.of(picks).keys(),
+    }
+
+    match (rng.below(8), db.results.get(ResultNumber(rng.below(count + 1)))) {
+      (0..=3, some(earlier)) if earlier.fate is not :replaced(_) =>
+        replace(edit db, earlier, made_by)
+      (4, some(earlier)) if earlier.fate is :in_use => {
+        db.results.put(earlier.number, Result { ..earlier, fate: :retired })
+        _ = record(edit db, earlier.author_id, made_by)
+      }
+      else => _ = record(edit db, members[rng.below(members.size)], made_by)
+    }
+  }
+
+  db
+}
+
+fn record(edit db: State, author_id: Str, recipe: Recipe) -> ResultNumber {
+  number = ResultNumber(db.results.size() + 1)
+  details = titled("Result")
+  db.results.put(number, Result { number, author_id, recorded_at: Moment.epoch(), details, recipe })
+  number
+}
+
+fn replace(edit db: State, previous: Result, recipe: Recipe) {
+  replacement = record(edit db, previous.author_id, recipe)
+  db.results.put(previous.number, Result { ..previous, fate: :replaced(replacement) })
+}
+
+// ## The model
+
+fn saved(db: State, number: ResultNumber) -> Result {
+  db.results.get(number) else panic("there's no such result")
+}
+
+fn is_faulty(db: State, steps: [StepNumber], version: Version) -> Bool {
+  db.defects.all().values().any(defect => {
+    fault = defect.report.fault
+    not defect.is_withdrawn
+      and steps.has(fault.step)
+      and fault.versions.first <= version
+      and (fault.versions.fixed_in is not some(fix) or version < fix)
+  })
+}
+
+fn is_suspect(db: State, number: ResultNumber) -> Bool {
+  recipe = saved(db, number).recipe
+  is_faulty(db, recipe.steps, recipe.version) or recipe.inputs.any(input => is_suspect(db, input))
+}
+
+fn is_rerun(db: State, number: ResultNumber) -> Bool {
+  saved(db, number).fate is :in_use and is_suspect(db, number)
+}
+
+fn newest(db: State, number: ResultNumber) -> ResultNumber {
+  if saved(db, number).fate is :replaced(by) { newest(db, by) } else { number }
+}
+
+fn new_inputs(db: State, number: ResultNumber) -> List<ResultNumber> {
+  saved(db, number).recipe.inputs
+    .map(input => if newest(db, input) == number { input } else { newest(db, input) })
+}
+
+// These results and all that they lead to, in the order of their numbers.
+fn closure(
+  starts: [ResultNumber],
+  next: fn(ResultNumber) -> List<ResultNumber>,
+) -> List<ResultNumber> {
+  var found = Set.of(starts).keys()
+  loop {
+    more = Set.of(found + found.flat_map(number => next(number))).keys()
+    if more.size == found.size { return found.sorted() }
+    found = more
+  }
+}
+
+fn needs(db: State, number: ResultNumber) -> List<ResultNumber> {
+  new_inputs(db, number).filter(input => is_rerun(db, input))
+}
+
+// Where two reruns need each other, the older doesn't wait.
+fn waits_for(db: State, number: ResultNumber) -> List<ResultNumber> {
+  needs(db, number)
+    .filter(input => input < number or not closure([input], it => needs(db, it)).has(number))
+}
+
+fn dead_ends(db: State, number: ResultNumber) -> List<ResultNumber> {
+  new_inputs(db, number)
+    .filter(input => is_suspect(db, input) and not waits_for(db, number).has(input))
+}
+
+fn round(db: State, number: ResultNumber) -> Int {
+  1 + (waits_for(db, number).map(input => round(db, input)).max() else 0)
+}
+
+// No generated range has its fix after the last version that this tries.
+fn safe_version(db: State, number: ResultNumber) -> Version? {
+  recipe = saved(db, number).recipe
+  tried = List.filled_by(version_count + 2, major => Version { major: u32(major) })
+  tried.first_where(
+    version => recipe.version <= version and not is_faulty(db, recipe.steps, version)
+  )
+}
+
+fn readiness(db: State, number: ResultNumber) -> Readiness {
+  if safe_version(db, number) is none or not dead_ends(db, number).is_empty() { return :blocked }
+  if new_inputs(db, number).any(input => is_suspect(db, input)) { :waiting } else { :ready }
+}
+
+// ## The tests
+
+fn reruns_of(db: State, member: Str) -> List<Rerun> { reruns.plan(fake_user(member), db).reruns }
+
+fn numbers_of(shown: [ResultSummary]) -> Set<ResultNumber> { Set.of(shown.map(it => it.number)) }
+
+test "a plan has her own reruns and all that they wait for, round by round" (seed: u32) {
+  db = generated(seed)
+  for member in members {
+    hers = db.results.all().keys().filter(number => saved(db, number).author_id == member)
+    own = hers.filter(number => is_rerun(db, number))
+    expected = closure(own, number => waits_for(db, number))
+      .sorted_by(number => (round(db, number), not own.has(number), Int(readiness(db, number))))
+    plan = reruns.plan(fake_user(member), db)
+    expect plan.reruns.map(rerun => rerun.summary.number) == expected
+    expect plan.tally == Tally {
+      ready: own.count(number => readiness(db, number) is :ready),
+      waiting: own.count(number => readiness(db, number) is :waiting),
+      blocked: own.count(number => readiness(db, number) is :blocked),
+      clear: hers.count(number => saved(db, number).fate is :in_use and not is_suspect(db, number)),
+    }
+  }
+}
+
+test "each rerun has the model's round, readiness and advice" (seed: u32) {
+  db = generated(seed)
+  for member in members {
+    for rerun in reruns_of(db, member) {
+      number = rerun.summary.number
+      expect (rerun.round, rerun.readiness) == (round(db, number), readiness(db, number))
+      expect rerun.version.safe == safe_version(db, number)
+      expect numbers_of(rerun.waits_for) == Set.of(waits_for(db, number))
+      expect numbers_of(rerun.dead_ends) == Set.of(dead_ends(db, number))
+
+      swaps = saved(db, number).recipe.inputs
+        .filter(input => newest(db, input) != input and not is_suspect(db, newest(db, input)))
+      expect rerun.replaced_inputs.map(input => (input.used.number, input.newest?.number))
+        == swaps.map(input => (input, some(newest(db, input))))
+
+      held_up = db.results.all().values().filter(other => {
+        other.author_id != member
+          and is_rerun(db, other.number)
+          and waits_for(db, other.number).has(number)
+      })
+
+      expect Set.of(rerun.awaited_by) == Set.of(held_up.map(other => other.author_id))
+    }
+  }
+}
+
+// The harm, with no use of the model's order: nobody who follows her plan has to rerun twice.
+test "members who work through their plans, as the form suggests, get clear results" (seed: u32) {
+  var db = generated(seed), stuck = Set<ResultNumber>()
+  own = members.flat_map(member => reruns_of(db, member).filter(rerun => rerun.summary.is_mine))
+  for rerun in own.sorted_by(it => it.round) {
+    if rerun.readiness is :blocked or rerun.waits_for.any(input => stuck.has(input.number)) {
+      stuck.add(rerun.summary.number)
+      continue
+    }
+
+    previous = saved(db, rerun.summary.number)
+    form = recording.replacement_start(fake_user(previous.author_id), db, previous.number)
+    version = rerun.version.safe else panic("a rerun that isn't blocked has a version")
+    replace(edit db, previous, Recipe { version, steps: form.steps, inputs: form.inputs })
+    expect not is_suspect(db, newest(db, previous.number))
+  }
+}
+
+test "generated registers often have loops, newer inputs and colleagues to wait for" {
+  var loops = 0, newer = 0, colleagues = 0
+  for seed in 0..200 {
+    db = generated(u32(seed))
+    for number in db.results.all().keys().filter(it => is_rerun(db, it)) {
+      awaited = waits_for(db, number)
+      loops += needs(db, number).size - awaited.size
+      newer += awaited.count(input => input > number)
+      colleagues += awaited.count(
+        input => saved(db, input).author_id != saved(db, number).author_id
+      )
+    }
+  }
+
+  expect loops >= 20 and newer >= 20 and colleagues >= 20
+}

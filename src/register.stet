@@ -47,11 +47,26 @@ pub fn Register.numbers_where(self, is_wanted: fn(Result) -> Bool) -> List<Resul
   @ledger.filter_map(saved => if is_wanted(saved) { some(saved.number) } else { none })
 }
 
-// Follows a result's replacements to the last. One that hasn't been replaced is its own newest.
+// The last in a result's line of replacements. One that hasn't been replaced is its own last.
+spec fn Register.last_in_line(self, number: ResultNumber) -> ResultNumber {
+  decreases max(0, @ledger.size - Int(number))
+
+  if @ledger.get(Int(number) - 1)?.fate is some(:replaced(by)) { @last_in_line(by) } else { number }
+}
+
 fn Register.newest(self, number: ResultNumber) -> ResultNumber {
+  claim result == @last_in_line(number)
+
   var latest = number
   while @at(latest).fate is :replaced(by) { latest = by }
   latest
+}
+
+// Whether a rerun of `number` takes `other` as an input.
+pub spec fn Register.rerun_takes(self, number: ResultNumber, other: ResultNumber) -> Bool {
+  @ledger.get(Int(number) - 1) is some(saved) and any input in saved.recipe.inputs {
+    other == if @last_in_line(input) == number { input } else { @last_in_line(input) }
+  }
 }
 
 // A rerun takes the newest replacement of each input, unless that's the very result being rerun.
@@ -61,6 +76,8 @@ pub fn Register.input_for_rerun(self, number: ResultNumber, input: ResultNumber)
 }
 
 pub fn Register.inputs_for_rerun(self, number: ResultNumber) -> List<ResultNumber> {
+  claim every other: ResultNumber { result.has(other) == @rerun_takes(number, other) }
+
   Set.of(@at(number).recipe.inputs.map(input => @input_for_rerun(number, input))).keys()
 }
 

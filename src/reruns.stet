@@ -4,7 +4,7 @@ import server/backend { User }
 import ./access
 import ./advice { VersionAdvice }
 import ./chains { Chain, chains_to }
-import ./ordering { Needs, Rounds, rounds_for }
+import ./ordering { Needs, Rounds, comes_before, is_after_its_inputs, rounds_for, share_a_loop }
 import ./records { ResultNumber }
 import ./register { Register }
 import ./results { Input }
@@ -55,6 +55,16 @@ export query plan(user: User, db: State, page: Int = 1) -> Plan {
 
 // `needs` and `rounds` cover the whole collaboration's reruns, so a round is the same for everyone.
 type Planner { register: read Register, needs: Needs, rounds: Rounds }
+  claim every number: ResultNumber { @needs.has(number) == @register.needs_rerun(number) }
+  claim every number, inputs in @needs { are_its_needs(@register, number, inputs) }
+  claim every number, _ in @needs { is_after_its_inputs(@rounds, @needs, number) }
+
+// These are just the inputs of this rerun that have to be rerun too.
+spec fn are_its_needs(register: Register, number: ResultNumber, inputs: [ResultNumber]) -> Bool {
+  every other: ResultNumber {
+    inputs.has(other) == (register.rerun_takes(number, other) and register.needs_rerun(other))
+  }
+}
 
 fn Planner.new(register: Register) -> Planner {
   var needs = Needs()
@@ -71,8 +81,16 @@ fn Planner.round(self, number: ResultNumber) -> Int {
   @rounds.get(number) else panic("each rerun has a round")
 }
 
+// The rerun of `number` takes `input`, which an earlier round reruns.
+spec fn Planner.awaits(self, number: ResultNumber, input: ResultNumber) -> Bool {
+  @needs.get(number) is some(inputs) and inputs.has(input) and comes_before(@rounds, input, number)
+}
+
 fn Planner.waits_for(self, number: ResultNumber) -> List<ResultNumber> {
-  inputs = @needs.get(number) else panic("that isn't a rerun")
+  claim every input: ResultNumber { result.has(input) == @awaits(number, input) }
+  claim never panics
+
+  inputs = @needs.get(number) else return []
   inputs.filter(input => @round(input) < @round(number))
 }
 
@@ -88,17 +106,97 @@ fn Planner.readiness(self, number: ResultNumber) -> Readiness {
   if @waits_for(number).is_empty() { :ready } else { :waiting }
 }
 
+spec fn Planner.is_own_rerun(self, number: ResultNumber) -> Bool {
+  @register.needs_rerun(number)
+    and @register.ledger.get(Int(number) - 1)?.author_id == @register.viewer_id
+}
+
 fn Planner.own_reruns(self) -> List<ResultNumber> {
+  claim every number: ResultNumber { result.has(number) == @is_own_rerun(number) }
+
   @needs.keys().filter(number => @register.is_mine(number))
 }
 
+// These are her own reruns, and all that those wait for, directly or not, and each is here once.
+spec fn Planner.are_all_she_needs(self, numbers: [ResultNumber]) -> Bool {
+  numbers.all_distinct(number => number)
+    and (every number: ResultNumber {
+      if @is_own_rerun(number) { numbers.has(number) }
+    })
+    and (every number in numbers {
+      every input: ResultNumber {
+        if @awaits(number, input) { numbers.has(input) }
+      }
+    })
+    and (every number in numbers {
+      @is_own_rerun(number) or any user in numbers { @awaits(user, number) }
+    })
+}
+
+fn Planner.needed(self) -> List<ResultNumber> {
+  claim @are_all_she_needs(result)
+
+  found = graph.reachable(@own_reruns(), number => @waits_for(number))
+  prove every number in found.keys() { @needs.has(number) }
+  prove every number in found.keys() {
+    every input: ResultNumber {
+      if @awaits(number, input) { found.has(input) }
+    }
+  } by {
+    prove @waits_for(number).has(input)
+  }
+
+  found.keys()
+}
+
 // Within a round, her own come first, beginning with those that she can do now.
-fn Planner.in_order(self) -> List<ResultNumber> {
-  needed = graph.reachable(@own_reruns(), number => @waits_for(number)).keys()
-  ranked = needed.map(
+fn Planner.by_round(self, numbers: [ResultNumber]) -> List<ResultNumber> {
+  claim is_permutation(result, numbers)
+  claim every j in 0..result.size {
+    every i in 0..j { not comes_before(@rounds, result[j], result[i]) }
+  }
+
+  ranked = numbers.map(
     number => (@round(number), not @register.is_mine(number), Int(@readiness(number)), number)
   )
+  prove ranked.map(rank => rank.3) == numbers
+  prove every rank in ranked { @rounds.get(rank.3) == rank.0 }
+  proof permutation_map(ranked.sorted(), ranked, rank => rank.3)
   ranked.sorted().map(rank => rank.3)
+}
+
+fn Planner.in_order(self) -> List<ResultNumber> {
+  claim @are_all_she_needs(result)
+  claim every number in result { @register.needs_rerun(number) }
+
+  // Inputs come first. Only a newer one that's in a loop with this rerun needn't.
+  claim every at, number in result {
+    every input: ResultNumber {
+      if @register.rerun_takes(number, input) and @register.needs_rerun(input) {
+        result[..at].has(input) or (input > number and share_a_loop(@needs, input, number))
+      }
+    }
+  }
+
+  ordered = @by_round(@needed())
+  prove @are_all_she_needs(ordered)
+  prove every number in ordered { @needs.has(number) }
+  prove every number in ordered { not @register.rerun_takes(number, number) }
+  prove every at, number in ordered {
+    every input: ResultNumber {
+      if @awaits(number, input) { ordered[..at].has(input) }
+    }
+  }
+
+  prove every number in ordered {
+    every input: ResultNumber {
+      if @register.rerun_takes(number, input) and @register.needs_rerun(input) {
+        @awaits(number, input) or (input > number and share_a_loop(@needs, input, number))
+      }
+    }
+  }
+
+  ordered
 }
 
 fn Planner.tally(self) -> Tally {

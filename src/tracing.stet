@@ -2,8 +2,12 @@
 // the recipes and the defects at each read, so it can't go stale.
 import ./records { Defect, DefectNumber, Fault, Recipe, Result, ResultNumber }
 
-// Every result in the order of its number, which puts each after its inputs.
-pub type Ledger = List<Result> where every i in 0..it.size { Int(it[i].number) == i + 1 }
+// Every result in the order of its number, which puts each after its inputs, and before its
+// replacement.
+pub type Ledger = List<Result>
+  where every i in 0..it.size {
+    Int(it[i].number) == i + 1 and (it[i].fate is not :replaced(by) or i + 1 < Int(by) <= it.size)
+  }
 
 // How a fault reaches a result, by the shortest chain. That starts at `source`, which used the
 // faulty step, and arrives `through` an input, unless this result is the source.

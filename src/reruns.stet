@@ -1,8 +1,9 @@
 // An astronomer's plan: her suspect results, and the colleagues' ones that have to be rerun first.
 import graph
 import server/backend { User }
+import ../share/versions { Version }
 import ./access
-import ./advice { VersionAdvice }
+import ./advice { VersionAdvice, is_safe }
 import ./chains { Chain, chains_to }
 import ./ordering { Needs, Rounds, comes_before, is_after_its_inputs, rounds_for, share_a_loop }
 import ./records { ResultNumber }
@@ -38,7 +39,20 @@ pub data Plan { tally: Tally, reruns: List<Rerun>, page: Size, page_count: Size 
 const page_size = 30
 const max_chain_length = 4
 
+spec fn Plan.is_page_of(self, order: [ResultNumber], asked_for: Int) -> Bool {
+  first = (@page - 1) * page_size
+  order.size <= @page_count * page_size
+    and @page == max(1, min(asked_for, @page_count))
+    and @reruns.size == min(page_size, order.size - first)
+    and every i, rerun in @reruns { rerun.summary.number == order[first + i] }
+}
+
 export query plan(user: User, db: State, page: Int = 1) -> Plan {
+  // The pages are the whole of her order, cut into pieces.
+  claim if Planner(Register(db, user.id)).in_order() returns order {
+    succeeds and result.is_page_of(order, page)
+  }
+
   register = access.register(db, user)
   planner = Planner(register)
   in_order = planner.in_order()
@@ -67,6 +81,8 @@ spec fn are_its_needs(register: Register, number: ResultNumber, inputs: [ResultN
 }
 
 fn Planner.new(register: Register) -> Planner {
+  claim identical(result.register, register)
+
   var needs = Needs()
   for number in register.numbers_where(saved => status_of(register, saved.number) is :suspect) {
     needs[number] =
@@ -94,13 +110,41 @@ fn Planner.waits_for(self, number: ResultNumber) -> List<ResultNumber> {
   inputs.filter(input => @round(input) < @round(number))
 }
 
+spec fn Planner.takes_suspect(self, number: ResultNumber, input: ResultNumber) -> Bool {
+  @register.rerun_takes(number, input) and @register.suspicion.is_suspect(input)
+}
+
+spec fn Planner.is_dead_end(self, number: ResultNumber, input: ResultNumber) -> Bool {
+  @takes_suspect(number, input) and not @awaits(number, input)
+}
+
 fn Planner.dead_ends(self, number: ResultNumber) -> List<ResultNumber> {
+  claim every input: ResultNumber { result.has(input) == @is_dead_end(number, input) }
+
   awaited = Set.of(@waits_for(number))
   @register.inputs_for_rerun(number)
     .filter(input => @register.is_suspect(input) and not awaited.has(input))
 }
 
+spec fn Planner.has_safe_version(self, number: ResultNumber) -> Bool {
+  @register.ledger.get(Int(number) - 1) is some(saved) and any version: Version {
+    saved.recipe.version <= version and is_safe(@register, saved.recipe, version)
+  }
+}
+
+// By the suspect rule, a rerun comes out clear just if its version is safe and its inputs are
+// clear.
+spec fn Planner.is_its_readiness(self, number: ResultNumber, readiness: Readiness) -> Bool {
+  (readiness is :ready)
+      == (@has_safe_version(number)
+        and every input: ResultNumber { not @takes_suspect(number, input) })
+    and (readiness is :blocked)
+      == (not @has_safe_version(number) or any input: ResultNumber { @is_dead_end(number, input) })
+}
+
 fn Planner.readiness(self, number: ResultNumber) -> Readiness {
+  claim @is_its_readiness(number, result)
+
   advice = VersionAdvice(@register, @register.at(number).recipe)
   if advice.safe is none or not @dead_ends(number).is_empty() { return :blocked }
   if @waits_for(number).is_empty() { :ready } else { :waiting }
@@ -228,6 +272,21 @@ fn Planner.replaced_inputs(self, number: ResultNumber) -> List<Input> {
 }
 
 fn Planner.rerun(self, number: ResultNumber) -> Rerun {
+  claim result.summary.number == number and result.round == @rounds.get(number)
+  claim @is_its_readiness(number, result.readiness)
+  claim if result.version.safe is some(version) {
+    @register.ledger.get(Int(number) - 1) is some(saved)
+      and is_safe(@register, saved.recipe, version)
+  }
+
+  // The harm: she's never left to rerun from a suspect input without being told of it.
+  claim every input: ResultNumber {
+    if @takes_suspect(number, input) {
+      result.waits_for.map(it => it.number).has(input)
+        or result.dead_ends.map(it => it.number).has(input)
+    }
+  }
+
   Rerun {
     summary: ResultSummary(@register, number),
     round: @round(number),

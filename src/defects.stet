@@ -8,6 +8,10 @@ import ./state { State }
 import ./tracing { Trace }
 
 export mutation post(user: User, edit db: State, edit tx: Tx, report: Report) -> DefectNumber {
+  claim if succeeds {
+    db.defects.row(result) is some(saved) and saved.report == report and not saved.is_withdrawn
+  }
+
   access.check_maintainer(user, "post a defect")
   check_step(db, report)
   number = DefectNumber(db.defects.size() + 1)

@@ -9,8 +9,18 @@ import ./summaries { ResultSummary, Status, status_of }
 
 pub data Entry { details: Details, recipe: Recipe }
 
+// A step or an input that was lost on the way in would hide a defect from all the tracing.
+spec fn is_saved_as(db: State, number: ResultNumber, entry: Entry) -> Bool {
+  db.results.row(number) is some(saved)
+    and saved.recipe == entry.recipe
+    and saved.details == entry.details
+    and saved.fate is :in_use
+}
+
 // A suspect result is recorded like any other, since the register has to say what was really done.
 export mutation record(_user: User, edit db: State, edit tx: Tx, entry: Entry) -> ResultNumber {
+  claim if succeeds { is_saved_as(db, result, entry) }
+
   add_result(edit db, tx, entry)
 }
 
@@ -43,6 +53,10 @@ export mutation replace(
   number: ResultNumber,
   entry: Entry,
 ) -> ResultNumber {
+  claim if succeeds {
+    is_saved_as(db, result, entry) and db.results.row(number)?.fate == :replaced(result)
+  }
+
   previous = access.own_result(db, user, number, "replace")
   check_not_replaced(previous)
   replacement = add_result(edit db, tx, entry)

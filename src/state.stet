@@ -72,6 +72,14 @@ pub State is saved_state.Stored {
     )
     proved require kept_defects
 
+    faulty_steps_exist = defects.all_new_values(
+      before.defects,
+      defect => defect.report.fault.step,
+      step => steps.has(step),
+    )
+    kept_faulty_steps = tx.keeps_rule("a defect's step is on the list", faulty_steps_exist)
+    proved require kept_faulty_steps
+
     history_is_fixed = defects.all_changes(before.defects, (_, was, now) => {
       (some(earlier), some(later)) = (was, now) else return true
       keeps_history(earlier, later)

@@ -167,6 +167,12 @@ test "a new line of history says just what changed, who changed it and when" {
   expect not may_save(3, Defect { ..reinstated, report: narrowed.report }, added)
 }
 
+test "a defect's step is on the list" {
+  unlisted = Defect { ..sample_defect(), report: report("Bug", StepNumber(9), "2.0", "") }
+  expect not may_save(2, unlisted, [])
+  expect not may_save(1, unlisted, [line_of(:revised(sample_defect().report.fault))])
+}
+
 test "a defect is posted in its poster's name, with no past" {
   posted = sample_defect()
   forged = each(

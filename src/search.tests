@@ -1,7 +1,10 @@
+import calls { Seen }
 import test_tabs { css }
 import server/scenarios { TestClient, anonymous }
-import ./helpers { collaboration, flat_fielding, recipe, record, replacing, stacking }
+import ./helpers { collaboration, flat_fielding, post, recipe, record, replacing, stacking, survey }
 import ./main { play }
+import ./recording
+import ./summaries { Status }
 
 with scenarios
 
@@ -31,6 +34,19 @@ test "results are searched, filtered, sorted and paged" {
     expect found_by(ann, Query { sort: "title" }) == [2, 1, 3]
     expect found_by(ann, Query { page: 2, page_size: 2 }) == [1]
     expect found_by(anonymous(), Query {}) fails e and e.kind is :signed_out
+  })
+}
+
+test "the Suspect filter leaves out a suspect result that's replaced or retired" {
+  play(() => {
+    (ann, bo, mo) = survey()
+    _ = ann.send(replacing(1, "Flats", recipe("2.1", flat_fielding)))
+    bo.send(Server.recording.set_retired(ResultNumber(2), Seen.of(Status.clear), true))
+    post(mo, "Bad gain", flat_fielding, "2.0", "2.1")
+    expect found_by(ann, Query {}.with_filter_value("status", "suspect")) == [3]
+    expect found_by(ann, Query {}.with_filter_value("status", "clear")) == [5, 4]
+    expect found_by(ann, Query {}.with_filter_value("status", "replaced")) == [1]
+    expect found_by(ann, Query {}.with_filter_value("status", "retired")) == [2]
   })
 }
 

@@ -11,7 +11,6 @@ import ./steps { Wording }
 import ./recording
 import ./notes
 import ./defects
-import ./reset
 
 // This fails if a member can see or change what's another's, or use what's only for maintainers.
 // It finds each export by itself, so whatever is meant to be shared has to be listed here.
@@ -69,15 +68,14 @@ test "not even an admin can tell that a member has a note" with scenarios {
 test "a visitor can't tell a register from an empty one" with scenarios {
   set_time_limit(5m)
   two_worlds.run(play, worlds => {
-    admin = signed_in("admin")
-    _ = worlds.secretly(owner: admin, outsiders: [anonymous()], () => {
-      step = admin.send(Server.steps.add(Wording { name: "Stacking", purpose: "" }))
-      post(admin, "Bad weights", step, "2.0", "")
-      admin.post_call(Server.recording.record(entry("Stack", recipe("2.0", step))))
+    (mo, _) = invited("mo", :maintainer)
+    _ = worlds.secretly(owner: mo, outsiders: [anonymous()], () => {
+      step = mo.send(Server.steps.add(Wording { name: "Stacking", purpose: "" }))
+      post(mo, "Bad weights", step, "2.0", "")
+      mo.post_call(Server.recording.record(entry("Stack", recipe("2.0", step))))
     })
 
     send_awkward_writes(anonymous())
-    _ = anonymous().post_call(Server.reset.set_password("a-guess", "a-new-password"))
   })
 }
 

@@ -218,6 +218,20 @@ test "members who work through their plans, as the form suggests, get clear resu
   }
 }
 
+// The card says to use that version "or later".
+test "a rerun is warned of just the later versions that would leave it suspect" (seed: u32) {
+  db = generated(seed)
+  for rerun in members.flat_map(member => reruns_of(db, member)) {
+    advised = rerun.version.safe else continue
+    steps = saved(db, rerun.summary.number).recipe.steps
+    for major in advised.major..version_count + 2 {
+      later = Version { major }
+      expect rerun.version.ahead.any(defect => defect.versions.has(later))
+        == is_faulty(db, steps, later)
+    }
+  }
+}
+
 test "generated registers often have loops, newer inputs and colleagues to wait for" {
   var loops = 0, newer = 0, colleagues = 0
   for seed in 0..200 {

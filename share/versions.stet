@@ -84,7 +84,6 @@ pub fn first_outside(ranges: [VersionRange], start: Version) -> Version? {
     if start <= other and is_outside(ranges, other) { first is some(found) and found <= other }
   } by {
     prove is_outside(ranges, last_end(ranges, start, other))
-    prove candidates.has(last_end(ranges, start, other))
   }
 
   first

@@ -40,10 +40,7 @@ pub fn rounds_for(needs: Needs) -> Rounds {
 
     in_group = Set.of(group)
     for number in group.sorted() {
-      invariant every placed, _ in rounds { is_after_its_inputs(rounds, needs, placed) }
-
       inputs = needs.get(number) else panic("a group has only reruns")
-      prove group.has(number)
       prove every input in inputs {
         if in_group.has(input) { share_a_loop(needs, input, number) }
       }

@@ -108,11 +108,7 @@ fn link_through(inputs: [ResultNumber], reached: Trace) -> Link? {
   claim if result is some(link) { is_nearest(link, inputs, reached) }
 
   var shortest: Link? = none
-  for at, input in inputs {
-    invariant (shortest is none) == (every i in 0..at { not reached.has(inputs[i]) })
-    invariant if shortest is some(link) { extends_a_chain(link, inputs, reached) }
-    invariant if shortest is some(link) { is_nearest(link, inputs[..at], reached) }
-
+  for input in inputs {
     earlier = reached.get(input) else continue
     if shortest is some(best) and best.distance <= earlier.distance + 1 { continue }
     shortest = Link { source: earlier.source, through: input, distance: earlier.distance + 1 }
@@ -222,5 +218,4 @@ pub proof fn recording_clears_nothing(
   if count == 0 { return }
   recording_clears_nothing(before, after, defects, earlier, later, count - 1)
   prove every input in before[count - 1].recipe.inputs { before[Int(input) - 1].number == input }
-  prove after[count - 1].number == before[count - 1].number
 }

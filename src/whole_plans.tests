@@ -3,7 +3,7 @@
 import random
 import server/backend { fake_user }
 import ../share/versions { Version }
-import ./helpers { report, titled }
+import ./helpers { report, stacking, titled }
 import ./records { Defect, DefectNumber, Recipe, Result, ResultNumber, Step, StepNumber }
 import ./recording
 import ./reruns { Readiness, Rerun, Tally }
@@ -121,10 +121,14 @@ fn needs(db: State, number: ResultNumber) -> List<ResultNumber> {
   new_inputs(db, number).filter(input => is_rerun(db, input))
 }
 
-// Where two reruns need each other, the older doesn't wait.
-fn waits_for(db: State, number: ResultNumber) -> List<ResultNumber> {
+// Where two reruns need each other, the older isn't held back for the newer.
+fn held_back_by(db: State, number: ResultNumber) -> List<ResultNumber> {
   needs(db, number)
     .filter(input => input < number or not closure([input], it => needs(db, it)).has(number))
+}
+
+fn waits_for(db: State, number: ResultNumber) -> List<ResultNumber> {
+  needs(db, number).filter(input => round(db, input) < round(db, number))
 }
 
 fn dead_ends(db: State, number: ResultNumber) -> List<ResultNumber> {
@@ -133,7 +137,7 @@ fn dead_ends(db: State, number: ResultNumber) -> List<ResultNumber> {
 }
 
 fn round(db: State, number: ResultNumber) -> Int {
-  1 + (waits_for(db, number).map(input => round(db, input)).max() else 0)
+  1 + (held_back_by(db, number).map(input => round(db, input)).max() else 0)
 }
 
 // No generated range has its fix after the last version that this tries.
@@ -174,8 +178,7 @@ test "a plan has her own reruns and all that they wait for, round by round" (see
   }
 }
 
-test "each rerun has the model's round, readiness and advice" (seed: u32) {
-  db = generated(seed)
+fn check_each_rerun(db: State) {
   for member in members {
     for rerun in reruns_of(db, member) {
       number = rerun.summary.number
@@ -198,6 +201,35 @@ test "each rerun has the model's round, readiness and advice" (seed: u32) {
       expect Set.of(rerun.awaited_by) == Set.of(held_up.map(other => other.author_id))
     }
   }
+}
+
+test "each rerun has the model's round, readiness and advice" (seed: u32) {
+  check_each_rerun(generated(seed))
+}
+
+// R3 needs R6, which needs R7, which needs R3. Generated registers very seldom have this shape.
+test "in a loop, an older rerun does wait for a newer one that comes first anyway" {
+  var db = State {}
+  db.names.put("ann", "ann")
+  db.steps.put(stacking, Step { name: "Stacking", purpose: "" })
+  posted = report("Bug", stacking, "1", "2")
+  db.defects.put(DefectNumber(1), Defect {
+    report: posted,
+    posted_by: "ann",
+    posted_at: Moment.epoch(),
+  })
+
+  first_inputs: List<List<Int>> = [[], [], [1], [], [4]]
+  for inputs in first_inputs {
+    _ = record(edit db, "ann", helpers.recipe("1", stacking, inputs))
+  }
+
+  replace(edit db, saved(db, ResultNumber(1)), helpers.recipe("1", stacking, [2, 5]))
+  replace(edit db, saved(db, ResultNumber(2)), helpers.recipe("1", stacking, [3]))
+
+  expect reruns_of(db, "ann").map(it => "{it.round} R{it.summary.number} {it.readiness.name}")
+    == ["1 R4 ready", "1 R3 blocked", "2 R5 waiting", "2 R7 waiting", "3 R6 waiting"]
+  check_each_rerun(db)
 }
 
 // The harm, with no use of the model's order: nobody who follows her plan has to rerun twice.

@@ -19,13 +19,14 @@ Who may see and do what:
 What's suspect:
 - A result is suspect if it used a faulty step in an affected version, or has any suspect input, even when its own software was fixed. Nothing else makes it suspect.
 - Replacing a result never clears the results that were built on the old one.
-- In the order of reruns, a result's inputs come before it. So do their replacements, if those are suspect too, unless two reruns need each other. Then the older goes first, and is told to find another input.
+- In the order of reruns, a result's inputs come before it. So do their replacements, if those are suspect too, unless two reruns need each other, directly or through others. Then the older goes first, and is told to find another input. If its other inputs put it after the newer anyway, it waits for that too.
 
 What's kept:
 - A result is never deleted, and its author, version, steps and inputs never change.
 - A result's inputs were recorded before it, and its steps are on the maintainers' list.
 - A result is replaced at most once, by a later result of the same author, and that's never undone.
-- A defect or a step is never deleted, and each change to what a defect reaches is in its history.
+- A defect or a step is never deleted, and each change to what a defect reaches is in its history, with who made it and when. That history is never rewritten.
+- A defect's step is on the maintainers' list.
 
 ## Other rules
 - Versions compare by number, so 2.10 is after 2.9, and 2.4 is 2.4.0.
@@ -38,6 +39,6 @@ What's kept:
 - A plan has the member's own suspect results, and the colleagues' ones that those wait for.
 - A rerun is ready if it would come out clear now. It's blocked if no version from its own onward is free of defects in its steps, or if it has a suspect input that no earlier rerun replaces. Otherwise it's waiting.
 - Each defect that reaches a result is shown with one chain, the shortest.
-- An author is mailed when posting, revising or reinstating a defect makes it reach a result of hers that it didn't before.
+- An author is mailed when posting, revising or reinstating a defect makes it reach a result of hers that it didn't before. The mail lists what the defect reaches when it's sent, and is dropped if that's nothing, or if she has been disabled.
 - Two steps can't have names that differ only in case or surrounding space.
 - Maintainers invite and disable astronomers. A disabled member's results stay.

@@ -4,6 +4,8 @@ import test_tabs { css }
 import server/scenarios { wait }
 import ./helpers { flat_fielding, recipe, replacing, survey }
 import ./main { play }
+import ./records { ResultNumber }
+import ./results
 
 with scenarios, test_tabs
 
@@ -20,5 +22,34 @@ test "the form doesn't claim to have filled in a replacement that came after she
     expect tab.texts(css(".swap")) == [
       "R1 has been replaced by R5, which isn't among these inputs. Pick it if your rerun used it.",
     ]
+  })
+}
+
+type Happening = typing | replacement | removal | reload
+
+test "the form says that an input's newest replacement is filled in just if it will be saved" {
+  set_time_limit(2m)
+  play(() => {
+    (ann, bo, _) = survey()
+    var newest = ann.send(replacing(1, "Flats", recipe("2.1", flat_fielding)))
+    tab = bo.open_tab("/results/2/replace")
+    for happening in [Happening.all[each(0..4)], Happening.all[each(0..4)]] {
+      match happening {
+        :typing => tab.type("Title", "New stack")
+        :replacement =>
+          newest = ann.send(replacing(Int(newest), "Flats", recipe("2.1", flat_fielding)))
+        :removal => tab.press_in("Earlier results that fed it", "backspace")
+        :reload => tab.reload()
+      }
+
+      wait(2s)
+    }
+
+    tab.type("Software version", "2.1")
+    expect tab.has_text(css(".swap"), "R{newest}")
+    says_filled_in = tab.has_text(css(".swap"), "R{newest} was filled in")
+    tab.click("Record replacement")
+    saved = bo.send(Server.results.page(ResultNumber(Int(newest) + 1)))
+    expect saved.inputs.any(input => input.used.number == newest) == says_filled_in
   })
 }

@@ -85,7 +85,9 @@ view ReplaceScreen(number: ResultNumber) at "/results/{number}/replace" in Shell
   >
     <drafts.Autosave name="replacement"/>
     <EntryFields entry={edit @draft} strays={edit @strays} listed={@listed}>
-      for input in @start.old_inputs key input.used.number { <SwapNotice input={input}/> }
+      for input in @start.old_inputs key input.used.number {
+        <SwapNotice input={input} chosen={@draft.recipe.inputs.value() else []}/>
+      }
     </EntryFields>
     <footer>
       <button
@@ -102,11 +104,16 @@ view ReplaceScreen(number: ResultNumber) at "/results/{number}/replace" in Shell
   </form>
 }
 
-// Points out an input that the form has changed, since a wrong one could clear a bad result.
-view SwapNotice(input: Input) {
+// Points out an input that has been replaced, since a wrong one could clear a bad result. Once she
+// has begun the form, a newer replacement is no longer filled in.
+view SwapNotice(input: Input, chosen: List<ResultNumber>) {
   newest = input.newest else return
 
   <p class="alert swap">
-    "R{input.used.number} has been replaced, so R{newest.number} was filled in. Change that if your rerun used the old one."
+    if chosen.has(newest.number) {
+      "R{input.used.number} has been replaced, so R{newest.number} was filled in. Change that if your rerun used the old one."
+    } else {
+      "R{input.used.number} has been replaced by R{newest.number}, which isn't among these inputs. Pick it if your rerun used it."
+    }
   </p>
 }

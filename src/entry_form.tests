@@ -2,7 +2,7 @@
 // and what it tells her has to be true, whatever happens while it's open.
 import test_tabs { css }
 import server/scenarios { wait }
-import ./helpers { flat_fielding, recipe, replacing, survey }
+import ./helpers { flat_fielding, post, recipe, replacing, stacking, survey }
 import ./main { play }
 import ./records { ResultNumber }
 import ./results
@@ -51,5 +51,23 @@ test "the form says that an input's newest replacement is filled in just if it w
     tab.click("Record replacement")
     saved = bo.send(Server.results.page(ResultNumber(Int(newest) + 1)))
     expect saved.inputs.any(input => input.used.number == newest) == says_filled_in
+  })
+}
+
+// ## The forecast
+
+const all_clear = "No known defect reaches this result."
+const warning = "You can record this, but it will be suspect."
+
+test "the form takes back its all-clear when a defect is posted" {
+  play(() => {
+    (_, bo, mo) = survey()
+    tab = bo.open_tab("/results/2/replace")
+    tab.type("Software version", "2.1")
+    expect tab.is_visible(all_clear)
+    post(mo, "Bad weights", stacking, "2.0", "")
+    wait(2s)
+    expect not tab.is_visible(all_clear)
+    expect tab.is_visible(warning)
   })
 }

@@ -1,8 +1,10 @@
 // A recipe can't be corrected once it's saved, so the form has to keep all that she has entered,
 // and what it tells her has to be true, whatever happens while it's open.
+import calls { Edit, Seen }
 import test_tabs { css }
 import server/scenarios { wait }
-import ./helpers { flat_fielding, post, recipe, replacing, stacking, survey }
+import ./defects
+import ./helpers { flat_fielding, post, recipe, replacing, report, stacking, survey }
 import ./main { play }
 import ./records { ResultNumber }
 import ./results
@@ -69,5 +71,51 @@ test "the form takes back its all-clear when a defect is posted" {
     wait(2s)
     expect not tab.is_visible(all_clear)
     expect tab.is_visible(warning)
+  })
+}
+
+type Upset = posting | revision | withdrawal | reinstatement | slow_reply | outage
+
+test "the forecast is never the opposite of what's saved, whatever has changed since it was made" {
+  set_time_limit(2m)
+  play(() => {
+    (_, bo, mo) = survey()
+    posted = report("Bad weights", stacking, "3", "4")
+    standing = mo.send(Server.defects.post(posted))
+    withdrawn = mo.send(Server.defects.post(report("Bad gain", flat_fielding, "2", "")))
+    mo.send(Server.defects.withdraw(withdrawn, Seen.of(0), "A false alarm"))
+
+    (typed, retyped) = each(("3", "4"), ("4", "3"))
+    tab = bo.open_tab("/results/2/replace")
+    tab.type("Software version", typed)
+    match Upset.all[each(0..6)] {
+      :posting => post(mo, "Bad mask", flat_fielding, "2", "")
+      :revision => {
+        moved = report("Bad weights", stacking, "4", "5")
+        _ = mo.send(Server.defects.revise(standing, Edit.of(posted, moved)))
+      }
+      :withdrawal => mo.send(Server.defects.withdraw(standing, Seen.of(0), "A bad night"))
+      :reinstatement => mo.send(Server.defects.reinstate(withdrawn, Seen.of(1)))
+      :slow_reply => {
+        tab.set_network(:late_reply(5s), only: "/_calls/results/forecast")
+        tab.type("Software version", retyped)
+      }
+      :outage => {
+        tab.set_network(:offline)
+        tab.type("Software version", retyped)
+      }
+    }
+
+    wait(1s)
+    at_first = [all_clear, warning].filter(it => tab.is_visible(it))
+    wait(1m)
+    tab.set_network(:ok)
+    wait(1m)
+    at_last = [all_clear, warning].filter(it => tab.is_visible(it))
+
+    tab.click("Record replacement")
+    is_suspect = bo.send(Server.results.page(ResultNumber(5))).summary.is_suspect
+    expect at_last == [if is_suspect { warning } else { all_clear }]
+    expect at_first.is_empty() or at_first == at_last
   })
 }

@@ -1,5 +1,5 @@
 import test_tabs { css }
-import server/scenarios { TestClient }
+import server/scenarios { TestClient, wait }
 import ./helpers { flat_fielding, photometry, post, recipe, record, replacing, survey }
 import ./main { play }
 
@@ -43,5 +43,24 @@ test "a maintainer sees what a defect would reach before she posts it" {
     expect tab.texts(css(".forecast")) == ["This reaches 4 results in use, by 2 people."]
     tab.type("First version affected", "2.0.4")
     expect tab.texts(css(".forecast")) == ["This doesn't reach any result that's in use."]
+  })
+}
+
+test "the reach of one fault isn't shown for another, while its reply is on the way" {
+  play(() => {
+    harmless = "This doesn't reach any result that's in use."
+    tab = half_rerun().open_tab("/defects")
+    tab.click("Post a defect")
+    tab.type("Faulty step", "Stacking")
+    tab.type("First version affected", "2")
+    tab.type("First version with the fix", "2.1")
+    expect tab.is_visible(harmless)
+
+    tab.set_network(:late_reply(5s), only: "/_calls/impact/forecast")
+    tab.type("Faulty step", "Flat-fielding")
+    wait(1s)
+    expect not tab.is_visible(harmless)
+    wait(5s)
+    expect tab.is_visible("This reaches 4 results in use, by 2 people.")
   })
 }

@@ -41,6 +41,8 @@ input.version { max-width: 12rem }
 .step-choices > label { padding: 0.5rem 0.75rem; border: 1px solid var(--border); border-radius: var(--radius) }
 .step-choices > label:has(:checked) { border-color: var(--ring); background: var(--selected) }
 .step-choices > :not(label) { grid-column: 1 / -1; order: 1 }
+/* This keeps its room, so that the buttons under it stay where they are. */
+.forecast.stale { visibility: hidden }
 .input-picker { --gap: 0.375rem }
 
 /* Signing in */

@@ -29,6 +29,10 @@ pub fn count_results_using(db: State, _member: User, step: StepNumber) -> Int {
   db.results.count_by(it => it.step, step)
 }
 
+pub fn count_defect_changes(db: State, _member: User) -> Int {
+  db.defects.all().values().sum(saved => 1 + saved.amendments.size)
+}
+
 pub fn defect(db: State, _member: User, number: DefectNumber) -> Defect {
   db.defects.get(number) else fail calls.not_found("There's no defect D{number}.")
 }

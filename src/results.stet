@@ -65,3 +65,6 @@ export query forecast(user: User, db: State, recipe: Recipe) -> Forecast {
     suspect_inputs: summarize(register, suspect_inputs),
   }
 }
+
+// This goes up whenever a defect is posted or amended, which is when a forecast can change.
+export query defect_changes(user: User, db: State) -> Int { access.count_defect_changes(db, user) }

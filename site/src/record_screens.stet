@@ -15,6 +15,7 @@ import ./result_parts { ResultLink }
 // With `input`, the form begins with that result among its inputs.
 view RecordScreen(input: ResultNumber? = none) at "/record" in Shell {
   live listed = await Server.steps.list()
+  live defect_changes = await Server.results.defect_changes()
   var strays = List<Text>()
   var draft = Draft<Entry>.blank().preset((edit new) => {
     new.details.kind.set(:catalog)
@@ -34,7 +35,7 @@ view RecordScreen(input: ResultNumber? = none) at "/record" in Shell {
     }
   >
     <drafts.Autosave name="new result"/>
-    <EntryFields entry={edit @draft} strays={edit @strays} listed={@listed}/>
+    <EntryFields entry={edit @draft} strays={edit @strays} listed={@listed} defect_changes={@defect_changes}/>
     <footer>
       <button
         type="button"
@@ -54,6 +55,7 @@ view RecordScreen(input: ResultNumber? = none) at "/record" in Shell {
 view ReplaceScreen(number: ResultNumber) at "/results/{number}/replace" in Shell {
   live start = await Server.recording.replacement_start(number)
   live listed = await Server.steps.list()
+  live defect_changes = await Server.results.defect_changes()
   var strays = List<Text>()
   var draft = Draft<Entry>.blank().preset((edit new) => {
     new.details.set(@start.details)
@@ -84,7 +86,7 @@ view ReplaceScreen(number: ResultNumber) at "/results/{number}/replace" in Shell
     }
   >
     <drafts.Autosave name="replacement"/>
-    <EntryFields entry={edit @draft} strays={edit @strays} listed={@listed}>
+    <EntryFields entry={edit @draft} strays={edit @strays} listed={@listed} defect_changes={@defect_changes}>
       for input in @start.old_inputs key input.used.number {
         <SwapNotice input={input} chosen={@draft.recipe.inputs.value() else []}/>
       }

@@ -35,6 +35,7 @@ pub view EntryFields(
   edit entry: Draft<Entry>,
   edit strays: List<Text>,
   listed: List<ListedStep>,
+  defect_changes: Int,
   children: view(),
 ) {
   <DetailsFields details={edit @entry.details}/>
@@ -70,25 +71,36 @@ pub view EntryFields(
     on.change={@entry.recipe.inputs.set(value)}
   />
   children()
-  if @entry.recipe.value() is some(recipe) { <Forecast recipe={recipe}/> }
+  if @entry.recipe.value() is some(recipe) {
+    <Forecast recipe={recipe} defect_changes={defect_changes}/>
+  }
 }
 
-view Forecast(recipe: Recipe) {
+view Forecast(recipe: Recipe, defect_changes: Int) {
   var latest: results.Forecast? = none
+  var is_stale = false
 
   // This isn't a live query, since a form that has a list can't be sent while one is loading.
   task look_ahead {
-    restart on recipe
+    restart on recipe, defect_changes
 
-    @latest = await Server.results.forecast(recipe)
+    @is_stale = true
+    while @is_stale {
+      @latest = await Server.results.forecast(recipe) catch _ {
+        await sleep(5s)
+        continue
+      }
+
+      @is_stale = false
+    }
   }
 
   forecast = @latest else return
 
   if forecast.defects.is_empty() and forecast.suspect_inputs.is_empty() {
-    <p class="alert success forecast" role="status">"No known defect reaches this result."</p>
+    <p class="alert success forecast" class.stale={@is_stale} role="status">"No known defect reaches this result."</p>
   } else {
-    <div class="alert warning forecast" role="status">
+    <div class="alert warning forecast" class.stale={@is_stale} role="status">
       <div>
         <strong>"You can record this, but it will be suspect."</strong>
         for defect in forecast.defects {

@@ -121,7 +121,7 @@ test "a slow forecast doesn't keep a defect from being posted" with test_tabs {
     tab.click("Post a defect")
     tab.type("What goes wrong", "Bad gain")
     tab.type("Faulty step", "Flat-fielding")
-    tab.set_network(:late_request(2s))
+    tab.set_network(:late_request(2s), only: "/_calls/impact/forecast")
     tab.type("First version affected", "2.0")
     tab.click("Post")
     wait(20s)

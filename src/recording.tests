@@ -222,7 +222,7 @@ test "a half-filled form keeps its inputs through a reload, and is blank once it
 test "a slow forecast doesn't keep a result from being recorded" with test_tabs {
   play(() => {
     tab = survey().0.open_tab("/results/3/replace")
-    tab.set_network(:late_request(2s))
+    tab.set_network(:late_request(2s), only: "/_calls/results/forecast")
     tab.type("Software version", "2.3")
     tab.click("Record replacement")
     wait(20s)

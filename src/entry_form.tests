@@ -119,3 +119,20 @@ test "the forecast is never the opposite of what's saved, whatever has changed s
     expect at_first.is_empty() or at_first == at_last
   })
 }
+
+// ## What she has entered
+
+test "an input that was typed but not picked is still there after a reload" {
+  play(() => {
+    tab = survey().0.open_tab("/record")
+    tab.type("Earlier results that fed it", "flats")
+    tab.type("Title", "Mosaic")
+    tab.type("Software version", "2.2")
+    tab.click("Stacking")
+    wait(2s)
+    tab.reload()
+    tab.click("Record result")
+    expect tab.address() == "/record"
+    expect tab.has_text(css("form"), "“flats” isn't a result.")
+  })
+}

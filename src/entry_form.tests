@@ -136,3 +136,23 @@ test "an input that was typed but not picked is still there after a reload" {
     expect tab.has_text(css("form"), "“flats” isn't a result.")
   })
 }
+
+test "either form has just the same inputs when she comes back to it" {
+  set_time_limit(2m)
+  play(() => {
+    tab = survey().0.open_tab(each("/record", "/results/3/replace"))
+    tab.paste("Earlier results that fed it", each("R1, R4,", "R1, dark frames, R99,"))
+    tab.type("Software version", "2.2")
+    wait(2s)
+    entered = tab.texts(css(".chip"))
+    expect entered.size >= 2
+    if each(true, false) {
+      tab.reload()
+    } else {
+      tab.click("Defects")
+      tab.back()
+    }
+
+    expect tab.texts(css(".chip")) == entered
+  })
+}

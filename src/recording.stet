@@ -7,11 +7,14 @@ import ./results { Input }
 import ./state { State }
 import ./summaries { ResultSummary, Status, status_of }
 
-pub data Entry { details: Details, recipe: Recipe }
+// `strays` has the words that were typed among the inputs and name no result. They're here so that
+// a form's draft keeps them.
+pub data Entry { details: Details, recipe: Recipe, strays: List<Text> = [] }
 
 // A step or an input that was lost on the way in would hide a defect from all the tracing.
 spec fn is_saved_as(db: State, number: ResultNumber, entry: Entry) -> Bool {
-  db.results.row(number) is some(saved)
+  entry.strays.is_empty()
+    and db.results.row(number) is some(saved)
     and saved.recipe == entry.recipe
     and saved.details == entry.details
     and saved.fate is :in_use
@@ -96,7 +99,8 @@ fn check_not_replaced(saved: Result) {
 }
 
 fn add_result(edit db: State, tx: Tx, entry: Entry) -> ResultNumber {
-  Entry { details, recipe } = entry
+  Entry { details, recipe, strays } = entry
+  check_no_strays(strays)
   check_recipe(db, recipe)
   number = ResultNumber(db.results.size() + 1)
 
@@ -110,6 +114,14 @@ fn add_result(edit db: State, tx: Tx, entry: Entry) -> ResultNumber {
   })
 
   number
+}
+
+fn check_no_strays(strays: [Text]) {
+  if strays.first() is some(stray) {
+    fail calls.invalid(
+      "“{stray}” isn't a result. Remove it from the inputs, and pick one from the list."
+    )
+  }
 }
 
 fn check_recipe(db: State, recipe: Recipe) {

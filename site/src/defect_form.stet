@@ -81,7 +81,12 @@ view Forecast(fault: Fault) {
 
   spread = @kept.value else return
 
-  <p class="alert forecast" class.warning={spread.remaining > 0} class.stale={@kept.is_stale} role="status">
+  <p
+    class="alert forecast"
+    class.warning={spread.remaining > 0}
+    class.stale={@kept.is_stale}
+    role="status"
+  >
     if spread.remaining == 0 {
       "This doesn't reach any result that's in use."
     } else {

@@ -7,11 +7,9 @@ import ../../src/summaries { ResultSummary }
 import ./result_parts { StatusBadges }
 
 // `strays` has the words that were left in the field and name no result.
-pub view InputPicker(
-  chosen: List<ResultNumber>,
-  edit strays: List<Text>,
-  on.change: List<ResultNumber>,
-) {
+pub data Picked { chosen: List<ResultNumber>, strays: List<Text> }
+
+pub view InputPicker(chosen: List<ResultNumber>, strays: List<Text>, on.change: Picked) {
   var typed = ""
   var offered: List<ResultSummary>? = none
   var known = List<ResultSummary>()
@@ -27,8 +25,10 @@ pub view InputPicker(
   }
 
   fn choose(options: List<Option>) {
-    @strays = options.filter(option => number_in(option) is none).map(option => option.label)
-    on.change(Set.of(options.filter_map(number_in)).keys())
+    on.change(Picked {
+      chosen: Set.of(options.filter_map(number_in)).keys(),
+      strays: options.filter(option => number_in(option) is none).map(option => option.label),
+    })
   }
 
   <div class="stack input-picker">
@@ -39,7 +39,7 @@ pub view InputPicker(
       allows_custom={true}
       chosen={
         chosen.map(number => option_for(number, @known))
-          + @strays.map(it => Option { value: it, label: it })
+          + strays.map(it => Option { value: it, label: it })
       }
       options={@offered.map(found => found.map(it => option_for(it.number, found)))}
       on.search={@typed = value}
@@ -57,15 +57,6 @@ pub view InputPicker(
       }
     </MultiSelect>
   </div>
-}
-
-// A form calls this before it saves, since an input that was dropped unnoticed could hide a defect.
-pub fn check_no_strays(strays: [Text]) {
-  if strays.first() is some(stray) {
-    fail calls.invalid(
-      "“{stray}” isn't a result. Remove it from the inputs, and pick one from the list."
-    )
-  }
 }
 
 // Until the server has sent a result's title, it goes by its number.

@@ -7,7 +7,6 @@ import ../../src/recording { Entry }
 import ../../src/records { ResultNumber }
 import ../../src/results { Input }
 import ../../src/steps
-import ./input_picker { check_no_strays }
 import ./layout { Shell }
 import ./result_form { EntryFields }
 import ./result_parts { ResultLink }
@@ -16,7 +15,6 @@ import ./result_parts { ResultLink }
 view RecordScreen(input: ResultNumber? = none) at "/record" in Shell {
   live listed = await Server.steps.list()
   live defect_changes = await Server.results.defect_changes()
-  var strays = List<Text>()
   var draft = Draft<Entry>.blank().preset((edit new) => {
     new.details.kind.set(:catalog)
     if input is some(number) { new.recipe.inputs.set([number]) }
@@ -29,13 +27,12 @@ view RecordScreen(input: ResultNumber? = none) at "/record" in Shell {
     edits={edit @draft}
     key={1}
     on.submit={
-      check_no_strays(@strays)
       number = await Server.recording.record(form)
       router.push("/results/{number}")
     }
   >
     <drafts.Autosave name="new result"/>
-    <EntryFields entry={edit @draft} strays={edit @strays} listed={@listed} defect_changes={@defect_changes}/>
+    <EntryFields entry={edit @draft} listed={@listed} defect_changes={@defect_changes}/>
     <footer>
       <button
         type="button"
@@ -56,7 +53,6 @@ view ReplaceScreen(number: ResultNumber) at "/results/{number}/replace" in Shell
   live start = await Server.recording.replacement_start(number)
   live listed = await Server.steps.list()
   live defect_changes = await Server.results.defect_changes()
-  var strays = List<Text>()
   var draft = Draft<Entry>.blank().preset((edit new) => {
     new.details.set(@start.details)
     new.recipe.steps.set(@start.steps)
@@ -79,14 +75,13 @@ view ReplaceScreen(number: ResultNumber) at "/results/{number}/replace" in Shell
     edits={edit @draft}
     key={number}
     on.submit={
-      check_no_strays(@strays)
       replacement = await Server.recording.replace(number, form)
       toasts.show("R{replacement} has replaced R{number}.", kind: :success)
       router.push("/")
     }
   >
     <drafts.Autosave name="replacement"/>
-    <EntryFields entry={edit @draft} strays={edit @strays} listed={@listed} defect_changes={@defect_changes}>
+    <EntryFields entry={edit @draft} listed={@listed} defect_changes={@defect_changes}>
       for input in @start.old_inputs key input.used.number {
         <SwapNotice input={input} chosen={@draft.recipe.inputs.value() else []}/>
       }

@@ -33,7 +33,6 @@ pub view DetailsFields(edit details: Draft<Details>) {
 // The children go under the inputs.
 pub view EntryFields(
   edit entry: Draft<Entry>,
-  edit strays: List<Text>,
   listed: List<ListedStep>,
   defect_changes: Int,
   children: view(),
@@ -66,9 +65,12 @@ pub view EntryFields(
     }
   </fieldset>
   <InputPicker
-    strays={edit @strays}
     chosen={@entry.recipe.inputs.value() else []}
-    on.change={@entry.recipe.inputs.set(value)}
+    strays={@entry.strays.value() else []}
+    on.change={
+      @entry.recipe.inputs.set(value.chosen)
+      @entry.strays.set(value.strays)
+    }
   />
   children()
   if @entry.recipe.value() is some(recipe) {
@@ -98,7 +100,9 @@ view Forecast(recipe: Recipe, defect_changes: Int) {
   forecast = @latest else return
 
   if forecast.defects.is_empty() and forecast.suspect_inputs.is_empty() {
-    <p class="alert success forecast" class.stale={@is_stale} role="status">"No known defect reaches this result."</p>
+    <p class="alert success forecast" class.stale={@is_stale} role="status">
+      "No known defect reaches this result."
+    </p>
   } else {
     <div class="alert warning forecast" class.stale={@is_stale} role="status">
       <div>

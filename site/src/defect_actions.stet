@@ -28,7 +28,7 @@ pub view DefectActions(defect: DefectPage, listed: List<ListedStep>) {
     <ReviseDialog number={@number} report={defect.report} listed={listed} on.close={@open = none}/>
   }
   if @open == :withdrawing {
-    <dialog.Dialog aria-label="Withdraw D{@number}?" on.close={@open = none}>
+    <dialog.AlertDialog aria-label="Withdraw D{@number}?" on.close={@open = none}>
       <form
         on.submit={
           await Server.defects.withdraw(@number, @decision.seen, form)
@@ -45,6 +45,6 @@ pub view DefectActions(defect: DefectPage, listed: List<ListedStep>) {
           <button class="danger">"Withdraw it"</button>
         </footer>
       </form>
-    </dialog.Dialog>
+    </dialog.AlertDialog>
   }
 }

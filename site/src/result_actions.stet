@@ -52,7 +52,7 @@ pub view AuthorActions(shown: ResultSummary, details: Details) {
 view DetailsDialog(number: ResultNumber, details: Details, on.close) {
   var draft = Draft.of(details)
 
-  <dialog.Dialog aria-label="Edit R{number}" class="roomy" on.close={on.close()}>
+  <dialog.AlertDialog aria-label="Edit R{number}" class="roomy" on.close={on.close()}>
     <form
       edits={edit @draft}
       key={number}
@@ -69,5 +69,5 @@ view DetailsDialog(number: ResultNumber, details: Details, on.close) {
         <button class="primary">"Save"</button>
       </footer>
     </form>
-  </dialog.Dialog>
+  </dialog.AlertDialog>
 }

@@ -60,7 +60,7 @@ view StepsScreen() at "/steps" in Shell {
 }
 
 view NewStepDialog(on.close) {
-  <dialog.Dialog aria-label="New step" on.close={on.close()}>
+  <dialog.AlertDialog aria-label="New step" on.close={on.close()}>
     <form
       on.submit={
         _ = await Server.steps.add(form)
@@ -75,13 +75,13 @@ view NewStepDialog(on.close) {
         <button class="primary">"Add"</button>
       </footer>
     </form>
-  </dialog.Dialog>
+  </dialog.AlertDialog>
 }
 
 view EditStepDialog(step: ListedStep, on.close) {
   var draft = Draft.of(step.wording)
 
-  <dialog.Dialog aria-label="Edit step" on.close={on.close()}>
+  <dialog.AlertDialog aria-label="Edit step" on.close={on.close()}>
     <form
       edits={edit @draft}
       key={step.number}
@@ -98,5 +98,5 @@ view EditStepDialog(step: ListedStep, on.close) {
         <button class="primary">"Save"</button>
       </footer>
     </form>
-  </dialog.Dialog>
+  </dialog.AlertDialog>
 }

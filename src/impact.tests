@@ -64,3 +64,15 @@ test "the reach of one fault isn't shown for another, while its reply is on the 
     expect tab.is_visible("This reaches 4 results in use, by 2 people.")
   })
 }
+
+test "a defect is found by its number, as a mail gives it" {
+  play(() => {
+    (ann, _, mo) = survey()
+    post(mo, "Bad gain", flat_fielding, "2.0", "2.1")
+    post(mo, "Bad aperture", photometry, "2.1", "")
+    tab = ann.open_tab("/defects")
+    tab.type(css("input[type=search]"), each("D2", "d2"))
+    wait(1s)
+    expect tab.texts(css("tbody a")) == ["D2 Bad aperture"]
+  })
+}

@@ -23,13 +23,15 @@ fn Impact.new(register: Register, reached: Trace) -> Impact {
   }
 }
 
-pub data ListedDefect { summary: DefectSummary, impact: Impact }
+// `tag` is its number as people write it, such as D2, for the table's search.
+pub data ListedDefect { tag: Text, summary: DefectSummary, impact: Impact }
 
 pub ListedDefect is fields.Fields
 
 export query list(user: User, db: State) -> List<ListedDefect> {
   register = access.register(db, user)
   register.defects.keys().reversed().map(number => ListedDefect {
+    tag: "D{number}",
     summary: DefectSummary(register, number),
     impact: Impact(register, register.reached_by(number)),
   })

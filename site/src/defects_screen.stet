@@ -15,7 +15,7 @@ view DefectsScreen() at "/defects" in Shell {
   live listed = await Server.impact.list()
   live listed_steps = await Server.steps.list()
   live columns = [
-    column("summary.title", "Defect", cell_class: "wrap"),
+    column("summary.title", "Defect", cell_class: "wrap", also_shows: ["tag"]),
     column("summary.step", "Step", filter: true),
     column("summary.versions.first", "From", sortable: false),
     column("summary.versions.fixed_in", "Fix", sortable: false),

@@ -134,3 +134,16 @@ test "a mail lists twenty results, and counts the rest" {
     expect last_listed(since, "ann")[19..] == ["- R20 Tile", "- and 1 more"]
   })
 }
+
+test "a mail outlasts an outage of four days" {
+  play(() => {
+    (_, _, mo) = survey()
+    set_peer("smtp", :down)
+    post(mo, "Bad gain", flat_fielding, "2.0", "2.1")
+    wait(96h)
+    since = checkpoint()
+    set_peer("smtp", :ok)
+    wait(1h)
+    expect mail_counts(since) == [1, 1, 0]
+  })
+}

@@ -147,3 +147,20 @@ test "a mail outlasts an outage of four days" {
     expect mail_counts(since) == [1, 1, 0]
   })
 }
+
+test "whatever is wrong with the relay, a mail is tried until it's sent or has nothing to list" {
+  set_time_limit(2m)
+  play(() => {
+    (_, bo, mo) = survey()
+    set_peer("smtp", each(:status(552), :status(550), :status(451), :stall, :drop, :down))
+    post(mo, "Bad gain", flat_fielding, "2.0", "2.1")
+    wait(each(10m, 96h))
+    retire(bo, 2, :suspect)
+    wait(20m)
+
+    since = checkpoint()
+    set_peer("smtp", :ok)
+    wait(1h)
+    expect mail_counts(since) == [1, 0, 0]
+  })
+}

@@ -37,7 +37,10 @@ pub fn queue(edit tx: Tx, register: Register, defect: DefectNumber, reached_befo
 // Sends the alerts until the server stops. account_mail.stet logs it if mail isn't set up.
 pub fn send_queued() {
   (mailer, site_url) = (mail_settings.mailer(), mail_settings.site_url()) catch _ { return }
-  Alerts {}.run_calls(database, :one_peer, job => send(mailer, site_url, job.value))
+
+  // A relay may word a full mailbox or a sending limit as a refusal, so even those are tried again.
+  options = jobs.Options { give_up: :not_ever }
+  Alerts {}.run_calls(database, :one_peer, job => send(mailer, site_url, job.value), options)
 }
 
 // This looks again at each try, since the defect may have been withdrawn, or she may have left.

@@ -41,6 +41,17 @@ class Client:
         assert taken < LONGEST_WAIT, f"{export} is too slow"
         return answer
 
+    def record(self, version, steps, inputs, title="Field", location="", replacing=None):
+        details = {"title": title, "kind": "catalog", "location": location, "description": ""}
+        entry = {"details": details, "recipe": {"version": version, "steps": steps, "inputs": inputs}}
+        if replacing:
+            return self.call("recording/replace", number=replacing, entry=entry)
+        return self.call("recording/record", entry=entry)
+
+    def post(self, step, first, fixed_in):
+        fault = {"step": step, "versions": {"first": first, "fixed_in": fixed_in}}
+        self.call("defects/post", report={"title": "Bug", "description": "", "fault": fault})
+
 
 def record_results(client, draw):
     """Every tenth result extends one long chain, and the others take a few inputs from anywhere."""
@@ -52,8 +63,7 @@ def record_results(client, draw):
             inputs = draw.sample(range(1, number), min(number - 1, draw.randrange(4)))
         steps = draw.sample(range(1, STEPS + 1), 3)
         recipes[number] = {"version": f"1.{number // 100}", "steps": steps, "inputs": inputs}
-        details = {"title": f"Field {number}", "kind": "catalog", "location": "", "description": ""}
-        client.call("recording/record", entry={"details": details, "recipe": recipes[number]})
+        client.record(**recipes[number], title=f"Field {number}")
     return recipes
 
 
@@ -62,8 +72,7 @@ def post_defects(client, draw):
     faulty = set()
     for _ in range(DEFECTS):
         step, minor = draw.randint(1, STEPS), draw.randrange(RESULTS // 100)
-        fault = {"step": step, "versions": {"first": f"1.{minor}", "fixed_in": f"1.{minor + 2}"}}
-        client.call("defects/post", report={"title": "Bug", "description": "", "fault": fault})
+        client.post(step, f"1.{minor}", f"1.{minor + 2}")
         faulty |= {(step, f"1.{minor}"), (step, f"1.{minor + 1}")}
     return faulty
 
@@ -77,11 +86,7 @@ def suspects_of(recipes, faulty):
     return suspects
 
 
-def check(client):
-    client.wait_for_server()
-    client.call("account/sign_in", email="admin@example.com", password="a-long-password")
-    for step in range(STEPS):
-        client.call("steps/add", wording={"name": f"Step {step}", "purpose": ""})
+def years_of_a_survey(client):
     draw = random.Random(6397)
     suspects = suspects_of(record_results(client, draw), post_defects(client, draw))
 
@@ -95,11 +100,36 @@ def check(client):
     assert client.timed("search/inputs", typed="r42", chosen=[])["offered"][0]["number"] == 42
 
 
-settings = {"ADMIN_EMAIL": "admin@example.com", "ADMIN_PASSWORD": "a-long-password"}
-with open("server.log", "w") as log:
-    server = subprocess.Popen(os.environ["PROGRAM"], env=os.environ | settings, stdout=log, stderr=log)
+def flats_replaced_nightly(client):
+    """Ten years of flats, each replacing the last, and light curves that each used all of them."""
+    flats = [client.record("1.0", [1], [])]
+    for _ in range(3650):
+        flats.append(client.record("1.0", [1], [], replacing=flats[-1]))
+    for _ in range(100):
+        client.record("1.0", [2], flats)
+    client.post(1, "1.0", "1.1")
+
+    tally = client.timed("reruns/plan", page=1)["tally"]
+    assert tally == {"ready": 1, "waiting": 100, "blocked": 0, "clear": 0}, tally
+
+
+def on_a_new_server(check):
+    print(check.__name__)
+    email, password = "admin@example.com", "a-long-password"
+    settings = {"ADMIN_EMAIL": email, "ADMIN_PASSWORD": password, "DATA": check.__name__}
+    with open("server.log", "a") as log:
+        server = subprocess.Popen(os.environ["PROGRAM"], env=os.environ | settings, stdout=log, stderr=log)
     try:
-        check(Client())
+        client = Client()
+        client.wait_for_server()
+        client.call("account/sign_in", email=email, password=password)
+        for step in range(STEPS):
+            client.call("steps/add", wording={"name": f"Step {step}", "purpose": ""})
+        check(client)
     finally:
         server.terminate()
         server.wait()
+
+
+on_a_new_server(years_of_a_survey)
+on_a_new_server(flats_replaced_nightly)

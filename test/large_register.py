@@ -99,6 +99,9 @@ def years_of_a_survey(client):
     assert client.timed("lineage/around", number=5001)["left_out"] > RESULTS // 10 - 21
     assert client.timed("search/inputs", typed="r42", chosen=[])["offered"][0]["number"] == 42
 
+    unlisted = ",".join(f"step:{step}" for step in range(100, 80_000))
+    assert client.timed("search/results", query={"filter": unlisted})["total"] == 0
+
 
 def flats_replaced_nightly(client):
     """Ten years of flats, each replacing the last, and light curves that each used all of them."""

@@ -1,5 +1,5 @@
 #!/usr/bin/env python3
-"""Fills the built server with years of a survey's results, and checks its answers and its speed."""
+"""Fills the built server with large registers of several shapes, and checks its answers and its speed."""
 import http.client
 import json
 import os
@@ -9,6 +9,7 @@ import time
 
 RESULTS, DEFECTS, STEPS = 10_000, 60, 20
 LONGEST_WAIT = 5  # In seconds. It leaves room for a slow machine, and still catches a runaway.
+LONG_PATH = "".join(f"/{folder}" for folder in range(100, 175))
 
 
 class Client:
@@ -99,9 +100,6 @@ def years_of_a_survey(client):
     assert client.timed("lineage/around", number=5001)["left_out"] > RESULTS // 10 - 21
     assert client.timed("search/inputs", typed="r42", chosen=[])["offered"][0]["number"] == 42
 
-    unlisted = ",".join(f"step:{step}" for step in range(100, 80_000))
-    assert client.timed("search/results", query={"filter": unlisted})["total"] == 0
-
 
 def flats_replaced_nightly(client):
     """Ten years of flats, each replacing the last, and light curves that each used all of them."""
@@ -114,6 +112,51 @@ def flats_replaced_nightly(client):
 
     tally = client.timed("reruns/plan", page=1)["tally"]
     assert tally == {"ready": 1, "waiting": 100, "blocked": 0, "clear": 0}, tally
+
+
+def one_long_loop(client):
+    """A flat is redone from everything that it fed, so all of the reruns need each other."""
+    client.record("1.0", [1], [])
+    for previous in range(1, RESULTS):
+        client.record("1.0", [2], [previous])
+    client.record("1.1", [1], list(range(2, RESULTS + 1)), replacing=1)
+    client.post(1, "1.0", "1.1")
+
+    tally = client.timed("reruns/plan", page=1)["tally"]
+    assert tally == {"ready": 0, "waiting": RESULTS - 1, "blocked": 1, "clear": 0}, tally
+
+
+def a_defect_in_each_release(client):
+    for _ in range(RESULTS):
+        client.record("1.0", list(range(1, STEPS + 1)), [], location=LONG_PATH)
+    for minor in range(500):
+        client.post(minor % STEPS + 1, f"1.{minor}", f"1.{minor + 1}")
+
+    plan = client.timed("reruns/plan", page=1)
+    assert plan["tally"]["ready"] == RESULTS and plan["reruns"][0]["version"]["safe"] == "1.500.0"
+
+
+def time_every_read(client):
+    """Calls each query that reads the whole register, with nearly all that a request can hold."""
+    last = client.timed("search/results", query={"sort": "status"})["total"]
+    every_result = list(range(1, last + 1))
+    client.timed("reruns/plan", page=last)
+    for number in [1, last]:
+        for export in ["results/page", "lineage/around", "recording/replacement_start"]:
+            client.timed(export, number=number)
+
+    client.timed("impact/list")
+    client.timed("impact/page", number=1)
+    client.timed("impact/affected", number=1, query={"page_size": last})
+    client.timed("impact/forecast", fault={"step": 1, "versions": {"first": "0", "fixed_in": None}})
+
+    unlisted = list(range(100, 80_000))
+    client.timed("results/forecast", recipe={"version": "1", "steps": unlisted, "inputs": every_result})
+    long_filter = ",".join(f"step:{step}" for step in unlisted)
+    assert client.timed("search/results", query={"filter": long_filter})["total"] == 0
+    pieces = " ".join(LONG_PATH[at : at + size] for at in range(100, 300) for size in range(1, 100))
+    client.timed("search/results", query={"search": pieces})
+    client.timed("search/inputs", typed=pieces, chosen=every_result)
 
 
 def on_a_new_server(check):
@@ -129,10 +172,11 @@ def on_a_new_server(check):
         for step in range(STEPS):
             client.call("steps/add", wording={"name": f"Step {step}", "purpose": ""})
         check(client)
+        time_every_read(client)
     finally:
         server.terminate()
         server.wait()
 
 
-on_a_new_server(years_of_a_survey)
-on_a_new_server(flats_replaced_nightly)
+for shape in [years_of_a_survey, flats_replaced_nightly, one_long_loop, a_defect_in_each_release]:
+    on_a_new_server(shape)

@@ -11,7 +11,9 @@ pub type Register {
   pub readonly ledger: Ledger,
   pub readonly defects: Map<DefectNumber, Defect>,
   pub readonly suspicion: Suspicion,
+  newest: List<ResultNumber>,
 }
+  claim has_each_last_in_line(@newest, @ledger)
   claim @suspicion.follows_the_rule(@ledger, @defects)
   claim @suspicion.traces_each(@ledger, @defects)
 
@@ -24,6 +26,7 @@ pub fn Register.new(db: State, viewer_id: Str) -> Register {
   ledger = Ledger.of(db.results.all().values()) else panic("State.rules numbers results in order")
   defects = db.defects.all().to_map()
   suspicion = Suspicion(ledger, defects)
+  newest = newest_of_each(ledger)
   Register {
     viewer_id,
     names: db.names.all().to_map(),
@@ -31,6 +34,7 @@ pub fn Register.new(db: State, viewer_id: Str) -> Register {
     ledger,
     defects,
     suspicion,
+    newest,
   }
 }
 
@@ -48,31 +52,48 @@ pub fn Register.numbers_where(self, is_wanted: fn(Result) -> Bool) -> List<Resul
 }
 
 // The last in a result's line of replacements. One that hasn't been replaced is its own last.
-spec fn Register.last_in_line(self, number: ResultNumber) -> ResultNumber {
-  decreases max(0, @ledger.size - Int(number))
+spec fn last_in_line(ledger: Ledger, number: ResultNumber) -> ResultNumber {
+  decreases max(0, ledger.size - Int(number))
 
-  if @ledger.get(Int(number) - 1)?.fate is some(:replaced(by)) { @last_in_line(by) } else { number }
+  if ledger.get(Int(number) - 1)?.fate is some(:replaced(by)) {
+    last_in_line(ledger, by)
+  } else {
+    number
+  }
 }
 
-fn Register.newest(self, number: ResultNumber) -> ResultNumber {
-  claim result == @last_in_line(number)
+spec fn has_each_last_in_line(newest: [ResultNumber], ledger: Ledger) -> Bool {
+  newest.size == ledger.size
+    and every i in 0..ledger.size { newest[i] == last_in_line(ledger, ResultNumber(i + 1)) }
+}
 
-  var latest = number
-  while @at(latest).fate is :replaced(by) { latest = by }
-  latest
+// A nightly calibration's line has thousands of replacements, so each line is followed just once.
+fn newest_of_each(ledger: Ledger) -> List<ResultNumber> {
+  claim has_each_last_in_line(result, ledger)
+
+  var newest = ledger.map(saved => saved.number)
+  for at in reverse 0..ledger.size {
+    invariant every i in at..ledger.size { newest[i] == last_in_line(ledger, ResultNumber(i + 1)) }
+    invariant every i in 0..at { newest[i] == ledger[i].number }
+
+    if ledger[at].fate is :replaced(by) { newest[at] = newest[Int(by) - 1] }
+  }
+
+  newest
 }
 
 // Whether a rerun of `number` takes `other` as an input.
 pub spec fn Register.rerun_takes(self, number: ResultNumber, other: ResultNumber) -> Bool {
   @ledger.get(Int(number) - 1) is some(saved) and any input in saved.recipe.inputs {
-    other == if @last_in_line(input) == number { input } else { @last_in_line(input) }
+    other
+      == if last_in_line(@ledger, input) == number { input } else { last_in_line(@ledger, input) }
   }
 }
 
 // A rerun takes the newest replacement of each input, unless that's the very result being rerun.
 pub fn Register.input_for_rerun(self, number: ResultNumber, input: ResultNumber) -> ResultNumber {
-  newest = @newest(input)
-  if newest == number { input } else { newest }
+  latest = @newest[Int(input) - 1]
+  if latest == number { input } else { latest }
 }
 
 pub fn Register.inputs_for_rerun(self, number: ResultNumber) -> List<ResultNumber> {

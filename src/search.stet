@@ -41,15 +41,19 @@ export query inputs(
   }
 }
 
+// A result's title, author and location can't hold this many words.
+const max_words = 300
+
 fn matching(register: Register, query: Query) -> List<ResultNumber> {
   var found = register.ledger.map(saved => saved.number)
   for facet in Facet.all {
-    wanted = query.filter_values(facet.name)
+    wanted = Set.of(query.filter_values(facet.name))
     if wanted.is_empty() { continue }
     found.retain(number => facet.values(register, register.at(number)).any(it => wanted.has(it)))
   }
 
   words = query.search_words()
+  if words.size > max_words { return [] }
   if not words.is_empty() {
     found.retain(number => has_words(register, register.at(number), words))
   }

@@ -1,9 +1,12 @@
 import calls { Seen }
 import test_tabs { css }
 import server/scenarios { TestClient, anonymous }
-import ./helpers { collaboration, flat_fielding, post, recipe, record, replacing, stacking, survey }
+import ./helpers {
+  collaboration, flat_fielding, post, recipe, record, replacing, stacking, survey, titled,
+}
 import ./main { play }
-import ./recording
+import ./recording { Entry }
+import ./records { Details }
 import ./summaries { Status }
 
 with scenarios
@@ -56,5 +59,15 @@ test "the table has each result, newest first" with test_tabs {
     expect tab.texts(css("tbody a")) == ["R3 Sky flats", "R2 deep stack", "R1 Flats"]
     expect tab.texts(css("tbody .badge")) == ["Clear", "Clear", "Replaced"]
     expect tab.texts(css("tbody .version")) == ["2.2.0", "2.10.0", "2.9.0"]
+  })
+}
+
+test "a result is found by every word of the longest title and location" {
+  play(() => {
+    ann = collaboration().0
+    words = List.filled_by(210, i => "{Char(0x4E00 + i)}")
+    details = Details { ..titled(words[..60].join(" ")), location: words[60..].join(" ") }
+    _ = ann.send(Server.recording.record(Entry { details, recipe: recipe("2.0", stacking) }))
+    expect found_by(ann, Query { search: (words + words).join(" ") }) == [1]
   })
 }

@@ -40,6 +40,6 @@ What's kept:
 - A rerun is ready if it would come out clear now. It's blocked if no version from its own onward is free of defects in its steps, or if it has a suspect input that no earlier rerun replaces. Otherwise it's waiting.
 - Each defect that reaches a result is shown with one chain, the shortest.
 - An author is mailed when posting, revising or reinstating a defect makes it reach a result of hers that it didn't before. The mail lists what the defect reaches when it's sent, and is dropped if that's nothing, or if she has been disabled. Until then it's tried again, however long the relay is down or refuses it.
-- A search for more than 300 different words finds nothing.
+- A search of over 1,000 characters finds nothing, and a filter that's far longer than ticking every box could make is refused.
 - Two steps can't have names that differ only in case or surrounding space.
 - Maintainers invite and disable astronomers. A disabled member's results stay.

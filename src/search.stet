@@ -1,4 +1,5 @@
 // Finding results. A survey makes thousands, so the server sends a page of them at a time.
+import calls
 import text_search
 import extra/data_table { Query, ServerPage }
 import server/backend { User }
@@ -41,10 +42,15 @@ export query inputs(
   }
 }
 
-// A result's title, author and location can't hold this many words.
-const max_words = 300
+// A result's title, author and location can't hold this many characters.
+const max_search_length = 1_000
 
 fn matching(register: Register, query: Query) -> List<ResultNumber> {
+  // Reading a query's filter or its words takes time by the square of their length.
+  room_for_every_box = 1_000 + 20 * register.steps.size
+  if query.filter.size > room_for_every_box { fail calls.invalid("That filter is too long.") }
+  if query.search.char_count() > max_search_length { return [] }
+
   var found = register.ledger.map(saved => saved.number)
   for facet in Facet.all {
     wanted = Set.of(query.filter_values(facet.name))
@@ -53,7 +59,6 @@ fn matching(register: Register, query: Query) -> List<ResultNumber> {
   }
 
   words = query.search_words()
-  if words.size > max_words { return [] }
   if not words.is_empty() {
     found.retain(number => has_words(register, register.at(number), words))
   }

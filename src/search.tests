@@ -1,12 +1,14 @@
 import calls { Seen }
 import test_tabs { css }
 import server/scenarios { TestClient, anonymous }
+import ../share/kinds { Kind }
 import ./helpers {
   collaboration, flat_fielding, post, recipe, record, replacing, stacking, survey, titled,
 }
 import ./main { play }
 import ./recording { Entry }
 import ./records { Details }
+import ./steps { Wording }
 import ./summaries { Status }
 
 with scenarios
@@ -69,5 +71,22 @@ test "a result is found by every word of the longest title and location" {
     details = Details { ..titled(words[..60].join(" ")), location: words[60..].join(" ") }
     _ = ann.send(Server.recording.record(Entry { details, recipe: recipe("2.0", stacking) }))
     expect found_by(ann, Query { search: (words + words).join(" ") }) == [1]
+  })
+}
+
+test "a filter may have every box ticked, but not thousands more" {
+  play(() => {
+    (ann, _, mo) = survey()
+    for step in 4..=200 {
+      _ = mo.send(Server.steps.add(Wording { name: "{step}", purpose: "" }))
+    }
+
+    boxes = Status.all.map(it => "status:{it.name}")
+      + Kind.all.map(it => "kind:{it.name}")
+      + List.filled_by(200, i => "step:{i + 1}")
+    filter = "author:me,author:others,{boxes.join(",")}"
+    expect found_by(ann, Query { filter }) == [4, 3, 2, 1]
+    expect found_by(ann, Query { filter: filter.repeat(10) }) fails e
+      and e.message == "That filter is too long."
   })
 }

@@ -25,11 +25,11 @@ class Client:
                 time.sleep(0.1)
         raise SystemExit("The server didn't start.")
 
-    def call(self, export, **arguments):
+    def call(self, export, status=200, **arguments):
         self.connection.request("POST", f"/_calls/{export}", json.dumps(arguments), self.headers)
         reply = self.connection.getresponse()
         body = reply.read()
-        assert reply.status == 200, (export, reply.status, body)
+        assert reply.status == status, (export, reply.status, body)
         if cookies := reply.headers.get_all("set-cookie"):
             self.headers["cookie"] = "; ".join(cookie.split(";")[0] for cookie in cookies)
         return json.loads(body)
@@ -153,10 +153,11 @@ def time_every_read(client):
     unlisted = list(range(100, 80_000))
     client.timed("results/forecast", recipe={"version": "1", "steps": unlisted, "inputs": every_result})
     long_filter = ",".join(f"step:{step}" for step in unlisted)
-    assert client.timed("search/results", query={"filter": long_filter})["total"] == 0
+    client.timed("search/results", status=400, query={"filter": long_filter})
     pieces = " ".join(LONG_PATH[at : at + size] for at in range(100, 300) for size in range(1, 100))
-    client.timed("search/results", query={"search": pieces})
-    client.timed("search/inputs", typed=pieces, chosen=every_result)
+    for words in [pieces, pieces[:1000], " ".join(f"{word:x}" for word in range(160_000))]:
+        client.timed("search/results", query={"search": words})
+        client.timed("search/inputs", typed=words, chosen=every_result)
 
 
 def on_a_new_server(check):

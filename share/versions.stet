@@ -65,40 +65,23 @@ pub fn first_outside(ranges: [VersionRange], start: Version) -> Version? {
     if start <= other and is_outside(ranges, other) { result is some(found) and found <= other }
   }
 
-  // If `start` won't do, the answer can only be where some range ends.
-  candidates = [start] + ranges.filter_map(range => range.fixed_in)
-  var first: Version? = none
-  for at, candidate in candidates {
-    invariant every i in 0..at {
-      if start <= candidates[i] and is_outside(ranges, candidates[i]) {
-        first is some(found) and found <= candidates[i]
-      }
+  // Defects are mostly posted in the order of their versions, so this takes few passes.
+  var version = start
+  while ranges.any(range => range.has(version)) {
+    invariant start <= version and covers(ranges, start, version)
+
+    for range in ranges {
+      invariant start <= version and covers(ranges, start, version)
+
+      if range.has(version) { version = try range.fixed_in }
     }
-
-    if candidate < start or ranges.any(range => range.has(candidate)) { continue }
-    first = min(candidate, first else candidate)
   }
 
-  // Below any version that would do, there's a candidate that does too.
-  prove every other: Version {
-    if start <= other and is_outside(ranges, other) { first is some(found) and found <= other }
-  } by {
-    prove is_outside(ranges, last_end(ranges, start, other))
-  }
-
-  first
+  version
 }
 
-// The last version from `start` to `limit` at which a range ends, or `start` if none ends there.
-spec fn last_end(ranges: [VersionRange], start: Version, limit: Version) -> Version {
-  require start <= limit
-  claim start <= result <= limit
-  claim result == start or any range in ranges { range.fixed_in == result }
-  claim every range in ranges {
-    if range.fixed_in is some(fix) and fix <= limit { fix <= result }
+spec fn covers(ranges: [VersionRange], start: Version, end: Version) -> Bool {
+  every other: Version {
+    if start <= other < end { not is_outside(ranges, other) }
   }
-
-  last = ranges.last() else return start
-  others = last_end(ranges[..ranges.size - 1], start, limit)
-  if last.fixed_in is some(fix) and others < fix <= limit { fix } else { others }
 }

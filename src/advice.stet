@@ -1,6 +1,6 @@
 // Which version of the software a rerun should use.
-import ../share/versions { Version, first_outside }
-import ./records { Recipe }
+import ../share/versions { Version, VersionRange, first_outside }
+import ./records { Defect, Recipe }
 import ./register { Register }
 import ./summaries { DefectSummary }
 
@@ -18,25 +18,50 @@ pub spec fn is_safe(register: Register, recipe: Recipe, version: Version) -> Boo
   }
 }
 
-pub fn VersionAdvice.new(register: Register, recipe: Recipe) -> VersionAdvice {
-  claim if result.safe is some(advised) {
+pub fn first_safe_version(register: Register, recipe: Recipe) -> Version? {
+  claim if result is some(advised) {
     recipe.version <= advised and is_safe(register, recipe, advised)
   }
 
   claim every other: Version {
     if recipe.version <= other and is_safe(register, recipe, other) {
-      result.safe is some(advised) and advised <= other
+      result is some(advised) and advised <= other
     }
   }
 
-  in_steps = register.defects.filter(
-    (_, defect) => not defect.is_withdrawn and recipe.steps.has(defect.report.fault.step)
-  )
-  safe = first_outside(in_steps.map((_, defect) => defect.report.fault.versions), recipe.version)
+  var ranges = List<VersionRange>()
+  for _, defect in register.defects {
+    invariant every done, posted in register.defects {
+      if not _rest.has(done) and stands_in_steps(posted, recipe) {
+        ranges.has(posted.report.fault.versions)
+      }
+    }
+
+    invariant every range in ranges {
+      any _, posted in register.defects {
+        stands_in_steps(posted, recipe) and posted.report.fault.versions == range
+      }
+    }
+
+    if stands_in_steps(defect, recipe) { ranges.push(defect.report.fault.versions) }
+  }
+
+  first_outside(ranges, recipe.version)
+}
+
+pub fn VersionAdvice.new(register: Register, recipe: Recipe) -> VersionAdvice {
+  claim result.safe == first_safe_version(register, recipe)
+
+  safe = first_safe_version(register, recipe)
+  in_steps = register.defects.filter((_, defect) => stands_in_steps(defect, recipe))
   ahead = in_steps.map((number, _) => DefectSummary(register, number)).filter(defect => match safe {
     some(version) => defect.versions.first > version
     none => defect.versions.fixed_in is none
   })
 
   VersionAdvice { safe, ahead }
+}
+
+fn stands_in_steps(defect: Defect, recipe: Recipe) -> Bool {
+  not defect.is_withdrawn and recipe.steps.has(defect.report.fault.step)
 }

@@ -3,7 +3,7 @@ import graph
 import server/backend { User }
 import ../share/versions { Version }
 import ./access
-import ./advice { VersionAdvice, is_safe }
+import ./advice { VersionAdvice, first_safe_version, is_safe }
 import ./chains { Chain, chains_to }
 import ./ordering { Needs, Rounds, comes_before, is_after_its_inputs, rounds_for, share_a_loop }
 import ./records { ResultNumber }
@@ -145,8 +145,8 @@ spec fn Planner.is_its_readiness(self, number: ResultNumber, readiness: Readines
 fn Planner.readiness(self, number: ResultNumber) -> Readiness {
   claim @is_its_readiness(number, result)
 
-  advice = VersionAdvice(@register, @register.at(number).recipe)
-  if advice.safe is none or not @dead_ends(number).is_empty() { return :blocked }
+  version = first_safe_version(@register, @register.at(number).recipe)
+  if version is none or not @dead_ends(number).is_empty() { return :blocked }
   if @waits_for(number).is_empty() { :ready } else { :waiting }
 }
 

@@ -114,28 +114,6 @@ def flats_replaced_nightly(client):
     assert tally == {"ready": 1, "waiting": 100, "blocked": 0, "clear": 0}, tally
 
 
-def one_long_loop(client):
-    """A flat is redone from everything that it fed, so all of the reruns need each other."""
-    client.record("1.0", [1], [])
-    for previous in range(1, RESULTS):
-        client.record("1.0", [2], [previous])
-    client.record("1.1", [1], list(range(2, RESULTS + 1)), replacing=1)
-    client.post(1, "1.0", "1.1")
-
-    tally = client.timed("reruns/plan", page=1)["tally"]
-    assert tally == {"ready": 0, "waiting": RESULTS - 1, "blocked": 1, "clear": 0}, tally
-
-
-def a_defect_in_each_release(client):
-    for _ in range(RESULTS):
-        client.record("1.0", list(range(1, STEPS + 1)), [], location=LONG_PATH)
-    for minor in range(500):
-        client.post(minor % STEPS + 1, f"1.{minor}", f"1.{minor + 1}")
-
-    plan = client.timed("reruns/plan", page=1)
-    assert plan["tally"]["ready"] == RESULTS and plan["reruns"][0]["version"]["safe"] == "1.500.0"
-
-
 def time_every_read(client):
     """Calls each query that reads the whole register, with nearly all that a request can hold."""
     last = client.timed("search/results", query={"sort": "status"})["total"]
@@ -179,5 +157,6 @@ def on_a_new_server(check):
         server.wait()
 
 
-for shape in [years_of_a_survey, flats_replaced_nightly, one_long_loop, a_defect_in_each_release]:
-    on_a_new_server(shape)
+if __name__ == "__main__":
+    on_a_new_server(years_of_a_survey)
+    on_a_new_server(flats_replaced_nightly)

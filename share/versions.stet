@@ -5,6 +5,12 @@ pub data Version { major: u32, minor: u32 = 0, patch: u32 = 0 }
 
 Version is Ordered
 
+claim every one: Version {
+  every other: Version {
+    (one < other) == ((one.major, one.minor, one.patch) < (other.major, other.minor, other.patch))
+  }
+}
+
 pub Version is Shown {
   fn text(self) -> Text { "{@major}.{@minor}.{@patch}" }
 }

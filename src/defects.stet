@@ -27,6 +27,14 @@ export mutation revise(
   number: DefectNumber,
   edited: Edit<Report>,
 ) -> Report {
+  claim if succeeds {
+    (old db).defects.row(number) is some(was)
+      and edited.over(was.report) returns sent
+      and db.defects.row(number) is some(now)
+      and now.report == sent
+      and now.is_withdrawn == was.is_withdrawn
+  }
+
   access.check_maintainer(user, "revise a defect")
   saved = access.defect(db, user, number)
   report = edited.over(saved.report)
@@ -40,6 +48,17 @@ export mutation revise(
   report
 }
 
+spec fn has_new_standing(
+  before: State,
+  after: State,
+  number: DefectNumber,
+  is_withdrawn: Bool,
+) -> Bool {
+  after.defects.row(number) is some(saved)
+    and saved.is_withdrawn == is_withdrawn
+    and saved.report == before.defects.row(number)?.report
+}
+
 // `revision` is how many amendments the maintainer had seen, so a late call can't undo a newer one.
 export mutation withdraw(
   user: User,
@@ -49,6 +68,8 @@ export mutation withdraw(
   revision: Seen<Int>,
   reason: Reason,
 ) {
+  claim if succeeds { has_new_standing(old db, db, number, is_withdrawn: true) }
+
   access.check_maintainer(user, "withdraw a defect")
   saved = access.defect(db, user, number)
   if saved.is_withdrawn { fail calls.invalid("D{number} has already been withdrawn.") }
@@ -63,6 +84,8 @@ export mutation reinstate(
   number: DefectNumber,
   revision: Seen<Int>,
 ) {
+  claim if succeeds { has_new_standing(old db, db, number, is_withdrawn: false) }
+
   access.check_maintainer(user, "reinstate a defect")
   saved = access.defect(db, user, number)
   if not saved.is_withdrawn { fail calls.invalid("D{number} isn't withdrawn.") }

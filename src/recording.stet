@@ -73,6 +73,12 @@ export mutation edit_details(
   number: ResultNumber,
   edited: Edit<Details>,
 ) -> Details {
+  claim if succeeds {
+    (old db).results.row(number) is some(was)
+      and edited.over(was.details) returns sent
+      and db.results.row(number) == Result { ..was, details: sent }
+  }
+
   saved = access.own_result(db, user, number, "edit")
   details = edited.over(saved.details)
   db.results.put(number, Result { ..saved, details })
@@ -86,6 +92,12 @@ export mutation set_retired(
   status: Seen<Status>,
   is_retired: Bool,
 ) {
+  claim if succeeds {
+    (old db).results.row(number) is some(was)
+      and db.results.row(number)
+        == Result { ..was, fate: if is_retired { :retired } else { :in_use } }
+  }
+
   saved = access.own_result(db, user, number, if is_retired { "retire" } else { "restore" })
   check_not_replaced(saved)
   status.check_unchanged(status_of(access.register(db, user), number))

@@ -1,6 +1,7 @@
 // All that the register knows about one result.
 import server/backend { User }
 import ./access
+import ./advice { is_safe }
 import ./chains { Chain, chains_to }
 import ./records { Details, Recipe, ResultNumber }
 import ./register { Register }
@@ -56,10 +57,25 @@ pub fn Input.new(register: Register, number: ResultNumber, used: ResultNumber) -
 pub data Forecast { defects: List<DefectSummary>, suspect_inputs: List<ResultSummary> }
 
 export query forecast(user: User, db: State, recipe: Recipe) -> Forecast {
+  // The harm: the form gives the all-clear to a recipe that the suspect rule would then flag.
+  claim if Register(db, user.id) returns whole {
+    succeeds
+      and (result.defects.is_empty() and result.suspect_inputs.is_empty())
+        == (is_safe(whole, recipe, recipe.version)
+          and every input in recipe.inputs { not whole.suspicion.is_suspect(input) })
+  }
+
   register = access.register(db, user)
   inputs = Set.of(recipe.inputs)
   suspect_inputs =
     register.numbers_where(saved => inputs.has(saved.number) and register.is_suspect(saved.number))
+  prove every input in recipe.inputs {
+    if register.suspicion.is_suspect(input) { suspect_inputs.has(input) }
+  } by {
+    prove 1 <= Int(input) <= register.ledger.size
+    prove register.ledger[Int(input) - 1].number == input
+  }
+
   Forecast {
     defects: register.defects_hit_by(recipe).map(number => DefectSummary(register, number)),
     suspect_inputs: summarize(register, suspect_inputs),

@@ -77,8 +77,6 @@ pub fn first_outside(ranges: [VersionRange], start: Version) -> Version? {
     invariant start <= version and covers(ranges, start, version)
 
     for range in ranges {
-      invariant start <= version and covers(ranges, start, version)
-
       if range.has(version) { version = try range.fixed_in }
     }
   }

@@ -73,6 +73,7 @@ fn newest_of_each(ledger: Ledger) -> List<ResultNumber> {
 
   var newest = ledger.map(saved => saved.number)
   for at in reverse 0..ledger.size {
+    // A replacement is a later result, so its answer is already there.
     invariant every i in at..ledger.size { newest[i] == last_in_line(ledger, ResultNumber(i + 1)) }
     invariant every i in 0..at { newest[i] == ledger[i].number }
 

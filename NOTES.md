@@ -2,8 +2,11 @@
 
 ## Open questions
 - **What does a version look like?** We take one line of software, numbered like 2.4 or 2.4.1. Tags such as 2.4-rc1 and commit hashes are refused, since they have no sure order. A bug that was fixed on two branches is posted as two defects.
-- **May an author correct how a result was made?** We say no, since an edit could clear everything that was built on it. She records a replacement instead. So if she left out a faulty step, the results on the old record aren't flagged. Their pages only say that an input has been replaced.
+- **May an author correct how a result was made?** We say no, since an edit could clear everything that was built on it. She records a replacement instead. So if she left out a faulty step or mistyped the version, the results on the old record stay Clear, even once her replacement is flagged. Their pages only say that an input has been replaced. Likewise a step that's listed late is on no older result, so its defects miss them. The alternative is a correction that can only add steps, inputs or a second version, which could clear nothing.
 - **What if an author has left?** The brief lets only her replace her results, so they stay suspect, and stay in her colleagues' plans. They can record their own version of such an input, and rerun from that.
+- **Must a rerun take each input's newest replacement?** We say yes, even if that's retired. If it's suspect, the rerun waits or is blocked, though the input that was first used may be clear. The alternative is to fall back to the newest clear one, which its author has given up.
+- **Where should a loop of reruns be broken?** No rerun is held back for a newer one in its loop, so several may be told to find another input where one would do. The alternative is to block just the oldest, and order the rest after it, which takes more rounds.
+- **May a rerun go back to an older version?** We never advise that, so a defect with no fix blocks its reruns, even if the version before it was sound.
 - **Who belongs to the collaboration?** Results are unpublished work, so people join by invitation only.
 
 ## Rules that always hold

@@ -29,8 +29,14 @@ pub data Details { title: Title, kind: Kind, location: Location, description: Re
 
 pub type StepsUsed = List<StepNumber> where 1 <= it.size, "Tick each step that you used."
 
-// How a result was made, which never changes.
+// How a result was made. Only a correction changes this.
 pub data Recipe { version: Version, steps: StepsUsed, inputs: List<ResultNumber> }
+
+pub type Reason = Text
+  where not it.is_blank() and it.char_count() <= 300, "Give a reason, in up to 300 characters."
+
+// A line of a result's history, with what its recipe said until then. Its author made each.
+pub data Correction { was: Recipe, reason: Reason, made_at: Moment }
 
 // A retired result is one that its author no longer needs, and won't rerun.
 pub type Fate = in_use | retired | replaced(by: ResultNumber)
@@ -43,6 +49,7 @@ pub data Result {
   details: Details,
   recipe: Recipe,
   fate: Fate = :in_use,
+  corrections: List<Correction> = [],
 } where every input in recipe.inputs { ResultNumber(1) <= input < number }
 
 // ## Defects
@@ -55,9 +62,6 @@ pub data Fault { step: StepNumber, versions: VersionRange }
 
 // What a maintainer says about a defect.
 pub data Report { title: Title, description: Remarks, fault: Fault }
-
-pub type Reason = Text
-  where not it.is_blank() and it.char_count() <= 300, "Give a reason, in up to 300 characters."
 
 // A change to which results a defect reaches. These can clear results, so each is on record.
 pub type Change = revised(was: Fault) | withdrawn(reason: Reason) | reinstated

@@ -103,13 +103,14 @@ pub State is saved_state.Stored {
       tx.keeps_rule("only its author can record, change or replace a result", only_own_results)
     proved require kept_authors
 
-    recipes_are_fixed = results.all_changes(before.results, (_, was, now) => {
-      was is none or now?.recipe == was?.recipe
+    recipes_are_on_record = results.all_changes(before.results, (_, was, now) => {
+      later = now else return false
+      records_the_correction(was, later, tx.now)
     })
 
     kept_recipes = tx.keeps_rule(
-      "a result is never deleted, and how it was made never changes",
-      recipes_are_fixed,
+      "a result is never deleted, and its history keeps whatever its recipe once said",
+      recipes_are_on_record,
     )
     proved require kept_recipes
 
@@ -151,7 +152,19 @@ pub State is saved_state.Stored {
   }
 }
 
-// A history begins with the posting, and has a line for each amendment.
+// Whether a result's history is as it was, but for one more line if its recipe has changed.
+fn records_the_correction(was: Result?, later: Result, made_at: Moment) -> Bool {
+  earlier = was else return later.corrections.is_empty()
+  if later.recipe == earlier.recipe { return later.corrections == earlier.corrections }
+
+  count = earlier.corrections.size
+  later.corrections.size == count + 1
+    and later.corrections[..count] == earlier.corrections
+    and later.corrections[count].was == earlier.recipe
+    and later.corrections[count].made_at == made_at
+}
+
+// A defect's history begins with the posting, and has a line for each amendment.
 fn keeps_history(earlier: Defect, later: Defect) -> Bool {
   count = earlier.amendments.size
   later.posted_by == earlier.posted_by

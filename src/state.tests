@@ -1,16 +1,18 @@
 // These tests break each rule in `State.rules` on purpose. The mutations never do, so nothing else
 // would notice if a rule were weakened or removed.
 import ./helpers { recipe, report, stacking, titled }
-import ./records { Amendment, Change, Fate, Recipe }
+import ./records { Amendment, Change, Correction, Fate, Recipe }
 
 const maintainer = Role.maintainer.rank()
 
-// Ann has R1, which she has replaced by R2, and R3. Mo has posted D1, and D3, which he withdrew.
+// Ann has R1, which she has replaced by R2, and R3, which she has corrected. Mo has posted D1, and
+// D3, which he withdrew.
 fn sample_state() -> State {
   var sample = State {}
   sample.steps.insert(stacking, Step { name: "Stacking", purpose: "" })
   put_result(edit sample, 1, "ann", fate: :replaced(ResultNumber(2)))
-  for number in 2..=3 { put_result(edit sample, number, "ann") }
+  put_result(edit sample, 2, "ann")
+  put_result(edit sample, 3, "ann", corrections: [corrected_from("1.9")])
   sample.defects.insert(DefectNumber(1), sample_defect())
   sample.defects.insert(DefectNumber(3), withdrawn_defect())
   sample.notes.insert(("ann", ResultNumber(1)), Private("ann", "Job 7"))
@@ -29,12 +31,17 @@ fn withdrawn_defect() -> Defect {
   Defect { ..sample_defect(), is_withdrawn: true, amendments: [line_of(:withdrawn("A bad night"))] }
 }
 
+fn corrected_from(software: Str) -> Correction {
+  Correction { was: recipe(software, stacking), reason: "A typo", made_at: Moment.epoch() }
+}
+
 fn put_result(
   edit db: State,
   at: Int,
   author_id: Str,
   made_by: Recipe = recipe("2.0", stacking),
   fate: Fate = :in_use,
+  corrections: List<Correction> = [],
 ) {
   number = ResultNumber(at)
   details = titled("Stack")
@@ -45,6 +52,7 @@ fn put_result(
     details,
     recipe: made_by,
     fate,
+    corrections,
   })
 }
 
@@ -82,10 +90,40 @@ test "only its author can record, change or replace a result" {
   expect not is_allowed(each("ann", "bo"), db => put_result(edit db, 2, "bo"))
 }
 
-test "a result is never deleted, and how it was made never changes" {
+test "a result is never deleted, and how it was made never changes off the record" {
   expect not is_allowed("ann", db => db.results.remove(ResultNumber(3)))
-  expect not is_allowed("ann", db => put_result(edit db, 3, "ann", recipe("2.1", stacking)))
-  expect not is_allowed("ann", db => put_result(edit db, 3, "ann", recipe("2.0", stacking, [2])))
+  expect not is_allowed("ann", db => put_result(edit db, 2, "ann", recipe("2.1", stacking)))
+  expect not is_allowed("ann", db => put_result(edit db, 2, "ann", recipe("2.0", stacking, [1])))
+}
+
+fn may_save_r3(user_id: Str, software: Str, history: List<Correction>) -> Bool {
+  is_allowed(user_id, Role.admin.rank(), db => {
+    put_result(edit db, 3, "ann", recipe(software, stacking), corrections: history)
+  })
+}
+
+test "only its author can correct a result, which adds one true line and rewrites none" {
+  (first, second) = (corrected_from("1.9"), corrected_from("2.0"))
+  history: List<Correction> = each(
+    [],
+    [first],
+    [second],
+    [first, second],
+    [first, first],
+    [second, second],
+    [first, second, second],
+    [Correction { ..first, reason: "Another reason" }],
+    [Correction { ..first, reason: "Another reason" }, second],
+    [first, Correction { ..second, made_at: Moment.epoch() + 1h }],
+  )
+  expect may_save_r3("ann", "2.0", history) == (history == [first])
+  expect may_save_r3("ann", "2.1", history) == (history == [first, second])
+  expect not may_save_r3("mo", "2.1", history)
+}
+
+test "a result is recorded with no past" {
+  past = [corrected_from("1.9")]
+  expect not is_allowed("bo", db => put_result(edit db, 4, "bo", corrections: past))
 }
 
 test "a new result gets the next number, and only listed steps" {

@@ -3,7 +3,9 @@ import server/access_test { Customer }
 import server/scenarios { TestClient, anonymous }
 import server/two_worlds
 import ./account { joined, signed_in }
-import ./helpers { collaboration, entry, post, recipe, record, replacing, report, stacking }
+import ./helpers {
+  collaboration, correcting, entry, post, recipe, record, replacing, report, stacking,
+}
 import ./main { play }
 import ./people { invited }
 import ./records { DefectNumber, Recipe, ResultNumber }
@@ -26,9 +28,11 @@ test "each route keeps users apart" with scenarios {
     :shared("/_calls/results/*"),
     :shared("/_calls/search/*"),
     :shared("/_calls/recording/record"),
-    // A replacement may use any listed step, and anyone's result as an input.
+    // A replacement or a correction may use any listed step, and anyone's result as an input.
     :shared_input("POST /_calls/recording/replace", "steps"),
     :shared_input("POST /_calls/recording/replace", "inputs"),
+    :shared_input("POST /_calls/corrections/correct", "steps"),
+    :shared_input("POST /_calls/corrections/correct", "inputs"),
     // A note may be about anyone's result.
     :shared_input("/_calls/notes/*", "number"),
   ])
@@ -82,6 +86,7 @@ test "a visitor can't tell a register from an empty one" with scenarios {
 // two_worlds can't make up arguments that fit these.
 fn send_awkward_writes(outsider: TestClient) {
   _ = outsider.post_call(replacing(1, "Stack", recipe("2.1", stacking)))
+  _ = outsider.post_call(correcting(1, recipe("2.2", stacking)))
   fixing = Edit.of(
     report("Bad weights", stacking, "2.0", ""),
     report("Bad weights", stacking, "2.0", "2.1"),
@@ -112,7 +117,14 @@ fn set_up_users(name: Str) -> Customer {
 
   made = entry("Result of {name}", Recipe { ..recipe("2.0", stacking), steps: listed })
   _ = user.send(Server.recording.replace(user.send(Server.recording.record(made)), made))
-  post(clerk, "Defect of {name}", listed[0], "2.0", "2.1")
+  mistyped = user.send(Server.recording.record(made))
+  user.send(correcting(Int(mistyped), Recipe { ..recipe("2.0.1", stacking), steps: listed }))
+  posted = report("Defect of {name}", listed[0], "2.0", "2.1")
+  defect = clerk.send(Server.defects.post(posted))
+  widened = report("Defect of {name}", listed[0], "2.0", "2.2")
+  _ = clerk.send(Server.defects.revise(defect, Edit.of(posted, widened)))
+  clerk.send(Server.defects.withdraw(defect, Seen.of(1), "A false alarm"))
+  clerk.send(Server.defects.reinstate(defect, Seen.of(2)))
   Customer {
     people: [user],
     staff: [copy admin, copy clerk],  // They may see every user's data.

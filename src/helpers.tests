@@ -3,6 +3,7 @@ import calls { ExportCall }
 import server/scenarios { TestClient }
 import ../share/versions { range, version }
 import ./account { joined, signed_in }
+import ./corrections { CorrectionEntry }
 import ./defects
 import ./people { invited }
 import ./recording { Entry }
@@ -12,6 +13,7 @@ import ./steps { Wording }
 pub const flat_fielding = StepNumber(1)
 pub const stacking = StepNumber(2)
 pub const photometry = StepNumber(3)
+pub const astrometry = StepNumber(4)  // Only `flats_and_stack` lists this.
 
 // Lists the three steps, and returns two astronomers, Ann and Bo, and a maintainer, Mo.
 pub fn collaboration() -> (TestClient, TestClient, TestClient) {
@@ -28,11 +30,11 @@ pub fn titled(title: Str) -> Details {
 }
 
 pub fn recipe(software: Str, step: StepNumber, inputs: [Int] = []) -> Recipe {
-  Recipe {
-    version: version(software),
-    steps: [step],
-    inputs: inputs.map(input => ResultNumber(input)),
-  }
+  made_with(software, [step], inputs)
+}
+
+pub fn made_with(software: Str, steps: [StepNumber], inputs: [Int] = []) -> Recipe {
+  Recipe { version: version(software), steps, inputs: inputs.map(input => ResultNumber(input)) }
 }
 
 pub fn entry(title: Str, made_by: Recipe) -> Entry {
@@ -45,6 +47,11 @@ pub fn record(author: TestClient, title: Str, made_by: Recipe) {
 
 pub fn replacing(number: Int, title: Str, made_by: Recipe) -> ExportCall<ResultNumber> {
   Server.recording.replace(ResultNumber(number), entry(title, made_by))
+}
+
+// `revision` is how many corrections the result has had.
+pub fn correcting(number: Int, made_by: Recipe, revision: Int = 0, reason: Str = "A typo") -> ExportCall<()> {
+  Server.corrections.correct(ResultNumber(number), CorrectionEntry { recipe: made_by, reason, revision })
 }
 
 // `fixed_in` is "" if there's no fix.
@@ -64,5 +71,14 @@ pub fn survey() -> (TestClient, TestClient, TestClient) {
   record(bo, "Stack", recipe("2.1", stacking, [1]))
   record(ann, "Catalog", recipe("2.2", photometry, [2]))
   record(ann, "Standards", recipe("2.1", photometry))
+  (ann, bo, mo)
+}
+
+// The collaboration, once Ann's flats (R1) have fed Bo's stack (R2), each made with this version.
+pub fn flats_and_stack(flats_with: Str, stack_with: Str) -> (TestClient, TestClient, TestClient) {
+  (ann, bo, mo) = collaboration()
+  _ = mo.send(Server.steps.add(Wording { name: "Astrometry", purpose: "" }))
+  record(ann, "Flats", recipe(flats_with, flat_fielding))
+  record(bo, "Stack", recipe(stack_with, stacking, [1]))
   (ann, bo, mo)
 }

@@ -128,7 +128,7 @@ fn add_result(edit db: State, tx: Tx, entry: Entry) -> ResultNumber {
   number
 }
 
-fn check_no_strays(strays: [Text]) {
+pub fn check_no_strays(strays: [Text]) {
   if strays.first() is some(stray) {
     fail calls.invalid(
       "“{stray}” isn't a result. Remove it from the inputs, and pick one from the list."
@@ -136,7 +136,7 @@ fn check_no_strays(strays: [Text]) {
   }
 }
 
-fn check_recipe(db: State, recipe: Recipe) {
+pub fn check_recipe(db: State, recipe: Recipe) {
   if not recipe.steps.all(step => db.steps.has(step)) {
     fail calls.invalid("One of those steps isn't on the maintainers' list.")
   }

@@ -117,6 +117,10 @@ pub fn Register.reached_by(self, defect: DefectNumber) -> Trace {
   @suspicion.traces.get(defect) else Trace()
 }
 
+pub fn Register.reaches(self, defect: DefectNumber, number: ResultNumber) -> Bool {
+  @suspicion.traces.get(defect) is some(reached) and reached.has(number)
+}
+
 // The standing defects that are in one of this recipe's steps, at its version.
 pub fn Register.defects_hit_by(self, recipe: Recipe) -> List<DefectNumber> {
   @defects

@@ -4,6 +4,7 @@ import server/http
 import ./account
 import ./account_mail
 import ./alerts
+import ./corrections
 import ./defects
 import ./impact
 import ./lineage
@@ -26,6 +27,7 @@ pub fn config() -> http.Config {
 // A file's add_routes serves its queries and mutations.
 pub fn add(edit router: backend.Router) {
   account.add_routes(edit router)
+  corrections.add_routes(edit router)
   defects.add_routes(edit router)
   impact.add_routes(edit router)
   lineage.add_routes(edit router)

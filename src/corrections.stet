@@ -1,0 +1,61 @@
+// Correcting a mistake in how a result was recorded. Anything that's run again is a replacement.
+import calls
+import server/backend { Tx, User }
+import ./access
+import ./recording { check_no_strays, check_recipe }
+import ./records { Correction, Reason, Recipe, Result, ResultNumber }
+import ./register { Register }
+import ./state { State }
+
+// `revision` is how many corrections the result had when she opened the form. `strays` is as in
+// an Entry.
+pub data CorrectionEntry { recipe: Recipe, strays: List<Text> = [], reason: Reason, revision: Int }
+
+export mutation correct(
+  user: User,
+  edit db: State,
+  edit tx: Tx,
+  number: ResultNumber,
+  entry: CorrectionEntry,
+) {
+  CorrectionEntry { recipe, strays, reason, revision } = entry
+  saved = access.own_result(db, user, number, "correct")
+  if revision != saved.corrections.size {
+    fail calls.invalid("R{number} has been corrected since you opened this form.")
+  }
+
+  check_no_strays(strays)
+  check_recipe(db, recipe)
+  if recipe.inputs.first_where(input => input >= number) is some(late) {
+    fail calls.invalid("R{late} can't be an input, since it wasn't recorded before R{number}.")
+  }
+
+  if says_the_same(recipe, saved.recipe) {
+    fail calls.invalid("That's what R{number} already says. Change its version, steps or inputs.")
+  }
+
+  before = access.register(db, user)
+  line = Correction { was: saved.recipe, reason, made_at: tx.now }
+  db.results.put(number, Result { ..saved, recipe, corrections: saved.corrections + [line] })
+  check_escapes_nothing(before, access.register(db, user), number)
+}
+
+// Unticking a step and ticking it again changes only the order.
+fn says_the_same(one: Recipe, other: Recipe) -> Bool {
+  one.version == other.version
+    and one.steps.sorted() == other.steps.sorted()
+    and one.inputs.sorted() == other.inputs.sorted()
+}
+
+// It isn't enough that the result stays suspect, since the defect that's left may be withdrawn.
+fn check_escapes_nothing(before: Register, after: Register, number: ResultNumber) {
+  escaped = before.defects.keys()
+    .filter(defect => before.reaches(defect, number) and not after.reaches(defect, number))
+  if escaped.is_empty() { return }
+
+  names = escaped.map(defect => "D{defect}").join(" and ")
+  pronoun = if escaped.size == 1 { "it" } else { "them" }
+  fail calls.invalid(
+    "{names} would no longer reach R{number}. Only a replacement can be clear of {pronoun}."
+  )
+}

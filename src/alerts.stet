@@ -25,8 +25,8 @@ Alerts is jobs.Queue {
 
 const max_listed = 20
 
-// Call this in the change that posts or amends a defect. It alerts just the authors of results that
-// the defect didn't reach before.
+// Call this in the change that posts or amends a defect, or corrects a result. It alerts just the
+// authors of results that the defect didn't reach before.
 pub fn queue(edit tx: Tx, register: Register, defect: DefectNumber, reached_before: Trace) {
   newly_reached = in_use(register, defect).filter(number => not reached_before.has(number))
   for author_id in Set.of(newly_reached.map(number => register.at(number).author_id)) {

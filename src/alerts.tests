@@ -4,8 +4,8 @@ import server/scenarios {
 }
 import ./defects
 import ./helpers {
-  collaboration, flat_fielding, photometry, post, recipe, record, replacing, report, stacking,
-  survey,
+  astrometry, collaboration, correcting, flat_fielding, flats_and_stack, made_with, photometry,
+  post, recipe, record, replacing, report, stacking, survey,
 }
 import ./main { play }
 import ./people { invited }
@@ -162,5 +162,58 @@ test "whatever is wrong with the relay, a mail is tried until it's sent or has n
     set_peer("smtp", :ok)
     wait(1h)
     expect mail_counts(since) == [1, 0, 0]
+  })
+}
+
+// ## Corrections
+
+test "a correction mails those whom a defect newly reaches, the corrector too, and just once" {
+  play(() => {
+    ((ann, _, mo), since) = (flats_and_stack("2.4", "2.6"), checkpoint())
+    post(mo, "Bad fit", astrometry, "2.0", "2.5")
+    ann.send(correcting(1, made_with("2.4", [flat_fielding, astrometry])))
+    expect mail_counts(since) == [1, 1, 0]
+    expect last_listed(since, "ann") == ["- R1 Flats"]
+      and last_listed(since, "bo") == ["- R2 Stack"]
+    expect last_as_reply(since.outgoing_calls("MAIL bo@example.com")).body.contains("D1: Bad fit")
+
+    ann.send(correcting(1, made_with("2.3", [flat_fielding, astrometry]), revision: 1))
+    expect mail_counts(since) == [1, 1, 0]
+  })
+}
+
+test "a replaced result's correction mails only the users of it, whenever the defect comes" {
+  play(() => {
+    (ann, _, mo) = flats_and_stack("2.5", "2.6")
+    _ = ann.send(replacing(1, "Flats", recipe("2.6", flat_fielding)))
+    (since, is_posted_first) = (checkpoint(), each(false, true))
+    if is_posted_first { post(mo, "Bad gain", flat_fielding, "2.4", "2.5") }
+    ann.send(correcting(1, recipe("2.4", flat_fielding)))
+    if not is_posted_first {
+      kill()
+      start([])
+      post(mo, "Bad gain", flat_fielding, "2.4", "2.5")
+    }
+
+    expect mail_counts(since) == [0, 1, 0]
+  })
+}
+
+test "a correction sends each defect's own mail, but not to someone whom it had reached" {
+  play(() => {
+    (ann, bo, mo) = flats_and_stack("2.4", "2.6")
+    post(mo, "Bad fit", astrometry, "2.0", "2.5")
+    post(mo, "Bad weights", stacking, "2.0", "")
+    wait(1m)
+
+    since = checkpoint()
+    ann.send(correcting(1, made_with("2.4", [flat_fielding, astrometry, stacking])))
+    expect mail_counts(since) == [2, 1, 0]
+
+    // This would bring in D3, but it's refused, since it would escape D1.
+    post(mo, "Bad gain", flat_fielding, "2.5", "2.6")
+    expect ann.send(correcting(1, made_with("2.5", [flat_fielding, stacking]), revision: 1)) fails _
+    bo.send(correcting(2, recipe("2.7", stacking, [1])))
+    expect mail_counts(since) == [2, 1, 0]
   })
 }

@@ -2,8 +2,9 @@
 import calls
 import server/backend { Tx, User }
 import ./access
+import ./alerts
 import ./recording { check_no_strays, check_recipe }
-import ./records { Correction, Reason, Recipe, Result, ResultNumber }
+import ./records { Correction, DefectNumber, Reason, Recipe, Result, ResultNumber }
 import ./register { Register }
 import ./state { State }
 
@@ -37,7 +38,13 @@ export mutation correct(
   before = access.register(db, user)
   line = Correction { was: saved.recipe, reason, made_at: tx.now }
   db.results.put(number, Result { ..saved, recipe, corrections: saved.corrections + [line] })
-  check_escapes_nothing(before, access.register(db, user), number)
+  after = access.register(db, user)
+  check_escapes_nothing(before, after, number)
+
+  // Any other defect reaches just what it did.
+  for defect in defects_only_in(after, before, number) {
+    alerts.queue(edit tx, after, defect, before.reached_by(defect))
+  }
 }
 
 // Unticking a step and ticking it again changes only the order.
@@ -49,8 +56,7 @@ fn says_the_same(one: Recipe, other: Recipe) -> Bool {
 
 // It isn't enough that the result stays suspect, since the defect that's left may be withdrawn.
 fn check_escapes_nothing(before: Register, after: Register, number: ResultNumber) {
-  escaped = before.defects.keys()
-    .filter(defect => before.reaches(defect, number) and not after.reaches(defect, number))
+  escaped = defects_only_in(before, after, number)
   if escaped.is_empty() { return }
 
   names = escaped.map(defect => "D{defect}").join(" and ")
@@ -58,4 +64,10 @@ fn check_escapes_nothing(before: Register, after: Register, number: ResultNumber
   fail calls.invalid(
     "{names} would no longer reach R{number}. Only a replacement can be clear of {pronoun}."
   )
+}
+
+// The defects that reach this result in one register, and not in the other.
+fn defects_only_in(one: Register, other: Register, number: ResultNumber) -> List<DefectNumber> {
+  one.defects.keys()
+    .filter(defect => one.reaches(defect, number) and not other.reaches(defect, number))
 }

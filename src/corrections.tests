@@ -9,7 +9,7 @@ import ./helpers {
   record, replacing, stacking,
 }
 import ./main { play }
-import ./records { DefectNumber, StepNumber }
+import ./records { StepNumber }
 import ./reruns { outline }
 import ./results { ResultPage }
 import ./summaries { Status }

@@ -3,6 +3,7 @@ import server/backend { User }
 import ./access
 import ./advice { is_safe }
 import ./chains { Chain, chains_to }
+import ./history { ShownCorrection, history_of }
 import ./records { Details, Recipe, ResultNumber }
 import ./register { Register }
 import ./state { State }
@@ -22,6 +23,7 @@ pub data ResultPage {
   use_count: Int,
   replaces: ResultSummary?,
   replaced_by: ResultSummary?,
+  corrections: List<ShownCorrection>,
 }
 
 const max_uses_listed = 50
@@ -42,6 +44,7 @@ export query page(user: User, db: State, number: ResultNumber) -> ResultPage {
     use_count: users.size,
     replaces: predecessor.map(other => ResultSummary(register, other.number)),
     replaced_by: if saved.fate is :replaced(by) { ResultSummary(register, by) } else { none },
+    corrections: history_of(register, saved),
   }
 }
 

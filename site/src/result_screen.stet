@@ -1,5 +1,6 @@
 // One result: how it was made, and what has been built on it.
 import locale
+import ../../src/history { ShownCorrection }
 import ../../src/lineage
 import ../../src/notes
 import ../../src/records { ResultNumber }
@@ -52,6 +53,7 @@ view ResultScreen(number: ResultNumber) at "/results/{number}" in Shell {
     <Inputs page={@page}/>
     <Uses page={@page}/>
   </div>
+  if not @page.corrections.is_empty() { <Corrections history={@page.corrections}/> }
   <PrivateNote number={number} saved={@note}/>
 }
 
@@ -99,5 +101,21 @@ view Uses(page: ResultPage) {
     if page.use_count > page.used_by.size {
       <p class="muted">"And {(page.use_count - page.used_by.size).with_commas()} more."</p>
     }
+  </section>
+}
+
+view Corrections(history: List<ShownCorrection>) {
+  <section id="corrections">
+    <h2>"Corrections"</h2>
+    <ul class="list">
+      for i, correction in history key i {
+        <li>
+          <div>
+            for change in correction.changes { <span class="change">{change}</span> }
+            <small>"{locale.date_time(correction.made_at)} · {correction.reason}"</small>
+          </div>
+        </li>
+      }
+    </ul>
   </section>
 }

@@ -29,8 +29,9 @@ pub fn count_results_using(db: State, _member: User, step: StepNumber) -> Int {
   db.results.count_by(it => it.step, step)
 }
 
-pub fn count_defect_changes(db: State, _member: User) -> Int {
+pub fn count_reach_changes(db: State, _member: User) -> Int {
   db.defects.all().values().sum(saved => 1 + saved.amendments.size)
+    + db.results.all_by(it => it.correction).count()
 }
 
 pub fn defect(db: State, _member: User, number: DefectNumber) -> Defect {

@@ -1,10 +1,10 @@
-// A recipe can't be corrected once it's saved, so the form has to keep all that she has entered,
-// and what it tells her has to be true, whatever happens while it's open.
+// A recipe that's saved wrong may never be noticed, so the form has to keep all that she has
+// entered, and what it tells her has to be true, whatever happens while it's open.
 import calls { Edit, Seen }
 import test_tabs { css }
 import server/scenarios { wait }
 import ./defects
-import ./helpers { flat_fielding, post, recipe, replacing, report, stacking, survey }
+import ./helpers { correcting, flat_fielding, post, recipe, replacing, report, stacking, survey }
 import ./main { play }
 import ./records { ResultNumber }
 import ./results
@@ -68,6 +68,21 @@ test "the form takes back its all-clear when a defect is posted" {
     tab.type("Software version", "2.1")
     expect tab.is_visible(all_clear)
     post(mo, "Bad weights", stacking, "2.0", "")
+    wait(2s)
+    expect not tab.is_visible(all_clear)
+    expect tab.is_visible(warning)
+  })
+}
+
+test "the form takes back its all-clear when a correction makes an input suspect" {
+  play(() => {
+    (ann, bo, mo) = survey()
+    post(mo, "Bad gain", flat_fielding, "1.0", "2.0")
+    ann.send(correcting(1, recipe("2.1", flat_fielding)))
+    tab = bo.open_tab("/results/2/replace")
+    tab.type("Software version", "2.1")
+    expect tab.is_visible(all_clear)
+    ann.send(correcting(1, recipe("1.9", flat_fielding), revision: 1))
     wait(2s)
     expect not tab.is_visible(all_clear)
     expect tab.is_visible(warning)

@@ -85,5 +85,6 @@ export query forecast(user: User, db: State, recipe: Recipe) -> Forecast {
   }
 }
 
-// This goes up whenever a defect is posted or amended, which is when a forecast can change.
-export query defect_changes(user: User, db: State) -> Int { access.count_defect_changes(db, user) }
+// This goes up whenever a defect is posted or amended, or a result is corrected, which is when a
+// forecast can change.
+export query reach_changes(user: User, db: State) -> Int { access.count_reach_changes(db, user) }

@@ -11,11 +11,13 @@ import ./roles { Role }
 pub type UserName = Text
   where not it.is_blank() and it.char_count() <= 100, "Enter a name of up to 100 characters."
 
-pub data ResultIndexes { step: store.Index<StepNumber> }
+// `correction` has a key for each correction, so that they're counted without reading every result.
+pub data ResultIndexes { step: store.Index<StepNumber>, correction: store.Index<Int> }
 
 pub ResultIndexes is store.Indexes<ResultNumber, Result> {
   fn add_keys(edit self, _number: ResultNumber, saved: Result) {
     for used in saved.recipe.steps { @step.add(used) }
+    for line in 0..saved.corrections.size { @correction.add(line) }
   }
 }
 

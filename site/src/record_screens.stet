@@ -14,7 +14,7 @@ import ./result_parts { ResultLink }
 // With `input`, the form begins with that result among its inputs.
 view RecordScreen(input: ResultNumber? = none) at "/record" in Shell {
   live listed = await Server.steps.list()
-  live defect_changes = await Server.results.defect_changes()
+  live reach_changes = await Server.results.reach_changes()
   var draft = Draft<Entry>.blank().preset((edit new) => {
     new.details.kind.set(:catalog)
     if input is some(number) { new.recipe.inputs.set([number]) }
@@ -32,7 +32,7 @@ view RecordScreen(input: ResultNumber? = none) at "/record" in Shell {
     }
   >
     <drafts.Autosave name="new result"/>
-    <EntryFields entry={edit @draft} listed={@listed} defect_changes={@defect_changes}/>
+    <EntryFields entry={edit @draft} listed={@listed} reach_changes={@reach_changes}/>
     <footer>
       <button
         type="button"
@@ -52,7 +52,7 @@ view RecordScreen(input: ResultNumber? = none) at "/record" in Shell {
 view ReplaceScreen(number: ResultNumber) at "/results/{number}/replace" in Shell {
   live start = await Server.recording.replacement_start(number)
   live listed = await Server.steps.list()
-  live defect_changes = await Server.results.defect_changes()
+  live reach_changes = await Server.results.reach_changes()
   var draft = Draft<Entry>.blank().preset((edit new) => {
     new.details.set(@start.details)
     new.recipe.steps.set(@start.steps)
@@ -81,7 +81,7 @@ view ReplaceScreen(number: ResultNumber) at "/results/{number}/replace" in Shell
     }
   >
     <drafts.Autosave name="replacement"/>
-    <EntryFields entry={edit @draft} listed={@listed} defect_changes={@defect_changes}>
+    <EntryFields entry={edit @draft} listed={@listed} reach_changes={@reach_changes}>
       for input in @start.old_inputs key input.used.number {
         <SwapNotice input={input} chosen={@draft.recipe.inputs.value() else []}/>
       }

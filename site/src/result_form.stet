@@ -34,7 +34,7 @@ pub view DetailsFields(edit details: Draft<Details>) {
 pub view EntryFields(
   edit entry: Draft<Entry>,
   listed: List<ListedStep>,
-  defect_changes: Int,
+  reach_changes: Int,
   children: view(),
 ) {
   <DetailsFields details={edit @entry.details}/>
@@ -74,17 +74,17 @@ pub view EntryFields(
   />
   children()
   if @entry.recipe.value() is some(recipe) {
-    <Forecast recipe={recipe} defect_changes={defect_changes}/>
+    <Forecast recipe={recipe} reach_changes={reach_changes}/>
   }
 }
 
-view Forecast(recipe: Recipe, defect_changes: Int) {
+view Forecast(recipe: Recipe, reach_changes: Int) {
   var latest: results.Forecast? = none
   var is_stale = false
 
   // This isn't a live query, since a form that has a list can't be sent while one is loading.
   task look_ahead {
-    restart on recipe, defect_changes
+    restart on recipe, reach_changes
 
     @is_stale = true
     while @is_stale {

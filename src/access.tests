@@ -28,11 +28,12 @@ test "each route keeps users apart" with scenarios {
     :shared("/_calls/results/*"),
     :shared("/_calls/search/*"),
     :shared("/_calls/recording/record"),
-    // A replacement or a correction may use any listed step, and anyone's result as an input.
+    // A replacement may use any listed step, and anyone's result as an input.
     :shared_input("POST /_calls/recording/replace", "steps"),
     :shared_input("POST /_calls/recording/replace", "inputs"),
-    :shared_input("POST /_calls/corrections/correct", "steps"),
-    :shared_input("POST /_calls/corrections/correct", "inputs"),
+    // So may a correction, and she's then rightly mailed about a colleague's defect. That only its
+    // author can make one is in corrections.tests, and is proved of `State.rules`.
+    :shared("/_calls/corrections/correct"),
     // A note may be about anyone's result.
     :shared_input("/_calls/notes/*", "number"),
   ])

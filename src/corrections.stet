@@ -7,6 +7,19 @@ import ./recording { check_no_strays, check_recipe }
 import ./records { Correction, DefectNumber, Reason, Recipe, Result, ResultNumber }
 import ./register { Register }
 import ./state { State }
+import ./summaries { ResultSummary }
+
+// What the form for a correction begins with.
+pub data CorrectionStart { summary: ResultSummary, recipe: Recipe, revision: Int }
+
+export query correction_start(user: User, db: State, number: ResultNumber) -> CorrectionStart {
+  saved = access.own_result(db, user, number, "correct")
+  CorrectionStart {
+    summary: ResultSummary(access.register(db, user), number),
+    recipe: saved.recipe,
+    revision: saved.corrections.size,
+  }
+}
 
 // `revision` is how many corrections the result had when she opened the form. `strays` is as in
 // an Entry.

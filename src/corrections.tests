@@ -2,7 +2,6 @@ import calls { ExportCall, Seen }
 import tasks
 import server/scenarios { TestClient, anonymous, kill, start }
 import ./account { signed_in }
-import ./chains { Chain }
 import ./defects
 import ./helpers {
   astrometry, collaboration, correcting, flat_fielding, flats_and_stack, made_with, post, recipe,

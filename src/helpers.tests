@@ -50,8 +50,17 @@ pub fn replacing(number: Int, title: Str, made_by: Recipe) -> ExportCall<ResultN
 }
 
 // `revision` is how many corrections the result has had.
-pub fn correcting(number: Int, made_by: Recipe, revision: Int = 0, reason: Str = "A typo") -> ExportCall<()> {
-  Server.corrections.correct(ResultNumber(number), CorrectionEntry { recipe: made_by, reason, revision })
+pub fn correcting(
+  number: Int,
+  made_by: Recipe,
+  revision: Int = 0,
+  reason: Str = "A typo",
+) -> ExportCall<()> {
+  Server.corrections.correct(ResultNumber(number), CorrectionEntry {
+    recipe: made_by,
+    reason,
+    revision,
+  })
 }
 
 // `fixed_in` is "" if there's no fix.

@@ -24,16 +24,19 @@ pub data InputChoices { offered: List<ResultSummary>, chosen: List<ResultSummary
 const max_offered = 20
 
 // Offers results to use as inputs. An exact number comes first, and then the newest that are still
-// in use. The rest are offered too, since someone may really have used one.
+// in use. The rest are offered too, since someone may really have used one. A correction can only
+// take those that came `before` its result.
 export query inputs(
   user: User,
   db: State,
   typed: Text,
   chosen: List<ResultNumber>,
+  before: ResultNumber? = none,
 ) -> InputChoices {
   register = access.register(db, user)
   (exact, picked) = (typed.trim().upper_ascii(), Set.of(chosen))
   var found = matching(register, Query { search: typed }).filter(number => not picked.has(number))
+  if before is some(limit) { found.retain(number => number < limit) }
   found.sort_by(number => ("R{number}" != exact, register.at(number).fate != :in_use, -Int(number)))
   found.truncate(max_offered)
   InputChoices {

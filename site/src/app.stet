@@ -4,6 +4,7 @@ import calls { CallError }
 import site
 import ./layout { Layout }
 import ./account_screen
+import ./correction_screen
 import ./defect_screen
 import ./defects_screen
 import ./people_screen

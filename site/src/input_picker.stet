@@ -9,7 +9,13 @@ import ./result_parts { StatusBadges }
 // `strays` has the words that were left in the field and name no result.
 pub data Picked { chosen: List<ResultNumber>, strays: List<Text> }
 
-pub view InputPicker(chosen: List<ResultNumber>, strays: List<Text>, on.change: Picked) {
+// With `before`, it offers only the results that were recorded before that one.
+pub view InputPicker(
+  chosen: List<ResultNumber>,
+  strays: List<Text>,
+  before: ResultNumber?,
+  on.change: Picked,
+) {
   var typed = ""
   var offered: List<ResultSummary>? = none
   var known = List<ResultSummary>()
@@ -19,7 +25,7 @@ pub view InputPicker(chosen: List<ResultNumber>, strays: List<Text>, on.change: 
     restart on @typed, chosen
 
     @offered = none
-    found = await Server.search.inputs(@typed, chosen)
+    found = await Server.search.inputs(@typed, chosen, before)
     @known = found.offered + found.chosen
     @offered = found.offered
   }

@@ -81,6 +81,13 @@ view ReplaceScreen(number: ResultNumber) at "/results/{number}/replace" in Shell
     }
   >
     <drafts.Autosave name="replacement"/>
+    <p class="alert purpose">
+      <span>
+        "If you haven't run anything again, and R{number} was only recorded wrongly, "
+        <a href="/results/{number}/correct">"correct its record"</a>
+        " instead."
+      </span>
+    </p>
     <EntryFields entry={edit @draft} listed={@listed} reach_changes={@reach_changes}>
       for input in @start.old_inputs key input.used.number {
         <SwapNotice input={input} chosen={@draft.recipe.inputs.value() else []}/>

@@ -2,6 +2,7 @@
 import calls
 import editing { Draft }
 import icons { Icon }
+import router
 import widgets/dialog
 import widgets/menus
 import ../../src/recording
@@ -34,6 +35,9 @@ pub view AuthorActions(shown: ResultSummary, details: Details) {
   <menus.Menu aria-label="More" class="ghost icon">
     view label() { <Icon name={icons.ellipsis}/> }
     <menus.MenuItem on.click={@is_editing = true}>"Edit details"</menus.MenuItem>
+    <menus.MenuItem on.click={router.push("/results/{shown.number}/correct")}>
+      "Correct the record"
+    </menus.MenuItem>
     match shown.status {
       :suspect | :clear => <menus.MenuItem on.click={retire()}>"Retire"</menus.MenuItem>
       :retired => <menus.MenuItem
@@ -63,7 +67,9 @@ view DetailsDialog(number: ResultNumber, details: Details, on.close) {
     >
       <h2>"Edit R{number}"</h2>
       <DetailsFields details={edit @draft}/>
-      <p class="muted">"To correct its version, steps or inputs, record a replacement."</p>
+      <p class="muted">
+        "For a mistake in its version, steps or inputs, choose “Correct the record” instead."
+      </p>
       <footer>
         <button type="button" on.click={on.close()}>"Cancel"</button>
         <button class="primary">"Save"</button>

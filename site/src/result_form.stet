@@ -1,8 +1,8 @@
-// The fields for a result, whether it's new, a replacement or being edited.
+// The fields for a result, whether it's new, a replacement, or being edited or corrected.
 import editing { Draft }
 import ../../share/kinds { Kind }
 import ../../src/recording { Entry }
-import ../../src/records { Details, Recipe }
+import ../../src/records { Details, Recipe, ResultNumber }
 import ../../src/results
 import ../../src/steps { ListedStep }
 import ./defect_parts { DefectLink }
@@ -40,13 +40,26 @@ pub view EntryFields(
   <DetailsFields details={edit @entry.details}/>
   <hgroup>
     <h2>"How it was made"</h2>
-    <p>"Defects are traced through this, so it can't be changed once it's recorded."</p>
+    <p>"Defects are traced through this, so check it. A later correction can't clear a result."</p>
   </hgroup>
+  <RecipeFields recipe={edit @entry.recipe} strays={edit @entry.strays} listed={listed}/>
+  children()
+  if @entry.recipe.value() is some(recipe) {
+    <Forecast recipe={recipe} reach_changes={reach_changes}/>
+  }
+}
+
+pub view RecipeFields(
+  edit recipe: Draft<Recipe>,
+  edit strays: Draft<List<Text>>,
+  listed: List<ListedStep>,
+  before: ResultNumber? = none,
+) {
   <Field
     label="Software version"
     class="version"
     placeholder="2.4.1"
-    value={edit @entry.recipe.version}
+    value={edit @recipe.version}
     required
     autocomplete="off"
   />
@@ -54,7 +67,7 @@ pub view EntryFields(
     <legend>"Steps used"</legend>
     for step in listed {
       <label title={step.wording.purpose}>
-        <input type="checkbox" value="{step.number}" checked={edit @entry.recipe.steps}/>
+        <input type="checkbox" value="{step.number}" checked={edit @recipe.steps}/>
         {step.wording.name}
       </label>
     }
@@ -65,20 +78,18 @@ pub view EntryFields(
     }
   </fieldset>
   <InputPicker
-    chosen={@entry.recipe.inputs.value() else []}
-    strays={@entry.strays.value() else []}
+    chosen={@recipe.inputs.value() else []}
+    strays={@strays.value() else []}
+    before={before}
     on.change={
-      @entry.recipe.inputs.set(value.chosen)
-      @entry.strays.set(value.strays)
+      @recipe.inputs.set(value.chosen)
+      @strays.set(value.strays)
     }
   />
-  children()
-  if @entry.recipe.value() is some(recipe) {
-    <Forecast recipe={recipe} reach_changes={reach_changes}/>
-  }
 }
 
-view Forecast(recipe: Recipe, reach_changes: Int) {
+// A correction gets no all-clear, since one that would clear its result is refused.
+pub view Forecast(recipe: Recipe, reach_changes: Int, is_correction: Bool = false) {
   var latest: results.Forecast? = none
   var is_stale = false
 
@@ -100,13 +111,20 @@ view Forecast(recipe: Recipe, reach_changes: Int) {
   forecast = @latest else return
 
   if forecast.defects.is_empty() and forecast.suspect_inputs.is_empty() {
+    if is_correction { return }
     <p class="alert success forecast" class.stale={@is_stale} role="status">
       "No known defect reaches this result."
     </p>
   } else {
     <div class="alert warning forecast" class.stale={@is_stale} role="status">
       <div>
-        <strong>"You can record this, but it will be suspect."</strong>
+        <strong>
+          if is_correction {
+            "With this record it's suspect, and no later correction can clear it."
+          } else {
+            "You can record this, but it will be suspect."
+          }
+        </strong>
         for defect in forecast.defects {
           <p>"{defect.step} has a defect in this version: " <DefectLink shown={defect}/></p>
         }

@@ -1,0 +1,89 @@
+// Correcting a mistake in how a result was recorded.
+import drafts
+import editing { Draft }
+import router
+import widgets/toasts
+import ../../src/corrections { CorrectionEntry }
+import ../../src/records { ResultNumber }
+import ../../src/results
+import ../../src/steps
+import ./layout { Field, Shell }
+import ./result_form { Forecast, RecipeFields }
+import ./result_parts { ResultLink }
+
+view CorrectionScreen(number: ResultNumber) at "/results/{number}/correct" in Shell {
+  live start = await Server.corrections.correction_start(number)
+  live listed = await Server.steps.list()
+  live reach_changes = await Server.results.reach_changes()
+
+  // The form doesn't follow the query, so that it's refused after a correction from elsewhere.
+  var opened = @start
+  var draft = Draft<CorrectionEntry>.blank().preset((edit new) => {
+    new.recipe.set(@opened.recipe)
+    new.revision.set(@opened.revision)
+  })
+
+  <title>"Correct R{number}"</title>
+  <hgroup>
+    <h1>"Correct the record"</h1>
+    <p>"For " <ResultLink shown={@start.summary}/> ". Everyone will see what changed, and why."</p>
+  </hgroup>
+  <form
+    class="long-form"
+    edits={edit @draft}
+    key={number}
+    on.submit={
+      await Server.corrections.correct(number, form)
+      toasts.show("R{number} has been corrected.", kind: :success)
+      router.push("/results/{number}")
+    }
+  >
+    <drafts.Autosave name="correction"/>
+    <p class="alert purpose">
+      <span>
+        "This is for a mistake in the record. Anything that you've run again is a replacement"
+        if @start.summary.status is not :replaced {
+          ", so " <a href="/results/{number}/replace">"record a replacement"</a> " for that"
+        }
+        "."
+      </span>
+    </p>
+    <RecipeFields
+      recipe={edit @draft.recipe}
+      strays={edit @draft.strays}
+      listed={@listed}
+      before={number}
+    />
+    if @draft.recipe.value() is some(recipe) {
+      <Forecast recipe={recipe} reach_changes={@reach_changes} is_correction={true}/>
+    }
+    <Field label="Reason" value={edit @draft.reason} required autocomplete="off"/>
+    if @draft.revision.value() != @start.revision {
+      <div class="alert warning outdated" role="status">
+        <span>"The record has changed, so this form can't be saved."</span>
+        <button
+          type="button"
+          class="small end"
+          on.click={
+            @opened = @start
+            form.reset()
+          }
+        >
+          "Start again"
+        </button>
+      </div>
+    }
+    <footer>
+      <button
+        type="button"
+        on.click={
+          form.reset()
+          router.push("/results/{number}")
+        }
+      >
+        "Cancel"
+      </button>
+      <button class="primary">"Save correction"</button>
+    </footer>
+  </form>
+}

@@ -1,0 +1,151 @@
+import test_tabs { BrowserTab, css }
+import server/scenarios { TestClient, wait }
+import ./helpers {
+  astrometry, correcting, flat_fielding, flats_and_stack, made_with, post, recipe, replacing,
+  stacking, survey,
+}
+import ./main { play }
+import ./records { ResultNumber }
+import ./results
+
+with scenarios, test_tabs
+
+fn correction_count(member: TestClient, number: Int) -> Int {
+  member.send(Server.results.page(ResultNumber(number))).corrections.size
+}
+
+fn save(tab: BrowserTab, reason: Str) {
+  tab.type("Reason", reason)
+  tab.click("Save correction")
+}
+
+test "an author adds a step from her result's page, and it's saved once on a bad network" {
+  play(() => {
+    (ann, bo, mo) = flats_and_stack("2.4", "2.6")
+    post(mo, "Bad fit", astrometry, "2.0", "2.5")
+    tab = ann.open_tab("/results/1")
+    tab.click("More")
+    tab.click("Correct the record")
+    expect tab.value("Software version") == "2.4.0" and tab.is_checked("Flat-fielding")
+    expect tab.texts(css(".purpose")) == [
+      "This is for a mistake in the record. Anything that you've run again is a replacement, so record a replacement for that.",
+    ]
+    expect tab.count(css(".forecast")) == 0
+
+    tab.click("Astrometry")
+    expect tab.has_text(css(".forecast"), "Astrometry has a defect in this version: D1 Bad fit")
+    tab.set_network(each(:ok, :lost_reply(1)), only: "/_calls/corrections/correct")
+    save(tab, "Left out a step")
+    wait(45s)
+    expect tab.address() == "/results/1" and correction_count(bo, 1) == 1
+    expect tab.texts(css(".byline .badge")) == ["Suspect"]
+    expect tab.texts(css("#corrections .change")) == ["Steps: added Astrometry (was Flat-fielding)"]
+
+    // Nothing of that is left in the next form.
+    tab.click("More")
+    tab.click("Correct the record")
+    expect tab.value("Reason") == "" and tab.is_checked("Astrometry")
+    tab.type("Software version", "2.3")
+    save(tab, "A typo")
+    expect correction_count(bo, 1) == 2
+  })
+}
+
+test "a refusal says why, saves nothing and keeps what she typed" {
+  play(() => {
+    (ann, _, mo) = flats_and_stack("2.4", "2.6")
+    post(mo, "Bad gain", flat_fielding, "2.0", "2.5")
+    tab = ann.open_tab("/results/1/correct")
+    save(tab, "A typo")
+    expect tab.has_text(css("form"), "That's what R1 already says.")
+
+    tab.click("Stacking")
+    for reason in ["  ", "é".repeat(301)] {
+      save(tab, reason)
+      expect tab.is_visible("Give a reason, in up to 300 characters.")
+    }
+
+    tab.type("Software version", "2.5")
+    save(tab, "é".repeat(300))
+    expect tab.is_visible("D1 would no longer reach R1. Only a replacement can be clear of it.")
+    expect tab.value("Software version") == "2.5" and tab.value("Reason") == "é".repeat(300)
+    expect tab.is_checked("Stacking") and correction_count(ann, 1) == 0
+
+    tab.type("Software version", "2.3")
+    tab.click("Save correction")
+    expect tab.texts(css(".facts dd")) == ["2.3.0", "Flat-fielding, Stacking"]
+  })
+}
+
+type Timing = before_typing | after_typing | while_away
+
+test "a form that was opened before another correction is refused, until she starts again" {
+  play(() => {
+    (ann, _, _) = flats_and_stack("2.4", "2.6")
+    (tab, timing) = (ann.open_tab("/results/1/correct"), Timing.all[each(0..3)])
+    if timing is not :before_typing { tab.click("Stacking") }
+    wait(2s)
+    if timing is :while_away { tab.click("Defects") }
+    ann.send(correcting(1, recipe("2.3", flat_fielding)))
+    wait(2s)
+    if timing is :before_typing { tab.click("Stacking") }
+    if timing is :while_away {
+      tab.back()
+      tab.click("Continue here")
+    }
+
+    save(tab, "Left out a step")
+    expect tab.is_visible("R1 has been corrected since you opened this form.")
+    expect tab.is_checked("Stacking") and tab.value("Reason") == "Left out a step"
+    expect correction_count(ann, 1) == 1
+
+    tab.click("Start again")
+    expect tab.value("Software version") == "2.3.0" and tab.count(css(".outdated")) == 0
+    tab.click("Stacking")
+    save(tab, "Left out a step")
+    expect tab.texts(css(".facts dd")) == ["2.3.0", "Flat-fielding, Stacking"]
+  })
+}
+
+test "she's offered only earlier results as inputs, and what she enters outlasts a reload" {
+  play(() => {
+    tab = survey().0.open_tab("/results/3/correct")
+    tab.type("Earlier results that fed it", "s")
+    expect tab.texts(css("[role=option] > span:first-of-type")).has("R1 Flats")
+    expect not tab.screen().contains("R4 Standards")
+
+    tab.type("Earlier results that fed it", "darks")
+    tab.type("Reason", "Left out the flats")
+    wait(2s)
+    tab.reload()
+    tab.click("Save correction")
+    expect tab.has_text(css("form"), "“darks” isn't a result.")
+
+    tab.click(css(".chip:has(.danger) .chip-remove"))
+    tab.type("Earlier results that fed it", "R1")
+    tab.click("Save correction")
+    expect tab.texts(css("#inputs a")) == ["R2 Stack", "R1 Flats"]
+  })
+}
+
+test "the replacement form points to correcting, which only the author is offered" {
+  play(() => {
+    (ann, bo, _) = survey()
+    tab = ann.open_tab("/results/1/replace")
+    tab.click("correct its record")
+    expect tab.address() == "/results/1/correct"
+
+    _ = ann.send(replacing(1, "Flats", recipe("2.1", flat_fielding)))
+    tab.visit("/results/1")
+    tab.click("More")
+    tab.click("Correct the record")
+    tab.type("Software version", "1.9")
+    save(tab, "A typo")
+    expect tab.texts(css(".byline .badge")) == ["Replaced"] and correction_count(bo, 1) == 1
+
+    colleague = bo.open_tab("/results/1")
+    expect not colleague.is_visible("More")
+    colleague.visit("/results/1/correct")
+    expect colleague.is_visible("Only its author can correct R1.")
+  })
+}

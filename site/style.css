@@ -22,6 +22,7 @@ h1 { overflow-wrap: anywhere }
 .byline { display: flex; flex-wrap: wrap; align-items: center; gap: 0.25rem 0.625rem }
 .prose { max-width: 46rem; white-space: pre-line; overflow-wrap: anywhere }
 .prose + .stats { margin-top: 1.75rem }
+#corrections li { overflow-wrap: anywhere }
 #shares li { align-items: center }
 .facts { display: grid; grid-template-columns: auto minmax(0, 1fr); align-items: baseline; gap: 0.625rem 1.25rem }
 .facts > dt { color: var(--muted-foreground) }

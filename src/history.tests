@@ -25,8 +25,9 @@ test "a colleague sees each correction: what changed, from what, when and why" {
     expect tab.texts(css(".facts dd")) == ["2.3.0", "Flat-fielding, Astrometry"]
     expect tab.texts(css("#corrections .change"))
       == ["Steps: added Astrometry (was Flat-fielding)", "Version: 2.3.0 (was 2.4.0)"]
+    expect tab.texts(css("#corrections .reason")) == ["Reason: Left out a step", "Reason: A typo"]
     expect tab.texts(css("#corrections small"))
-      == ["Mar 1, 2027, 11:00 AM · Left out a step", "Mar 2, 2027, 11:00 AM · A typo"]
+      == ["Mar 1, 2027, 11:00 AM", "Mar 2, 2027, 11:00 AM"]
   })
 }
 

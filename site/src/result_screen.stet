@@ -111,8 +111,9 @@ view Corrections(history: List<ShownCorrection>) {
       for i, correction in history key i {
         <li>
           <div>
-            for change in correction.changes { <span class="change">{change}</span> }
-            <small>"{locale.date_time(correction.made_at)} · {correction.reason}"</small>
+            for change in correction.changes { <div class="change">{change}</div> }
+            <div class="reason muted">"Reason: {correction.reason}"</div>
+            <small>{locale.date_time(correction.made_at)}</small>
           </div>
         </li>
       }

@@ -3,6 +3,7 @@
 ## Open questions
 - **Should a result that isn't in a plan get stand-ins too?** We say no, since only a rerun is ever told to find another input. So the form that replaces a clear or retired result still fills in each input's newest replacement, and warns if that's suspect.
 - **What if a rerun used two results from one line of replacements?** We look onward from each. If only the older finds a clear one, the rerun stays blocked by the newer, since nothing from that one onward is clear. The alternative is to let one stand-in do for both.
+- **Should a rerun keep its stand-in once its loop has opened?** Two reruns in one loop may both be Ready, with stand-ins. When the first is recorded, the second's suspect input can be rerun earlier after all, so the second goes back to Waiting, and its form to that input, with a warning. We leave that, since what a rerun waits for wasn't to change. Made from its stand-in, it still comes out clear.
 
 ## Rules that always hold
 Who may see and do what:

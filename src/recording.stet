@@ -3,7 +3,9 @@ import calls { Edit, Seen }
 import server/backend { Tx, User }
 import ./access
 import ./records { Details, Recipe, Result, ResultNumber, StepsUsed }
+import ./reruns { Planner }
 import ./results { Input }
+import ./stand_ins { StandIn, inputs_taken, stand_ins_among }
 import ./state { State }
 import ./summaries { ResultSummary, Status, status_of }
 
@@ -27,10 +29,11 @@ export mutation record(_user: User, edit db: State, edit tx: Tx, entry: Entry) -
   add_result(edit db, tx, entry)
 }
 
-// What the form for a replacement begins with.
+// What the form for a replacement begins with. `old_inputs` leaves out those that have stand-ins.
 pub data ReplacementStart {
   previous: ResultSummary,
   old_inputs: List<Input>,
+  stand_ins: List<StandIn>,
   details: Details,
   steps: StepsUsed,
   inputs: List<ResultNumber>,
@@ -39,12 +42,14 @@ pub data ReplacementStart {
 export query replacement_start(user: User, db: State, number: ResultNumber) -> ReplacementStart {
   previous = access.own_result(db, user, number, "replace")
   register = access.register(db, user)
+  choices = Planner(register).choices(number)
   ReplacementStart {
     previous: ResultSummary(register, number),
-    old_inputs: previous.recipe.inputs.map(input => Input(register, number, input)),
+    old_inputs: choices.filter(it => not it.is_stand_in()).map(it => Input(register, number, it.used)),
+    stand_ins: stand_ins_among(register, choices),
     details: Details { ..previous.details, location: "" },
     steps: previous.recipe.steps,
-    inputs: register.inputs_for_rerun(number),
+    inputs: inputs_taken(choices),
   }
 }
 

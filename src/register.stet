@@ -83,24 +83,26 @@ fn newest_of_each(ledger: Ledger) -> List<ResultNumber> {
   newest
 }
 
-// Whether a rerun of `number` takes `other` as an input.
-pub spec fn Register.rerun_takes(self, number: ResultNumber, other: ResultNumber) -> Bool {
-  @ledger.get(Int(number) - 1) is some(saved) and any input in saved.recipe.inputs {
-    other
-      == if last_in_line(@ledger, input) == number { input } else { last_in_line(@ledger, input) }
-  }
+pub spec fn Register.wanted_for(self, number: ResultNumber, input: ResultNumber) -> ResultNumber {
+  if last_in_line(@ledger, input) == number { input } else { last_in_line(@ledger, input) }
 }
 
-// A rerun takes the newest replacement of each input, unless that's the very result being rerun.
-pub fn Register.input_for_rerun(self, number: ResultNumber, input: ResultNumber) -> ResultNumber {
+// Whether a rerun of `number` wants `other` as an input. It takes that, unless there's a stand-in.
+pub spec fn Register.rerun_wants(self, number: ResultNumber, other: ResultNumber) -> Bool {
+  @ledger.get(Int(number) - 1) is some(saved)
+    and any input in saved.recipe.inputs { other == @wanted_for(number, input) }
+}
+
+// A rerun wants the newest replacement of each input, unless that's the very result being rerun.
+pub fn Register.wanted_input(self, number: ResultNumber, input: ResultNumber) -> ResultNumber {
   latest = @newest[Int(input) - 1]
   if latest == number { input } else { latest }
 }
 
-pub fn Register.inputs_for_rerun(self, number: ResultNumber) -> List<ResultNumber> {
-  claim every other: ResultNumber { result.has(other) == @rerun_takes(number, other) }
+pub fn Register.wanted_inputs(self, number: ResultNumber) -> List<ResultNumber> {
+  claim every other: ResultNumber { result.has(other) == @rerun_wants(number, other) }
 
-  Set.of(@at(number).recipe.inputs.map(input => @input_for_rerun(number, input))).keys()
+  Set.of(@at(number).recipe.inputs.map(input => @wanted_input(number, input))).keys()
 }
 
 pub fn Register.is_mine(self, number: ResultNumber) -> Bool { @at(number).author_id == @viewer_id }

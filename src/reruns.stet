@@ -9,6 +9,10 @@ import ./ordering { Needs, Rounds, comes_before, is_after_its_inputs, rounds_for
 import ./records { ResultNumber }
 import ./register { Register }
 import ./results { Input }
+import ./stand_ins {
+  Choice, StandIn, has_each_newest_clear, inputs_taken, newest_clear_from, newest_clear_of_each,
+  stand_ins_among,
+}
 import ./state { State }
 import ./summaries { ResultSummary, status_of, summarize }
 
@@ -17,8 +21,8 @@ import ./summaries { ResultSummary, status_of, summarize }
 pub type Readiness = ready | waiting | blocked
 
 // `waits_for` has the suspect inputs that an earlier round replaces, and `dead_ends` has the other
-// suspect ones. `replaced_inputs` already have a clear replacement. `awaited_by` names the
-// colleagues whose reruns wait for this one.
+// suspect ones, unless they have `stand_ins`. `replaced_inputs` already have a clear replacement.
+// `awaited_by` names the colleagues whose reruns wait for this one.
 pub data Rerun {
   summary: ResultSummary,
   round: Int,
@@ -27,6 +31,7 @@ pub data Rerun {
   version: VersionAdvice,
   waits_for: List<ResultSummary>,
   dead_ends: List<ResultSummary>,
+  stand_ins: List<StandIn>,
   replaced_inputs: List<Input>,
   awaited_by: List<Text>,
 }
@@ -68,29 +73,35 @@ export query plan(user: User, db: State, page: Int = 1) -> Plan {
 }
 
 // `needs` and `rounds` cover the whole collaboration's reruns, so a round is the same for everyone.
-type Planner { register: read Register, needs: Needs, rounds: Rounds }
+pub type Planner {
+  register: read Register,
+  needs: Needs,
+  rounds: Rounds,
+  newest_clear: List<ResultNumber?>,
+}
   claim every number: ResultNumber { @needs.has(number) == @register.needs_rerun(number) }
   claim every number, inputs in @needs { are_its_needs(@register, number, inputs) }
   claim every number, _ in @needs { is_after_its_inputs(@rounds, @needs, number) }
+  claim has_each_newest_clear(@newest_clear, @register)
 
 // These are just the inputs of this rerun that have to be rerun too.
 spec fn are_its_needs(register: Register, number: ResultNumber, inputs: [ResultNumber]) -> Bool {
   every other: ResultNumber {
-    inputs.has(other) == (register.rerun_takes(number, other) and register.needs_rerun(other))
+    inputs.has(other) == (register.rerun_wants(number, other) and register.needs_rerun(other))
   }
 }
 
-fn Planner.new(register: Register) -> Planner {
+pub fn Planner.new(register: Register) -> Planner {
   claim identical(result.register, register)
 
   var needs = Needs()
   for number in register.numbers_where(saved => status_of(register, saved.number) is :suspect) {
     needs[number] =
-      register.inputs_for_rerun(number).filter(input => status_of(register, input) is :suspect)
+      register.wanted_inputs(number).filter(input => status_of(register, input) is :suspect)
   }
 
   rounds = rounds_for(needs)
-  Planner { register, needs, rounds }
+  Planner { register, needs, rounds, newest_clear: newest_clear_of_each(register) }
 }
 
 fn Planner.round(self, number: ResultNumber) -> Int {
@@ -110,8 +121,56 @@ fn Planner.waits_for(self, number: ResultNumber) -> List<ResultNumber> {
   inputs.filter(input => @round(input) < @round(number))
 }
 
+// The rerun wants this input, but it's suspect, and no earlier round reruns it.
+spec fn Planner.is_unusable(self, number: ResultNumber, input: ResultNumber) -> Bool {
+  @register.rerun_wants(number, input)
+    and @register.suspicion.is_suspect(input)
+    and not @awaits(number, input)
+}
+
+fn Planner.unusable(self, number: ResultNumber) -> Set<ResultNumber> {
+  claim every input: ResultNumber { result.has(input) == @is_unusable(number, input) }
+
+  awaited = Set.of(@waits_for(number))
+  Set.of(
+    @register.wanted_inputs(number)
+      .filter(input => @register.is_suspect(input) and not awaited.has(input))
+  )
+}
+
+// A result that needs no rerun gets no stand-ins.
+spec fn Planner.taken_for(self, number: ResultNumber, used: ResultNumber) -> ResultNumber {
+  wanted = @register.wanted_for(number, used)
+  if not @register.needs_rerun(number) or not @is_unusable(number, wanted) { return wanted }
+  newest_clear_from(@register, used) else wanted
+}
+
+pub spec fn Planner.takes(self, number: ResultNumber, input: ResultNumber) -> Bool {
+  @register.ledger.get(Int(number) - 1) is some(saved)
+    and any used in saved.recipe.inputs { input == @taken_for(number, used) }
+}
+
+pub fn Planner.choices(self, number: ResultNumber) -> List<Choice> {
+  claim @register.ledger.get(Int(number) - 1) is some(saved)
+    and result.size == saved.recipe.inputs.size
+    and every i, used in saved.recipe.inputs {
+      result[i] == Choice {
+        used,
+        wanted: @register.wanted_for(number, used),
+        taken: @taken_for(number, used),
+      }
+    }
+
+  unusable = if @needs.has(number) { @unusable(number) } else { Set() }
+  @register.at(number).recipe.inputs.map(used => {
+    wanted = @register.wanted_input(number, used)
+    stand_in = if unusable.has(wanted) { @newest_clear[Int(used) - 1] } else { none }
+    Choice { used, wanted, taken: stand_in else wanted }
+  })
+}
+
 spec fn Planner.takes_suspect(self, number: ResultNumber, input: ResultNumber) -> Bool {
-  @register.rerun_takes(number, input) and @register.suspicion.is_suspect(input)
+  @takes(number, input) and @register.suspicion.is_suspect(input)
 }
 
 spec fn Planner.is_dead_end(self, number: ResultNumber, input: ResultNumber) -> Bool {
@@ -121,9 +180,9 @@ spec fn Planner.is_dead_end(self, number: ResultNumber, input: ResultNumber) -> 
 fn Planner.dead_ends(self, number: ResultNumber) -> List<ResultNumber> {
   claim every input: ResultNumber { result.has(input) == @is_dead_end(number, input) }
 
-  awaited = Set.of(@waits_for(number))
-  @register.inputs_for_rerun(number)
-    .filter(input => @register.is_suspect(input) and not awaited.has(input))
+  unusable = @unusable(number)
+  if unusable.is_empty() { return [] }
+  inputs_taken(@choices(number)).filter(input => unusable.has(input))
 }
 
 spec fn Planner.has_safe_version(self, number: ResultNumber) -> Bool {
@@ -216,7 +275,7 @@ fn Planner.in_order(self) -> List<ResultNumber> {
   // Inputs come first. Only a newer one that's in a loop with this rerun needn't.
   claim every at, number in result {
     every input: ResultNumber {
-      if @register.rerun_takes(number, input) and @register.needs_rerun(input) {
+      if @register.rerun_wants(number, input) and @register.needs_rerun(input) {
         result[..at].has(input) or (input > number and share_a_loop(@needs, input, number))
       }
     }
@@ -225,7 +284,7 @@ fn Planner.in_order(self) -> List<ResultNumber> {
   ordered = @by_round(@needed())
   prove @are_all_she_needs(ordered)
   prove every number in ordered { @needs.has(number) }
-  prove every number in ordered { not @register.rerun_takes(number, number) }
+  prove every number in ordered { not @register.rerun_wants(number, number) }
   prove every at, number in ordered {
     every input: ResultNumber {
       if @awaits(number, input) { ordered[..at].has(input) }
@@ -234,7 +293,7 @@ fn Planner.in_order(self) -> List<ResultNumber> {
 
   prove every number in ordered {
     every input: ResultNumber {
-      if @register.rerun_takes(number, input) and @register.needs_rerun(input) {
+      if @register.rerun_wants(number, input) and @register.needs_rerun(input) {
         @awaits(number, input) or (input > number and share_a_loop(@needs, input, number))
       }
     }
@@ -295,6 +354,7 @@ fn Planner.rerun(self, number: ResultNumber) -> Rerun {
     version: VersionAdvice(@register, @register.at(number).recipe),
     waits_for: summarize(@register, @waits_for(number)),
     dead_ends: summarize(@register, @dead_ends(number)),
+    stand_ins: stand_ins_among(@register, @choices(number)),
     replaced_inputs: @replaced_inputs(number),
     awaited_by: @awaited_by(number),
   }

@@ -170,7 +170,7 @@ fn comes_out_clear(take db: State, planner: Planner, number: ResultNumber) -> Bo
   made_by = Recipe {
     version: planner.rerun(number).version.safe else previous.recipe.version,
     steps: previous.recipe.steps,
-    inputs: planner.register.inputs_for_rerun(number),
+    inputs: inputs_taken(planner.choices(number)),
   }
 
   next = ResultNumber(db.results.size() + 1)

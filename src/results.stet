@@ -49,7 +49,7 @@ export query page(user: User, db: State, number: ResultNumber) -> ResultPage {
 }
 
 pub fn Input.new(register: Register, number: ResultNumber, used: ResultNumber) -> Input {
-  newest = register.input_for_rerun(number, used)
+  newest = register.wanted_input(number, used)
   Input {
     used: ResultSummary(register, used),
     newest: if newest == used { none } else { ResultSummary(register, newest) },

@@ -99,9 +99,16 @@ fn newest(db: State, number: ResultNumber) -> ResultNumber {
   if saved(db, number).fate is :replaced(by) { newest(db, by) } else { number }
 }
 
+fn new_input(db: State, number: ResultNumber, used: ResultNumber) -> ResultNumber {
+  if newest(db, used) == number { used } else { newest(db, used) }
+}
+
 fn new_inputs(db: State, number: ResultNumber) -> List<ResultNumber> {
-  saved(db, number).recipe.inputs
-    .map(input => if newest(db, input) == number { input } else { newest(db, input) })
+  saved(db, number).recipe.inputs.map(used => new_input(db, number, used))
+}
+
+fn line_from(db: State, number: ResultNumber) -> List<ResultNumber> {
+  if saved(db, number).fate is :replaced(by) { [number] + line_from(db, by) } else { [number] }
 }
 
 // These results and all that they lead to, in the order of their numbers.
@@ -131,8 +138,19 @@ fn waits_for(db: State, number: ResultNumber) -> List<ResultNumber> {
   needs(db, number).filter(input => round(db, input) < round(db, number))
 }
 
+fn stand_in(db: State, number: ResultNumber, used: ResultNumber) -> ResultNumber? {
+  input = new_input(db, number, used)
+  if not is_suspect(db, input) or waits_for(db, number).has(input) { return none }
+  line_from(db, used).filter(it => not is_suspect(db, it)).last()
+}
+
+fn given_inputs(db: State, number: ResultNumber) -> List<ResultNumber> {
+  saved(db, number).recipe.inputs
+    .map(used => stand_in(db, number, used) else new_input(db, number, used))
+}
+
 fn dead_ends(db: State, number: ResultNumber) -> List<ResultNumber> {
-  new_inputs(db, number)
+  given_inputs(db, number)
     .filter(input => is_suspect(db, input) and not waits_for(db, number).has(input))
 }
 
@@ -151,7 +169,7 @@ fn safe_version(db: State, number: ResultNumber) -> Version? {
 
 fn readiness(db: State, number: ResultNumber) -> Readiness {
   if safe_version(db, number) is none or not dead_ends(db, number).is_empty() { return :blocked }
-  if new_inputs(db, number).any(input => is_suspect(db, input)) { :waiting } else { :ready }
+  if given_inputs(db, number).any(input => is_suspect(db, input)) { :waiting } else { :ready }
 }
 
 // ## The tests
@@ -186,6 +204,16 @@ fn check_each_rerun(db: State) {
       expect rerun.version.safe == safe_version(db, number)
       expect numbers_of(rerun.waits_for) == Set.of(waits_for(db, number))
       expect numbers_of(rerun.dead_ends) == Set.of(dead_ends(db, number))
+
+      stand_ins = saved(db, number).recipe.inputs
+        .filter_map(used => some((try stand_in(db, number, used), new_input(db, number, used))))
+      expect rerun.stand_ins.map(it => (it.clear.number, it.suspect.number))
+        == Set.of(stand_ins).keys()
+
+      form = recording.replacement_start(fake_user(saved(db, number).author_id), db, number)
+      expect form.inputs == Set.of(given_inputs(db, number)).keys()
+      expect form.stand_ins.map(it => (it.clear.number, it.suspect.number))
+        == Set.of(stand_ins).keys()
 
       swaps = saved(db, number).recipe.inputs
         .filter(input => newest(db, input) != input and not is_suspect(db, newest(db, input)))
@@ -233,7 +261,7 @@ test "in a loop, an older rerun does wait for a newer one that comes first anywa
 }
 
 // The harm, with no use of the model's order: nobody who follows her plan has to rerun twice.
-test "members who work through their plans, as the form suggests, get clear results" (seed: u32) {
+fn check_working_through(seed: u32) {
   var db = generated(seed), stuck = Set<ResultNumber>()
   own = members.flat_map(member => reruns_of(db, member).filter(rerun => rerun.summary.is_mine))
   for rerun in own.sorted_by(it => it.round) {
@@ -245,8 +273,32 @@ test "members who work through their plans, as the form suggests, get clear resu
     previous = saved(db, rerun.summary.number)
     form = recording.replacement_start(fake_user(previous.author_id), db, previous.number)
     version = rerun.version.safe else panic("a rerun that isn't blocked has a version")
-    replace(edit db, previous, Recipe { version, steps: form.steps, inputs: form.inputs })
+
+    // She keeps the stand-ins that her card gave her. If another rerun has opened their loop since,
+    // the form has gone back to the suspect input, which she could now wait for.
+    inputs = form.inputs.map(
+      input => rerun.stand_ins.first_where(it => it.suspect.number == input)?.clear.number
+        else input
+    )
+    replace(edit db, previous, Recipe { version, steps: form.steps, inputs })
     expect not is_suspect(db, newest(db, previous.number))
+  }
+}
+
+test "members who work through their plans, as the form suggests, get clear results" (seed: u32) {
+  check_working_through(seed)
+}
+
+test "so do those whose loop is opened by another rerun of their round" {
+  check_working_through(196615)
+}
+
+test "the form for a result that needs no rerun has each input's newest replacement" (seed: u32) {
+  db = generated(seed)
+  for previous in db.results.all().values().filter(it => not is_rerun(db, it.number)) {
+    form = recording.replacement_start(fake_user(previous.author_id), db, previous.number)
+    expect form.inputs == Set.of(new_inputs(db, previous.number)).keys()
+    expect form.stand_ins.is_empty()
   }
 }
 
@@ -264,13 +316,15 @@ test "a rerun is warned of just the later versions that would leave it suspect" 
   }
 }
 
-test "generated registers often have loops, newer inputs and colleagues to wait for" {
-  var loops = 0, newer = 0, colleagues = 0
+test "generated registers often have loops, stand-ins, newer inputs and colleagues to wait for" {
+  var loops = 0, stand_ins = 0, newer = 0, colleagues = 0
   for seed in 0..200 {
     db = generated(u32(seed))
     for number in db.results.all().keys().filter(it => is_rerun(db, it)) {
       awaited = waits_for(db, number)
       loops += needs(db, number).size - awaited.size
+      stand_ins += saved(db, number).recipe.inputs
+        .count(used => stand_in(db, number, used) is not none)
       newer += awaited.count(input => input > number)
       colleagues += awaited.count(
         input => saved(db, input).author_id != saved(db, number).author_id
@@ -278,5 +332,5 @@ test "generated registers often have loops, newer inputs and colleagues to wait 
     }
   }
 
-  expect loops >= 20 and newer >= 20 and colleagues >= 20
+  expect loops >= 20 and stand_ins >= 20 and newer >= 20 and colleagues >= 20
 }

@@ -45,7 +45,9 @@ export query replacement_start(user: User, db: State, number: ResultNumber) -> R
   choices = Planner(register).choices(number)
   ReplacementStart {
     previous: ResultSummary(register, number),
-    old_inputs: choices.filter(it => not it.is_stand_in()).map(it => Input(register, number, it.used)),
+    old_inputs: choices
+      .filter(it => not it.is_stand_in())
+      .map(it => Input(register, number, it.used)),
     stand_ins: stand_ins_among(register, choices),
     details: Details { ..previous.details, location: "" },
     steps: previous.recipe.steps,

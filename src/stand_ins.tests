@@ -1,5 +1,6 @@
 import calls { Edit, Seen }
-import server/scenarios { TestClient }
+import test_tabs { css }
+import server/scenarios { TestClient, wait }
 import ./defects
 import ./helpers {
   astrometry, collaboration, flat_fielding, flats_and_stack, photometry, post, recipe, record,
@@ -147,5 +148,67 @@ test "a ready rerun comes out clear from its stand-in, even once another has ope
     expect is_clear(ann, ann.send(replacing(3, "Stack", recipe("2.6", stacking, [2]))))
     expect outline(ann) == ["1 R5 ready", "2 R4 waiting", "3 R6 waiting"]
     expect is_clear(ann, ann.send(replacing(4, "Stack", recipe("2.6", stacking, [1]))))
+  })
+}
+
+// ## Through the page
+
+test "the card and the form name the stand-in, and what the form holds comes out clear"
+    with test_tabs {
+  play(() => {
+    (ann, bo) = redone_from_the_stack()
+    tab = bo.open_tab("/")
+    expect tab.texts(css("#rerun-2 .badge")) == ["Ready"]
+    expect tab.texts(css("#rerun-2 .advice li")) == [
+      "Use R1 Flats, which stands in for the suspect R3 Sky flats.",
+      "Use version 2.6.0 or later.",
+      "This is holding up ann.",
+    ]
+
+    tab.click("Record a replacement for R2")
+    expect tab.texts(css(".chip")) == ["R1 Flats ×"]
+    expect tab.texts(css(".swap")) == [
+      "R1 stands in for the suspect R3, so it was filled in. Change that if your rerun used another.",
+    ]
+    tab.type("Software version", "2.6")
+    tab.click("Record replacement")
+    expect tab.is_visible("Clear skies")
+    expect ann.open_tab("/").texts(css("#rerun-3 .advice li"))[0] == "Use R4 Stack in place of R2."
+  })
+}
+
+test "the form doesn't claim to have filled in a stand-in that came after she began"
+    with test_tabs {
+  play(() => {
+    (ann, bo, _) = replaced_twice()
+    tab = bo.open_tab("/results/2/replace")
+    tab.type("Software version", "2.6")
+    retire(ann, 4)
+    wait(2s)
+    expect tab.texts(css(".chip")) == ["R4 Star flats ×"]
+    expect tab.texts(css(".swap")) == [
+      "R3 stands in for the suspect R4, but isn't among these inputs. Pick it if your rerun used it.",
+    ]
+  })
+}
+
+test "a card names five stand-ins and counts the rest, and the form has them all" with test_tabs {
+  play(() => {
+    (ann, bo, mo) = collaboration()
+    for _ in 0..7 { record(ann, "Flats", recipe("2.4", flat_fielding)) }
+    record(bo, "Mosaic", recipe("2.4", stacking, [1, 2, 3, 4, 5, 6, 7]))
+    for flats in 1..=7 {
+      _ = ann.send(replacing(flats, "Sky flats", recipe("2.5", flat_fielding, [8])))
+    }
+
+    post(mo, "Bad weights", stacking, "2.4", "2.6")
+
+    tab = bo.open_tab("/")
+    expect tab.texts(css("#rerun-8 .advice li"))[4..6] == [
+      "Use R5 Flats, which stands in for the suspect R13 Sky flats.",
+      "The replacement form names 2 more stand-ins.",
+    ]
+    tab.click("Record a replacement for R8")
+    expect tab.count(css(".swap")) == 7 and form_inputs(bo, 8) == [1, 2, 3, 4, 5, 6, 7]
   })
 }

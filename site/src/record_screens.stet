@@ -6,6 +6,7 @@ import widgets/toasts
 import ../../src/recording { Entry }
 import ../../src/records { ResultNumber }
 import ../../src/results { Input }
+import ../../src/stand_ins { StandIn }
 import ../../src/steps
 import ./layout { Shell }
 import ./result_form { EntryFields }
@@ -92,6 +93,9 @@ view ReplaceScreen(number: ResultNumber) at "/results/{number}/replace" in Shell
       for input in @start.old_inputs key input.used.number {
         <SwapNotice input={input} chosen={@draft.recipe.inputs.value() else []}/>
       }
+      for stand_in in @start.stand_ins key stand_in.suspect.number {
+        <StandInNotice stand_in={stand_in} chosen={@draft.recipe.inputs.value() else []}/>
+      }
     </EntryFields>
     <footer>
       <button
@@ -118,6 +122,18 @@ view SwapNotice(input: Input, chosen: List<ResultNumber>) {
       "R{input.used.number} has been replaced, so R{newest.number} was filled in. Change that if your rerun used the old one."
     } else {
       "R{input.used.number} has been replaced by R{newest.number}, which isn't among these inputs. Pick it if your rerun used it."
+    }
+  </p>
+}
+
+view StandInNotice(stand_in: StandIn, chosen: List<ResultNumber>) {
+  (clear, suspect) = (stand_in.clear.number, stand_in.suspect.number)
+
+  <p class="alert swap">
+    if chosen.has(clear) {
+      "R{clear} stands in for the suspect R{suspect}, so it was filled in. Change that if your rerun used another."
+    } else {
+      "R{clear} stands in for the suspect R{suspect}, but isn't among these inputs. Pick it if your rerun used it."
     }
   </p>
 }

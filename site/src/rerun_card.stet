@@ -45,6 +45,24 @@ pub view RerunCard(rerun: Rerun) {
           </span>
         </li>
       }
+      for i, stand_in in rerun.stand_ins if i < max_inputs_named key stand_in.suspect.number {
+        <li>
+          <Icon name={icons.arrow_right_left}/>
+          <span>
+            "Use "
+            <ResultLink shown={stand_in.clear}/>
+            ", which stands in for the suspect "
+            <ResultLink shown={stand_in.suspect}/>
+            "."
+          </span>
+        </li>
+      }
+      if rerun.stand_ins.size > max_inputs_named {
+        <li>
+          <Icon name={icons.arrow_right_left}/>
+          "The replacement form names {(rerun.stand_ins.size - max_inputs_named).with_noun("more stand-in", "more stand-ins")}."
+        </li>
+      }
       for i, input in rerun.replaced_inputs if i < max_inputs_named key input.used.number {
         newest = input.newest else continue
         <li>

@@ -49,6 +49,11 @@ class Client:
             return self.call("recording/replace", number=replacing, entry=entry)
         return self.call("recording/record", entry=entry)
 
+    def correct(self, number, status=200, **changes):
+        start = self.timed("corrections/correction_start", number=number)
+        entry = {"recipe": start["recipe"] | changes, "reason": "é" * 300, "revision": start["revision"]}
+        return self.timed("corrections/correct", status=status, number=number, entry=entry)
+
     def post(self, step, first, fixed_in):
         fault = {"step": step, "versions": {"first": first, "fixed_in": fixed_in}}
         self.call("defects/post", report={"title": "Bug", "description": "", "fault": fault})
@@ -114,6 +119,32 @@ def flats_replaced_nightly(client):
     assert tally == {"ready": 1, "waiting": 100, "blocked": 0, "clear": 0}, tally
 
 
+def the_last_flat_redone(client):
+    """The last flat is made from the light curves, so the one before stands in for their inputs."""
+    flats = [client.record("1.0", [1], [])]
+    for _ in range(3650):
+        flats.append(client.record("1.0", [1], [], replacing=flats[-1]))
+    curves = [client.record("1.0", [2], flats) for _ in range(100)]
+    client.record("1.0", [1], curves, replacing=flats[-1])
+    client.post(2, "1.0", "1.1")
+
+    tally = client.timed("reruns/plan", page=1)["tally"]
+    assert tally == {"ready": 100, "waiting": 1, "blocked": 0, "clear": 0}, tally
+    assert client.timed("recording/replacement_start", number=curves[0])["inputs"] == [flats[-1]]
+
+
+def time_corrections(client):
+    """Gives the first result every step, and the last every input, which brings in most defects."""
+    last = client.call("search/results", query={})["total"]
+    every_step = list(range(1, STEPS + 1))
+    if len(client.call("corrections/correction_start", number=1)["recipe"]["steps"]) < STEPS:
+        client.correct(1, steps=every_step)
+    client.correct(last, inputs=list(range(1, last)))
+    refusal = client.correct(last, status=400, version="0", inputs=[])
+    assert "Only a replacement can be clear" in refusal["message"], refusal
+    assert len(client.timed("results/page", number=last)["corrections"]) == 1
+
+
 def time_every_read(client):
     """Calls each query that reads the whole register, with nearly all that a request can hold."""
     last = client.timed("search/results", query={"sort": "status"})["total"]
@@ -123,6 +154,7 @@ def time_every_read(client):
         for export in ["results/page", "lineage/around", "recording/replacement_start"]:
             client.timed(export, number=number)
 
+    client.timed("results/reach_changes")
     client.timed("impact/list")
     client.timed("impact/page", number=1)
     client.timed("impact/affected", number=1, query={"page_size": last})
@@ -152,6 +184,7 @@ def on_a_new_server(check):
             client.call("steps/add", wording={"name": f"Step {step}", "purpose": ""})
         check(client)
         time_every_read(client)
+        time_corrections(client)
     finally:
         server.terminate()
         server.wait()
@@ -160,3 +193,4 @@ def on_a_new_server(check):
 if __name__ == "__main__":
     on_a_new_server(years_of_a_survey)
     on_a_new_server(flats_replaced_nightly)
+    on_a_new_server(the_last_flat_redone)

@@ -1,5 +1,5 @@
 #!/usr/bin/env python3
-"""Times the built server as test/large_register.py does, on two more shapes of register.
+"""Times the built server as test/large_register.py does, on three more shapes of register.
 
 After `stet build`, run it from an empty folder, with PROGRAM set to the full path of tmp/main,
 PORT=8090 and URL=http://127.0.0.1:8090.
@@ -34,5 +34,19 @@ def a_defect_in_each_release(client):
     assert plan["tally"]["ready"] == RESULTS and plan["reruns"][0]["version"]["safe"] == "1.500.0"
 
 
+def a_correction_that_reaches_everything(client):
+    """Two million links nearly fill a request's memory, so a correction can't hold them twice."""
+    client.record("1.0", [1], [])
+    for previous in range(1, RESULTS):
+        client.record("1.0", [1], [previous])
+    for minor in range(200):
+        client.post(2, "1.0", f"1.{minor + 1}")
+
+    client.correct(1, steps=[1, 2])
+    tally = client.timed("reruns/plan", page=1)["tally"]
+    assert tally == {"ready": 1, "waiting": RESULTS - 1, "blocked": 0, "clear": 0}, tally
+
+
 on_a_new_server(one_long_loop)
 on_a_new_server(a_defect_in_each_release)
+on_a_new_server(a_correction_that_reaches_everything)

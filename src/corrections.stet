@@ -8,6 +8,7 @@ import ./records { Correction, DefectNumber, Reason, Recipe, Result, ResultNumbe
 import ./register { Register }
 import ./state { State }
 import ./summaries { ResultSummary }
+import ./tracing { Ledger, trace }
 
 // What the form for a correction begins with.
 pub data CorrectionStart { summary: ResultSummary, recipe: Recipe, revision: Int }
@@ -48,16 +49,22 @@ export mutation correct(
     fail calls.invalid("That's what R{number} already says. Change its version, steps or inputs.")
   }
 
-  before = access.register(db, user)
+  (earlier_ledger, had_reached) = standing_of(access.register(db, user), number)
   line = Correction { was: saved.recipe, reason, made_at: tx.now }
   db.results.put(number, Result { ..saved, recipe, corrections: saved.corrections + [line] })
-  after = access.register(db, user)
-  check_escapes_nothing(before, after, number)
+  register = access.register(db, user)
+  check_still_reached(register, number, had_reached)
 
   // Any other defect reaches just what it did.
-  for defect in defects_only_in(after, before, number) {
-    alerts.queue(edit tx, after, defect, before.reached_by(defect))
+  for defect in register.defects_reaching(number).filter(it => not had_reached.has(it)) {
+    fault = access.defect(db, user, defect).report.fault
+    alerts.queue(edit tx, register, defect, trace(earlier_ledger, fault))
   }
+}
+
+// Only this much is kept, since two registers' traces may not fit in one request's memory.
+fn standing_of(register: Register, number: ResultNumber) -> (Ledger, List<DefectNumber>) {
+  (register.ledger, register.defects_reaching(number))
 }
 
 // Unticking a step and ticking it again changes only the order.
@@ -68,8 +75,8 @@ fn says_the_same(one: Recipe, other: Recipe) -> Bool {
 }
 
 // It isn't enough that the result stays suspect, since the defect that's left may be withdrawn.
-fn check_escapes_nothing(before: Register, after: Register, number: ResultNumber) {
-  escaped = defects_only_in(before, after, number)
+fn check_still_reached(register: Register, number: ResultNumber, defects: [DefectNumber]) {
+  escaped = defects.filter(defect => not register.reaches(defect, number))
   if escaped.is_empty() { return }
 
   names = escaped.map(defect => "D{defect}").join(" and ")
@@ -77,10 +84,4 @@ fn check_escapes_nothing(before: Register, after: Register, number: ResultNumber
   fail calls.invalid(
     "{names} would no longer reach R{number}. Only a replacement can be clear of {pronoun}."
   )
-}
-
-// The defects that reach this result in one register, and not in the other.
-fn defects_only_in(one: Register, other: Register, number: ResultNumber) -> List<DefectNumber> {
-  one.defects.keys()
-    .filter(defect => one.reaches(defect, number) and not other.reaches(defect, number))
 }

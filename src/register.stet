@@ -123,6 +123,10 @@ pub fn Register.reaches(self, defect: DefectNumber, number: ResultNumber) -> Boo
   @suspicion.traces.get(defect) is some(reached) and reached.has(number)
 }
 
+pub fn Register.defects_reaching(self, number: ResultNumber) -> List<DefectNumber> {
+  @defects.keys().filter(defect => @reaches(defect, number))
+}
+
 // The standing defects that are in one of this recipe's steps, at its version.
 pub fn Register.defects_hit_by(self, recipe: Recipe) -> List<DefectNumber> {
   @defects

@@ -3,6 +3,7 @@ import calls { Edit, Seen }
 import server/backend { Tx, User }
 import ./access
 import ./records { Details, Recipe, Result, ResultNumber, StepsUsed }
+import ./register { Register }
 import ./reruns { Planner }
 import ./results { Input }
 import ./stand_ins { StandIn, inputs_taken, stand_ins_among }
@@ -40,6 +41,13 @@ pub data ReplacementStart {
 }
 
 export query replacement_start(user: User, db: State, number: ResultNumber) -> ReplacementStart {
+  // The form holds just the inputs that the plan judged the rerun by.
+  claim if succeeds {
+    db.results.row(number)?.recipe.steps == result.steps and every input: ResultNumber {
+      result.inputs.has(input) == Planner(Register(db, user.id)).takes(number, input)
+    }
+  }
+
   previous = access.own_result(db, user, number, "replace")
   register = access.register(db, user)
   choices = Planner(register).choices(number)

@@ -124,6 +124,8 @@ pub fn Register.reaches(self, defect: DefectNumber, number: ResultNumber) -> Boo
 }
 
 pub fn Register.defects_reaching(self, number: ResultNumber) -> List<DefectNumber> {
+  claim every defect: DefectNumber { result.has(defect) == @reaches(defect, number) }
+
   @defects.keys().filter(defect => @reaches(defect, number))
 }
 

@@ -15,6 +15,7 @@ import ./stand_ins {
 }
 import ./state { State }
 import ./summaries { ResultSummary, status_of, summarize }
+import ./tracing { recording_clears_nothing, used_faulty_step }
 
 // A rerun that's `ready` would come out clear. One that's `waiting` will be ready after earlier
 // reruns, and one that's `blocked` needs a fix or another input.
@@ -180,9 +181,16 @@ spec fn Planner.is_dead_end(self, number: ResultNumber, input: ResultNumber) -> 
 fn Planner.dead_ends(self, number: ResultNumber) -> List<ResultNumber> {
   claim every input: ResultNumber { result.has(input) == @is_dead_end(number, input) }
 
+  // A stand-in is clear, so any suspect input that it takes is one that it wanted.
+  prove every input: ResultNumber {
+    @is_dead_end(number, input) == (@takes(number, input) and @is_unusable(number, input))
+  }
+
   unusable = @unusable(number)
   if unusable.is_empty() { return [] }
-  inputs_taken(@choices(number)).filter(input => unusable.has(input))
+  taken = inputs_taken(@choices(number))
+  prove every input: ResultNumber { taken.has(input) == @takes(number, input) }
+  taken.filter(input => unusable.has(input))
 }
 
 spec fn Planner.has_safe_version(self, number: ResultNumber) -> Bool {
@@ -204,7 +212,14 @@ spec fn Planner.is_its_readiness(self, number: ResultNumber, readiness: Readines
 fn Planner.readiness(self, number: ResultNumber) -> Readiness {
   claim @is_its_readiness(number, result)
 
+  // Nothing stands in for an input that it waits for.
+  prove every input: ResultNumber {
+    if @awaits(number, input) { @takes_suspect(number, input) }
+  }
+
   version = first_safe_version(@register, @register.at(number).recipe)
+  prove if @dead_ends(number).first() is some(input) { @is_dead_end(number, input) }
+  prove if @waits_for(number).first() is some(input) { @takes_suspect(number, input) }
   if version is none or not @dead_ends(number).is_empty() { return :blocked }
   if @waits_for(number).is_empty() { :ready } else { :waiting }
 }
@@ -338,6 +353,8 @@ fn Planner.rerun(self, number: ResultNumber) -> Rerun {
       and is_safe(@register, saved.recipe, version)
   }
 
+  claim if result.readiness is :ready { result.version.safe is not none }
+
   // The harm: she's never left to rerun from a suspect input without being told of it.
   claim every input: ResultNumber {
     if @takes_suspect(number, input) {
@@ -357,5 +374,38 @@ fn Planner.rerun(self, number: ResultNumber) -> Rerun {
     stand_ins: stand_ins_among(@register, @choices(number)),
     replaced_inputs: @replaced_inputs(number),
     awaited_by: @awaited_by(number),
+  }
+}
+
+// The harm: she's told that a rerun is ready, makes it as she's told, and it's suspect again.
+pub proof fn a_ready_rerun_comes_out_clear(
+  planner: Planner,
+  number: ResultNumber,
+  after: Register,
+) {
+  spec before = planner.register
+  spec count = before.ledger.size
+
+  require after.defects == before.defects and after.ledger.size == count + 1
+  require every i in 0..count { after.ledger[i].recipe == before.ledger[i].recipe }
+  require planner.rerun(number).readiness is :ready
+  require planner.rerun(number).version.safe == after.ledger[count].recipe.version
+  require before.ledger.get(Int(number) - 1)?.recipe.steps == after.ledger[count].recipe.steps
+  require every input in after.ledger[count].recipe.inputs { planner.takes(number, input) }
+
+  claim not after.is_suspect(after.ledger[count].number)
+
+  recording_clears_nothing(
+    before.ledger, after.ledger, before.defects, before.suspicion, after.suspicion, count,
+  )
+  made = after.ledger[count].recipe
+  prove is_safe(before, made, made.version)
+  prove every _, defect in after.defects {
+    defect.is_withdrawn or not used_faulty_step(made, defect.report.fault)
+  }
+
+  prove every input in made.inputs { not after.is_suspect(input) } by {
+    prove not planner.takes_suspect(number, input)
+    prove before.ledger[Int(input) - 1].number == input
   }
 }

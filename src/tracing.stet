@@ -198,8 +198,8 @@ pub fn Suspicion.new(ledger: Ledger, defects: Map<DefectNumber, Defect>) -> Susp
   Suspicion { traces }
 }
 
-// Replacing a result never clears the ones that were built on it. `State.rules` only lets a change
-// add results and leave the older recipes alone, and no such change clears any result.
+// Replacing a result never clears the ones that were built on it. Recording and replacing add a
+// result and leave the older recipes alone, and that changes no older result's suspicion.
 pub proof fn recording_clears_nothing(
   before: Ledger,
   after: Ledger,
@@ -212,10 +212,36 @@ pub proof fn recording_clears_nothing(
   require every i in 0..before.size { after[i].recipe == before[i].recipe }
   require earlier.follows_the_rule(before, defects) and later.follows_the_rule(after, defects)
   claim every i in 0..count {
-    if earlier.is_suspect(before[i].number) { later.is_suspect(before[i].number) }
+    earlier.is_suspect(before[i].number) == later.is_suspect(before[i].number)
   }
 
   if count == 0 { return }
   recording_clears_nothing(before, after, defects, earlier, later, count - 1)
+  prove every input in before[count - 1].recipe.inputs { before[Int(input) - 1].number == input }
+}
+
+// If a fault still reaches each result whose recipe has changed, it still reaches all that it did.
+pub proof fn correcting_loses_nothing(
+  before: Ledger,
+  after: Ledger,
+  fault: Fault,
+  earlier: Trace,
+  later: Trace,
+  count: Size,
+) {
+  require count <= before.size == after.size
+  require is_trace_of(earlier, before, fault) and is_trace_of(later, after, fault)
+  require every i in 0..before.size {
+    if after[i].recipe != before[i].recipe and earlier.has(before[i].number) {
+      later.has(before[i].number)
+    }
+  }
+
+  claim every i in 0..count {
+    if earlier.has(before[i].number) { later.has(before[i].number) }
+  }
+
+  if count == 0 { return }
+  correcting_loses_nothing(before, after, fault, earlier, later, count - 1)
   prove every input in before[count - 1].recipe.inputs { before[Int(input) - 1].number == input }
 }

@@ -1,9 +1,9 @@
 # Notes
 
 ## Open questions
-- **Should a result that isn't in a plan get stand-ins too?** We say no, since only a rerun is ever told to find another input. So the form that replaces a clear or retired result still fills in each input's newest replacement, and warns if that's suspect.
-- **What if a rerun used two results from one line of replacements?** We look onward from each. If only the older finds a clear one, the rerun stays blocked by the newer, since nothing from that one onward is clear. The alternative is to let one stand-in do for both.
-- **Should a rerun keep its stand-in once its loop has opened?** Two reruns in one loop may both be Ready, with stand-ins. When the first is recorded, the second's suspect input can be rerun earlier after all, so the second goes back to Waiting, and its form to that input, with a warning. We leave that, since what a rerun waits for wasn't to change. Made from its stand-in, it still comes out clear.
+- **What if her first 1,000 reruns make a sheet of over 1 MB?** It couldn't be imported, so we end the download at the last row that fits, once the advised versions are filled in, and count the rest as left out. That takes rows of about 1,000 bytes each, as with a hundred inputs. Her locations could still take such a sheet over the limit, and she then has to leave off its last rows.
+- **How does a sheet name a step that has a semicolon in its name?** We write that semicolon twice, as in `Bias;; dark`, so that it can't be taken for two steps. The alternative is to refuse such names under Steps.
+- **Should a rerun be warned that it matches the very result that it replaces?** We say yes, as for any other result of hers. It happens when only its inputs have changed, and she gives no new location.
 
 ## Rules that always hold
 Who may see and do what:
@@ -18,12 +18,15 @@ Who may see and do what:
 What's suspect:
 - A result is suspect if it used a faulty step in an affected version, or has any suspect input, even when its own software was fixed. Nothing else makes it suspect.
 - Replacing a result never clears the results that were built on the old one.
+- An import clears no result that's already there.
 - A correction never clears any result. It's refused if a standing defect that reaches the result would no longer reach it.
 - A Ready rerun, made with the version and inputs that it's given, comes out clear.
+- A downloaded sheet, given its advised versions and imported while the register is unchanged, makes only clear results.
 - In the order of reruns, a result's inputs come before it. So do their replacements, if those are suspect too, unless two reruns need each other, directly or through others. Then the older goes first, and takes a stand-in or is told to find another input. No rerun is held back for a newer one in its loop, even if that leaves several to find another input where one would do. If its other inputs put it after the newer anyway, it waits for that too.
 
 What's kept:
 - A result is never deleted, and its number and author never change.
+- An import saves every row or none, and leaves the register just as recording those rows one by one would.
 - A result's version, steps and inputs change only by a correction. Whatever they once were stays in its history, with when and why they changed, and that history is never rewritten.
 - A result's inputs were recorded before it, and its steps are on the maintainers' list.
 - A result is replaced at most once, by a later result of the same author, and that's never undone.
@@ -45,6 +48,9 @@ What's kept:
 - A plan has the member's own suspect results, and the colleagues' ones that those wait for.
 - A rerun takes each input's newest replacement, even a retired one. If that's the rerun itself, it takes the input that was used.
 - If that one is suspect, and no earlier round reruns it, the rerun takes a stand-in: the newest clear result in that line of replacements, from the input that was used onward. Stand-ins change no round, and nothing that a rerun waits for.
+- Only a rerun gets stand-ins. The form that replaces a clear or retired result fills in each input's newest replacement, and warns if that's suspect.
+- If a rerun used two results from one line of replacements, we look onward from each. If only the older finds a clear one, the rerun stays blocked by the newer.
+- A rerun doesn't keep its stand-in once its loop has opened. If another rerun's replacement lets its suspect input be rerun earlier after all, it goes back to Waiting, and its form to that input, with a warning. Made from its stand-in, it still comes out clear.
 - The card and the replacement form name each stand-in, and the suspect result that it stands in for, and the form fills it in. As with other inputs, a card names five and counts the rest.
 - A rerun is ready if it would come out clear now. It's blocked if no version from its own onward is free of defects in its steps, or if it has a suspect input that no earlier rerun replaces and nothing stands in for. Otherwise it's waiting.
 - An older version is never advised, so a defect with no fix blocks its reruns, even if the version before it was sound.
@@ -53,3 +59,20 @@ What's kept:
 - A search of over 1,000 characters finds nothing, and a filter that's far longer than ticking every box could make is refused.
 - Two steps can't have names that differ only in case or surrounding space.
 - Maintainers invite and disable astronomers. A disabled member's suspect results stay in her colleagues' plans. They can record their own version of such an input, and rerun from that.
+
+Importing a sheet:
+- A sheet is CSV in UTF-8, with commas between its cells, of 1 to 1,000 results and up to 1,000,000 bytes. Rows have the numbers that a spreadsheet shows. Blank rows are skipped, even if they have commas.
+- The first row names the columns, in any order or case: title, version, steps, and optionally inputs, kind, location, description, label, replaces and advised, which is ignored. Any other, a repeat, or a column with no name is refused. A row may leave off its last cells, but can't have more than the first row has.
+- Each later row is one result of hers, with the checks on recording. A version needs all three numbers. A blank kind is Other.
+- Steps and inputs are separated by semicolons. Steps and kinds go by the names that the screens show. Names and labels ignore case and surrounding space, and other text is saved as it's written.
+- An input is an earlier row's label, or a result that's already in the register. R12 means that very result, even if the sheet replaces it. The R is needed, since 12 could be meant as a row.
+- Labels are unique in the sheet, aren't saved, and can't have a semicolon or look like R12 or 12.
+- Replaces names one of her results that's already in the register and hasn't been replaced, and no two rows name the same one. Such a row's blank title, kind or description keeps the old result's, and its blank location stays blank.
+- A preview saves nothing. It lists the first 50 mistakes by row and column, and counts the rest. If the sheet's size, quotes or column names are wrong, its cells aren't checked yet.
+- With no mistakes, it counts the new results and the replacements, and shows which rows would be suspect, and by which defects. It warns of a row with exactly the title, version and location of one of her results, even a replaced or retired one, and names the newest of those. If she changes the sheet, she has to preview it again.
+- Confirming checks everything again, and saves the rows once, with consecutive numbers in their order. A refusal keeps her sheet. She then sees each row's number and its status now. Suspect rows are saved like any others, even if the preview had them clear, and nobody is mailed.
+
+Downloading her reruns:
+- The sheet has her own Ready reruns, and her own Waiting ones that wait only for other rows of it. They're in the plan's order, from all its pages, up to the first 1,000, or as many as could be imported. The screen says how many of hers are left out.
+- Each row has a label such as new-R12, what it replaces, the title, the steps and the advised version. Its inputs are the replacement form's, with a row's label in place of each rerun that it waits for. Version and location are blank.
+- No cell runs as a formula, and every title and step comes back unchanged when it's imported. For that, a ' goes before text that a spreadsheet would run or take for a number, as in '=1+1 or '007. An import takes such a ' off any title or step, so a title that really begins with one, such as '90s, needs two.

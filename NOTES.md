@@ -68,7 +68,7 @@ Importing a sheet:
 - An input is an earlier row's label, or a result that's already in the register. R12 means that very result, even if the sheet replaces it. The R is needed, since 12 could be meant as a row.
 - Labels are unique in the sheet, aren't saved, and can't have a semicolon or look like R12 or 12.
 - Replaces names one of her results that's already in the register and hasn't been replaced, and no two rows name the same one. Such a row's blank title, kind or description keeps the old result's, and its blank location stays blank.
-- A preview saves nothing. It lists the first 50 mistakes by row and column, and counts the rest. If the sheet's size, quotes or column names are wrong, its cells aren't checked yet.
+- A preview saves nothing. It lists the first 50 mistakes by row and column, one for each cell, and counts the rest. If the sheet's size, quotes or column names are wrong, its cells aren't checked yet.
 - With no mistakes, it counts the new results and the replacements, and shows which rows would be suspect, and by which defects. It warns of a row with exactly the title, version and location of one of her results, even a replaced or retired one, and names the newest of those. If she changes the sheet, she has to preview it again.
 - Confirming checks everything again, and saves the rows once, with consecutive numbers in their order. A refusal keeps her sheet. She then sees each row's number and its status now. Suspect rows are saved like any others, even if the preview had them clear, and nobody is mailed.
 

@@ -25,6 +25,8 @@ pub fn register(db: State, member: User) -> Register { Register(db, member.id) }
 
 pub fn steps(db: State, _member: User) -> Map<StepNumber, Step> { db.steps.all().to_map() }
 
+pub fn count_results(db: State, _member: User) -> Int { db.results.size() }
+
 pub fn count_results_using(db: State, _member: User, step: StepNumber) -> Int {
   db.results.count_by(it => it.step, step)
 }

@@ -119,7 +119,7 @@ export mutation set_retired(
   db.results.put(number, Result { ..saved, fate: if is_retired { :retired } else { :in_use } })
 }
 
-fn check_not_replaced(saved: Result) {
+pub fn check_not_replaced(saved: Result) {
   if saved.fate is :replaced(by) {
     fail calls.invalid("R{saved.number} has already been replaced, by R{by}.")
   }

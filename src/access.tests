@@ -6,6 +6,7 @@ import ./account { joined, signed_in }
 import ./helpers {
   collaboration, correcting, entry, post, recipe, record, replacing, report, stacking,
 }
+import ./imports
 import ./main { play }
 import ./people { invited }
 import ./records { DefectNumber, Recipe, ResultNumber }
@@ -87,6 +88,7 @@ test "a visitor can't tell a register from an empty one" with scenarios {
 // two_worlds can't make up arguments that fit these.
 fn send_awkward_writes(outsider: TestClient) {
   _ = outsider.post_call(replacing(1, "Stack", recipe("2.1", stacking)))
+  _ = outsider.post_call(Server.imports.confirm("title,version,steps\nStack,2.1.0,Stacking"))
   _ = outsider.post_call(correcting(1, recipe("2.2", stacking)))
   fixing = Edit.of(
     report("Bad weights", stacking, "2.0", ""),
@@ -120,6 +122,8 @@ fn set_up_users(name: Str) -> Customer {
   _ = user.send(Server.recording.replace(user.send(Server.recording.record(made)), made))
   mistyped = user.send(Server.recording.record(made))
   user.send(correcting(Int(mistyped), Recipe { ..recipe("2.0.1", stacking), steps: listed }))
+  _ = user.send(Server.notes.save(mistyped, Edit.of("", "Note of {name}")))
+  _ = user.send(Server.imports.confirm("title,version,steps\nRow of {name},2.0.0,First of {name}"))
   posted = report("Defect of {name}", listed[0], "2.0", "2.1")
   defect = clerk.send(Server.defects.post(posted))
   widened = report("Defect of {name}", listed[0], "2.0", "2.2")

@@ -5,6 +5,7 @@ import ../share/versions { range, version }
 import ./account { joined, signed_in }
 import ./corrections { CorrectionEntry }
 import ./defects
+import ./imports
 import ./people { invited }
 import ./recording { Entry }
 import ./records { Details, Fault, Recipe, Report, ResultNumber, StepNumber }
@@ -80,6 +81,38 @@ pub fn survey() -> (TestClient, TestClient, TestClient) {
   record(bo, "Stack", recipe("2.1", stacking, [1]))
   record(ann, "Catalog", recipe("2.2", photometry, [2]))
   record(ann, "Standards", recipe("2.1", photometry))
+  (ann, bo, mo)
+}
+
+pub const field_sheet = """
+  Label,title,version,steps,inputs
+  s1,Field 1 stack,2.4.0,Stack,R1
+  c1,"Field 1, stars",2.10.0,astrometry; Stack,S1
+  ,Standards,2.6.0,Astrometry,
+  """
+
+// The collaboration, with Flat, Stack and Astrometry as its three steps.
+pub fn with_short_names() -> (TestClient, TestClient, TestClient) {
+  (mo, _) = invited("mo", :maintainer)
+  for name in ["Flat", "Stack", "Astrometry"] {
+    _ = mo.send(Server.steps.add(Wording { name, purpose: "" }))
+  }
+
+  (joined("ann"), joined("bo"), mo)
+}
+
+// The same, once D1 has hit Bo's flats (R1).
+pub fn bad_flats() -> (TestClient, TestClient, TestClient) {
+  (ann, bo, mo) = with_short_names()
+  record(bo, "Flats", recipe("2.4", flat_fielding))
+  post(mo, "Bad gain", flat_fielding, "2.4", "2.5")
+  (ann, bo, mo)
+}
+
+// The same, once Ann has imported `field_sheet` as R2, R3 and R4.
+pub fn imported_field() -> (TestClient, TestClient, TestClient) {
+  (ann, bo, mo) = bad_flats()
+  _ = ann.send(Server.imports.confirm(field_sheet))
   (ann, bo, mo)
 }
 

@@ -24,10 +24,10 @@ spec fn is_saved_as(db: State, number: ResultNumber, entry: Entry) -> Bool {
 }
 
 // A suspect result is recorded like any other, since the register has to say what was really done.
-export mutation record(_user: User, edit db: State, edit tx: Tx, entry: Entry) -> ResultNumber {
+export mutation record(user: User, edit db: State, edit tx: Tx, entry: Entry) -> ResultNumber {
   claim if succeeds { is_saved_as(db, result, entry) }
 
-  add_result(edit db, tx, entry)
+  add_result(edit db, user, tx.now, entry)
 }
 
 // What the form for a replacement begins with. `old_inputs` leaves out those that have stand-ins.
@@ -63,7 +63,6 @@ export query replacement_start(user: User, db: State, number: ResultNumber) -> R
   }
 }
 
-// The old result stays, and so whatever was built on it still has it as an input.
 export mutation replace(
   user: User,
   edit db: State,
@@ -75,11 +74,7 @@ export mutation replace(
     is_saved_as(db, result, entry) and db.results.row(number)?.fate == :replaced(result)
   }
 
-  previous = access.own_result(db, user, number, "replace")
-  check_not_replaced(previous)
-  replacement = add_result(edit db, tx, entry)
-  db.results.put(number, Result { ..previous, fate: :replaced(replacement) })
-  replacement
+  add_replacement(edit db, user, tx.now, number, entry)
 }
 
 export mutation edit_details(
@@ -125,7 +120,22 @@ pub fn check_not_replaced(saved: Result) {
   }
 }
 
-fn add_result(edit db: State, tx: Tx, entry: Entry) -> ResultNumber {
+// The old result stays, and so whatever was built on it still has it as an input.
+pub fn add_replacement(
+  edit db: State,
+  user: User,
+  now: Moment,
+  number: ResultNumber,
+  entry: Entry,
+) -> ResultNumber {
+  previous = access.own_result(db, user, number, "replace")
+  check_not_replaced(previous)
+  replacement = add_result(edit db, user, now, entry)
+  db.results.put(number, Result { ..previous, fate: :replaced(replacement) })
+  replacement
+}
+
+pub fn add_result(edit db: State, user: User, now: Moment, entry: Entry) -> ResultNumber {
   Entry { details, recipe, strays } = entry
   check_no_strays(strays)
   check_recipe(db, recipe)
@@ -134,8 +144,8 @@ fn add_result(edit db: State, tx: Tx, entry: Entry) -> ResultNumber {
   // allow(slow-guard): it only loops over this one result's inputs.
   db.results.insert(number, Result {
     number,
-    author_id: tx.user_id,
-    recorded_at: tx.now,
+    author_id: user.id,
+    recorded_at: now,
     details,
     recipe,
   })

@@ -1,12 +1,14 @@
 // The server's routes.
 import server/backend
 import server/http
+import ../share/sheet_format { max_sheet_bytes }
 import ./account
 import ./account_mail
 import ./alerts
 import ./corrections
 import ./defects
 import ./impact
+import ./imports
 import ./lineage
 import ./notes
 import ./people
@@ -30,6 +32,12 @@ pub fn add(edit router: backend.Router) {
   corrections.add_routes(edit router)
   defects.add_routes(edit router)
   impact.add_routes(edit router)
+
+  // In JSON, one byte of a sheet may take six.
+  router.with(
+    http.Options { max_body: 7 * max_sheet_bytes },
+    group => imports.add_routes(edit group),
+  )
   lineage.add_routes(edit router)
   notes.add_routes(edit router)
   people.add_routes(edit router)

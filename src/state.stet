@@ -116,12 +116,13 @@ pub State is saved_state.Stored {
     )
     proved require kept_recipes
 
+    // No result is deleted, so there are just as many numbers in this range as new results.
     are_numbered = results.all_changes(before.results, (number, was, now) => {
       now?.number == (was?.number else number)
-        and (was is not none or Int(number) == before.results.size() + 1)
+        and (was is not none or before.results.size() < Int(number) <= results.size())
     })
 
-    kept_numbers = tx.keeps_rule("a new result gets the next number, and keeps it", are_numbered)
+    kept_numbers = tx.keeps_rule("new results get the next numbers, and keep them", are_numbered)
     proved require kept_numbers
 
     steps_exist = results.all_new_values(

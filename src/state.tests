@@ -132,6 +132,14 @@ test "a new result gets the next number, and only listed steps" {
   expect not is_allowed("bo", db => put_result(edit db, 4, "bo", recipe("2.0", StepNumber(9))))
 }
 
+test "results that are added together get the next numbers, with no gap" {
+  (one, other) = (each(0, 4, 5, 6), each(0, 4, 5, 6))
+  expect is_allowed("bo", db => {
+    put_result(edit db, one, "bo")
+    put_result(edit db, other, "bo")
+  }) == (min(one, other) == 4 and max(one, other) <= 5)
+}
+
 test "a result is replaced by a new one, once and for good" {
   expect not is_allowed(
     "ann",

@@ -18,11 +18,11 @@ const members: List<Text> = ["ann", "bo", "cy"]
 const step_count = 3
 const version_count = 4
 
-fn generated(seed: u32) -> State {
+pub fn generated(seed: u32) -> State {
   var db = State {}, rng = random.new(seed)
   for member in members { db.names.put(member, member) }
   for step in 0..step_count {
-    db.steps.put(StepNumber(step), Step { name: "Step", purpose: "" })
+    db.steps.put(StepNumber(step), Step { name: "Step {step}", purpose: "" })
   }
 
   for number in 1..=3 {

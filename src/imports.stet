@@ -1,11 +1,63 @@
 // Recording a whole sheet of results at once.
 import calls
-import server/backend { Tx, User }
+import fields
+import server/backend { Now, Tx, User }
+import ../share/versions { Version }
+import ./access
 import ./recording { add_replacement, add_result }
-import ./records { ResultNumber }
+import ./records { DefectNumber, Details, Recipe, ResultNumber }
 import ./sheet_cells { Mistakes }
 import ./sheet_rows { Row, read_rows }
 import ./state { State }
+import ./summaries { DefectSummary }
+
+// `defects` would make the row suspect, and it `matches` a result that she already has.
+pub data PreviewRow {
+  key row: Int,
+  title: Text,
+  version: Version,
+  replaces: ResultNumber?,
+  defects: List<DefectNumber>,
+  matches: ResultNumber?,
+}
+
+pub PreviewRow is fields.Fields
+
+// `defects` has each one that the rows name.
+pub type Preview =
+  | refused(Mistakes)
+  | accepted(rows: List<PreviewRow>, defects: List<DefectSummary>)
+
+// This imports the sheet into a copy of the store, so that it can't disagree with confirming.
+export query preview(user: User, db: State, now: Now, sheet: Text) -> Preview {
+  rows = read_rows(db, user, sheet) catch mistakes { return :refused(mistakes) }
+  var trial = copy db
+
+  // allow(lost-edit): a preview saves nothing.
+  imported = add_rows(edit trial, user, now, rows)
+  register = access.register(trial, user)
+
+  hers = register.ledger[..access.count_results(db, user)].filter(it => register.is_mine(it.number))
+  newest_alike = Map.of(hers, saved => (likeness(saved.details, saved.recipe), saved.number))
+  var shown = List<PreviewRow>()
+  for at, row in rows {
+    shown.push(PreviewRow {
+      row: row.row,
+      title: row.entry.details.title,
+      version: row.entry.recipe.version,
+      replaces: row.replaces,
+      defects: register.defects_reaching(imported[at].number),
+      matches: newest_alike.get(likeness(row.entry.details, row.entry.recipe)),
+    })
+  }
+
+  defects = Set.of(shown.flat_map(row => row.defects)).keys().sorted()
+  :accepted(shown, defects.map(number => DefectSummary(register, number)))
+}
+
+fn likeness(details: Details, recipe: Recipe) -> (Text, Version, Text) {
+  (details.title, recipe.version, details.location)
+}
 
 pub data Imported { row: Int, number: ResultNumber }
 

@@ -6,12 +6,17 @@ import server/saved_state { fake_tx }
 import server/scenarios { TestClient, anonymous, checkpoint, kill, start, wait }
 import ../share/kinds { Kind }
 import ./account { signed_in }
-import ./helpers { bad_flats, field_sheet, imported_field, made_with }
+import ./helpers {
+  bad_flats, field_sheet, flat_fielding, imported_field, made_with, post, recipe, record, replacing,
+  stacking,
+}
 import ./main { play }
 import ./recording { Entry }
 import ./records { Details, StepNumber }
 import ./results
 import ./search
+import ./reruns
+import ./sheet_cells { lines_of }
 import ./whole_plans { generated }
 
 pub fn count_results(member: TestClient) -> Int {
@@ -102,6 +107,110 @@ test "a sheet is saved whole and once, even if the server crashes or its disk fa
     expect count_results(ann) == 6
   })
 }
+
+// ## The preview
+
+// Gives each mistake, or else each row with what the preview says of it.
+pub fn preview_of(author: TestClient, sheet: Str) -> List<Text> {
+  match author.send(Server.imports.preview(sheet)) {
+    :refused(mistakes) => lines_of(mistakes)
+    :accepted(rows, _) => rows.map(it => {
+      fate = it.replaces.map(number => "replaces R{number}") else "new"
+      defects = it.defects.map(defect => " D{defect}").join("")
+      "{it.row} {fate}{defects}{it.matches.map(number => ", like R{number}") else ""}"
+    })
+  }
+}
+
+test "a preview shows which defects would reach each row, and saves nothing" with scenarios {
+  play(() => {
+    (ann, _, mo) = bad_flats()
+    expect preview_of(ann, field_sheet) == ["2 new D1", "3 new D1", "4 new"]
+    post(mo, "Bad weights", stacking, "2.9", "")
+    expect preview_of(ann, field_sheet) == ["2 new D1", "3 new D1 D2", "4 new"]
+    expect count_results(ann) == 1
+  })
+}
+
+test "an input is that very result, even if the sheet replaces it" with scenarios {
+  play(() => {
+    (ann, bo, _) = imported_field()
+    _ = bo.send(replacing(1, "Flats", recipe("2.5", flat_fielding)))
+    sheet = "replaces,title,version,steps,inputs\nR2,,2.6.0,Stack,R5\nR3,,2.10.0,Astrometry,R2"
+    expect preview_of(ann, sheet) == ["2 replaces R2", "3 replaces R3 D1, like R3"]
+    expect import_sheet(ann, sheet) == [(2, 6), (3, 7)]
+    expect outline_of(ann, 6) == "Field 1 stack: clear R5"
+    expect outline_of(ann, 7) == "Field 1, stars: suspect R2"
+
+    [rerun] = ann.send(Server.reruns.plan(1)).reruns else panic("only R7 is left to rerun")
+    expect Int(rerun.summary.number) == 7 and rerun.readiness is :ready
+    expect rerun.replaced_inputs.map(it => (it.used.number, it.newest?.number))
+      == [(ResultNumber(2), some(ResultNumber(6)))]
+  })
+}
+
+test "a preview lists each mistake by row and column, and none of that sheet is saved"
+    with scenarios {
+  play(() => {
+    (ann, _, _) = imported_field()
+    sheet = """
+      label,title,version,steps,inputs,replaces
+      good,A,2.6.0,Stack,R4,
+      ,B,2.10,Stack,good,
+      ,C,2.6.0,Flats,,
+      ,D,2.6.0,Stack,R5,
+      own,E,2.6.0,Stack,own,
+      ,F,2.6.0,Stack,later,
+      R9,G,2.6.0,Stack,,
+      later,,2.6.0,Flat,,R1
+      """
+    expect preview_of(ann, sheet) == [
+      "3 version: Give a version with all three numbers, such as 2.10.0.",
+      "4 steps: “Flats” isn't on the maintainers' list of steps.",
+      "5 inputs: There's no result R5 in the register. For a row of this sheet, use its label.",
+      "6 inputs: “own” is this row's own label.",
+      "7 inputs: “later” is the label of row 9. Put that above this row.",
+      "8 label: A label can't look like R12 or 12.",
+      "9 replaces: Only its author can replace R1.",
+    ]
+
+    for refused in [
+      sheet,
+      "label,title,version,steps\na,A,2.6.0,Stack\nA,B,2.6.0,Stack",
+      "replaces,title,version,steps\nR2,,2.6.0,Stack\nR2,,2.6.0,Stack",
+      "title,version,steps,input\nA,2.6.0,Stack,R1",
+      "title,version,steps",
+      "title,version,steps\n\"A,2.6.0,Stack",
+      "title,version,steps" + "\nA,2.6.0,Stack".repeat(1_001),
+    ] {
+      expect ann.send(Server.imports.preview(refused)) is :refused(_)
+      expect import_sheet(ann, refused) fails e and e.kind is :invalid
+    }
+
+    expect preview_of(signed_in("admin"), rerun_sheet)
+      == ["3 replaces: Only its author can replace R2."]
+    expect count_results(ann) == 4
+  })
+}
+
+test "a row is only like a result of her own, with its title, version and location" with scenarios {
+  play(() => {
+    (ann, _, _) = imported_field()
+    record(ann, "Standards", recipe("2.6", stacking))
+    _ = ann.send(replacing(5, "Better standards", recipe("2.6", stacking)))
+    expect preview_of(ann, """
+      title,version,location,steps
+      Standards,2.6.0,,Flat
+      Standards,2.6.1,,Astrometry
+      Standards,2.6.0,/new,Astrometry
+      Standard,2.6.0,,Astrometry
+      Flats,2.4.0,,Stack
+      """)
+      == ["2 new, like R5", "3 new", "4 new", "5 new", "6 new"]
+  })
+}
+
+// ## Generated sheets
 
 // Adds random rows to the register by the forms' own mutations, and returns them as a sheet.
 fn record_one_by_one(edit db: State, edit tx: Tx, seed: u32) -> Text {

@@ -45,6 +45,8 @@ input.version { max-width: 12rem }
 /* This keeps its room, so that the buttons under it stay where they are. */
 .forecast.stale { visibility: hidden }
 .input-picker { --gap: 0.375rem }
+.sheet-form, .sheet-form .alert { max-width: none }
+.sheet-form textarea { field-sizing: fixed; height: 12rem; max-width: none; font-family: var(--font-mono, ui-monospace, monospace); white-space: pre }
 
 /* Signing in */
 

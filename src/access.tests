@@ -26,6 +26,7 @@ test "each route keeps users apart" with scenarios {
     :shared("/_calls/lineage/around"),
     :shared("/_calls/reruns/plan"),
     :shared("/_calls/impact/*"),
+    :shared("/_calls/imports/outcome"),
     :shared("/_calls/results/*"),
     :shared("/_calls/search/*"),
     :shared("/_calls/recording/record"),

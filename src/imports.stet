@@ -2,6 +2,7 @@
 import calls
 import fields
 import server/backend { Now, Tx, User }
+import ../share/sheet_format { max_sheet_rows }
 import ../share/versions { Version }
 import ./access
 import ./recording { add_replacement, add_result }
@@ -9,7 +10,7 @@ import ./records { DefectNumber, Details, Recipe, ResultNumber }
 import ./sheet_cells { Mistakes }
 import ./sheet_rows { Row, read_rows }
 import ./state { State }
-import ./summaries { DefectSummary }
+import ./summaries { DefectSummary, ResultSummary }
 
 // `defects` would make the row suspect, and it `matches` a result that she already has.
 pub data PreviewRow {
@@ -17,6 +18,7 @@ pub data PreviewRow {
   title: Text,
   version: Version,
   replaces: ResultNumber?,
+  is_suspect: Bool,
   defects: List<DefectNumber>,
   matches: ResultNumber?,
 }
@@ -46,6 +48,7 @@ export query preview(user: User, db: State, now: Now, sheet: Text) -> Preview {
       title: row.entry.details.title,
       version: row.entry.recipe.version,
       replaces: row.replaces,
+      is_suspect: register.is_suspect(imported[at].number),
       defects: register.defects_reaching(imported[at].number),
       matches: newest_alike.get(likeness(row.entry.details, row.entry.recipe)),
     })
@@ -84,4 +87,19 @@ fn add_rows(edit db: State, user: User, now: Moment, rows: [Row]) -> List<Import
   }
 
   imported
+}
+
+pub data SavedRow { key row: Int, summary: ResultSummary }
+
+pub SavedRow is fields.Fields
+
+// How the rows of an import stand now.
+export query outcome(user: User, db: State, imported: List<Imported>) -> List<SavedRow> {
+  if imported.size > max_sheet_rows { fail calls.invalid("No sheet has that many rows.") }
+
+  register = access.register(db, user)
+  imported.map(it => SavedRow {
+    row: it.row,
+    summary: ResultSummary(register, register.find(it.number).number),
+  })
 }

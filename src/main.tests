@@ -20,7 +20,7 @@ test "a member who clicks and types at random breaks nothing" with scenarios, te
   set_time_limit(5m)
   play(() => {
     (amara, _, ingrid) = busy_season()
-    for address in ["/", "/results/5", "/results/3/replace", "/results/5/correct"] {
+    for address in ["/", "/results/5", "/results/3/replace", "/results/5/correct", "/import"] {
       amara.open_tab(address).run_random_steps(25)
     }
 

@@ -7,6 +7,7 @@ import ./account_screen
 import ./correction_screen
 import ./defect_screen
 import ./defects_screen
+import ./import_screen
 import ./people_screen
 import ./record_screens
 import ./reruns_screen

@@ -69,6 +69,7 @@ view ResultsScreen(
       <h1>"Results"</h1>
       <p>"Everything that the collaboration has recorded."</p>
     </hgroup>
+    <a class="button" href="/import"><Icon name={icons.file_up}/>"Import a sheet"</a>
     <a class="button primary" href="/record"><Icon name={icons.plus}/>"Record a result"</a>
   </header>
   <div class="row">

@@ -1,6 +1,7 @@
 // An astronomer's plan: her suspect results, and the colleagues' ones that have to be rerun first.
 import graph
 import server/backend { User }
+import ../share/sheet_format { max_sheet_rows }
 import ../share/versions { Version }
 import ./access
 import ./advice { VersionAdvice, first_safe_version, is_safe }
@@ -283,7 +284,7 @@ fn Planner.by_round(self, numbers: [ResultNumber]) -> List<ResultNumber> {
   ranked.sorted().map(rank => rank.3)
 }
 
-fn Planner.in_order(self) -> List<ResultNumber> {
+pub fn Planner.in_order(self) -> List<ResultNumber> {
   claim @are_all_she_needs(result)
   claim every number in result { @register.needs_rerun(number) }
 
@@ -315,6 +316,29 @@ fn Planner.in_order(self) -> List<ResultNumber> {
   }
 
   ordered
+}
+
+// Her own reruns that aren't blocked, and wait for none but each other, as far as a sheet has rows.
+pub fn Planner.doable_alone(self, in_order: [ResultNumber]) -> List<ResultNumber> {
+  var doable = Set<ResultNumber>()
+  for number in in_order {
+    if doable.size < max_sheet_rows
+        and @register.is_mine(number)
+        and @waits_for(number).all(input => doable.has(input))
+        and @readiness(number) is not :blocked {
+      doable.add(number)
+    }
+  }
+
+  doable.keys()
+}
+
+// An input is a result that's in the register, or else the one that an earlier rerun will make.
+pub type Source = saved(ResultNumber) | rerun_of(ResultNumber)
+
+pub fn Planner.sources(self, number: ResultNumber) -> List<Source> {
+  awaited = Set.of(@waits_for(number))
+  inputs_taken(@choices(number)).map(input => if awaited.has(input) { Source.rerun_of(input) } else { Source.saved(input) })
 }
 
 fn Planner.tally(self) -> Tally {

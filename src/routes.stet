@@ -13,6 +13,7 @@ import ./lineage
 import ./notes
 import ./people
 import ./recording
+import ./rerun_sheet
 import ./reruns
 import ./reset
 import ./results
@@ -42,6 +43,7 @@ pub fn add(edit router: backend.Router) {
   notes.add_routes(edit router)
   people.add_routes(edit router)
   recording.add_routes(edit router)
+  rerun_sheet.add_routes(edit router)
   reruns.add_routes(edit router)
   reset.add_routes(edit router)
   results.add_routes(edit router)

@@ -230,6 +230,8 @@ fn looks_like_a_number(label: Str) -> Bool {
 }
 
 // A step's name may have a semicolon of its own, which is written twice.
+pub fn join_names(names: [Text]) -> Text { names.map(name => name.replace(";", ";;")).join("; ") }
+
 fn split_names(text: Str) -> List<Text> {
   var names = List<Text>(), name = "", rest: Str = text
   while rest.cut(';') is (before, some(after)) {

@@ -2,10 +2,13 @@
 // together. The model is written from NOTES.md, and shares no code with the planner.
 import random
 import server/backend { fake_user }
+import server/saved_state { fake_tx }
 import ../share/versions { Version }
 import ./helpers { report, stacking, titled }
 import ./records { Defect, DefectNumber, Recipe, Result, ResultNumber, Step, StepNumber }
+import ./imports
 import ./recording
+import ./rerun_sheet { as_advised, rows_of }
 import ./reruns { Readiness, Rerun, Tally }
 import ./state { State }
 import ./summaries { ResultSummary }
@@ -172,6 +175,19 @@ fn readiness(db: State, number: ResultNumber) -> Readiness {
   if given_inputs(db, number).any(input => is_suspect(db, input)) { :waiting } else { :ready }
 }
 
+// The rows of her downloaded sheet.
+fn sheet_of(db: State, member: Str) -> List<ResultNumber> {
+  can_do = db.results.all().keys().filter(number => {
+    is_rerun(db, number)
+      and readiness(db, number) is not :blocked
+      and saved(db, number).author_id == member
+  })
+
+  can_do
+    .filter(number => closure([number], it => waits_for(db, it)).all(it => can_do.has(it)))
+    .sorted_by(number => (round(db, number), Int(readiness(db, number))))
+}
+
 // ## The tests
 
 fn reruns_of(db: State, member: Str) -> List<Rerun> { reruns.plan(fake_user(member), db).reruns }
@@ -300,6 +316,36 @@ test "the form for a result that needs no rerun has each input's newest replacem
     expect form.inputs == Set.of(new_inputs(db, previous.number)).keys()
     expect form.stand_ins.is_empty()
   }
+}
+
+test "her sheet has the model's rows, inputs and advice" (seed: u32) {
+  db = generated(seed)
+  for member in members {
+    expected = sheet_of(db, member).map(number => {
+      inputs = Set.of(given_inputs(db, number))
+        .keys()
+        .map(input => if waits_for(db, number).has(input) { "new-R{input}" } else { "R{input}" })
+      steps = saved(db, number).recipe.steps.map(step => "Step {step}")
+      advised = safe_version(db, number) else panic("a rerun that isn't blocked has a version")
+      "new-R{number}|R{number}|Result||{advised}|{steps.join("; ")}|{inputs.join("; ")}|"
+    })
+
+    expect rows_of(rerun_sheet.download(fake_user(member), db)) == expected
+  }
+}
+
+// The harm, with no use of the model's rows.
+test "a sheet that's imported with its advised versions makes only clear results, and clears none" (
+  seed: u32,
+) {
+  (before, member) = (generated(seed), members[each(0..3)])
+  sheet = rerun_sheet.download(fake_user(member), before)
+  if rows_of(sheet).is_empty() { return }
+
+  var db = copy before, tx = fake_tx(member, Moment.epoch(), 0)
+  made = imports.confirm(fake_user(member), edit db, edit tx, as_advised(sheet))
+  expect made.size == rows_of(sheet).size and made.all(it => not is_suspect(db, it.number))
+  expect before.results.all().keys().all(it => is_suspect(db, it) == is_suspect(before, it))
 }
 
 // The card says to use that version "or later".

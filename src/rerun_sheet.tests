@@ -1,11 +1,13 @@
+import test_tabs { css }
 import unicode
 import server/backend { fake_user }
 import server/saved_state { fake_tx }
-import server/scenarios
+import server/scenarios { wait }
 import ./helpers {
   flat_fielding, imported_field, made_with, post, recipe, record, replacing, report, stacking,
   titled, with_short_names,
 }
+import ./import_screen { cells_of, choose_file }
 import ./imports { import_sheet, outline_of, preview_of }
 import ./main { play }
 import ./records { Defect, DefectNumber, Recipe, Result, Step, StepName, StepNumber, Title }
@@ -51,7 +53,8 @@ test "her sheet fills up once a colleague has done his part, and imports as clea
   })
 }
 
-test "a sheet has stand-ins, leaves out what's blocked, and runs no formula" with scenarios {
+test "a sheet has stand-ins, leaves out what's blocked, and runs no formula"
+    with scenarios, test_tabs {
   play(() => {
     ((ann, _, mo), astrometry) = (with_short_names(), StepNumber(3))
     record(ann, "Flats", recipe("2.4", flat_fielding))
@@ -62,6 +65,7 @@ test "a sheet has stand-ins, leaves out what's blocked, and runs no formula" wit
     post(mo, "Bad weights", stacking, "2.4", "2.6")
     post(mo, "Bad epoch", astrometry, "2.0", "")
     expect outline(ann) == ["1 R2 ready", "1 R4 blocked", "2 R3 waiting", "2 R5 waiting"]
+    expect ann.open_tab("/").has_text(css(".sheet-offer"), "2 of yours are left out.")
 
     sheet = ann.send(Server.rerun_sheet.download())
     expect rows_of(sheet)
@@ -69,6 +73,35 @@ test "a sheet has stand-ins, leaves out what's blocked, and runs no formula" wit
     expect import_sheet(ann, as_advised(sheet)) == [(2, 6), (3, 7)]
     expect outline_of(ann, 6) == `=1+1, "deep": clear R1`
     expect outline_of(ann, 7) == "Sky flats: clear R6"
+  })
+}
+
+test "her screen counts the sheet and what's left out, and she downloads it and imports it"
+    with scenarios, test_tabs {
+  play(() => {
+    (ann, bo, _) = imported_field()
+    tab = ann.open_tab("/")
+    expect tab.texts(css(".sheet-offer p"))
+      == ["You have no rerun to download. 2 of yours are left out."]
+    expect tab.is_disabled("Download as a sheet")
+
+    _ = bo.send(replacing(1, "Flats", recipe("2.5", flat_fielding)))
+    record(bo, "Sky", recipe("2.4", flat_fielding))
+    record(ann, "Mosaic", recipe("2.4", stacking, [6]))
+    record(ann, "Süd\r\nfield", recipe("2.4", flat_fielding))
+    wait(2s)
+    expect tab.has_text(css(".sheet-offer"), "It has 3 reruns that you can do by yourself.")
+    expect tab.has_text(css(".sheet-offer"), "1 of yours is left out.")
+
+    tab.click("Download as a sheet")
+    [file] = tab.downloads() else panic("there's one download")
+    expect file.name == "reruns.csv" and file.body.starts_with("\u{feff}label,")
+    tab.click("Import a sheet")
+    choose_file(tab, as_advised(file.body.utf8_lossy()))
+    tab.click("Preview")
+    tab.click("Confirm import")
+    expect cells_of(tab, 3) == ["Clear", "Clear", "Clear"]
+    expect outline_of(ann, 10) == "Süd\r\nfield: clear"
   })
 }
 
@@ -181,6 +214,7 @@ test "a sheet has the first 1,000 reruns, in the plan's order" {
   for _ in 0..each(998, 999, 1_000) { add(edit db, "Flats", recipe("1", StepNumber(1))) }
 
   rows = rows_of(download(fake_user("ann"), db))
+  expect reruns.plan(fake_user("ann"), db).in_sheet == 1_000
   expect rows.size == 1_000 and rows[1].starts_with("new-R3|")
   expect rows[999].starts_with(if db.results.size() == 1_000 { "new-R2|" } else { "new-R1001|" })
 }
@@ -198,5 +232,6 @@ test "a sheet ends at the last row that could be imported" {
     .replace(",,2.0.0", ",2.0.0,2.0.0")
   last_row = filled.lines().last() else ""
   expect filled.size <= 1_000_000 < filled.size + last_row.size + 2
+  expect reruns.plan(fake_user("ann"), db).in_sheet == rows_of(filled).size
   expect import_as_ann(edit db, filled).size == rows_of(filled).size
 }

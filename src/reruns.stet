@@ -9,6 +9,7 @@ import ./chains { Chain, chains_to }
 import ./ordering { Needs, Rounds, comes_before, is_after_its_inputs, rounds_for, share_a_loop }
 import ./records { ResultNumber }
 import ./register { Register }
+import ./rerun_sheet { RerunSheet }
 import ./results { Input }
 import ./stand_ins {
   Choice, StandIn, has_each_newest_clear, inputs_taken, newest_clear_from, newest_clear_of_each,
@@ -41,7 +42,8 @@ pub data Rerun {
 // How many of her own results that are in use are in each state.
 pub data Tally { ready: Int, waiting: Int, blocked: Int, clear: Int }
 
-pub data Plan { tally: Tally, reruns: List<Rerun>, page: Size, page_count: Size }
+// `in_sheet` counts the reruns that she could download.
+pub data Plan { tally: Tally, in_sheet: Int, reruns: List<Rerun>, page: Size, page_count: Size }
 
 const page_size = 30
 const max_chain_length = 4
@@ -68,6 +70,7 @@ export query plan(user: User, db: State, page: Int = 1) -> Plan {
   on_page = in_order[(shown - 1) * page_size..min(shown * page_size, in_order.size)]
   Plan {
     tally: planner.tally(),
+    in_sheet: RerunSheet(register, planner, in_order).row_count,
     reruns: on_page.map(number => planner.rerun(number)),
     page: shown,
     page_count,
@@ -338,7 +341,8 @@ pub type Source = saved(ResultNumber) | rerun_of(ResultNumber)
 
 pub fn Planner.sources(self, number: ResultNumber) -> List<Source> {
   awaited = Set.of(@waits_for(number))
-  inputs_taken(@choices(number)).map(input => if awaited.has(input) { Source.rerun_of(input) } else { Source.saved(input) })
+  inputs_taken(@choices(number))
+    .map(input => if awaited.has(input) { Source.rerun_of(input) } else { Source.saved(input) })
 }
 
 fn Planner.tally(self) -> Tally {

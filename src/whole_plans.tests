@@ -331,6 +331,7 @@ test "her sheet has the model's rows, inputs and advice" (seed: u32) {
     })
 
     expect rows_of(rerun_sheet.download(fake_user(member), db)) == expected
+    expect reruns.plan(fake_user(member), db).in_sheet == expected.size
   }
 }
 

@@ -67,14 +67,14 @@ pub view PreviewRows(rows: List<PreviewRow>, defects: List<DefectSummary>) {
           "replaces" => if row.replaces is some(number) {
             <a href="/results/{number}">"R{number}"</a>
           }
-          "is_suspect" => if row.is_suspect {
-            <span class="badges">
+          "is_suspect" => <span class="badges">
+            if row.is_suspect {
               <span class="badge danger">"Suspect"</span>
               " by {row.defects.map(defect => "D{defect}").join(", ")}"
-            </span>
-          } else {
-            <span class="badge success">"Clear"</span>
-          }
+            } else {
+              <span class="badge success">"Clear"</span>
+            }
+          </span>
           "matches" => if row.matches is some(number) {
             <a href="/results/{number}">"R{number}"</a>
           }

@@ -1,3 +1,4 @@
+.sheet-offer > p { flex: 1 1 16rem; max-width: none }
 .rounds { margin-top: 2.5rem }
 
 /* The rounds hang from a line, like stops on a route. */

@@ -1,6 +1,7 @@
 // The first screen: which of the member's results are suspect, in the order to rerun them.
 import icons { Icon }
 import extra/data_table/pagination { Pagination }
+import ../../src/rerun_sheet
 import ../../src/reruns { Rerun, Tally }
 import ./layout { Shell }
 import ./rerun_card { ColleagueCard, RerunCard }
@@ -17,12 +18,14 @@ view RerunsScreen(edit page: Int = 1) at "/" in Shell {
         "Your suspect results, with their inputs first. Those in one round can be run side by side."
       </p>
     </hgroup>
+    <a class="button" href="/import"><Icon name={icons.file_up}/>"Import a sheet"</a>
     <a class="button" href="/record"><Icon name={icons.plus}/>"Record a result"</a>
   </header>
   if @plan.reruns.is_empty() {
     <NothingToRerun clear_count={@plan.tally.clear}/>
   } else {
     <Figures tally={@plan.tally}/>
+    <SheetOffer tally={@plan.tally} in_sheet={@plan.in_sheet}/>
   }
   <div class="rounds">
     for round in @rounds {
@@ -41,6 +44,30 @@ view Figures(tally: Tally) {
     <div><dt>"Blocked"</dt><dd>{tally.blocked.with_commas()}</dd></div>
     <div><dt>"Clear"</dt><dd>{tally.clear.with_commas()}</dd></div>
   </dl>
+}
+
+view SheetOffer(tally: Tally, in_sheet: Int) {
+  live left_out = tally.ready + tally.waiting + tally.blocked - in_sheet
+
+  <div class="row sheet-offer">
+    <button
+      disabled={in_sheet == 0}
+      on.click={
+        sheet = await Server.rerun_sheet.download()
+        Files.download(Files.from_bytes("reruns.csv", "text/csv", sheet))
+      }
+    >
+      <Icon name={icons.download}/>"Download as a sheet"
+    </button>
+    <p class="muted">
+      if in_sheet == 0 {
+        "You have no rerun to download."
+      } else {
+        "It has {in_sheet.with_noun("rerun", "reruns")} that you can do by yourself. Fill in the versions that you ran, and import it."
+      }
+      if @left_out > 0 { " {@left_out.with_noun("of yours is", "of yours are")} left out." }
+    </p>
+  </div>
 }
 
 view Round(number: Int, reruns: List<Rerun>) {

@@ -1,13 +1,18 @@
 #!/usr/bin/env python3
 """Fills the built server with large registers of several shapes, and checks its answers and its speed."""
+import contextlib
+import csv
 import http.client
+import io
 import json
 import os
 import random
 import subprocess
+import threading
 import time
 
 RESULTS, DEFECTS, STEPS = 10_000, 60, 20
+SHEET_ROWS, SHEET_BYTES = 1_000, 1_000_000
 LONGEST_WAIT = 5  # In seconds. It leaves room for a slow machine, and still catches a runaway.
 LONG_PATH = "".join(f"/{folder}" for folder in range(100, 175))
 
@@ -53,6 +58,15 @@ class Client:
         start = self.timed("corrections/correction_start", number=number)
         entry = {"recipe": start["recipe"] | changes, "reason": "é" * 300, "revision": start["revision"]}
         return self.timed("corrections/correct", status=status, number=number, entry=entry)
+
+    def count_results(self):
+        return self.call("search/results", query={})["total"]
+
+    def import_sheet(self, sheet):
+        """Returns each row's summary."""
+        self.timed("imports/preview", sheet=sheet)
+        imported = self.timed("imports/confirm", sheet=sheet)
+        return [row["summary"] for row in self.timed("imports/outcome", imported=imported)]
 
     def post(self, step, first, fixed_in):
         fault = {"step": step, "versions": {"first": first, "fixed_in": fixed_in}}
@@ -135,7 +149,7 @@ def the_last_flat_redone(client):
 
 def time_corrections(client):
     """Gives the first result every step, and the last every input, which brings in most defects."""
-    last = client.call("search/results", query={})["total"]
+    last = client.count_results()
     every_step = list(range(1, STEPS + 1))
     if len(client.call("corrections/correction_start", number=1)["recipe"]["steps"]) < STEPS:
         client.correct(1, steps=every_step)
@@ -150,6 +164,7 @@ def time_every_read(client):
     last = client.timed("search/results", query={"sort": "status"})["total"]
     every_result = list(range(1, last + 1))
     client.timed("reruns/plan", page=last)
+    client.timed("rerun_sheet/download")
     for number in [1, last]:
         for export in ["results/page", "lineage/around", "recording/replacement_start"]:
             client.timed(export, number=number)
@@ -170,27 +185,91 @@ def time_every_read(client):
         client.timed("search/inputs", typed=words, chosen=every_result)
 
 
-def on_a_new_server(check):
-    print(check.__name__)
+def chained_sheet(first_input):
+    """Each row has the one before it as its input."""
+    inputs = [f"R{first_input}"] + [f"row{row}" for row in range(SHEET_ROWS - 1)]
+    rows = [f"row{row},Field {row},9.0.0,Step 0,{name}" for row, name in enumerate(inputs)]
+    return "\n".join(["label,title,version,steps,inputs"] + rows)
+
+
+def time_sheets(client):
+    """Imports her reruns as they're advised, and then the largest sheets of several kinds."""
+    rows = list(csv.reader(io.StringIO(client.timed("rerun_sheet/download"))))
+    assert len(rows) - 1 == client.call("reruns/plan", page=1)["in_sheet"]
+    if rows[1:]:
+        filled = io.StringIO()
+        csv.writer(filled).writerows(rows[:1] + [row[:3] + [row[4]] + row[4:] for row in rows[1:]])
+        assert [made["status"] for made in client.import_sheet(filled.getvalue())] == ["clear"] * len(rows[1:])
+
+    last = client.count_results()
+    made = client.import_sheet(chained_sheet(last))
+    assert [it["number"] for it in made] == list(range(last + 1, last + 1 + SHEET_ROWS))
+
+    header = "title,version,steps,inputs\n"
+    many_inputs = ";".join(f"R{number}" for number in range(last - 138, last))
+    assert len(client.import_sheet(header + f"Mosaic,9.0.0,Step 0,{many_inputs}\n" * SHEET_ROWS)) == SHEET_ROWS
+
+    row = header + "Mosaic,9.0.0,"
+    for start, filler in [("", ","), (header, "\n"), (row, "; "), (row, ";"), (row, "é"), (row + "Step 0,", "R1;")]:
+        sheet = start + filler * ((SHEET_BYTES - len(start)) // len(filler.encode()))
+        assert "refused" in client.timed("imports/preview", sheet=sheet)
+        client.timed("imports/confirm", status=400, sheet=sheet)
+
+
+@contextlib.contextmanager
+def running_server(folder):
     email, password = "admin@example.com", "a-long-password"
-    settings = {"ADMIN_EMAIL": email, "ADMIN_PASSWORD": password, "DATA": check.__name__}
+    settings = {"ADMIN_EMAIL": email, "ADMIN_PASSWORD": password, "DATA": folder}
     with open("server.log", "a") as log:
         server = subprocess.Popen(os.environ["PROGRAM"], env=os.environ | settings, stdout=log, stderr=log)
     try:
         client = Client()
         client.wait_for_server()
         client.call("account/sign_in", email=email, password=password)
-        for step in range(STEPS):
-            client.call("steps/add", wording={"name": f"Step {step}", "purpose": ""})
-        check(client)
-        time_every_read(client)
-        time_corrections(client)
+        yield server, client
     finally:
         server.terminate()
         server.wait()
 
 
+def on_a_new_server(check):
+    print(check.__name__)
+    with running_server(check.__name__) as (_, client):
+        for step in range(STEPS):
+            client.call("steps/add", wording={"name": f"Step {step}", "purpose": ""})
+        check(client)
+        time_every_read(client)
+        time_corrections(client)
+        time_sheets(client)
+
+
+def kill_during_imports(folder):
+    """Kills the server at moments spread over an import, which then has to be all there or not at all."""
+    with running_server(folder) as (_, client):
+        began = time.monotonic()
+        client.call("imports/confirm", sheet=chained_sheet(1))
+        taken = time.monotonic() - began
+        possible = [client.count_results()]
+
+    for eighths in range(12):
+        with running_server(folder) as (server, client):
+            count = client.count_results()
+            assert count in possible, (count, possible)
+            killer = threading.Timer(taken * eighths / 8, server.kill)
+            killer.start()
+            try:
+                client.call("imports/confirm", sheet=chained_sheet(1))
+                possible = [count + SHEET_ROWS]
+            except (OSError, http.client.HTTPException):
+                possible = [count, count + SHEET_ROWS]
+            killer.join()
+
+    with running_server(folder) as (_, client):
+        assert client.count_results() in possible
+
+
 if __name__ == "__main__":
     on_a_new_server(years_of_a_survey)
+    kill_during_imports(years_of_a_survey.__name__)
     on_a_new_server(flats_replaced_nightly)
     on_a_new_server(the_last_flat_redone)

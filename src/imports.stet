@@ -6,11 +6,13 @@ import ../share/sheet_format { max_sheet_rows }
 import ../share/versions { Version }
 import ./access
 import ./recording { add_replacement, add_result }
-import ./records { DefectNumber, Details, Recipe, ResultNumber }
+import ./records { DefectNumber, Details, Recipe, Result, ResultNumber }
+import ./register { Register }
 import ./sheet_cells { Mistakes }
 import ./sheet_rows { Row, read_rows }
 import ./state { State }
 import ./summaries { DefectSummary, ResultSummary }
+import ./tracing { recording_clears_nothing }
 
 // `defects` would make the row suspect, and it `matches` a result that she already has.
 pub data PreviewRow {
@@ -66,19 +68,98 @@ pub data Imported { row: Int, number: ResultNumber }
 
 // This is one change to the store, so it saves every row or none.
 export mutation confirm(user: User, edit db: State, edit tx: Tx, sheet: Text) -> List<Imported> {
+  claim if succeeds {
+    read_rows(old db, user, sheet) returns sent and has_recorded(old db, db, user.id, tx.now, sent)
+  }
+
+  // The harm: a sheet of replacements clears something that was built on the old results.
+  claim if succeeds
+      and Register(old db, user.id) returns earlier
+      and Register(db, user.id) returns later {
+    keeps_suspicion(earlier, later)
+  }
+
   rows = read_rows(db, user, sheet) catch mistakes { fail calls.invalid(refusal_for(mistakes)) }
-  add_rows(edit db, user, tx.now, rows)
+  spec before = Register(db, user.id)
+  imported = add_rows(edit db, user, tx.now, rows)
+  spec after = Register(db, user.id)
+  proof recording_clears_nothing(
+    before.ledger, after.ledger, before.defects, before.suspicion, after.suspicion,
+    before.ledger.size,
+  )
+  imported
+}
+
+spec fn keeps_suspicion(before: Register, after: Register) -> Bool {
+  every saved in before.ledger {
+    after.suspicion.is_suspect(saved.number) == before.suspicion.is_suspect(saved.number)
+  }
 }
 
 fn refusal_for(mistakes: Mistakes) -> Text {
   "Nothing was saved, since the sheet has {mistakes.count.with_noun("mistake", "mistakes")}."
 }
 
+// These rows are her next results, in their order, and each has replaced just the one that it
+// names.
+spec fn has_recorded(
+  before: State,
+  after: State,
+  author_id: Str,
+  now: Moment,
+  rows: [Row],
+) -> Bool {
+  count = before.results.size()
+  after.results.size() == count + rows.size
+    and (every at, row in rows {
+      number = ResultNumber(count + at + 1)
+      before.results.row(number) is none
+        and after.results.row(number) == Result {
+          number,
+          author_id,
+          recorded_at: now,
+          details: row.entry.details,
+          recipe: row.entry.recipe,
+        }
+        and row.entry.recipe.steps.all(step => before.steps.has(step))
+    })
+    and (every at, row in rows {
+      if row.replaces is some(number) {
+        before.results.row(number) is some(was)
+          and was.author_id == author_id
+          and was.fate is not :replaced(_)
+          and after.results.row(number)
+            == Result { ..was, fate: :replaced(ResultNumber(count + at + 1)) }
+      }
+    })
+    and (every number: ResultNumber {
+      after.results.row(number) == before.results.row(number)
+        or count < Int(number) <= count + rows.size
+        or any row in rows { row.replaces == number }
+    })
+    and identical(after, State { ..before, results: after.results })
+}
+
 // Each row goes through just what its own form would, checks and all.
 fn add_rows(edit db: State, user: User, now: Moment, rows: [Row]) -> List<Imported> {
+  claim if succeeds { has_recorded(old db, db, user.id, now, rows) }
+  claim if succeeds {
+    result.size == rows.size and every at, row in rows {
+      result[at]
+        == Imported { row: row.row, number: ResultNumber((old db).results.size() + at + 1) }
+    }
+  }
+
+  count = access.count_results(db, user)
   var imported = List<Imported>()
-  for row in rows {
+  for at, row in rows {
+    invariant has_recorded(old db, db, user.id, now, rows[..at])
+    invariant imported.size == at and every i in 0..at {
+      imported[i] == Imported { row: rows[i].row, number: ResultNumber(count + i + 1) }
+    }
+
     number = match row.replaces {
+      some(previous) if Int(previous) > count => panic("a row can't replace another row")
       some(previous) => add_replacement(edit db, user, now, previous, row.entry)
       none => add_result(edit db, user, now, row.entry)
     }

@@ -7,7 +7,7 @@ import ./access
 import ./advice { VersionAdvice, first_safe_version, is_safe }
 import ./chains { Chain, chains_to }
 import ./ordering { Needs, Rounds, comes_before, is_after_its_inputs, rounds_for, share_a_loop }
-import ./records { ResultNumber }
+import ./records { Recipe, ResultNumber }
 import ./register { Register }
 import ./rerun_sheet { RerunSheet }
 import ./results { Input }
@@ -321,28 +321,52 @@ pub fn Planner.in_order(self) -> List<ResultNumber> {
   ordered
 }
 
-// Her own reruns that aren't blocked, and wait for none but each other, as far as a sheet has rows.
+// It's her own, it isn't blocked, and it waits for none but these.
+spec fn Planner.can_follow(self, number: ResultNumber, earlier: [ResultNumber]) -> Bool {
+  @is_own_rerun(number) and @has_safe_version(number) and every input: ResultNumber {
+    if @takes_suspect(number, input) { @awaits(number, input) and earlier.has(input) }
+  }
+}
+
+pub spec fn Planner.are_doable_alone(self, numbers: [ResultNumber]) -> Bool {
+  every at, number in numbers { @can_follow(number, numbers[..at]) }
+}
+
+// The reruns that she can do by herself, as far as a sheet has rows.
 pub fn Planner.doable_alone(self, in_order: [ResultNumber]) -> List<ResultNumber> {
-  var doable = Set<ResultNumber>()
+  claim @are_doable_alone(result)
+
+  var doable = List<ResultNumber>(), done = Set<ResultNumber>()
   for number in in_order {
+    invariant @are_doable_alone(doable)
+    invariant every other: ResultNumber { done.has(other) == doable.has(other) }
+
     if doable.size < max_sheet_rows
+        and @needs.has(number)
         and @register.is_mine(number)
-        and @waits_for(number).all(input => doable.has(input))
+        and @waits_for(number).all(input => done.has(input))
         and @readiness(number) is not :blocked {
-      doable.add(number)
+      doable.push(number)
+      done.add(number)
     }
   }
 
-  doable.keys()
+  doable
 }
 
 // An input is a result that's in the register, or else the one that an earlier rerun will make.
 pub type Source = saved(ResultNumber) | rerun_of(ResultNumber)
 
 pub fn Planner.sources(self, number: ResultNumber) -> List<Source> {
+  claim every input: ResultNumber {
+    result.has(:saved(input)) == (@takes(number, input) and not @awaits(number, input))
+      and result.has(:rerun_of(input)) == (@takes(number, input) and @awaits(number, input))
+  }
+
   awaited = Set.of(@waits_for(number))
-  inputs_taken(@choices(number))
-    .map(input => if awaited.has(input) { Source.rerun_of(input) } else { Source.saved(input) })
+  taken = inputs_taken(@choices(number))
+  prove every input: ResultNumber { taken.has(input) == @takes(number, input) }
+  taken.map(input => if awaited.has(input) { Source.rerun_of(input) } else { Source.saved(input) })
 }
 
 fn Planner.tally(self) -> Tally {
@@ -435,5 +459,55 @@ pub proof fn a_ready_rerun_comes_out_clear(
   prove every input in made.inputs { not after.is_suspect(input) } by {
     prove not planner.takes_suspect(number, input)
     prove before.ledger[Int(input) - 1].number == input
+  }
+}
+
+// This is made as the sheet's row for `number` advises. Any input that's newer than the register is
+// another of its rows.
+spec fn Planner.is_as_advised(self, number: ResultNumber, made: Recipe) -> Bool {
+  @register.ledger.get(Int(number) - 1) is some(saved)
+    and made.steps == saved.recipe.steps
+    and first_safe_version(@register, saved.recipe) == made.version
+    and every input in made.inputs {
+      Int(input) > @register.ledger.size or @sources(number).has(:saved(input))
+    }
+}
+
+// The harm: she does a whole sheet of reruns as she's told, and some are suspect again.
+pub proof fn a_sheet_comes_out_clear(
+  planner: Planner,
+  rows: [ResultNumber],
+  after: Register,
+  done: Size,
+) {
+  spec before = planner.register
+  spec count = before.ledger.size
+
+  require planner.are_doable_alone(rows) and done <= rows.size
+  require after.defects == before.defects and after.ledger.size == count + rows.size
+  require every i in 0..count { after.ledger[i].recipe == before.ledger[i].recipe }
+  require every at, number in rows {
+    planner.is_as_advised(number, after.ledger[count + at].recipe)
+  }
+
+  claim every i in count..count + done { not after.is_suspect(after.ledger[i].number) }
+
+  if done == 0 { return }
+  a_sheet_comes_out_clear(planner, rows, after, done - 1)
+  recording_clears_nothing(
+    before.ledger, after.ledger, before.defects, before.suspicion, after.suspicion, count,
+  )
+  (number, made) = (rows[done - 1], after.ledger[count + done - 1].recipe)
+  prove is_safe(before, made, made.version)
+  prove every _, defect in after.defects {
+    defect.is_withdrawn or not used_faulty_step(made, defect.report.fault)
+  }
+
+  prove every input in made.inputs { not after.is_suspect(input) } by {
+    prove after.ledger[Int(input) - 1].number == input
+    if Int(input) <= count {
+      prove not planner.takes_suspect(number, input)
+      prove before.ledger[Int(input) - 1].number == input
+    }
   }
 }

@@ -65,7 +65,9 @@ view SheetOffer(tally: Tally, in_sheet: Int) {
       } else {
         "It has {in_sheet.with_noun("rerun", "reruns")} that you can do by yourself. Fill in the versions that you ran, and import it."
       }
-      if @left_out > 0 { " {@left_out.with_noun("of yours is", "of yours are")} left out." }
+      if @left_out > 0 {
+        " {@left_out.with_noun("of yours is", "of yours are")} left out."
+      }
     </p>
   </div>
 }

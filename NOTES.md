@@ -1,9 +1,7 @@
 # Notes
 
 ## Open questions
-- **What if her first 1,000 reruns make a sheet of over 1 MB?** It couldn't be imported, so we end the download at the last row that fits, once the advised versions are filled in, and count the rest as left out. That takes rows of about 1,000 bytes each, as with a hundred inputs. Her locations could still take such a sheet over the limit, and she then has to leave off its last rows.
-- **How does a sheet name a step that has a semicolon in its name?** We write that semicolon twice, as in `Bias;; dark`, so that it can't be taken for two steps. The alternative is to refuse such names under Steps.
-- **Should a rerun be warned that it matches the very result that it replaces?** We say yes, as for any other result of hers. It happens when only its inputs have changed, and she gives no new location.
+- **Should a colleague's result be retired with the one that it was built on?** The ticket says "each result in use", but only its author can retire a result, and we kept that rule. So the box counts and changes only her own results, including those that she built on a colleague's, and the dialog says so. Putting back works the same way. A colleague's suspect result stays in his plan, usually as Blocked, until he retires it or finds another input.
 
 ## Rules that always hold
 Who may see and do what:
@@ -19,6 +17,7 @@ What's suspect:
 - A result is suspect if it used a faulty step in an affected version, or has any suspect input, even when its own software was fixed. Nothing else makes it suspect.
 - Replacing a result never clears the results that were built on the old one.
 - An import clears no result that's already there.
+- Retiring results or putting them back clears nothing, and undoes no replacement.
 - A correction never clears any result. It's refused if a standing defect that reaches the result would no longer reach it.
 - A Ready rerun, made with the version and inputs that it's given, comes out clear.
 - A downloaded sheet, given its advised versions and imported while the register is unchanged, makes only clear results.
@@ -27,6 +26,7 @@ What's suspect:
 What's kept:
 - A result is never deleted, and its number and author never change.
 - An import saves every row or none, and leaves the register just as recording those rows one by one would.
+- Retiring a result with everything built on it, or putting those back, changes just that result and those that the dialog counted, all of them or none.
 - A result's version, steps and inputs change only by a correction. Whatever they once were stays in its history, with when and why they changed, and that history is never rewritten.
 - A result's inputs were recorded before it, and its steps are on the maintainers' list.
 - A result is replaced at most once, by a later result of the same author, and that's never undone.
@@ -43,7 +43,7 @@ What's kept:
 - She may correct a result's version, steps and inputs, whether it's in use, retired or replaced, and it stays so. She gives a reason, of up to 300 characters, and the checks on recording apply. From then on, everything goes by the corrected record.
 - A correction is refused if it changes nothing, and another order of the same steps or inputs is no change. It's also refused if the result has been corrected since she opened the form, even if it was then corrected back. A refusal saves nothing, and keeps what she typed.
 - A correction that makes a result suspect can't be taken back while that defect stands, so the form warns of it. A withdrawn defect holds no correction back.
-- She may retire a result that she won't rerun, and put it back in use. That clears nothing.
+- She may retire a result that she won't rerun, and put it back in use. Nobody is mailed for either.
 - A replaced or retired result can still be suspect, but is left out of reruns, emails and the Suspect filter.
 - A plan has the member's own suspect results, and the colleagues' ones that those wait for.
 - A rerun takes each input's newest replacement, even a retired one. If that's the rerun itself, it takes the input that was used.
@@ -60,19 +60,26 @@ What's kept:
 - Two steps can't have names that differ only in case or surrounding space.
 - Maintainers invite and disable astronomers. A disabled member's suspect results stay in her colleagues' plans. They can record their own version of such an input, and rerun from that.
 
+Retiring what was built on a result:
+- A result is built on each of its inputs, and on whatever those are built on, even if they're replaced, retired or a colleague's. A replacement isn't built on the result that it replaces, unless its inputs lead there.
+- The Retire dialog has a box, unticked at first, that also retires her results in use that are built on this one, suspect or clear. It counts them, and names the first ten by number and title, lowest number first. With none, there's no box.
+- "Put back in use" offers the same for her retired results that are built on this one, however they were retired. With none, it acts at once.
+- The dialog's list stays as it was when she opened it. If those are no longer the results that would go, confirming with the box ticked is refused. She's then shown the new list, with the box still ticked.
+
 Importing a sheet:
 - A sheet is CSV in UTF-8, with commas between its cells, of 1 to 1,000 results and up to 1,000,000 bytes. Rows have the numbers that a spreadsheet shows. Blank rows are skipped, even if they have commas.
 - The first row names the columns, in any order or case: title, version, steps, and optionally inputs, kind, location, description, label, replaces and advised, which is ignored. Any other, a repeat, or a column with no name is refused. A row may leave off its last cells, but can't have more than the first row has.
 - Each later row is one result of hers, with the checks on recording. A version needs all three numbers. A blank kind is Other.
-- Steps and inputs are separated by semicolons. Steps and kinds go by the names that the screens show. Names and labels ignore case and surrounding space, and other text is saved as it's written.
+- Steps and inputs are separated by semicolons, and one in a step's name is written twice, as in `Bias;; dark`. Steps and kinds go by the names that the screens show. Names and labels ignore case and surrounding space, and other text is saved as it's written.
 - An input is an earlier row's label, or a result that's already in the register. R12 means that very result, even if the sheet replaces it. The R is needed, since 12 could be meant as a row.
 - Labels are unique in the sheet, aren't saved, and can't have a semicolon or look like R12 or 12.
 - Replaces names one of her results that's already in the register and hasn't been replaced, and no two rows name the same one. Such a row's blank title, kind or description keeps the old result's, and its blank location stays blank.
 - A preview saves nothing. It lists the first 50 mistakes by row and column, one for each cell, and counts the rest. If the sheet's size, quotes or column names are wrong, its cells aren't checked yet.
-- With no mistakes, it counts the new results and the replacements, and shows which rows would be suspect, and by which defects. It warns of a row with exactly the title, version and location of one of her results, even a replaced or retired one, and names the newest of those. If she changes the sheet, she has to preview it again.
+- With no mistakes, it counts the new results and the replacements, and shows which rows would be suspect, and by which defects. It warns of a row with exactly the title, version and location of one of her results, even a replaced or retired one, and names the newest of those. A row that replaces a result gets no such warning, since it can't be imported twice. If she changes the sheet, she has to preview it again.
 - Confirming checks everything again, and saves the rows once, with consecutive numbers in their order. A refusal keeps her sheet. She then sees each row's number and its status now. Suspect rows are saved like any others, even if the preview had them clear, and nobody is mailed.
 
 Downloading her reruns:
-- The sheet has her own Ready reruns, and her own Waiting ones that wait only for other rows of it. They're in the plan's order, from all its pages, up to the first 1,000, or as many as could be imported. The screen says how many of hers are left out.
+- The sheet has her own Ready reruns, and her own Waiting ones that wait only for other rows of it. They're in the plan's order, from all its pages, up to the first 1,000. The screen says how many of hers are left out.
+- A sheet that would be over 1 MB, once the advised versions are filled in, ends at the last row that fits, and the rest count as left out. Her locations could still take it over the limit, and she then has to leave off its last rows.
 - Each row has a label such as new-R12, what it replaces, the title, the steps and the advised version. Its inputs are the replacement form's, with a row's label in place of each rerun that it waits for. Version and location are blank.
 - No cell runs as a formula, and every title and step comes back unchanged when it's imported. For that, a ' goes before text that a spreadsheet would run or take for a number, as in '=1+1 or '007. An import takes such a ' off any title or step, so a title that really begins with one, such as '90s, needs two.

@@ -15,6 +15,7 @@ pub const flat_fielding = StepNumber(1)
 pub const stacking = StepNumber(2)
 pub const photometry = StepNumber(3)
 pub const astrometry = StepNumber(4)  // Only `flats_and_stack` lists this.
+pub const short_astrometry = StepNumber(3)  // As `with_short_names` lists it.
 
 // Lists the three steps, and returns two astronomers, Ann and Bo, and a maintainer, Mo.
 pub fn collaboration() -> (TestClient, TestClient, TestClient) {
@@ -113,6 +114,16 @@ pub fn bad_flats() -> (TestClient, TestClient, TestClient) {
 pub fn imported_field() -> (TestClient, TestClient, TestClient) {
   (ann, bo, mo) = bad_flats()
   _ = ann.send(Server.imports.confirm(field_sheet))
+  (ann, bo, mo)
+}
+
+// `bad_flats`, once Ann has built two fields on them. One is R2, R3 and R4, and the other is R5.
+pub fn two_fields() -> (TestClient, TestClient, TestClient) {
+  (ann, bo, mo) = bad_flats()
+  record(ann, "North stack", recipe("2.4", stacking, [1]))
+  record(ann, "North catalog", recipe("2.4", short_astrometry, [2]))
+  record(ann, "North figure", recipe("2.4", stacking, [2, 3]))
+  record(ann, "South stack", recipe("2.4", stacking, [1]))
   (ann, bo, mo)
 }
 

@@ -14,7 +14,8 @@ import ./state { State }
 import ./summaries { DefectSummary, ResultSummary }
 import ./tracing { recording_clears_nothing }
 
-// `defects` would make the row suspect, and it `matches` a result that she already has.
+// `defects` would make the row suspect, and it `matches` a result that she already has. A row that
+// replaces a result matches none, since it can't be imported twice.
 pub data PreviewRow {
   key row: Int,
   title: Text,
@@ -45,6 +46,7 @@ export query preview(user: User, db: State, now: Now, sheet: Text) -> Preview {
   newest_alike = Map.of(hers, saved => (likeness(saved.details, saved.recipe), saved.number))
   var shown = List<PreviewRow>()
   for at, row in rows {
+    alike = newest_alike.get(likeness(row.entry.details, row.entry.recipe))
     shown.push(PreviewRow {
       row: row.row,
       title: row.entry.details.title,
@@ -52,7 +54,7 @@ export query preview(user: User, db: State, now: Now, sheet: Text) -> Preview {
       replaces: row.replaces,
       is_suspect: register.is_suspect(imported[at].number),
       defects: register.defects_reaching(imported[at].number),
-      matches: newest_alike.get(likeness(row.entry.details, row.entry.recipe)),
+      matches: if row.replaces is none { alike } else { none },
     })
   }
 

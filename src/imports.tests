@@ -137,7 +137,7 @@ test "an input is that very result, even if the sheet replaces it" with scenario
     (ann, bo, _) = imported_field()
     _ = bo.send(replacing(1, "Flats", recipe("2.5", flat_fielding)))
     sheet = "replaces,title,version,steps,inputs\nR2,,2.6.0,Stack,R5\nR3,,2.10.0,Astrometry,R2"
-    expect preview_of(ann, sheet) == ["2 replaces R2", "3 replaces R3 D1, like R3"]
+    expect preview_of(ann, sheet) == ["2 replaces R2", "3 replaces R3 D1"]
     expect import_sheet(ann, sheet) == [(2, 6), (3, 7)]
     expect outline_of(ann, 6) == "Field 1 stack: clear R5"
     expect outline_of(ann, 7) == "Field 1, stars: suspect R2"
@@ -207,6 +207,14 @@ test "a row is only like a result of her own, with its title, version and locati
       Flats,2.4.0,,Stack
       """)
       == ["2 new, like R5", "3 new", "4 new", "5 new", "6 new"]
+  })
+}
+
+test "a row that replaces a result isn't warned of, even if it's like another" with scenarios {
+  play(() => {
+    (ann, _, _) = imported_field()
+    expect preview_of(ann, "replaces,title,version,steps\nR2,Standards,2.6.0,Astrometry")
+      == ["2 replaces R2"]
   })
 }
 

@@ -5,7 +5,7 @@ import server/saved_state { fake_tx }
 import server/scenarios { wait }
 import ./helpers {
   flat_fielding, imported_field, made_with, post, recipe, record, replacing, report, stacking,
-  titled, with_short_names,
+  titled, two_fields, with_short_names,
 }
 import ./import_screen { cells_of, choose_file }
 import ./imports { import_sheet, outline_of, preview_of }
@@ -50,6 +50,27 @@ test "her sheet fills up once a colleague has done his part, and imports as clea
       "2 replaces: R2 has already been replaced, by R6.",
       "3 replaces: R3 has already been replaced, by R7.",
     ]
+  })
+}
+
+test "reruns in the same version and place aren't taken for duplicates, but a new row is"
+    with scenarios, test_tabs {
+  play(() => {
+    (ann, bo, _) = two_fields()
+    _ = bo.send(replacing(1, "Sky flats", recipe("2.5", flat_fielding)))
+    sheet = as_advised(ann.send(Server.rerun_sheet.download()))
+    expect csv.rows(sheet, ',')[1..].map(row => row[3]) == ["2.4.0", "2.4.0", "2.4.0", "2.4.0"]
+
+    tab = ann.open_tab("/import")
+    choose_file(tab, sheet)
+    tab.click("Preview")
+    expect cells_of(tab, 4) == ["R2", "R5", "R3", "R4"] and cells_of(tab, 6) == ["", "", "", ""]
+    expect tab.count(css(".alike")) == 0
+
+    choose_file(tab, sheet + ",,South stack,2.4.0,,Stack,,")
+    tab.click("Preview")
+    expect cells_of(tab, 6) == ["", "", "", "", "R5"]
+    expect tab.has_text(css(".alike"), "1 row has the same title, version and location")
   })
 }
 

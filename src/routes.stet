@@ -5,6 +5,7 @@ import ../share/sheet_format { max_sheet_bytes }
 import ./account
 import ./account_mail
 import ./alerts
+import ./built_on
 import ./corrections
 import ./defects
 import ./impact
@@ -30,6 +31,7 @@ pub fn config() -> http.Config {
 // A file's add_routes serves its queries and mutations.
 pub fn add(edit router: backend.Router) {
   account.add_routes(edit router)
+  built_on.add_routes(edit router)
   corrections.add_routes(edit router)
   defects.add_routes(edit router)
   impact.add_routes(edit router)

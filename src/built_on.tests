@@ -1,11 +1,15 @@
-import calls { Seen }
+import calls { ExportCall, Seen }
+import tasks
 import server/backend { fake_user }
-import server/scenarios { TestClient, anonymous }
+import server/saved_state { fake_tx }
+import server/scenarios { TestClient, anonymous, kill, start }
 import ./account { signed_in }
 import ./helpers { correcting, recipe, record, replacing, stacking, two_fields }
 import ./main { play }
 import ./recording
-import ./summaries { Status }
+import ./records { Result }
+import ./results
+import ./summaries { Status, status_of }
 import ./whole_plans { generated }
 
 pub fn offered(author: TestClient, number: Int, is_retired: Bool = true) -> List<Int> {
@@ -43,6 +47,89 @@ test "a replacement is only built on what its inputs lead to, as they've been co
   })
 }
 
+// ## With the box ticked
+
+pub fn statuses(member: TestClient, numbers: [Int]) -> List<Status> {
+  numbers.map(it => member.send(Server.results.page(ResultNumber(it))).summary.status)
+}
+
+// This retires them, unless she has `seen` that this one is retired, when it puts them back.
+pub fn together(number: Int, seen: Status, counted: [Int]) -> ExportCall<()> {
+  Server.recording.set_retired(
+    ResultNumber(number),
+    Seen.of(seen),
+    seen is not :retired,
+    some(counted.map(it => ResultNumber(it))),
+  )
+}
+
+test "only the very results that would be offered can go with one, and never a colleague's"
+    with scenarios {
+  play(() => {
+    (ann, bo, mo) = two_fields()
+    record(bo, "Fit", recipe("2.6", stacking, [3]))
+    record(ann, "Figure of the fit", recipe("2.6", stacking, [6]))
+    wrong_lists: List<List<Int>> = [
+      [],
+      [3, 4],
+      [3, 4, 5],
+      [3, 4, 6, 7],
+      [3, 4, 7, 7],
+      [2, 3, 4, 7],
+      [3, 4, 7, 99],
+    ]
+    for wrong in wrong_lists {
+      expect ann.send(together(2, :suspect, wrong)) fails e
+        and e.message.contains("the results built on R2 have changed")
+    }
+
+    expect ann.send(together(2, :clear, [3, 4, 7])) fails e and e.code == "changed_elsewhere"
+    for other in [bo, mo, signed_in("admin")] {
+      expect other.send(together(2, :suspect, [])) fails e
+        and e.message == "Only its author can retire R2."
+    }
+
+    expect statuses(ann, [1, 2, 3, 4, 5, 6, 7]).all(status => status is :suspect)
+    ann.send(together(2, :suspect, [3, 4, 7]))
+    expect statuses(ann, [1, 2, 3, 4, 5, 6, 7])
+      == [:suspect, :retired, :retired, :retired, :suspect, :suspect, :retired]
+  })
+}
+
+test "retiring doesn't undo a replacement that's sent at the same time, or take an uncounted result"
+    with scenarios {
+  play(() => {
+    (ann, _, _) = two_fields()
+    simulate(only: [], () => {
+      replies = tasks.map_index(3, at => match at {
+        0 => ann.post_call(replacing(4, "North figure", recipe("2.4", stacking, [3])))
+        else => ann.post_call(together(2, :suspect, [3, 4]))
+      })
+
+      expect replies[0].status() == 200
+      saved = replies[1..].count(reply => reply.status() == 200)
+      expect (saved, statuses(ann, [2, 3, 4, 6])) is (0, [:suspect, :suspect, :replaced, :suspect])
+        | (1, [:retired, :retired, :replaced, :suspect])
+    })
+  })
+}
+
+test "all of them are retired or none, even if the server crashes or its disk fails"
+    with scenarios {
+  play(() => {
+    (ann, _, _) = two_fields()
+    same_call = ann.with_header("idempotency-key", "north")
+    _ = simulate(() => same_call.post_call(together(2, :suspect, [3, 4])))
+    expect statuses(ann, [2, 3, 4]) is [:suspect, :suspect, :suspect]
+      | [:retired, :retired, :retired]
+
+    same_call.send(together(2, :suspect, [3, 4]))
+    kill()
+    start([])
+    expect statuses(ann, [2, 3, 4, 5]) == [:retired, :retired, :retired, :suspect]
+  })
+}
+
 // ## Generated registers
 
 // This walks back from the later result, where the code works forward from the earlier.
@@ -64,5 +151,34 @@ test "an offer agrees with following each result's inputs back" (seed: u32, is_r
     made = offer(fake_user(base.author_id), db, base.number, is_retired)
     expect made.counted == wanted.map(it => it.number)
     expect made.named.map(it => it.number) == made.counted[..min(wanted.size, 10)]
+  }
+}
+
+test "what's offered is accepted, and ends as if each had been changed by itself" (
+  seed: u32,
+  is_retired: Bool,
+) {
+  before = generated(seed)
+  for base in before.results.all().values() {
+    if base.fate is :replaced(_) { continue }
+    author = fake_user(base.author_id)
+    register = access.register(before, author)
+    counted = offer(author, before, base.number, is_retired).counted
+    var at_once = copy before, singly = copy before, tx = fake_tx(author.id, Moment.epoch(), 0)
+    seen = Seen.of(status_of(register, base.number))
+    recording.set_retired(author, edit at_once, base.number, seen, is_retired, some(counted))
+    for number in [base.number] + counted {
+      recording.set_retired(
+        author,
+        edit singly,
+        number,
+        Seen.of(status_of(register, number)),
+        is_retired,
+      )
+    }
+
+    expect at_once.results.all().values() == singly.results.all().values()
+    saved_state.run_rules(before, at_once, edit tx)
+    expect tx.broken_rule is none
   }
 }

@@ -2,7 +2,8 @@
 import calls { Edit, Seen }
 import server/backend { Tx, User }
 import ./access
-import ./records { Details, Recipe, Result, ResultNumber, StepsUsed }
+import ./built_on { going_with }
+import ./records { Details, Fate, Recipe, Result, ResultNumber, StepsUsed }
 import ./register { Register }
 import ./reruns { Planner }
 import ./results { Input }
@@ -95,12 +96,15 @@ export mutation edit_details(
   details
 }
 
+// If she has ticked the dialog's box, `counted` has the results that it counted, which go with this
+// one. It's one change to the store, so they all do or none does.
 export mutation set_retired(
   user: User,
   edit db: State,
   number: ResultNumber,
   status: Seen<Status>,
   is_retired: Bool,
+  counted: List<ResultNumber>? = none,
 ) {
   claim if succeeds {
     (old db).results.row(number) is some(was)
@@ -110,8 +114,27 @@ export mutation set_retired(
 
   saved = access.own_result(db, user, number, if is_retired { "retire" } else { "restore" })
   check_not_replaced(saved)
-  status.check_unchanged(status_of(access.register(db, user), number))
-  db.results.put(number, Result { ..saved, fate: if is_retired { :retired } else { :in_use } })
+  register = access.register(db, user)
+  status.check_unchanged(status_of(register, number))
+  if counted is some(others) and others != going_with(register, number, is_retired) {
+    fail calls.invalid(
+      "Nothing was saved, since the results built on R{number} have changed. Check the new list."
+    )
+  }
+
+  set_fates(
+    edit db,
+    user,
+    [number] + (counted else []),
+    if is_retired { :retired } else { :in_use },
+  )
+}
+
+fn set_fates(edit db: State, user: User, numbers: [ResultNumber], fate: Fate) {
+  for number in numbers {
+    saved = access.own_result(db, user, number, "retire")
+    db.results.put(number, Result { ..saved, fate })
+  }
 }
 
 pub fn check_not_replaced(saved: Result) {

@@ -44,6 +44,9 @@ input.version { max-width: 12rem }
 .step-choices > :not(label) { grid-column: 1 / -1; order: 1 }
 /* This keeps its room, so that the buttons under it stay where they are. */
 .forecast.stale { visibility: hidden }
+.counted { display: grid; gap: 0.375rem; overflow-wrap: anywhere }
+.counted > * { margin: 0 }
+.counted > ul { padding: 0; list-style: none }
 .input-picker { --gap: 0.375rem }
 .sheet-form, .sheet-form .alert { max-width: none }
 .sheet-form textarea { field-sizing: fixed; height: 12rem; max-width: none; font-family: var(--font-mono, ui-monospace, monospace); white-space: pre }

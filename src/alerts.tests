@@ -14,13 +14,13 @@ import ./summaries { Status }
 
 with scenarios
 
-fn mail_counts(since: Checkpoint) -> List<Int> {
+pub fn mail_counts(since: Checkpoint) -> List<Int> {
   wait(1m)
   ["ann", "bo", "cy"].map(name => since.outgoing_calls("MAIL {name}@example.com").size)
 }
 
 // The results that are listed in the last mail to this member.
-fn last_listed(since: Checkpoint, name: Str) -> List<Text> {
+pub fn last_listed(since: Checkpoint, name: Str) -> List<Text> {
   body = last_as_reply(since.outgoing_calls("MAIL {name}@example.com")).body
   body.lines().filter(line => line.starts_with("-")).map(line => "{line}")
 }

@@ -14,7 +14,7 @@ import ./steps { Wording }
 pub const flat_fielding = StepNumber(1)
 pub const stacking = StepNumber(2)
 pub const photometry = StepNumber(3)
-pub const astrometry = StepNumber(4)  // Only `flats_and_stack` lists this.
+pub const astrometry = StepNumber(4)        // Only `flats_and_stack` lists this.
 pub const short_astrometry = StepNumber(3)  // As `with_short_names` lists it.
 
 // Lists the three steps, and returns two astronomers, Ann and Bo, and a maintainer, Mo.

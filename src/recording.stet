@@ -118,7 +118,7 @@ export mutation set_retired(
   status.check_unchanged(status_of(register, number))
   if counted is some(others) and others != going_with(register, number, is_retired) {
     fail calls.invalid(
-      "Nothing was saved, since the results built on R{number} have changed. Check the new list."
+      "Nothing was saved, since the results built on R{number} have changed. Please look again."
     )
   }
 

@@ -5,21 +5,28 @@ import icons { Icon }
 import router
 import widgets/dialog
 import widgets/menus
+import ../../src/built_on { Offer }
 import ../../src/recording
 import ../../src/records { Details, ResultNumber }
 import ../../src/summaries { ResultSummary }
 import ./result_form { DetailsFields }
+import ./retire_dialog { RetireDialog }
+
+data Question { is_retired: Bool, offer: Offer }
 
 pub view AuthorActions(shown: ResultSummary, details: Details) {
   live decision = calls.deciding_on(shown.status)
   var is_editing = false
+  var asking: Question? = none
 
-  action retire() {
+  action ask(is_retired: Bool) {
     skip if running
 
-    detail = "It leaves your reruns, but stays in the register. If it's suspect, so is everything that was built on it."
-    if await dialog.confirm("Retire R{shown.number}?", detail: detail, accept: "Retire it") {
-      await Server.recording.set_retired(shown.number, @decision.seen, true)
+    offer = await Server.built_on.offer(shown.number, is_retired)
+    if not is_retired and offer.counted.is_empty() {
+      await Server.recording.set_retired(shown.number, @decision.seen, false)
+    } else {
+      @asking = Question { is_retired, offer }
     }
   }
 
@@ -39,15 +46,20 @@ pub view AuthorActions(shown: ResultSummary, details: Details) {
       "Correct the record"
     </menus.MenuItem>
     match shown.status {
-      :suspect | :clear => <menus.MenuItem on.click={retire()}>"Retire"</menus.MenuItem>
-      :retired => <menus.MenuItem
-        on.click={await Server.recording.set_retired(shown.number, @decision.seen, false)}
-      >
-        "Put back in use"
-      </menus.MenuItem>
+      :suspect | :clear => <menus.MenuItem on.click={ask(true)}>"Retire"</menus.MenuItem>
+      :retired => <menus.MenuItem on.click={ask(false)}>"Put back in use"</menus.MenuItem>
       :replaced => {}
     }
   </menus.Menu>
+  if @asking is some(question) {
+    <RetireDialog
+      number={shown.number}
+      status={@decision.seen}
+      is_retired={question.is_retired}
+      first_offer={question.offer}
+      on.close={@asking = none}
+    />
+  }
   if @is_editing {
     <DetailsDialog number={shown.number} details={details} on.close={@is_editing = false}/>
   }

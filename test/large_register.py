@@ -30,8 +30,9 @@ class Client:
                 time.sleep(0.1)
         raise SystemExit("The server didn't start.")
 
-    def call(self, export, status=200, **arguments):
-        self.connection.request("POST", f"/_calls/{export}", json.dumps(arguments), self.headers)
+    def call(self, export, given={}, status=200, **arguments):
+        """`given` has more arguments, and is the way to send one that's named status."""
+        self.connection.request("POST", f"/_calls/{export}", json.dumps(given | arguments), self.headers)
         reply = self.connection.getresponse()
         body = reply.read()
         assert reply.status == status, (export, reply.status, body)
@@ -39,9 +40,9 @@ class Client:
             self.headers["cookie"] = "; ".join(cookie.split(";")[0] for cookie in cookies)
         return json.loads(body)
 
-    def timed(self, export, **arguments):
+    def timed(self, export, given={}, **arguments):
         began = time.monotonic()
-        answer = self.call(export, **arguments)
+        answer = self.call(export, given, **arguments)
         taken = time.monotonic() - began
         print(f"{export}: {taken * 1000:.0f} ms")
         assert taken < LONGEST_WAIT, f"{export} is too slow"
@@ -61,6 +62,15 @@ class Client:
 
     def count_results(self):
         return self.call("search/results", query={})["total"]
+
+    def count_retired(self):
+        return self.call("search/results", query={"filter": "status:retired"})["total"]
+
+    def ticking_the_box(self, number):
+        """Returns the arguments that retire this result and all that's offered, or put them back."""
+        status = self.call("results/page", number=number)["summary"]["status"]
+        asked = {"number": number, "is_retired": status != "retired"}
+        return asked | {"status": status, "counted": self.call("built_on/offer", **asked)["counted"]}
 
     def import_sheet(self, sheet):
         """Returns each row's summary."""
@@ -147,6 +157,21 @@ def the_last_flat_redone(client):
     assert client.timed("recording/replacement_start", number=curves[0])["inputs"] == [flats[-1]]
 
 
+def time_retiring(client):
+    """Retires the first result that's in use, with all that's built on it, and puts them back.
+    Returns how long the retiring took."""
+    in_use = client.call("search/results", query={"filter": "status:suspect,status:clear", "sort": "recorded_at"})
+    first = in_use["rows"][0]["number"]
+    retiring = client.ticking_the_box(first)
+    began = time.monotonic()
+    client.timed("recording/set_retired", retiring)
+    taken = time.monotonic() - began
+    assert client.count_retired() == 1 + len(retiring["counted"])
+    client.timed("recording/set_retired", client.ticking_the_box(first))
+    assert client.count_retired() == 0
+    return taken
+
+
 def time_corrections(client):
     """Gives the first result every step, and the last every input, which brings in most defects."""
     last = client.count_results()
@@ -168,6 +193,7 @@ def time_every_read(client):
     for number in [1, last]:
         for export in ["results/page", "lineage/around", "recording/replacement_start"]:
             client.timed(export, number=number)
+        client.timed("built_on/offer", number=number, is_retired=True)
 
     client.timed("results/reach_changes")
     client.timed("impact/list")
@@ -239,6 +265,7 @@ def on_a_new_server(check):
             client.call("steps/add", wording={"name": f"Step {step}", "purpose": ""})
         check(client)
         time_every_read(client)
+        time_retiring(client)
         time_corrections(client)
         time_sheets(client)
 

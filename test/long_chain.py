@@ -1,0 +1,57 @@
+#!/usr/bin/env python3
+"""Retires a chain of 10,000 results in the built server, puts it back, and kills the server meanwhile."""
+import http.client
+import sys
+import threading
+import time
+
+sys.dont_write_bytecode = True
+from large_register import DEFECTS, RESULTS, running_server, time_retiring
+
+
+def record_chain(client):
+    """Each result has the one before it as its input, and every defect reaches them all."""
+    for name in ["Flat", "Stack"]:
+        client.call("steps/add", wording={"name": name, "purpose": ""})
+    client.record("1.0", [1], [])
+    for number in range(2, RESULTS + 1):
+        client.record("1.0", [2], [number - 1], title=f"Field {number}")
+    for minor in range(DEFECTS):
+        client.post(1, "1.0", f"1.{minor + 1}")
+
+
+def check_offer(client):
+    offer = client.timed("built_on/offer", number=1, is_retired=True)
+    assert offer["counted"] == list(range(2, RESULTS + 1))
+    assert [(it["number"], it["title"]) for it in offer["named"]] == [(n, f"Field {n}") for n in range(2, 12)]
+
+
+def kill_while_retiring(folder, taken):
+    """Kills the server at moments spread over the time that retiring has `taken`, and a little after."""
+    possible = [0]
+    for eighths in range(12):
+        with running_server(folder) as (server, client):
+            count = client.count_retired()
+            assert count in possible, (count, possible)
+            if count > 0:
+                client.call("recording/set_retired", client.ticking_the_box(1))
+
+            retiring = client.ticking_the_box(1)
+            killer = threading.Timer(taken * eighths / 8, server.kill)
+            killer.start()
+            try:
+                client.call("recording/set_retired", retiring)
+                possible = [RESULTS]
+            except (OSError, http.client.HTTPException):
+                possible = [0, RESULTS]
+            killer.join()
+
+    with running_server(folder) as (_, client):
+        assert client.count_retired() in possible
+
+
+with running_server("chain") as (_, client):
+    record_chain(client)
+    check_offer(client)
+    taken = time_retiring(client)
+kill_while_retiring("chain", taken)

@@ -3,7 +3,6 @@ import avatar { Avatar }
 import drafts
 import icons { Icon }
 import router
-import widgets/dialog
 import widgets/toasts
 import ../../src/account
 import ./sign_in { SignInAgain }
@@ -58,7 +57,6 @@ pub view Shell(children: view()) in Layout {
     </header>
     <main class="flow">children() <drafts.UnsavedDrafts/></main>
   </div>
-  <dialog.ConfirmDialog/>
   <toasts.ToastList/>
 }
 

@@ -7,7 +7,7 @@ import ../share/versions { Version }
 import ./access
 import ./recording { add_replacement, add_result }
 import ./records { DefectNumber, Details, Recipe, Result, ResultNumber }
-import ./register { Register }
+import ./register { Register, keeps_suspicion }
 import ./sheet_cells { Mistakes }
 import ./sheet_rows { Row, read_rows }
 import ./state { State }
@@ -90,12 +90,6 @@ export mutation confirm(user: User, edit db: State, edit tx: Tx, sheet: Text) ->
     before.ledger.size,
   )
   imported
-}
-
-spec fn keeps_suspicion(before: Register, after: Register) -> Bool {
-  every saved in before.ledger {
-    after.suspicion.is_suspect(saved.number) == before.suspicion.is_suspect(saved.number)
-  }
 }
 
 fn refusal_for(mistakes: Mistakes) -> Text {

@@ -2,14 +2,15 @@
 import calls { Edit, Seen }
 import server/backend { Tx, User }
 import ./access
-import ./built_on { going_with }
+import ./built_on { are_all_that_go_with, going_with }
 import ./records { Details, Fate, Recipe, Result, ResultNumber, StepsUsed }
-import ./register { Register }
+import ./register { Register, keeps_suspicion }
 import ./reruns { Planner }
 import ./results { Input }
 import ./stand_ins { StandIn, inputs_taken, stand_ins_among }
 import ./state { State }
 import ./summaries { ResultSummary, Status, status_of }
+import ./tracing { recording_clears_nothing }
 
 // `strays` has the words that were typed among the inputs and name no result. They're here so that
 // a form's draft keeps them.
@@ -112,6 +113,35 @@ export mutation set_retired(
         == Result { ..was, fate: if is_retired { :retired } else { :in_use } }
   }
 
+  claim if succeeds and counted is some(others) {
+    are_all_that_go_with(Register(old db, user.id), number, is_retired, others)
+  }
+
+  claim if succeeds {
+    has_set_fates(
+      old db,
+      db,
+      user.id,
+      [number] + (counted else []),
+      if is_retired { :retired } else { :in_use },
+    )
+  }
+
+  // The harms: a replacement is undone, or a result gets out from under a defect.
+  claim if succeeds {
+    every other: ResultNumber {
+      if (old db).results.row(other)?.fate is some(:replaced(by)) {
+        db.results.row(other)?.fate == :replaced(by)
+      }
+    }
+  }
+
+  claim if succeeds
+      and Register(old db, user.id) returns earlier
+      and Register(db, user.id) returns later {
+    keeps_suspicion(earlier, later)
+  }
+
   saved = access.own_result(db, user, number, if is_retired { "retire" } else { "restore" })
   check_not_replaced(saved)
   register = access.register(db, user)
@@ -122,17 +152,46 @@ export mutation set_retired(
     )
   }
 
-  set_fates(
-    edit db,
-    user,
-    [number] + (counted else []),
-    if is_retired { :retired } else { :in_use },
+  fate: Fate = if is_retired { :retired } else { :in_use }
+  set_fates(edit db, user, [number] + (counted else []), fate)
+  spec after = Register(db, user.id)
+  proof recording_clears_nothing(
+    register.ledger, after.ledger, register.defects, register.suspicion, after.suspicion,
+    register.ledger.size,
   )
 }
 
+// These results are hers, weren't replaced, and now have this fate. Nothing else has changed.
+spec fn has_set_fates(
+  before: State,
+  after: State,
+  author_id: Str,
+  numbers: [ResultNumber],
+  fate: Fate,
+) -> Bool {
+  identical(after, State { ..before, results: after.results })
+    and after.results.size() == before.results.size()
+    and every number: ResultNumber {
+      if numbers.has(number) {
+        before.results.row(number) is some(was)
+          and was.author_id == author_id
+          and was.fate is not :replaced(_)
+          and after.results.row(number) == Result { ..was, fate }
+      } else {
+        after.results.row(number) == before.results.row(number)
+      }
+    }
+}
+
+// Each is checked as it would be if it were changed alone.
 fn set_fates(edit db: State, user: User, numbers: [ResultNumber], fate: Fate) {
-  for number in numbers {
+  claim if succeeds { has_set_fates(old db, db, user.id, numbers, fate) }
+
+  for at, number in numbers {
+    invariant has_set_fates(old db, db, user.id, numbers[..at], fate)
+
     saved = access.own_result(db, user, number, "retire")
+    check_not_replaced(saved)
     db.results.put(number, Result { ..saved, fate })
   }
 }

@@ -109,6 +109,12 @@ pub fn Register.is_mine(self, number: ResultNumber) -> Bool { @at(number).author
 
 pub fn Register.is_suspect(self, number: ResultNumber) -> Bool { @suspicion.is_suspect(number) }
 
+pub spec fn keeps_suspicion(before: Register, after: Register) -> Bool {
+  every saved in before.ledger {
+    after.suspicion.is_suspect(saved.number) == before.suspicion.is_suspect(saved.number)
+  }
+}
+
 // A result has to be rerun if it's suspect, and is neither replaced nor retired.
 pub spec fn Register.needs_rerun(self, number: ResultNumber) -> Bool {
   @ledger.get(Int(number) - 1)?.fate == :in_use and @suspicion.is_suspect(number)

@@ -76,7 +76,7 @@ test "with the box unticked just the one is retired, and with nothing to offer t
   })
 }
 
-test "the box reaches through retired and replaced results, and putting back undoes no replacement" {
+test "the box reaches through retired and replaced results, and undoes no replacement" {
   play(() => {
     (ann, _, _) = two_fields()
     wait(1m)
@@ -210,5 +210,23 @@ test "she's stopped once if the result's own status has changed, with the box ti
 
     tab.click(button)
     expect statuses(ann, [2, 3]) == [:retired, if is_ticked { :retired } else { :clear }]
+  })
+}
+
+test "with the box unticked, a lost call is sent again, and a refusal is still shown" {
+  play(() => {
+    (ann, _, _) = two_fields()
+    tab = choosing(ann, 2, "Retire")
+    tab.set_network(each(:lost_request(1), :lost_reply(1)))
+    tab.double_click("Retire it")
+    wait(45s)
+    expect is_finished(tab) and statuses(ann, [2, 3]) == [:retired, :suspect]
+
+    late = choosing(ann, 3, "Retire")
+    late.set_network(:late_request(5s), only: "/_calls/recording/set_retired")
+    late.click("Retire it")
+    _ = ann.send(replacing(3, "North catalog", recipe("2.6", short_astrometry)))
+    wait(10s)
+    expect late.screen().contains("R3 has already been replaced, by R6.")
   })
 }

@@ -1,0 +1,108 @@
+// A replacement's form begins with the old result's steps and inputs, which may be corrected while
+// she's filling it in.
+import calls { Edit }
+import test_tabs { BrowserTab, css }
+import server/scenarios { TestClient, wait }
+import ./helpers {
+  correcting, flat_fielding, post, recipe, record, stacking, titled, with_short_names,
+}
+import ./main { play }
+import ./records { ResultNumber }
+import ./results
+import ./recording
+
+with scenarios, test_tabs
+
+const all_clear = "No known defect reaches this result."
+const outdated = "R3 has been corrected since you began, so this can't be saved as it is."
+const refusal = "R3 has been corrected since you began this replacement."
+const fill_in = "Fill in the corrected steps and inputs"
+
+// Ann has begun to replace her stack (R3), whose record leaves out the suspect R1.
+fn begun() -> (TestClient, BrowserTab) {
+  (ann, _, mo) = with_short_names()
+  record(ann, "Old flats", recipe("1.0", flat_fielding))
+  record(ann, "New flats", recipe("2.0", flat_fielding))
+  record(ann, "Stack", recipe("2.0", stacking, [2]))
+  post(mo, "Bad gain", flat_fielding, "1.0", "1.1")
+  post(mo, "Bad weights", stacking, "2.0", "2.1")
+  tab = ann.open_tab("/results/3/replace")
+  tab.type("Software version", "2.1")
+  tab.type("Title", "Second stack")
+  wait(2s)
+  (ann, tab)
+}
+
+fn add_astrometry_and_old_flats(tab: BrowserTab) {
+  tab.click("Astrometry")
+  tab.paste("Earlier results that fed it", "R1,")
+  tab.type("Reason", "Left them out")
+  tab.click("Save correction")
+  expect tab.address() == "/results/3"
+}
+
+fn is_in_use(ann: TestClient) -> Bool {
+  ann.send(Server.results.page(ResultNumber(3))).replaced_by is none
+}
+
+test "a replacement that's continued after a correction has to take its steps and inputs" {
+  play(() => {
+    (ann, tab) = begun()
+    tab.click("correct its record")
+    add_astrometry_and_old_flats(tab)
+    tab.click("Record a replacement")
+    tab.click("Continue here")
+    expect not tab.is_visible(all_clear)
+    expect tab.is_visible(outdated)
+    tab.click("Record replacement")
+    expect tab.is_visible(refusal) and is_in_use(ann)
+
+    tab.click(fill_in)
+    expect not tab.is_visible(outdated) and not tab.is_visible(refusal)
+    expect ["Flat", "Stack", "Astrometry"].map(it => tab.is_checked(it)) == [false, true, true]
+    expect tab.texts(css(".chip")) == ["R2 New flats ×", "R1 Old flats ×"]
+    expect tab.value("Software version") == "2.1" and tab.value("Title") == "Second stack"
+    expect tab.is_visible("You can record this, but it will be suspect.")
+
+    tab.click("Record replacement")
+    saved = ann.send(Server.results.page(ResultNumber(4)))
+    expect saved.summary.status is :suspect and saved.details.title == "Second stack"
+    expect saved.chains.map(it => (Int(it.defect.number), Int(it.source.number))) == [(1, 1)]
+  })
+}
+
+test "a form that stayed open is refused, whether or not its page has heard of the correction" {
+  play(() => {
+    (ann, tab) = begun()
+    tab.set_network(each(:ok, :hold_streams))
+    add_astrometry_and_old_flats(ann.open_tab("/results/3/correct"))
+    tab.click("Record replacement")
+    expect is_in_use(ann)
+    expect tab.is_visible(refusal) and tab.is_visible(outdated) and not tab.is_visible(all_clear)
+
+    tab.click(fill_in)
+    tab.click(css(".chip:last-of-type .chip-remove"))
+    expect tab.is_visible(all_clear)
+    tab.click("Record replacement")
+    saved = ann.send(Server.results.page(ResultNumber(4)))
+    expect saved.summary.status is :clear and saved.steps == ["Stack", "Astrometry"]
+    expect saved.inputs.map(it => Int(it.used.number)) == [2]
+  })
+}
+
+test "a new title, or a correction of an input, holds no replacement back" {
+  play(() => {
+    (ann, tab) = begun()
+    if each(true, false) {
+      renaming = Edit.of(titled("Stack"), titled("First stack"))
+      _ = ann.send(Server.recording.edit_details(ResultNumber(3), renaming))
+    } else {
+      ann.send(correcting(2, recipe("2.0.1", flat_fielding)))
+    }
+
+    wait(2s)
+    expect not tab.screen().contains("has been corrected") and tab.is_visible(all_clear)
+    tab.click("Record replacement")
+    expect not is_in_use(ann)
+  })
+}

@@ -12,9 +12,10 @@ import ./state { State }
 import ./summaries { ResultSummary, Status, status_of }
 import ./tracing { recording_clears_nothing }
 
-// `strays` has the words that were typed among the inputs and name no result. They're here so that
-// a form's draft keeps them.
-pub data Entry { details: Details, recipe: Recipe, strays: List<Text> = [] }
+// `strays` has the words that were typed among the inputs and name no result. For a replacement,
+// `revision` is how many corrections the old result had when its steps and inputs were filled in.
+// They're here so that a form's draft keeps them.
+pub data Entry { details: Details, recipe: Recipe, strays: List<Text> = [], revision: Int = 0 }
 
 // A step or an input that was lost on the way in would hide a defect from all the tracing.
 spec fn is_saved_as(db: State, number: ResultNumber, entry: Entry) -> Bool {
@@ -75,6 +76,9 @@ export mutation replace(
   claim if succeeds {
     is_saved_as(db, result, entry) and db.results.row(number)?.fate == :replaced(result)
   }
+
+  // The harm: it was filled in from a record that has been corrected since, and so lacks an input.
+  claim if succeeds { (old db).results.row(number)?.corrections.size == entry.revision }
 
   add_replacement(edit db, user, tx.now, number, entry)
 }
@@ -218,7 +222,7 @@ pub fn add_replacement(
 }
 
 pub fn add_result(edit db: State, user: User, now: Moment, entry: Entry) -> ResultNumber {
-  Entry { details, recipe, strays } = entry
+  Entry { details, recipe, strays, revision: _ } = entry
   check_no_strays(strays)
   check_recipe(db, recipe)
   number = ResultNumber(db.results.size() + 1)

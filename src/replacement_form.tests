@@ -4,10 +4,11 @@ import calls { Edit }
 import test_tabs { BrowserTab, css }
 import server/scenarios { TestClient, wait }
 import ./helpers {
-  correcting, flat_fielding, post, recipe, record, stacking, titled, with_short_names,
+  correcting, flat_fielding, made_with, post, short_astrometry, recipe, record, stacking, titled,
+  with_short_names,
 }
 import ./main { play }
-import ./records { ResultNumber }
+import ./records { ResultNumber, StepNumber }
 import ./results
 import ./recording
 
@@ -104,5 +105,66 @@ test "a new title, or a correction of an input, holds no replacement back" {
     expect not tab.screen().contains("has been corrected") and tab.is_visible(all_clear)
     tab.click("Record replacement")
     expect not is_in_use(ann)
+  })
+}
+
+type Happening = typing | correction | unheard_correction | reload | leaving
+
+// She never touches the steps or the inputs, and clicks whatever she's offered until it's saved.
+test "whenever a correction comes, she's told of it, and her replacement has all that it added" {
+  set_time_limit(5m)
+  play(() => {
+    (ann, _, _) = with_short_names()
+    for title in ["Old flats", "New flats"] { record(ann, title, recipe("2.0", flat_fielding)) }
+    record(ann, "Stack", recipe("2.0", stacking))
+    tab = ann.open_tab("/results/3/replace")
+    var steps: List<StepNumber> = [stacking], inputs = List<Int>()
+    var has_typed = false, is_news = false
+    happenings = [Happening.all[each(0..2)], Happening.all[each(0..5)], Happening.all[each(1..5)]]
+    for happening in happenings {
+      match happening {
+        :typing => {
+          tab.type("Software version", "2.1")
+          has_typed = true
+        }
+        :correction | :unheard_correction if inputs.size < 2 => {
+          if happening is :unheard_correction { tab.set_network(:hold_streams) }
+          steps.push([flat_fielding, short_astrometry][inputs.size])
+          inputs.push(inputs.size + 1)
+          ann.send(correcting(3, made_with("2.0", steps, inputs), revision: inputs.size - 1))
+          is_news = true
+        }
+        :reload | :leaving => {
+          if happening is :reload {
+            tab.reload()
+          } else {
+            tab.click("Steps")
+            tab.back()
+          }
+
+          if tab.is_visible("Continue here") { tab.click("Continue here") }
+
+          // With nothing typed, she's beginning afresh.
+          if not has_typed { is_news = false }
+        }
+        else => {}
+      }
+
+      wait(2s)
+    }
+
+    tab.type("Software version", "2.2")
+    var was_told = false
+    for _ in 0..2 {
+      if not is_in_use(ann) { break }
+      if tab.screen().contains("R3 has been corrected") { was_told = true }
+      if tab.is_visible(fill_in) { tab.click(fill_in) }
+      tab.click("Record replacement")
+    }
+
+    saved = ann.send(Server.results.page(ResultNumber(4)))
+    expect saved.steps == ann.send(Server.results.page(ResultNumber(3))).steps
+    expect saved.inputs.map(it => Int(it.used.number)) == inputs
+    expect was_told == is_news
   })
 }

@@ -19,6 +19,7 @@ What's suspect:
 - An import clears no result that's already there.
 - Retiring results or putting them back clears nothing, and undoes no replacement.
 - A correction never clears any result. It's refused if a standing defect that reaches the result would no longer reach it.
+- A replacement that was begun before a correction is never saved without her being told of that correction.
 - A Ready rerun, made with the version and inputs that it's given, comes out clear.
 - A downloaded sheet, given its advised versions and imported while the register is unchanged, makes only clear results.
 - In the order of reruns, a result's inputs come before it. So do their replacements, if those are suspect too, unless two reruns need each other, directly or through others. Then the older goes first, and takes a stand-in or is told to find another input. No rerun is held back for a newer one in its loop, even if that leaves several to find another input where one would do. If its other inputs put it after the newer anyway, it waits for that too.
@@ -42,6 +43,7 @@ What's kept:
 - An author may replace any of her results, suspect or not, and may edit its title, kind, location and description.
 - She may correct a result's version, steps and inputs, whether it's in use, retired or replaced, and it stays so. She gives a reason, of up to 300 characters, and the checks on recording apply. From then on, everything goes by the corrected record.
 - A correction is refused if it changes nothing, and another order of the same steps or inputs is no change. It's also refused if the result has been corrected since she opened the form, even if it was then corrected back. A refusal saves nothing, and keeps what she typed.
+- If a result is corrected after she began its replacement, the form says so and gives no forecast. Saving is refused until she has had the corrected steps and inputs filled in, in place of those in the form. Her version and details stay. If she has entered nothing yet, they're filled in at once, and the form says that. A sheet's rows are saved as they're written.
 - A correction that makes a result suspect can't be taken back while that defect stands, so the form warns of it. A withdrawn defect holds no correction back.
 - She may retire a result that she won't rerun, and put it back in use. Nobody is mailed for either.
 - A replaced or retired result can still be suspect, but is left out of reruns, emails and the Suspect filter.

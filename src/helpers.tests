@@ -1,6 +1,7 @@
 // What the scenes share. Results, steps and defects go by their numbers, which count from 1.
 import calls { ExportCall }
-import server/scenarios { TestClient }
+import test_tabs { BrowserTab }
+import server/scenarios { TestClient, wait }
 import ../share/versions { range, version }
 import ./account { joined, signed_in }
 import ./corrections { CorrectionEntry }
@@ -72,6 +73,12 @@ pub fn report(title: Str, step: StepNumber, first: Str, fixed_in: Str) -> Report
 
 pub fn post(maintainer: TestClient, title: Str, step: StepNumber, first: Str, fixed_in: Str) {
   _ = maintainer.send(Server.defects.post(report(title, step, first, fixed_in)))
+}
+
+// For a while, this page won't hear of changes from elsewhere. Its own calls are answered as usual.
+pub fn hold_back_news(tab: BrowserTab) {
+  tab.set_network(:late_reply(1m), only: "/_calls/live")
+  wait(30s)  // By then it has begun its next poll, which is the late one.
 }
 
 // The collaboration, once Ann's flats (R1) have fed Bo's stack (R2), and that her catalog (R3).

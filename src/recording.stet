@@ -41,6 +41,7 @@ pub data ReplacementStart {
   details: Details,
   steps: StepsUsed,
   inputs: List<ResultNumber>,
+  revision: Int,
 }
 
 export query replacement_start(user: User, db: State, number: ResultNumber) -> ReplacementStart {
@@ -50,6 +51,8 @@ export query replacement_start(user: User, db: State, number: ResultNumber) -> R
       result.inputs.has(input) == Planner(Register(db, user.id)).takes(number, input)
     }
   }
+
+  claim if succeeds { db.results.row(number)?.corrections.size == result.revision }
 
   previous = access.own_result(db, user, number, "replace")
   register = access.register(db, user)
@@ -63,6 +66,7 @@ export query replacement_start(user: User, db: State, number: ResultNumber) -> R
     details: Details { ..previous.details, location: "" },
     steps: previous.recipe.steps,
     inputs: inputs_taken(choices),
+    revision: previous.corrections.size,
   }
 }
 
@@ -78,7 +82,13 @@ export mutation replace(
   }
 
   // The harm: it was filled in from a record that has been corrected since, and so lacks an input.
-  claim if succeeds { (old db).results.row(number)?.corrections.size == entry.revision }
+  claim if succeeds {
+    (old db).results.row(number)?.corrections.size == entry.revision
+  }
+
+  if entry.revision != access.own_result(db, user, number, "replace").corrections.size {
+    fail calls.invalid("R{number} has been corrected since you began this replacement.")
+  }
 
   add_replacement(edit db, user, tx.now, number, entry)
 }

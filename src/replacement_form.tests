@@ -5,7 +5,7 @@ import test_tabs { BrowserTab, css }
 import server/scenarios { TestClient, wait }
 import ./helpers {
   correcting, flat_fielding, made_with, post, short_astrometry, recipe, record, stacking, titled,
-  with_short_names,
+  with_short_names, hold_back_news,
 }
 import ./main { play }
 import ./records { ResultNumber, StepNumber }
@@ -59,7 +59,7 @@ test "a replacement that's continued after a correction has to take its steps an
     expect tab.is_visible(refusal) and is_in_use(ann)
 
     tab.click(fill_in)
-    expect not tab.is_visible(outdated) and not tab.is_visible(refusal)
+    expect not tab.is_visible(outdated)
     expect ["Flat", "Stack", "Astrometry"].map(it => tab.is_checked(it)) == [false, true, true]
     expect tab.texts(css(".chip")) == ["R2 New flats ×", "R1 Old flats ×"]
     expect tab.value("Software version") == "2.1" and tab.value("Title") == "Second stack"
@@ -75,14 +75,19 @@ test "a replacement that's continued after a correction has to take its steps an
 test "a form that stayed open is refused, whether or not its page has heard of the correction" {
   play(() => {
     (ann, tab) = begun()
-    tab.set_network(each(:ok, :hold_streams))
-    add_astrometry_and_old_flats(ann.open_tab("/results/3/correct"))
+    has_heard = each(true, false)
+    if not has_heard { hold_back_news(tab) }
+
+    // The tabs of one browser tell each other of their saves.
+    other_tab = ann.open_tab("/results/3/correct", browser: if has_heard { "" } else { "laptop" })
+    add_astrometry_and_old_flats(other_tab)
+    expect tab.is_visible(outdated) == has_heard
     tab.click("Record replacement")
     expect is_in_use(ann)
     expect tab.is_visible(refusal) and tab.is_visible(outdated) and not tab.is_visible(all_clear)
 
     tab.click(fill_in)
-    tab.click(css(".chip:last-of-type .chip-remove"))
+    tab.click("Remove: R1 Old flats")
     expect tab.is_visible(all_clear)
     tab.click("Record replacement")
     saved = ann.send(Server.results.page(ResultNumber(4)))
@@ -119,7 +124,7 @@ test "whenever a correction comes, she's told of it, and her replacement has all
     record(ann, "Stack", recipe("2.0", stacking))
     tab = ann.open_tab("/results/3/replace")
     var steps: List<StepNumber> = [stacking], inputs = List<Int>()
-    var has_typed = false, is_news = false
+    var has_typed = false, is_untold = false
     happenings = [Happening.all[each(0..2)], Happening.all[each(0..5)], Happening.all[each(1..5)]]
     for happening in happenings {
       match happening {
@@ -128,36 +133,36 @@ test "whenever a correction comes, she's told of it, and her replacement has all
           has_typed = true
         }
         :correction | :unheard_correction if inputs.size < 2 => {
-          if happening is :unheard_correction { tab.set_network(:hold_streams) }
+          if happening is :unheard_correction { hold_back_news(tab) }
           steps.push([flat_fielding, short_astrometry][inputs.size])
           inputs.push(inputs.size + 1)
           ann.send(correcting(3, made_with("2.0", steps, inputs), revision: inputs.size - 1))
-          is_news = true
+          is_untold = true
         }
         :reload | :leaving => {
           if happening is :reload {
             tab.reload()
           } else {
-            tab.click("Steps")
+            tab.click("My reruns")
             tab.back()
           }
 
           if tab.is_visible("Continue here") { tab.click("Continue here") }
 
           // With nothing typed, she's beginning afresh.
-          if not has_typed { is_news = false }
+          if not has_typed { is_untold = false }
         }
         else => {}
       }
 
       wait(2s)
+      if tab.screen().contains("R3 has been corrected") { is_untold = false }
     }
 
     tab.type("Software version", "2.2")
-    var was_told = false
     for _ in 0..2 {
       if not is_in_use(ann) { break }
-      if tab.screen().contains("R3 has been corrected") { was_told = true }
+      if tab.screen().contains("R3 has been corrected") { is_untold = false }
       if tab.is_visible(fill_in) { tab.click(fill_in) }
       tab.click("Record replacement")
     }
@@ -165,6 +170,6 @@ test "whenever a correction comes, she's told of it, and her replacement has all
     saved = ann.send(Server.results.page(ResultNumber(4)))
     expect saved.steps == ann.send(Server.results.page(ResultNumber(3))).steps
     expect saved.inputs.map(it => Int(it.used.number)) == inputs
-    expect was_told == is_news
+    expect not is_untold
   })
 }

@@ -3,7 +3,7 @@ import drafts
 import editing { Draft }
 import router
 import widgets/toasts
-import ../../src/recording { Entry }
+import ../../src/recording { Entry, ReplacementStart }
 import ../../src/records { ResultNumber }
 import ../../src/results { Input }
 import ../../src/stand_ins { StandIn }
@@ -56,9 +56,13 @@ view ReplaceScreen(number: ResultNumber) at "/results/{number}/replace" in Shell
   live reach_changes = await Server.results.reach_changes()
   var draft = Draft<Entry>.blank().preset((edit new) => {
     new.details.set(@start.details)
-    new.recipe.steps.set(@start.steps)
-    new.recipe.inputs.set(@start.inputs)
+    fill_in_recipe(edit new, @start)
   })
+
+  // Until she has entered something, the form takes in a correction by itself.
+  var opened_revision = @start.revision
+  var has_filled_in = false
+  live is_outdated = @draft.revision.value() != @start.revision
 
   <title>"Replace R{number}"</title>
   <hgroup>
@@ -89,12 +93,31 @@ view ReplaceScreen(number: ResultNumber) at "/results/{number}/replace" in Shell
         " instead."
       </span>
     </p>
-    <EntryFields entry={edit @draft} listed={@listed} reach_changes={@reach_changes}>
+    <EntryFields entry={edit @draft} listed={@listed} reach_changes={@reach_changes} is_outdated={@is_outdated}>
       for input in @start.old_inputs key input.used.number {
         <SwapNotice input={input} chosen={@draft.recipe.inputs.value() else []}/>
       }
       for stand_in in @start.stand_ins key stand_in.suspect.number {
         <StandInNotice stand_in={stand_in} chosen={@draft.recipe.inputs.value() else []}/>
+      }
+      if @is_outdated {
+        <div class="alert warning outdated" role="status">
+          <span>"R{number} has been corrected since you began, so this can't be saved as it is."</span>
+          <button
+            type="button"
+            class="small end"
+            on.click={
+              fill_in_recipe(edit @draft, @start)
+              @has_filled_in = true
+            }
+          >
+            "Fill in the corrected steps and inputs"
+          </button>
+        </div>
+      } else if @has_filled_in or @opened_revision != @start.revision {
+        <p class="alert" role="status">
+          "R{number} has been corrected since you began, and its corrected steps and inputs were filled in."
+        </p>
       }
     </EntryFields>
     <footer>
@@ -110,6 +133,13 @@ view ReplaceScreen(number: ResultNumber) at "/results/{number}/replace" in Shell
       <button class="primary">"Record replacement"</button>
     </footer>
   </form>
+}
+
+fn fill_in_recipe(edit entry: Draft<Entry>, start: ReplacementStart) {
+  entry.recipe.steps.set(start.steps)
+  entry.recipe.inputs.set(start.inputs)
+  entry.strays.set([])
+  entry.revision.set(start.revision)
 }
 
 // Points out an input that has been replaced, since a wrong one could clear a bad result. Once she

@@ -30,11 +30,12 @@ pub view DetailsFields(edit details: Draft<Details>) {
   <div><label>"Description" <textarea value={edit @details.description}></textarea></label></div>
 }
 
-// The children go under the inputs.
+// The children go under the inputs. A form that `is_outdated` can't be saved, so it has no forecast.
 pub view EntryFields(
   edit entry: Draft<Entry>,
   listed: List<ListedStep>,
   reach_changes: Int,
+  is_outdated: Bool = false,
   children: view(),
 ) {
   <DetailsFields details={edit @entry.details}/>
@@ -44,7 +45,7 @@ pub view EntryFields(
   </hgroup>
   <RecipeFields recipe={edit @entry.recipe} strays={edit @entry.strays} listed={listed}/>
   children()
-  if @entry.recipe.value() is some(recipe) {
+  if not is_outdated and @entry.recipe.value() is some(recipe) {
     <Forecast recipe={recipe} reach_changes={reach_changes}/>
   }
 }

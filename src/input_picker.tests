@@ -1,0 +1,49 @@
+// A wrong input is easy to miss among many, and once a defect comes by it, it can't be taken out.
+import test_tabs { BrowserTab, css }
+import server/scenarios { TestClient, wait }
+import ./helpers { recipe, record, stacking, with_short_names }
+import ./main { play }
+
+with scenarios, test_tabs
+
+const field = "Earlier results that fed it"
+
+// Ann has R1 to R19.
+fn nineteen_results(title: Str) -> TestClient {
+  (ann, _, _) = with_short_names()
+  for _ in 0..19 { record(ann, title, recipe("2.0", stacking)) }
+  ann
+}
+
+fn inputs(tab: BrowserTab) -> List<Text> { tab.texts(css(".chip")).map(chip => chip.cut(' ').0) }
+
+fn enter(tab: BrowserTab, typed: Str) {
+  tab.type(field, typed)
+  wait(1s)
+  tab.press("enter")
+}
+
+test "Enter on an input that's already there adds nothing, and she can still choose another" {
+  play(() => {
+    tab = nineteen_results("Stack").open_tab("/results/1")
+    tab.click("Build on this")
+    for typed in ["R1", "r1"] {
+      enter(tab, typed)
+      expect inputs(tab) == ["R1"] and tab.value(field) == ""
+    }
+
+    tab.type(field, "R1")
+    tab.click(css("[role=option]", showing: "R19"))
+    expect inputs(tab) == ["R1", "R19"]
+
+    tab.type(field, "R1")
+    tab.press("down")
+    tab.press("enter")
+    expect inputs(tab) == ["R1", "R19", "R18"]
+
+    tab.click("Cancel")
+    tab.click("Record a result")
+    enter(tab, "R1")
+    expect inputs(tab) == ["R1"]
+  })
+}

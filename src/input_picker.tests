@@ -47,3 +47,40 @@ test "Enter on an input that's already there adds nothing, and she can still cho
     expect inputs(tab) == ["R1"]
   })
 }
+
+// Every title mentions these numbers, so there's always another result that Enter could take. R7 is
+// too late for the correction of R5, and there's no R44.
+test "Enter on a whole number adds that very result or nothing, whatever is suggested" {
+  set_time_limit(2m)
+  play(() => {
+    ann = nineteen_results("Like R1, R01, R7 and R44")
+    tab = ann.open_tab(each("/record", "/record?input=1", "/results/5/correct"))
+    for (typed, meant) in [
+      ("R1", "R1"), ("R7", "R7"), (" r44 ", "R44"), ("R01", "R1"), ("R7", "R7"),
+    ] {
+      expected = Set.of(inputs(tab) + [Text(meant)]).keys()
+      enter(tab, typed)
+      expect inputs(tab) == expected
+    }
+  })
+}
+
+test "Enter on a whole number doesn't take a suggestion that's left from an earlier search" {
+  play(() => {
+    tab = nineteen_results("Stack").open_tab("/record")
+    tab.type(field, "R1")
+    tab.press("down")
+    tab.set_network(:late_reply(each(500ms, 5s)), only: "/_calls/search/inputs")
+    enter(tab, "R12")
+    wait(10s)
+    expect inputs(tab) == ["R12"]
+  })
+}
+
+test "Enter on other words takes the first suggestion" {
+  play(() => {
+    tab = nineteen_results("Stack").open_tab("/record")
+    enter(tab, "stack")
+    expect inputs(tab) == ["R19"]
+  })
+}

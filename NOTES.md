@@ -40,6 +40,7 @@ What's kept:
 - A defect's range includes its first affected version, and not the one with the fix. With no fix yet, it includes every later version.
 - A withdrawn defect makes nothing suspect.
 - A result needs at least one step. It may use a suspect, replaced or retired input, since the register has to say what was really done. The form warns if it will be suspect.
+- Among the inputs, Enter on a whole number such as R1 or r1 means that very result, and adds nothing if it's already there. It comes first among the suggestions, even if it can't be added, and she chooses another by a click or the arrow keys.
 - An author may replace any of her results, suspect or not, and may edit its title, kind, location and description.
 - She may correct a result's version, steps and inputs, whether it's in use, retired or replaced, and it stays so. She gives a reason, of up to 300 characters, and the checks on recording apply. From then on, everything goes by the corrected record.
 - A correction is refused if it changes nothing, and another order of the same steps or inputs is no change. It's also refused if the result has been corrected since she opened the form, even if it was then corrected back. A refusal saves nothing, and keeps what she typed.

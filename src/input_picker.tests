@@ -56,7 +56,11 @@ test "Enter on a whole number adds that very result or nothing, whatever is sugg
     ann = nineteen_results("Like R1, R01, R7 and R44")
     tab = ann.open_tab(each("/record", "/record?input=1", "/results/5/correct"))
     for (typed, meant) in [
-      ("R1", "R1"), ("R7", "R7"), (" r44 ", "R44"), ("R01", "R1"), ("R7", "R7"),
+      ("R1", "R1"),
+      ("R7", "R7"),
+      (" r44 ", "R44"),
+      ("R01", "R1"),
+      ("R7\u{a0}", "R7"),
     ] {
       expected = Set.of(inputs(tab) + [Text(meant)]).keys()
       enter(tab, typed)

@@ -1,5 +1,6 @@
 // Picks a result's inputs from a search, or takes numbers that are typed or pasted, as in "R2, R7".
 import calls
+import unicode
 import widgets/combobox { MultiSelect, Option }
 import ../../src/records { ResultNumber }
 import ../../src/search
@@ -19,21 +20,23 @@ pub view InputPicker(
   var typed = ""
   var offered: List<ResultSummary>? = none
   var known = List<ResultSummary>()
+  live named = number_in(@typed)
 
   // This isn't a live query, since a form that has a list can't be sent while one is loading.
   task look_up {
     restart on @typed, chosen
 
     @offered = none
-    found = await Server.search.inputs(@typed, chosen, before)
+    words = if @named is some(number) { "R{number}" } else { @typed }
+    found = await Server.search.inputs(words, chosen, before)
     @known = found.offered + found.chosen
     @offered = found.offered
   }
 
   fn choose(options: List<Option>) {
     on.change(Picked {
-      chosen: Set.of(options.filter_map(number_in)).keys(),
-      strays: options.filter(option => number_in(option) is none).map(option => option.label),
+      chosen: Set.of(options.filter_map(option => number_in(option.value))).keys(),
+      strays: options.filter(option => number_in(option.value) is none).map(option => option.label),
     })
   }
 
@@ -47,22 +50,34 @@ pub view InputPicker(
         chosen.map(number => option_for(number, @known))
           + strays.map(it => Option { value: it, label: it })
       }
-      options={@offered.map(found => found.map(it => option_for(it.number, found)))}
+      options={@offered.map(found => suggestions(@named, found, @known))}
       on.search={@typed = value}
       on.change={choose(value)}
     >
       view chip(option) {
-        <span class.danger={number_in(option) is none}>{option.label}</span>
+        <span class.danger={number_in(option.value) is none}>{option.label}</span>
       }
       view row(option) {
         <span>{option.label}</span>
-        if @known.first_where(it => number_in(option) == it.number) is some(shown) {
-          <small class="muted end">{shown.author}</small>
+        if @known.first_where(it => number_in(option.value) == it.number) is some(shown) {
+          <small class="muted end">
+            if chosen.has(shown.number) { "Already an input" } else { {shown.author} }
+          </small>
           <StatusBadges shown={shown}/>
+        } else {
+          <small class="muted end">"No earlier result has this number"</small>
         }
       }
     </MultiSelect>
   </div>
+}
+
+// Enter takes the first suggestion, so the result that she has `named` comes first, even if it
+// isn't on offer. Its value has a small r, since the list leaves out the values that are chosen.
+fn suggestions(named: ResultNumber?, offered: [ResultSummary], known: [ResultSummary]) -> List<Option> {
+  others = offered.filter(it => it.number != named).map(it => option_for(it.number, offered))
+  number = named else return others
+  [Option { ..option_for(number, known), value: "r{number}" }] + others
 }
 
 // Until the server has sent a result's title, it goes by its number.
@@ -72,7 +87,7 @@ fn option_for(number: ResultNumber, known: [ResultSummary]) -> Option {
 }
 
 // The R is needed, since a bare number may be part of a search, as for NGC 6397.
-fn number_in(option: Option) -> ResultNumber? {
-  code = option.value.upper_ascii()
+fn number_in(text: Str) -> ResultNumber? {
+  code = unicode.trim(text).upper_ascii()
   ResultNumber(try (try code.strip_prefix("R")).to_int())
 }

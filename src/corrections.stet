@@ -38,12 +38,14 @@ spec fn loses_nothing(before: Register, after: Register) -> Bool {
     }
 }
 
+// The page says `is_unwarned` unless it has shown her that this record would be suspect.
 export mutation correct(
   user: User,
   edit db: State,
   edit tx: Tx,
   number: ResultNumber,
   entry: CorrectionEntry,
+  is_unwarned: Bool = false,
 ) {
   claim if succeeds {
     (old db).results.row(number) is some(was)
@@ -63,6 +65,9 @@ export mutation correct(
   claim if succeeds {
     loses_nothing(Register(old db, user.id), Register(db, user.id))
   }
+
+  // And another: it leaves the result suspect for good, when she hasn't been warned of that.
+  claim if succeeds and is_unwarned { not Register(db, user.id).is_suspect(number) }
 
   CorrectionEntry { recipe, strays, reason, revision } = entry
   spec before = Register(db, user.id)

@@ -1,25 +1,28 @@
 // Saving a form takes in what's still typed among its inputs, so its warning has to as well.
 import test_tabs { BrowserTab, css }
+import extra/data_table { Query }
 import server/scenarios { TestClient, wait }
-import ./helpers { flat_fielding, post, recipe, record, stacking, with_short_names }
+import ./helpers { flat_fielding, hold_back_news, post, recipe, record, stacking, with_short_names }
 import ./main { play }
 import ./records { ResultNumber }
 import ./results
+import ./search
 import ./summaries { Status }
 
 with scenarios, test_tabs
 
 const field = "Earlier results that fed it"
 const all_clear = "No known defect reaches this result."
-const for_good = "With this record it's suspect, and no later correction can clear it."
+const warning = "You can record this, but it will be suspect."
+const irreversible = "no later correction can clear it"
 
 // D1 has hit Bo's R1. Ann's R2 is clear.
-fn one_suspect() -> (TestClient, TestClient) {
+fn one_suspect() -> (TestClient, TestClient, TestClient) {
   (ann, bo, mo) = with_short_names()
   record(bo, "Old flats", recipe("1.0", flat_fielding))
   record(ann, "New flats", recipe("2.0", flat_fielding))
   post(mo, "Bad gain", flat_fielding, "1.0", "1.1")
-  (ann, mo)
+  (ann, bo, mo)
 }
 
 fn status(member: TestClient, number: Int) -> Status {
@@ -33,7 +36,7 @@ fn warns_of_old_flats(tab: BrowserTab) -> Bool {
 
 test "a suspect input that's typed but not picked is warned of, and saved" {
   play(() => {
-    (ann, _) = one_suspect()
+    (ann, _, _) = one_suspect()
     tab = ann.open_tab(each("/record", "/results/2/replace"))
     tab.type("Title", "Stack")
     tab.type("Software version", "2.0")
@@ -55,7 +58,7 @@ test "a suspect input that's typed but not picked is warned of, and saved" {
 
 test "a correction isn't saved by a click that comes before its warning" {
   play(() => {
-    (ann, _) = one_suspect()
+    (ann, _, _) = one_suspect()
     record(ann, "Stack", recipe("2.0", stacking, [2]))
     tab = ann.open_tab("/results/2/correct")
     tab.type("Reason", "Left out the flats")
@@ -64,9 +67,107 @@ test "a correction isn't saved by a click that comes before its warning" {
     tab.click("Save correction")
     wait(10s)
     expect [2, 3].map(number => status(ann, number)) == [:clear, :clear]
-    expect tab.is_visible(for_good) and warns_of_old_flats(tab)
+    expect tab.has_text(css(".forecast"), irreversible) and warns_of_old_flats(tab)
 
     tab.click("Save correction")
     expect [2, 3].map(number => status(ann, number)) == [:suspect, :suspect]
+  })
+}
+
+// There's no R3 at first. Bo may record it from his old flats while her form is open.
+test "whatever is typed, the all-clear means a clear result, and a suspect one was warned of" {
+  set_time_limit(5m)
+  play(() => {
+    (ann, bo, _) = one_suspect()
+    (address, typed) = each(
+      ("/record", "R2"),
+      ("/record", " r1 "),
+      ("/record", "R01"),
+      ("/record", "R1; R2"),
+      ("/record", "R3"),
+      ("/record", "R3,"),
+      ("/record", "flats"),
+      ("/record", "R1 R2,"),
+      ("/results/2/replace", "R2;R1"),
+      ("/results/2/replace", "R2, R2"),
+    )
+    tab = ann.open_tab(address)
+    tab.type("Title", "Hers")
+    tab.type("Software version", "2.0")
+    tab.click("Stack")
+    tab.type(field, typed)
+    wait(2s)
+    match each(0..3) {
+      1 => record(bo, "His", recipe("2.0", stacking, [1]))
+      2 => tab.reload()
+      else => {}
+    }
+
+    wait(10s)
+    told = [all_clear, warning].filter(it => tab.is_visible(it))
+    tab.press_in("Title", "enter")
+    match ann.send(Server.search.results(Query { search: "Hers" })).rows.first() {
+      some(saved) => expect told == [if saved.is_suspect { warning } else { all_clear }]
+      none => expect not told.has(all_clear)
+    }
+  })
+}
+
+type Cause = typed_input | pasted_input | old_version | unheard_defect
+
+test "however a correction comes to be suspect, only a click after its warning saves it" {
+  set_time_limit(5m)
+  play(() => {
+    (ann, _, mo) = one_suspect()
+    (tab, cause) = (ann.open_tab("/results/2/correct"), Cause.all[each(0..4)])
+    tab.type("Reason", "A typo")
+    tab.click("Stack")
+    if cause is :unheard_defect {
+      hold_back_news(tab)
+    } else {
+      tab.set_network(each(:late_reply(1m), :lost_request(5)), only: "/_calls/results/forecast")
+    }
+
+    match cause {
+      :typed_input => tab.type(field, "R1")
+      :pasted_input => tab.paste(field, "R1,")
+      :old_version => tab.type("Software version", "1.0")
+      :unheard_defect => post(mo, "Bad weights", stacking, "2.0", "")
+    }
+
+    expect not tab.screen().contains(irreversible)
+    tab.press_in("Reason", "enter")
+    expect status(ann, 2) is :clear and tab.screen().contains(irreversible)
+    tab.press_in("Reason", "enter")
+    expect status(ann, 2) is :suspect
+  })
+}
+
+test "a double click doesn't get a correction past its warning" {
+  play(() => {
+    (ann, _, _) = one_suspect()
+    tab = ann.open_tab("/results/2/correct")
+    tab.type("Reason", "A typo")
+    tab.set_network(:late_reply(5s), only: "/_calls/results/forecast")
+    tab.type("Software version", "1.0")
+    tab.double_click("Save correction")
+    expect status(ann, 2) is :clear
+  })
+}
+
+test "one click saves a correction whose warning is showing, or that has none to give" {
+  play(() => {
+    (ann, _, _) = one_suspect()
+    (tab, is_suspect) = (ann.open_tab("/results/2/correct"), each(true, false))
+    tab.type("Reason", "A typo")
+    if is_suspect {
+      tab.type(field, "R1")
+    } else {
+      tab.set_network(:late_reply(1m), only: "/_calls/results/forecast")
+      tab.type("Software version", "2.1")
+    }
+
+    tab.click("Save correction")
+    expect tab.address() == "/results/2" and (status(ann, 2) is :suspect) == is_suspect
   })
 }

@@ -19,6 +19,7 @@ What's suspect:
 - An import clears no result that's already there.
 - Retiring results or putting them back clears nothing, and undoes no replacement.
 - A correction never clears any result. It's refused if a standing defect that reaches the result would no longer reach it.
+- A form never gives the all-clear for something other than what saving it would record.
 - A replacement that was begun before a correction is never saved without her being told of that correction.
 - A Ready rerun, made with the version and inputs that it's given, comes out clear.
 - A downloaded sheet, given its advised versions and imported while the register is unchanged, makes only clear results.
@@ -40,12 +41,13 @@ What's kept:
 - A defect's range includes its first affected version, and not the one with the fix. With no fix yet, it includes every later version.
 - A withdrawn defect makes nothing suspect.
 - A result needs at least one step. It may use a suspect, replaced or retired input, since the register has to say what was really done. The form warns if it will be suspect.
+- A number that's typed among the inputs, and not yet picked, is saved with the rest, and counts for the form's warning. There's no all-clear while any of the inputs names no result.
 - Among the inputs, Enter on a whole number such as R1 or r1 means that very result, and adds nothing if it's already there. It comes first among the suggestions, even if it can't be added, and she chooses another by a click or the arrow keys.
 - An author may replace any of her results, suspect or not, and may edit its title, kind, location and description.
 - She may correct a result's version, steps and inputs, whether it's in use, retired or replaced, and it stays so. She gives a reason, of up to 300 characters, and the checks on recording apply. From then on, everything goes by the corrected record.
 - A correction is refused if it changes nothing, and another order of the same steps or inputs is no change. It's also refused if the result has been corrected since she opened the form, even if it was then corrected back. A refusal saves nothing, and keeps what she typed.
 - If a result is corrected after she began its replacement, the form says so and gives no forecast. Saving is refused until she has had the corrected steps and inputs filled in, in place of those in the form. Her version and details stay. If she has entered nothing yet, they're filled in at once, and the form says that. A sheet's rows are saved as they're written.
-- A correction that makes a result suspect can't be taken back while that defect stands, so the form warns of it. A withdrawn defect holds no correction back.
+- A correction that makes a result suspect can't be taken back while that defect stands, so the form warns of it. Any correction that leaves its result suspect is saved only once that warning has been shown. A click that comes sooner saves nothing and shows it, and a double click counts as one. A withdrawn defect holds no correction back.
 - She may retire a result that she won't rerun, and put it back in use. Nobody is mailed for either.
 - A replaced or retired result can still be suspect, but is left out of reruns, emails and the Suspect filter.
 - A plan has the member's own suspect results, and the colleagues' ones that those wait for.

@@ -44,6 +44,9 @@ input.version { max-width: 12rem }
 .step-choices > :not(label) { grid-column: 1 / -1; order: 1 }
 /* This keeps its room, so that the buttons under it stay where they are. */
 .forecast.stale { visibility: hidden }
+footer:has(> .forecast) { flex-wrap: wrap; align-items: start }
+footer > .forecast { flex: 1 1 20rem; margin: 0 }
+.outdated { flex-wrap: wrap; align-items: center }
 .counted { display: grid; gap: 0.375rem; overflow-wrap: anywhere }
 .counted > * { margin: 0 }
 .counted > ul { padding: 0; list-style: none }

@@ -40,6 +40,8 @@ pub fn defect(db: State, _member: User, number: DefectNumber) -> Defect {
   db.defects.get(number) else fail calls.not_found("There's no defect D{number}.")
 }
 
+pub fn has_result(db: State, _member: User, number: ResultNumber) -> Bool { db.results.has(number) }
+
 pub fn any_result(db: State, _member: User, number: ResultNumber) -> Result {
   db.results.get(number) else fail calls.not_found("There's no result R{number}.")
 }

@@ -92,6 +92,11 @@ export mutation correct(
   db.results.put(number, Result { ..saved, recipe, corrections: saved.corrections + [line] })
   register = access.register(db, user)
   check_still_reached(register, number, had_reached)
+  if is_unwarned and register.is_suspect(number) {
+    fail calls.invalid(
+      "Not saved yet. With this record R{number} is suspect, and no later correction can clear it. Save it again to go ahead."
+    ).with_code("warning")
+  }
 
   prove every i in 0..before.ledger.size {
     register.ledger[i] == before.ledger[i] or before.ledger[i].number == number

@@ -56,8 +56,13 @@ pub fn Input.new(register: Register, number: ResultNumber, used: ResultNumber) -
   }
 }
 
-// What would make a result suspect, if it were recorded with this recipe.
-pub data Forecast { defects: List<DefectSummary>, suspect_inputs: List<ResultSummary> }
+// What would make a result suspect, if it were recorded with this recipe. Nothing can be said yet
+// of an input that isn't in the register.
+pub data Forecast {
+  defects: List<DefectSummary>,
+  suspect_inputs: List<ResultSummary>,
+  has_unknown_input: Bool,
+}
 
 export query forecast(user: User, db: State, recipe: Recipe) -> Forecast {
   // The harm: the form gives the all-clear to a recipe that the suspect rule would then flag.
@@ -66,6 +71,10 @@ export query forecast(user: User, db: State, recipe: Recipe) -> Forecast {
       and (result.defects.is_empty() and result.suspect_inputs.is_empty())
         == (is_safe(whole, recipe, recipe.version)
           and every input in recipe.inputs { not whole.suspicion.is_suspect(input) })
+  }
+
+  claim if succeeds and not result.has_unknown_input {
+    every input in recipe.inputs { db.results.row(input) is not none }
   }
 
   register = access.register(db, user)
@@ -82,6 +91,7 @@ export query forecast(user: User, db: State, recipe: Recipe) -> Forecast {
   Forecast {
     defects: register.defects_hit_by(recipe).map(number => DefectSummary(register, number)),
     suspect_inputs: summarize(register, suspect_inputs),
+    has_unknown_input: recipe.inputs.any(input => not access.has_result(db, user, input)),
   }
 }
 

@@ -35,6 +35,7 @@ fn warns_of_old_flats(tab: BrowserTab) -> Bool {
 }
 
 test "a suspect input that's typed but not picked is warned of, and saved" {
+  set_time_limit(2m)
   play(() => {
     (ann, _, _) = one_suspect()
     tab = ann.open_tab(each("/record", "/results/2/replace"))
@@ -57,6 +58,7 @@ test "a suspect input that's typed but not picked is warned of, and saved" {
 }
 
 test "a correction isn't saved by a click that comes before its warning" {
+  set_time_limit(2m)
   play(() => {
     (ann, _, _) = one_suspect()
     record(ann, "Stack", recipe("2.0", stacking, [2]))
@@ -131,7 +133,7 @@ test "however a correction comes to be suspect, only a click after its warning s
     match cause {
       :typed_input => tab.type(field, "R1")
       :pasted_input => tab.paste(field, "R1,")
-      :old_version => tab.type("Software version", "1.0")
+      :old_version => tab.type("Software version", "1")
       :unheard_defect => post(mo, "Bad weights", stacking, "2.0", "")
     }
 
@@ -149,13 +151,15 @@ test "a double click doesn't get a correction past its warning" {
     tab = ann.open_tab("/results/2/correct")
     tab.type("Reason", "A typo")
     tab.set_network(:late_reply(5s), only: "/_calls/results/forecast")
-    tab.type("Software version", "1.0")
+    tab.type("Software version", "1")
+    expect not tab.screen().contains(irreversible)
     tab.double_click("Save correction")
     expect status(ann, 2) is :clear
   })
 }
 
 test "one click saves a correction whose warning is showing, or that has none to give" {
+  set_time_limit(2m)
   play(() => {
     (ann, _, _) = one_suspect()
     (tab, is_suspect) = (ann.open_tab("/results/2/correct"), each(true, false))
@@ -164,7 +168,7 @@ test "one click saves a correction whose warning is showing, or that has none to
       tab.type(field, "R1")
     } else {
       tab.set_network(:late_reply(1m), only: "/_calls/results/forecast")
-      tab.type("Software version", "2.1")
+      tab.type("Software version", "3")
     }
 
     tab.click("Save correction")

@@ -4,7 +4,7 @@ import editing { Draft }
 import router
 import widgets/toasts
 import ../../src/corrections { CorrectionEntry }
-import ../../src/records { ResultNumber }
+import ../../src/records { Recipe, ResultNumber }
 import ../../src/results
 import ../../src/steps
 import ./layout { Field, Shell }
@@ -23,6 +23,9 @@ view CorrectionScreen(number: ResultNumber) at "/results/{number}/correct" in Sh
     new.revision.set(@opened.revision)
   })
 
+  var typed = ""
+  var warned_of: Recipe? = none
+
   <title>"Correct R{number}"</title>
   <hgroup>
     <h1>"Correct the record"</h1>
@@ -33,7 +36,17 @@ view CorrectionScreen(number: ResultNumber) at "/results/{number}/correct" in Sh
     edits={edit @draft}
     key={number}
     on.submit={
-      await Server.corrections.correct(number, form)
+      // If she's ahead of the forecast, the server's refusal is her warning.
+      sent = @draft.recipe.value()
+      await Server.corrections.correct(
+        number,
+        form,
+        is_unwarned: sent != @warned_of,
+      ) catch refusal {
+        if refusal.code == "warning" { @warned_of = sent }
+        fail refusal
+      }
+
       toasts.show("R{number} has been corrected.", kind: :success)
       router.push("/results/{number}")
     }
@@ -51,12 +64,10 @@ view CorrectionScreen(number: ResultNumber) at "/results/{number}/correct" in Sh
     <RecipeFields
       recipe={edit @draft.recipe}
       strays={edit @draft.strays}
+      typed={edit @typed}
       listed={@listed}
       before={number}
     />
-    if @draft.recipe.value() is some(recipe) {
-      <Forecast recipe={recipe} reach_changes={@reach_changes} is_correction={true}/>
-    }
     <Field label="Reason" value={edit @draft.reason} required autocomplete="off"/>
     if @draft.revision.value() != @start.revision {
       <div class="alert warning outdated" role="status">
@@ -74,6 +85,17 @@ view CorrectionScreen(number: ResultNumber) at "/results/{number}/correct" in Sh
       </div>
     }
     <footer>
+      // Here the suggestions for an input can't cover the warning and leave the button in reach.
+      if @draft.recipe.value() is some(recipe) {
+        <Forecast
+          recipe={recipe}
+          strays={@draft.strays.value() else []}
+          typed={@typed}
+          reach_changes={@reach_changes}
+          is_correction={true}
+          on.warn={@warned_of = value}
+        />
+      }
       <button
         type="button"
         on.click={
@@ -83,7 +105,10 @@ view CorrectionScreen(number: ResultNumber) at "/results/{number}/correct" in Sh
       >
         "Cancel"
       </button>
-      <button class="primary">"Save correction"</button>
+      // A double click's second half would confirm a warning that she has had no time to see.
+      <button class="primary" on.click={if event.click_count > 1 { event.prevent_default() }}>
+        "Save correction"
+      </button>
     </footer>
   </form>
 }

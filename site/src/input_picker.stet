@@ -10,14 +10,23 @@ import ./result_parts { StatusBadges }
 // `strays` has the words that were left in the field and name no result.
 pub data Picked { chosen: List<ResultNumber>, strays: List<Text> }
 
+// Leaving the field picks what's `typed` there, so this is what saving the form would take.
+pub fn Picked.with_typed(self, typed: Str) -> Picked {
+  if number_in(typed) is some(number) {
+    return Picked { ..self, chosen: Set.of(@chosen + [number]).keys() }
+  }
+
+  if typed.is_blank() { self } else { Picked { ..self, strays: @strays + [Text(typed)] } }
+}
+
 // With `before`, it offers only the results that were recorded before that one.
 pub view InputPicker(
   chosen: List<ResultNumber>,
   strays: List<Text>,
+  edit typed: Text,
   before: ResultNumber?,
   on.change: Picked,
 ) {
-  var typed = ""
   var offered: List<ResultSummary>? = none
   var known = List<ResultSummary>()
   live named = number_in(@typed)
@@ -74,7 +83,11 @@ pub view InputPicker(
 
 // Enter takes the first suggestion, so the result that she has `named` comes first, even if it
 // isn't on offer. Its value has a small r, since the list leaves out the values that are chosen.
-fn suggestions(named: ResultNumber?, offered: [ResultSummary], known: [ResultSummary]) -> List<Option> {
+fn suggestions(
+  named: ResultNumber?,
+  offered: [ResultSummary],
+  known: [ResultSummary],
+) -> List<Option> {
   others = offered.filter(it => it.number != named).map(it => option_for(it.number, offered))
   number = named else return others
   [Option { ..option_for(number, known), value: "r{number}" }] + others

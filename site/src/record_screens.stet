@@ -93,7 +93,12 @@ view ReplaceScreen(number: ResultNumber) at "/results/{number}/replace" in Shell
         " instead."
       </span>
     </p>
-    <EntryFields entry={edit @draft} listed={@listed} reach_changes={@reach_changes} is_outdated={@is_outdated}>
+    <EntryFields
+      entry={edit @draft}
+      listed={@listed}
+      reach_changes={@reach_changes}
+      is_outdated={@is_outdated}
+    >
       for input in @start.old_inputs key input.used.number {
         <SwapNotice input={input} chosen={@draft.recipe.inputs.value() else []}/>
       }
@@ -102,7 +107,9 @@ view ReplaceScreen(number: ResultNumber) at "/results/{number}/replace" in Shell
       }
       if @is_outdated {
         <div class="alert warning outdated" role="status">
-          <span>"R{number} has been corrected since you began, so this can't be saved as it is."</span>
+          <span>
+            "R{number} has been corrected since you began, so this can't be saved as it is."
+          </span>
           <button
             type="button"
             class="small end"

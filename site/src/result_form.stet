@@ -6,7 +6,7 @@ import ../../src/records { Details, Recipe, ResultNumber }
 import ../../src/results
 import ../../src/steps { ListedStep }
 import ./defect_parts { DefectLink }
-import ./input_picker { InputPicker }
+import ./input_picker { InputPicker, Picked }
 import ./layout { Field }
 import ./result_parts { ResultLink }
 
@@ -30,7 +30,8 @@ pub view DetailsFields(edit details: Draft<Details>) {
   <div><label>"Description" <textarea value={edit @details.description}></textarea></label></div>
 }
 
-// The children go under the inputs. A form that `is_outdated` can't be saved, so it has no forecast.
+// The children go under the inputs. A form that `is_outdated` can't be saved, so it has no
+// forecast.
 pub view EntryFields(
   edit entry: Draft<Entry>,
   listed: List<ListedStep>,
@@ -38,21 +39,34 @@ pub view EntryFields(
   is_outdated: Bool = false,
   children: view(),
 ) {
+  var typed = ""
+
   <DetailsFields details={edit @entry.details}/>
   <hgroup>
     <h2>"How it was made"</h2>
     <p>"Defects are traced through this, so check it. A later correction can't clear a result."</p>
   </hgroup>
-  <RecipeFields recipe={edit @entry.recipe} strays={edit @entry.strays} listed={listed}/>
+  <RecipeFields
+    recipe={edit @entry.recipe}
+    strays={edit @entry.strays}
+    typed={edit @typed}
+    listed={listed}
+  />
   children()
   if not is_outdated and @entry.recipe.value() is some(recipe) {
-    <Forecast recipe={recipe} reach_changes={reach_changes}/>
+    <Forecast
+      recipe={recipe}
+      strays={@entry.strays.value() else []}
+      typed={@typed}
+      reach_changes={reach_changes}
+    />
   }
 }
 
 pub view RecipeFields(
   edit recipe: Draft<Recipe>,
   edit strays: Draft<List<Text>>,
+  edit typed: Text,
   listed: List<ListedStep>,
   before: ResultNumber? = none,
 ) {
@@ -81,6 +95,7 @@ pub view RecipeFields(
   <InputPicker
     chosen={@recipe.inputs.value() else []}
     strays={@strays.value() else []}
+    typed={edit @typed}
     before={before}
     on.change={
       @recipe.inputs.set(value.chosen)
@@ -89,31 +104,49 @@ pub view RecipeFields(
   />
 }
 
-// A correction gets no all-clear, since one that would clear its result is refused.
-pub view Forecast(recipe: Recipe, reach_changes: Int, is_correction: Bool = false) {
+// A correction gets no all-clear, since one that would clear its result is refused. Nor do inputs
+// that name no result. `on.warn` is given the recipe that it has warned of, or none once it's
+// clear.
+pub view Forecast(
+  recipe: Recipe,
+  strays: List<Text>,
+  typed: Str,
+  reach_changes: Int,
+  is_correction: Bool = false,
+  on.warn: Recipe?,
+) {
+  live picked = Picked { chosen: recipe.inputs, strays }.with_typed(typed)
+  live to_save = Recipe { ..recipe, inputs: @picked.chosen }
   var latest: results.Forecast? = none
   var is_stale = false
 
   // This isn't a live query, since a form that has a list can't be sent while one is loading.
   task look_ahead {
-    restart on recipe, reach_changes
+    restart on @to_save, reach_changes
 
+    asked = @to_save
     @is_stale = true
-    while @is_stale {
-      @latest = await Server.results.forecast(recipe) catch _ {
+    loop {
+      found = await Server.results.forecast(asked) catch _ {
         await sleep(5s)
         continue
       }
 
-      @is_stale = false
+      (@latest, @is_stale) = (found, false)
+      on.warn(if is_warning(found) { asked } else { none })
+
+      // Someone may yet record the result that has that number.
+      if not found.has_unknown_input { return }
+      await sleep(5s)
     }
   }
 
   forecast = @latest else return
 
-  if forecast.defects.is_empty() and forecast.suspect_inputs.is_empty() {
+  if not is_warning(forecast) {
     if is_correction { return }
-    <p class="alert success forecast" class.stale={@is_stale} role="status">
+    is_withheld = @is_stale or forecast.has_unknown_input or not @picked.strays.is_empty()
+    <p class="alert success forecast" class.stale={is_withheld} role="status">
       "No known defect reaches this result."
     </p>
   } else {
@@ -135,4 +168,8 @@ pub view Forecast(recipe: Recipe, reach_changes: Int, is_correction: Bool = fals
       </div>
     </div>
   }
+}
+
+fn is_warning(forecast: results.Forecast) -> Bool {
+  not forecast.defects.is_empty() or not forecast.suspect_inputs.is_empty()
 }

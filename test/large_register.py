@@ -7,6 +7,7 @@ import io
 import json
 import os
 import random
+import re
 import subprocess
 import threading
 import time
@@ -47,6 +48,24 @@ class Client:
         print(f"{export}: {taken * 1000:.0f} ms")
         assert taken < LONGEST_WAIT, f"{export} is too slow"
         return answer
+
+    def invite(self, name):
+        """Returns a client for a new astronomer, who has followed the link that the server printed."""
+        email, password = f"{name}@example.com", "a-long-password"
+        with open("server.log") as log:
+            log.read()
+            self.call("people/invite", name=name, email=email, role="astronomer")
+            time.sleep(1)
+            while not (link := re.search(r"/reset#([\w.~-]+)", log.read())):
+                time.sleep(1)
+        member = Client()
+        member.call("reset/set_password", code=link[1], password=password)
+        member.call("account/sign_in", email=email, password=password)
+        return member
+
+    def add_steps(self, names):
+        for name in names:
+            self.call("steps/add", wording={"name": name, "purpose": ""})
 
     def record(self, version, steps, inputs, title="Field", location="", replacing=None):
         details = {"title": title, "kind": "catalog", "location": location, "description": ""}
@@ -211,6 +230,10 @@ def time_every_read(client):
         client.timed("search/inputs", typed=words, chosen=every_result)
 
 
+def sheet_of(row, count=SHEET_ROWS):
+    return "title,version,steps,inputs\n" + f"{row}\n" * count
+
+
 def chained_sheet(first_input):
     """Each row has the one before it as its input."""
     inputs = [f"R{first_input}"] + [f"row{row}" for row in range(SHEET_ROWS - 1)]
@@ -245,7 +268,7 @@ def time_sheets(client):
 @contextlib.contextmanager
 def running_server(folder):
     email, password = "admin@example.com", "a-long-password"
-    settings = {"ADMIN_EMAIL": email, "ADMIN_PASSWORD": password, "DATA": folder}
+    settings = {"ADMIN_EMAIL": email, "ADMIN_PASSWORD": password, "DATA": folder, "SMTP": "log"}
     with open("server.log", "a") as log:
         server = subprocess.Popen(os.environ["PROGRAM"], env=os.environ | settings, stdout=log, stderr=log)
     try:
@@ -261,8 +284,7 @@ def running_server(folder):
 def on_a_new_server(check):
     print(check.__name__)
     with running_server(check.__name__) as (_, client):
-        for step in range(STEPS):
-            client.call("steps/add", wording={"name": f"Step {step}", "purpose": ""})
+        client.add_steps(f"Step {step}" for step in range(STEPS))
         check(client)
         time_every_read(client)
         time_retiring(client)

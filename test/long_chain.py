@@ -11,8 +11,7 @@ from large_register import DEFECTS, RESULTS, running_server, time_retiring
 
 def record_chain(client):
     """Each result has the one before it as its input, and every defect reaches them all."""
-    for name in ["Flat", "Stack"]:
-        client.call("steps/add", wording={"name": name, "purpose": ""})
+    client.add_steps(["Flat", "Stack"])
     client.record("1.0", [1], [])
     for number in range(2, RESULTS + 1):
         client.record("1.0", [2], [number - 1], title=f"Field {number}")

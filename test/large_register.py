@@ -33,13 +33,17 @@ class Client:
 
     def call(self, export, given={}, status=200, **arguments):
         """`given` has more arguments, and is the way to send one that's named status."""
-        self.connection.request("POST", f"/_calls/{export}", json.dumps(given | arguments), self.headers)
+        found, body = self.send(export, given | arguments)
+        assert found == status, (export, found, body)
+        return json.loads(body)
+
+    def send(self, export, arguments):
+        """Returns the reply's status and its body."""
+        self.connection.request("POST", f"/_calls/{export}", json.dumps(arguments), self.headers)
         reply = self.connection.getresponse()
-        body = reply.read()
-        assert reply.status == status, (export, reply.status, body)
         if cookies := reply.headers.get_all("set-cookie"):
             self.headers["cookie"] = "; ".join(cookie.split(";")[0] for cookie in cookies)
-        return json.loads(body)
+        return reply.status, reply.read()
 
     def timed(self, export, given={}, **arguments):
         began = time.monotonic()

@@ -1,0 +1,190 @@
+#!/usr/bin/env python3
+"""Grows registers of many shapes until the built server refuses, and then opens every screen.
+
+It knows none of the limits. Run it as slow/other_shapes.py is run, with the names of some shapes
+if you don't want them all.
+"""
+import itertools
+import pathlib
+import random
+import sys
+
+sys.dont_write_bytecode = True
+sys.path.append(str(pathlib.Path(__file__).resolve().parent.parent / "test"))
+import large_register
+from large_register import SHEET_ROWS, running_server, sheet_of
+
+large_register.LONGEST_WAIT = 15  # Half of what the server allows a request.
+WIDE = "𝕨"  # The most bytes that a character can take.
+
+
+def accepts(client, export, **arguments):
+    """The only refusal that's allowed says that the register is full."""
+    status, body = client.send(export, arguments)
+    assert status == 200 or b"The register is full" in body, (export, status, body)
+    return status == 200
+
+
+def records(client, version, steps, inputs, description="", replacing=None):
+    details = {"title": WIDE * 120, "kind": "catalog", "location": "", "description": description}
+    entry = {"details": details, "recipe": {"version": version, "steps": steps, "inputs": list(inputs)}}
+    if replacing:
+        return accepts(client, "recording/replace", number=replacing, entry=entry)
+    return accepts(client, "recording/record", entry=entry)
+
+
+def posts(client, step, minor):
+    """Each is fixed in the version where the next begins, so only the first reaches 1.0."""
+    fault = {"step": step, "versions": {"first": f"1.{minor}", "fixed_in": f"1.{minor + 1}"}}
+    return accepts(client, "defects/post", report={"title": WIDE * 120, "description": WIDE * 2000, "fault": fault})
+
+
+def post_shuffled(client, count):
+    """Each reaches whatever used step 1 in 1.0."""
+    for minor in random.Random(count).sample(range(count), count):
+        client.post(1, "1.0", f"1.{minor + 1}")
+
+
+def import_frames(client, count):
+    for done in range(0, count, SHEET_ROWS):
+        client.call("imports/confirm", sheet=sheet_of("Frame,1.0.0,Step 1,", min(SHEET_ROWS, count - done)))
+
+
+def until_refused(client, change):
+    """Returns how many changes were accepted. Her plan has to open on the way, too."""
+    for done in itertools.count():
+        if not change(done):
+            return done
+        if done.bit_count() == 1:
+            client.call("reruns/plan", page=1)
+
+
+def many_results(client):
+    """Each has many steps and inputs and a long location, and 100 defects reach them all."""
+    post_shuffled(client, 100)
+    import_frames(client, 50)
+    steps = ";".join(f"Step {step}" for step in range(1, 11))
+    inputs = ";".join(f"R{number}" for number in range(1, 50))
+    sheet = "title,version,steps,inputs,location\n" + f"{'é' * 120},1.0.0,{steps},{inputs},{'é' * 200}\n" * SHEET_ROWS
+    until_refused(client, lambda _: accepts(client, "imports/confirm", sheet=sheet))
+    until_refused(client, lambda _: records(client, "1.0", [1], [1]))
+
+
+def long_chains(client):
+    """Each card has a long chain from each defect. A Map has most room to spare at 16,385 keys."""
+    client.call("account/rename", edited={"was": "Admin", "now": WIDE * 100})
+    post_shuffled(client, 610)
+    records(client, "1.0", [1], [])
+    until_refused(client, lambda done: records(client, "2.0", [2], [done + 1]))
+
+
+def defects_out_of_order(client):
+    """The advised version is found by stepping through all of them, and the last was posted first."""
+    until_refused(client, lambda done: posts(client, 1, 999 - done if done < 1000 else done))
+    until_refused(client, lambda _: accepts(client, "imports/confirm", sheet=sheet_of("Frame,1.0.0,Step 1,")))
+
+
+def a_wide_survey(client):
+    import_frames(client, 3650)
+    until_refused(client, lambda _: records(client, "1.0", [2], range(1, 3651)))
+    until_refused(client, lambda done: accepts(client, "defects/post", report=in_step_one(done)))
+
+
+def in_step_one(minor):
+    fault = {"step": 1, "versions": {"first": "1.0", "fixed_in": f"1.{minor + 1}"}}
+    return {"title": "Bug", "description": "", "fault": fault}
+
+
+def stand_ins_for_everything(client):
+    """Each clear frame was replaced by a suspect one, which was retired. Mosaics use all that they may."""
+    post_shuffled(client, 50)
+    records(client, "1.0", [1], [])
+    count = 30_000
+    for _ in range(count):
+        records(client, "2.0", [2], [])
+    for number in range(2, count + 2):
+        records(client, "2.0", [2], [1], replacing=number)
+    client.call("recording/set_retired", client.ticking_the_box(1))
+    widest = next(width for width in range(count, 0, -1000) if records(client, "1.0", [1], range(2, width + 2)))
+    until_refused(client, lambda _: records(client, "1.0", [1], range(2, widest + 2)))
+
+
+def many_steps(client):
+    def adds(done):
+        return accepts(client, "steps/add", wording={"name": f"{done:04}{WIDE * 56}", "purpose": ""})
+
+    every_step = list(range(20 + until_refused(client, adds), 0, -1))
+    until_refused(client, lambda done: posts(client, 1, done))
+    records(client, "1.0", every_step, [])
+    until_refused(client, lambda _: records(client, "1.0", every_step, [1]))
+
+
+def long_descriptions(client):
+    client.post(1, "1.0", "1.1")
+    records(client, "1.0", [1], [])
+    until_refused(client, lambda _: records(client, "2.0", [2], [1], description="\x01" * 2000))
+
+
+def long_histories(client):
+    """Each correction swaps all of a mosaic's inputs for others."""
+    import_frames(client, 40_000)
+    records(client, "1.0", [2], [])
+
+    def corrects(done):
+        inputs = list(range(1 + done % 2, 40_001, 2))
+        entry = {"recipe": {"version": "1.0", "steps": [2], "inputs": inputs}, "reason": WIDE * 300, "revision": done}
+        return accepts(client, "corrections/correct", number=40_001, entry=entry)
+
+    def reinstates(done):
+        client.call("defects/withdraw", number=2, revision=2 * done, reason=WIDE * 300)
+        return accepts(client, "defects/reinstate", number=2, revision=2 * done + 1)
+
+    until_refused(client, corrects)
+    client.post(1, "1.0", "1.1")
+    client.post(3, "1.0", "1.1")
+    until_refused(client, reinstates)
+
+
+def open_every_screen(client):
+    last = client.timed("search/results", query={"sort": "title"})["total"]
+    for page in [1, last]:
+        client.timed("reruns/plan", page=page)
+    client.timed("rerun_sheet/download")
+    for number in [1, last]:
+        for export in ["results/page", "lineage/around", "recording/replacement_start"]:
+            client.timed(export, number=number)
+    start = client.timed("corrections/correction_start", number=last)
+    recipe = start["recipe"]
+    client.timed("results/forecast", recipe=recipe)
+    client.timed("search/inputs", typed="R1", chosen=recipe["inputs"])
+    client.timed("imports/preview", sheet=sheet_of(f"Stack,1.0.0,Step 1,R{last}"))
+    for export in ["steps/list", "impact/list", "results/reach_changes"]:
+        client.timed(export)
+    client.timed("impact/affected", number=1, query={})
+    client.timed("impact/forecast", fault=in_step_one(0)["fault"])
+    entry = {"recipe": recipe | {"version": "1.0.1"}, "reason": "A typo", "revision": start["revision"]}
+    accepts(client, "corrections/correct", number=last, entry=entry)
+    return client.timed("impact/page", number=1)
+
+
+def check(shape):
+    print(shape.__name__)
+    with running_server(shape.__name__) as (_, client):
+        client.add_steps(f"Step {step}" for step in range(1, 21))
+        shape(client)
+
+    with running_server(shape.__name__) as (server, client):
+        defect = open_every_screen(client)
+        client.timed("recording/set_retired", client.ticking_the_box(1))
+        client.timed("defects/withdraw", number=1, revision=defect["revision"], reason=WIDE * 300)
+        status = pathlib.Path(f"/proc/{server.pid}/status").read_text()
+        print(next(line for line in status.splitlines() if line.startswith("VmHWM")))
+
+
+SHAPES = [
+    many_results, long_chains, defects_out_of_order, a_wide_survey, stand_ins_for_everything,
+    many_steps, long_descriptions, long_histories,
+]
+for shape in SHAPES:
+    if shape.__name__ in sys.argv[1:] or not sys.argv[1:]:
+        check(shape)

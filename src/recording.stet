@@ -62,7 +62,7 @@ export query replacement_start(user: User, db: State, number: ResultNumber) -> R
     old_inputs: choices
       .filter(it => not it.is_stand_in())
       .map(it => Input(register, number, it.used)),
-    stand_ins: stand_ins_among(register, choices),
+    stand_ins: stand_ins_among(choices).map(it => StandIn(register, it)),
     details: Details { ..previous.details, location: "" },
     steps: previous.recipe.steps,
     inputs: inputs_taken(choices),

@@ -25,6 +25,7 @@ pub type Readiness = ready | waiting | blocked
 
 // `waits_for` has the suspect inputs that an earlier round replaces, and `dead_ends` has the other
 // suspect ones, unless they have `stand_ins`. `replaced_inputs` already have a clear replacement.
+// A rerun may have thousands of each, so those lists have only the first few, and each has a count.
 // `awaited_by` names the colleagues whose reruns wait for this one.
 pub data Rerun {
   summary: ResultSummary,
@@ -33,9 +34,13 @@ pub data Rerun {
   chains: List<Chain>,
   version: VersionAdvice,
   waits_for: List<ResultSummary>,
+  wait_count: Int,
   dead_ends: List<ResultSummary>,
+  dead_end_count: Int,
   stand_ins: List<StandIn>,
+  stand_in_count: Int,
   replaced_inputs: List<Input>,
+  replaced_count: Int,
   awaited_by: List<Text>,
 }
 
@@ -47,6 +52,7 @@ pub data Plan { tally: Tally, in_sheet: Int, reruns: List<Rerun>, page: Size, pa
 
 const page_size = 30
 const max_chain_length = 4
+const max_named = 5
 
 spec fn Plan.is_page_of(self, order: [ResultNumber], asked_for: Int) -> Bool {
   first = (@page - 1) * page_size
@@ -123,7 +129,8 @@ fn Planner.waits_for(self, number: ResultNumber) -> List<ResultNumber> {
   claim never panics
 
   inputs = @needs.get(number) else return []
-  inputs.filter(input => @round(input) < @round(number))
+  round = @round(number)
+  inputs.filter(input => @round(input) < round)
 }
 
 // The rerun wants this input, but it's suspect, and no earlier round reruns it.
@@ -134,13 +141,13 @@ spec fn Planner.is_unusable(self, number: ResultNumber, input: ResultNumber) -> 
 }
 
 fn Planner.unusable(self, number: ResultNumber) -> Set<ResultNumber> {
+  require @needs.has(number)
   claim every input: ResultNumber { result.has(input) == @is_unusable(number, input) }
 
-  awaited = Set.of(@waits_for(number))
-  Set.of(
-    @register.wanted_inputs(number)
-      .filter(input => @register.is_suspect(input) and not awaited.has(input))
-  )
+  // A plan asks this of every rerun, so only the few inputs that are unusable go in a Set.
+  round = @round(number)
+  wanted = @register.at(number).recipe.inputs.map(used => @register.wanted_input(number, used))
+  Set.of(wanted.filter(input => @register.is_suspect(input) and not (@register.at(input).fate is :in_use and @round(input) < round)))
 }
 
 // A result that needs no rerun gets no stand-ins.
@@ -392,9 +399,10 @@ fn Planner.awaited_by(self, number: ResultNumber) -> List<Text> {
   author_ids.keys().filter(id => id != @register.viewer_id).map(id => @register.name_of(id))
 }
 
-fn Planner.replaced_inputs(self, number: ResultNumber) -> List<Input> {
-  inputs = @register.at(number).recipe.inputs.map(input => Input(@register, number, input))
-  inputs.filter(input => input.newest?.is_suspect == false)
+fn first_few<T>(items: [T]) -> [T] { items[..min(items.size, max_named)] }
+
+spec fn names_and_counts(named: [ResultSummary], count: Int, numbers: [ResultNumber]) -> Bool {
+  count == numbers.size and named.map(it => it.number) == numbers[..min(count, 5)]
 }
 
 fn Planner.rerun(self, number: ResultNumber) -> Rerun {
@@ -410,21 +418,30 @@ fn Planner.rerun(self, number: ResultNumber) -> Rerun {
   // The harm: she's never left to rerun from a suspect input without being told of it.
   claim every input: ResultNumber {
     if @takes_suspect(number, input) {
-      result.waits_for.map(it => it.number).has(input)
-        or result.dead_ends.map(it => it.number).has(input)
+      @waits_for(number).has(input) or @dead_ends(number).has(input)
     }
   }
 
+  claim names_and_counts(result.waits_for, result.wait_count, @waits_for(number))
+  claim names_and_counts(result.dead_ends, result.dead_end_count, @dead_ends(number))
+
+  (awaited, dead_ends, choices) = (@waits_for(number), @dead_ends(number), @choices(number))
+  stand_ins = stand_ins_among(choices)
+  replaced = choices.filter(it => it.wanted != it.used and not @register.is_suspect(it.wanted))
   Rerun {
     summary: ResultSummary(@register, number),
     round: @round(number),
     readiness: @readiness(number),
     chains: chains_to(@register, number, max_chain_length),
     version: VersionAdvice(@register, @register.at(number).recipe),
-    waits_for: summarize(@register, @waits_for(number)),
-    dead_ends: summarize(@register, @dead_ends(number)),
-    stand_ins: stand_ins_among(@register, @choices(number)),
-    replaced_inputs: @replaced_inputs(number),
+    waits_for: summarize(@register, first_few(awaited)),
+    wait_count: awaited.size,
+    dead_ends: summarize(@register, first_few(dead_ends)),
+    dead_end_count: dead_ends.size,
+    stand_ins: first_few(stand_ins).map(it => StandIn(@register, it)),
+    stand_in_count: stand_ins.size,
+    replaced_inputs: first_few(replaced).map(it => Input(@register, number, it.used)),
+    replaced_count: replaced.size,
     awaited_by: @awaited_by(number),
   }
 }

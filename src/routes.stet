@@ -25,6 +25,10 @@ import ./steps
 pub fn config() -> http.Config {
   http.Config {
     logged_params: ["id"],  // The log shows each mutation's id, so it mustn't be a secret.
+
+    // Each read works on the whole register.
+    memory: 2 << 30,
+    cpu: 30s,
   }
 }
 

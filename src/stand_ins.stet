@@ -15,13 +15,16 @@ pub fn inputs_taken(choices: [Choice]) -> List<ResultNumber> {
 
 pub data StandIn { clear: ResultSummary, suspect: ResultSummary }
 
-pub fn stand_ins_among(register: Register, choices: [Choice]) -> List<StandIn> {
-  pairs =
-    choices.filter(choice => choice.is_stand_in()).map(choice => (choice.taken, choice.wanted))
-  Set.of(pairs).keys().map(((clear, suspect)) => StandIn {
-    clear: ResultSummary(register, clear),
-    suspect: ResultSummary(register, suspect),
-  })
+pub fn StandIn.new(register: Register, choice: Choice) -> StandIn {
+  StandIn {
+    clear: ResultSummary(register, choice.taken),
+    suspect: ResultSummary(register, choice.wanted),
+  }
+}
+
+// Two inputs from one line of replacements may have the same stand-in, which is here once.
+pub fn stand_ins_among(choices: [Choice]) -> List<Choice> {
+  Map.of(choices.filter(it => it.is_stand_in()), it => ((it.taken, it.wanted), it)).values()
 }
 
 // The newest clear result in a line of replacements, from this one onward.

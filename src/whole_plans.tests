@@ -236,6 +236,10 @@ fn check_each_rerun(db: State) {
       expect rerun.replaced_inputs.map(input => (input.used.number, input.newest?.number))
         == swaps.map(input => (input, some(newest(db, input))))
 
+      expect rerun.wait_count == Set.of(waits_for(db, number)).size
+      expect rerun.dead_end_count == Set.of(dead_ends(db, number)).size
+      expect (rerun.stand_in_count, rerun.replaced_count) == (Set.of(stand_ins).size, swaps.size)
+
       held_up = db.results.all().values().filter(other => {
         other.author_id != member
           and is_rerun(db, other.number)

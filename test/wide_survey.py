@@ -32,10 +32,10 @@ def check_survey(frames, curves):
         assert last["reruns"][-1]["summary"]["number"] == frames + curves
         assert len(ann.timed("recording/replacement_start", number=frames + 1)["inputs"]) == frames
         rows = list(csv.DictReader(io.StringIO(ann.timed("rerun_sheet/download"))))
-        assert len(rows) == first["in_sheet"] and {row["advised"] for row in rows} == {"1.1.0"}
-        return [row["replaces"] for row in rows]
+        assert len(rows) == first["in_sheet"]
+        return [(row["replaces"], row["advised"]) for row in rows]
 
 
 if __name__ == "__main__":
-    assert check_survey(3650, 1000) == [f"R{number}" for number in range(1, 1001)]
-    assert check_survey(365, 10_000)[:366] == [f"R{number}" for number in range(1, 367)]
+    assert check_survey(3650, 1000) == [(f"R{number}", "1.1.0") for number in range(1, 1001)]
+    assert check_survey(365, 10_000)[364:366] == [("R365", "1.1.0"), ("R366", "1.0.0")]

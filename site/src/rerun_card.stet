@@ -9,8 +9,6 @@ import ./chain { Chains }
 import ./defect_parts { DefectLink }
 import ./result_parts { KindIcon, ResultLink }
 
-const max_inputs_named = 5
-
 pub view RerunCard(rerun: Rerun) {
   live shown = rerun.summary
 
@@ -32,7 +30,9 @@ pub view RerunCard(rerun: Rerun) {
       if not rerun.waits_for.is_empty() {
         <li>
           <Icon name={icons.hourglass}/>
-          <span>"Wait for the rerun of " <Named inputs={rerun.waits_for}/> "."</span>
+          <span>
+            "Wait for the rerun of " <Named inputs={rerun.waits_for} count={rerun.wait_count}/> "."
+          </span>
         </li>
       }
       if not rerun.dead_ends.is_empty() {
@@ -40,12 +40,12 @@ pub view RerunCard(rerun: Rerun) {
           <Icon name={icons.triangle_alert}/>
           <span>
             "No earlier rerun will replace "
-            <Named inputs={rerun.dead_ends}/>
+            <Named inputs={rerun.dead_ends} count={rerun.dead_end_count}/>
             ", so find a clear input to use instead."
           </span>
         </li>
       }
-      for i, stand_in in rerun.stand_ins if i < max_inputs_named key stand_in.suspect.number {
+      for stand_in in rerun.stand_ins key stand_in.suspect.number {
         <li>
           <Icon name={icons.arrow_right_left}/>
           <span>
@@ -57,20 +57,20 @@ pub view RerunCard(rerun: Rerun) {
           </span>
         </li>
       }
-      if rerun.stand_ins.size > max_inputs_named {
+      if rerun.stand_in_count > rerun.stand_ins.size {
         <li>
           <Icon name={icons.arrow_right_left}/>
-          "The replacement form names {(rerun.stand_ins.size - max_inputs_named).with_noun("more stand-in", "more stand-ins")}."
+          "The replacement form names {(rerun.stand_in_count - rerun.stand_ins.size).with_noun("more stand-in", "more stand-ins")}."
         </li>
       }
-      for i, input in rerun.replaced_inputs if i < max_inputs_named key input.used.number {
+      for input in rerun.replaced_inputs key input.used.number {
         newest = input.newest else continue
         <li>
           <Icon name={icons.arrow_right_left}/>
           <span>"Use " <ResultLink shown={newest}/> " in place of R{input.used.number}."</span>
         </li>
       }
-      if rerun.replaced_inputs.size > max_inputs_named {
+      if rerun.replaced_count > rerun.replaced_inputs.size {
         <li>
           <Icon name={icons.arrow_right_left}/>
           "Its page lists the other inputs that have been replaced."
@@ -131,12 +131,12 @@ view VersionLine(advice: VersionAdvice) {
   </li>
 }
 
-view Named(inputs: List<ResultSummary>) {
-  for i, input in inputs if i < max_inputs_named {
+view Named(inputs: List<ResultSummary>, count: Int) {
+  for i, input in inputs {
     if i > 0 {
-      if i == inputs.size - 1 { " and " } else { ", " }
+      if i == count - 1 { " and " } else { ", " }
     }
     <ResultLink shown={input}/>
   }
-  if inputs.size > max_inputs_named { " and {inputs.size - max_inputs_named} more" }
+  if count > inputs.size { " and {count - inputs.size} more" }
 }

@@ -71,7 +71,7 @@ pub fn first_outside(ranges: [VersionRange], start: Version) -> Version? {
     if start <= other and is_outside(ranges, other) { result is some(found) and found <= other }
   }
 
-  // Defects are mostly posted in the order of their versions, so this takes few passes.
+  // This takes one pass if the ranges are in the order of their first versions.
   var version = start
   while ranges.any(range => range.has(version)) {
     invariant start <= version and covers(ranges, start, version)

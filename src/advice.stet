@@ -1,5 +1,5 @@
 // Which version of the software a rerun should use.
-import ../share/versions { Version, VersionRange, first_outside }
+import ../share/versions { Version, first_outside }
 import ./records { Defect, Recipe }
 import ./register { Register }
 import ./summaries { DefectSummary }
@@ -29,22 +29,11 @@ pub fn first_safe_version(register: Register, recipe: Recipe) -> Version? {
     }
   }
 
-  var ranges = List<VersionRange>()
-  for _, defect in register.defects {
-    invariant every done, posted in register.defects {
-      if not _rest.has(done) and stands_in_steps(posted, recipe) {
-        ranges.has(posted.report.fault.versions)
-      }
-    }
-
-    invariant every range in ranges {
-      any _, posted in register.defects {
-        stands_in_steps(posted, recipe) and posted.report.fault.versions == range
-      }
-    }
-
-    if stands_in_steps(defect, recipe) { ranges.push(defect.report.fault.versions) }
-  }
+  ranges = register.standing_faults.filter_map(fault => if recipe.steps.has(fault.step) {
+    some(fault.versions)
+  } else {
+    none
+  })
 
   first_outside(ranges, recipe.version)
 }

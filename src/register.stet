@@ -1,6 +1,6 @@
 // The whole register as one member sees it. Queries get theirs from `access.register`.
 import calls
-import ./records { Defect, DefectNumber, Recipe, Result, ResultNumber, Step, StepNumber }
+import ./records { Defect, DefectNumber, Fault, Recipe, Result, ResultNumber, Step, StepNumber }
 import ./state { State, UserName }
 import ./tracing { Ledger, Suspicion, Trace, is_hit }
 
@@ -11,8 +11,10 @@ pub type Register {
   pub readonly ledger: Ledger,
   pub readonly defects: Map<DefectNumber, Defect>,
   pub readonly suspicion: Suspicion,
+  pub readonly standing_faults: List<Fault>,
   newest: List<ResultNumber>,
 }
+  claim are_the_standing(@standing_faults, @defects)
   claim has_each_last_in_line(@newest, @ledger)
   claim @suspicion.follows_the_rule(@ledger, @defects)
   claim @suspicion.traces_each(@ledger, @defects)
@@ -26,6 +28,7 @@ pub fn Register.new(db: State, viewer_id: Str) -> Register {
   ledger = Ledger.of(db.results.all().values()) else panic("State.rules numbers results in order")
   defects = db.defects.all().to_map()
   suspicion = Suspicion(ledger, defects)
+  standing_faults = standing_faults_of(defects)
   newest = newest_of_each(ledger)
   Register {
     viewer_id,
@@ -34,8 +37,26 @@ pub fn Register.new(db: State, viewer_id: Str) -> Register {
     ledger,
     defects,
     suspicion,
+    standing_faults,
     newest,
   }
+}
+
+spec fn are_the_standing(faults: [Fault], defects: Map<DefectNumber, Defect>) -> Bool {
+  every fault: Fault {
+    faults.has(fault)
+      == (any _, defect in defects { not defect.is_withdrawn and defect.report.fault == fault })
+  }
+}
+
+// They're in the order of their first versions, so that one pass finds a rerun's safe version.
+fn standing_faults_of(defects: Map<DefectNumber, Defect>) -> List<Fault> {
+  claim are_the_standing(result, defects)
+
+  defects.values()
+    .filter(defect => not defect.is_withdrawn)
+    .map(defect => defect.report.fault)
+    .sorted_by(fault => fault.versions.first)
 }
 
 // For a number that a caller has sent.

@@ -84,7 +84,11 @@ pub fn trace(ledger: Ledger, fault: Fault) -> Trace {
   claim is_trace_of(result, ledger, fault)
 
   var reached = Trace()
+
+  // A survey has millions of inputs, and this is far quicker to look each up in than `reached`.
+  var distances = List<Size?>.filled(ledger.size, none)
   for at, entry in ledger {
+    invariant distances.size == ledger.size and has_its_distances(distances, reached)
     invariant every number, _ in reached { 1 <= Int(number) <= at }
     invariant every i in 0..at { is_traced_right(reached, ledger[i], fault) }
     invariant every i in 0..at { is_linked_right(reached, ledger[i], fault) }
@@ -93,28 +97,37 @@ pub fn trace(ledger: Ledger, fault: Fault) -> Trace {
 
     if is_hit(entry.recipe, fault) {
       reached[entry.number] = Link { source: entry.number, through: none, distance: 0 }
-    } else if link_through(entry.recipe.inputs, reached) is some(link) {
+      distances[at] = 0
+    } else if link_through(entry.recipe.inputs, reached, distances) is some(link) {
       reached[entry.number] = link
+      distances[at] = link.distance
     }
   }
 
   reached
 }
 
+spec fn has_its_distances(distances: [Size?], reached: Trace) -> Bool {
+  every i in 0..distances.size { distances[i] == reached.get(ResultNumber(i + 1))?.distance }
+}
+
 // Extends the shortest chain that reaches one of these inputs, if any does.
-fn link_through(inputs: [ResultNumber], reached: Trace) -> Link? {
+fn link_through(inputs: [ResultNumber], reached: Trace, distances: [Size?]) -> Link? {
+  proved require has_its_distances(distances, reached)
+  proved require every input in inputs { 1 <= Int(input) <= distances.size }
   claim (result is none) == (every input in inputs { not reached.has(input) })
   claim if result is some(link) { extends_a_chain(link, inputs, reached) }
   claim if result is some(link) { is_nearest(link, inputs, reached) }
 
-  var shortest: Link? = none
+  var nearest: (ResultNumber, Size)? = none
   for input in inputs {
-    earlier = reached.get(input) else continue
-    if shortest is some(best) and best.distance <= earlier.distance + 1 { continue }
-    shortest = Link { source: earlier.source, through: input, distance: earlier.distance + 1 }
+    distance = distances[Int(input) - 1] else continue
+    if nearest is some((_, least)) and least <= distance { continue }
+    nearest = (input, distance)
   }
 
-  shortest
+  (through, distance) = try nearest
+  Link { source: reached[through].source, through, distance: distance + 1 }
 }
 
 // Each of these results has the one before it as an input.
@@ -142,11 +155,28 @@ pub proof fn no_chain_is_shorter(
 }
 
 // The trace of each defect that hasn't been withdrawn.
-pub type Suspicion { pub readonly traces: Map<DefectNumber, Trace> }
+pub type Suspicion { pub readonly traces: Map<DefectNumber, Trace>, suspects: Set<ResultNumber> }
+  claim are_all_reached(@suspects, @traces)
 
-pub fn Suspicion.is_suspect(self, number: ResultNumber) -> Bool {
-  @traces.any((_, reached) => reached.has(number))
+spec fn are_all_reached(numbers: Set<ResultNumber>, traces: Map<DefectNumber, Trace>) -> Bool {
+  every number: ResultNumber {
+    numbers.has(number) == (any _, reached in traces { reached.has(number) })
+  }
 }
+
+// A plan asks about each input of each rerun, which mustn't take a look at every trace.
+fn reached_by_any(traces: Map<DefectNumber, Trace>) -> Set<ResultNumber> {
+  claim are_all_reached(result, traces)
+
+  var numbers = Set<ResultNumber>()
+  for _, reached in traces {
+    for number, _ in reached { numbers.add(number) }
+  }
+
+  numbers
+}
+
+pub fn Suspicion.is_suspect(self, number: ResultNumber) -> Bool { @suspects.has(number) }
 
 // A result is suspect just if it used a faulty step in an affected version, or has a suspect input.
 pub spec fn Suspicion.follows_the_rule(
@@ -195,7 +225,7 @@ pub fn Suspicion.new(ledger: Ledger, defects: Map<DefectNumber, Defect>) -> Susp
     if not defect.is_withdrawn { traces[number] = trace(ledger, defect.report.fault) }
   }
 
-  Suspicion { traces }
+  Suspicion { suspects: reached_by_any(traces), traces }
 }
 
 // Replacing a result never clears the ones that were built on it. Recording and replacing add a

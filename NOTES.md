@@ -26,6 +26,7 @@ What's suspect:
 - In the order of reruns, a result's inputs come before it. So do their replacements, if those are suspect too, unless two reruns need each other, directly or through others. Then the older goes first, and takes a stand-in or is told to find another input. No rerun is held back for a newer one in its loop, even if that leaves several to find another input where one would do. If its other inputs put it after the newer anyway, it waits for that too.
 
 What's kept:
+- No change that's accepted leaves a member unable to open her plan, a result or a defect. One that doesn't fit is refused, saves nothing, keeps what was typed, and says that the register is full. Withdrawing a defect and retiring a result are never refused for that.
 - A result is never deleted, and its number and author never change.
 - An import saves every row or none, and leaves the register just as recording those rows one by one would.
 - Retiring a result with everything built on it, or putting those back, changes just that result and those that the dialog counted, all of them or none.
@@ -62,6 +63,7 @@ What's kept:
 - Each defect that reaches a result is shown with one chain, the shortest.
 - An author is mailed when posting, revising or reinstating a defect, or anyone's correction, even her own, makes that defect reach a result of hers that it didn't before. Each such defect has its own mail. The mail lists what the defect reaches when it's sent, and is dropped if that's nothing, or if she has been disabled. Until then it's tried again, however long the relay is down or refuses it.
 - A search of over 1,000 characters finds nothing, and a filter that's far longer than ticking every box could make is refused.
+- README.md has the register's limits. A sheet that wouldn't fit is refused by its preview too. A register that an earlier release left over a limit is refused only the changes that take it further over.
 - Two steps can't have names that differ only in case or surrounding space.
 - Maintainers invite and disable astronomers. A disabled member's suspect results stay in her colleagues' plans. They can record their own version of such an input, and rerun from that.
 

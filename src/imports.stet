@@ -5,10 +5,11 @@ import server/backend { Now, Tx, User }
 import ../share/sheet_format { max_sheet_rows }
 import ../share/versions { Version }
 import ./access
+import ./capacity
 import ./recording { add_replacement, add_result }
 import ./records { DefectNumber, Details, Recipe, Result, ResultNumber }
 import ./register { Register, keeps_suspicion }
-import ./sheet_cells { Mistakes }
+import ./sheet_cells { Mistakes, one_mistake }
 import ./sheet_rows { Row, read_rows }
 import ./state { State }
 import ./summaries { DefectSummary, ResultSummary }
@@ -40,6 +41,10 @@ export query preview(user: User, db: State, now: Now, sheet: Text) -> Preview {
 
   // allow(lost-edit): a preview saves nothing.
   imported = add_rows(edit trial, user, now, rows)
+  if capacity.overfilled(db, trial) is some(full) {
+    return :refused(one_mistake(none, full.refusal))
+  }
+
   register = access.register(trial, user)
 
   hers = register.ledger[..access.count_results(db, user)].filter(it => register.is_mine(it.number))

@@ -26,7 +26,7 @@ pub fn config() -> http.Config {
   http.Config {
     logged_params: ["id"],  // The log shows each mutation's id, so it mustn't be a secret.
 
-    // Each read works on the whole register.
+    // Each read works on the whole register, which may be as large as capacity.stet allows.
     memory: 2 << 30,
     cpu: 30s,
   }

@@ -15,7 +15,7 @@ pub fn Mistakes.add(edit self, row: Int?, column: Column?, message: Str) {
   if @first.size < max_mistakes_listed { @first.push(Mistake { row, column, message }) }
 }
 
-fn one_mistake(row: Int?, message: Str) -> Mistakes {
+pub fn one_mistake(row: Int?, message: Str) -> Mistakes {
   Mistakes { first: [Mistake { row, column: none, message }], count: 1 }
 }
 

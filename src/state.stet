@@ -4,6 +4,7 @@ import server/members
 import server/private_rows { Private }
 import server/saved_state
 import server/store
+import ./capacity
 import ./records { Defect, DefectNumber, Remarks, Result, ResultNumber, Step, StepNumber }
 import ./roles { Role }
 
@@ -12,12 +13,30 @@ pub type UserName = Text
   where not it.is_blank() and it.char_count() <= 100, "Enter a name of up to 100 characters."
 
 // `correction` has a key for each correction, so that they're counted without reading every result.
-pub data ResultIndexes { step: store.Index<StepNumber>, correction: store.Index<Int> }
+// `amount` has a total for each of the register's measures.
+pub data ResultIndexes {
+  step: store.Index<StepNumber>,
+  correction: store.Index<Int>,
+  amount: store.Index<Int>,
+}
 
 pub ResultIndexes is store.Indexes<ResultNumber, Result> {
   fn add_keys(edit self, _number: ResultNumber, saved: Result) {
     for used in saved.recipe.steps { @step.add(used) }
     for line in 0..saved.corrections.size { @correction.add(line) }
+    for (measure, amount) in capacity.amounts_of_result(saved) {
+      @amount.add_amount(Int(measure), amount)
+    }
+  }
+}
+
+// The defects that aren't withdrawn all have the key 0. A withdrawn one counts toward no limit on
+// its history, so that withdrawing is never refused.
+pub data DefectIndexes { standing: store.Index<Int> }
+
+pub DefectIndexes is store.Indexes<DefectNumber, Defect> {
+  fn add_keys(edit self, _number: DefectNumber, saved: Defect) {
+    if not saved.is_withdrawn { @standing.add_amount(0, capacity.extra_history_of(saved)) }
   }
 }
 
@@ -27,7 +46,7 @@ pub type State {
   pub names: store.Table<Text, UserName> = store.Table(),
   pub steps: store.Table<StepNumber, Step> = store.Table(),
   pub results: store.Table<ResultNumber, Result, store.InMemory, ResultIndexes> = store.Table(),
-  pub defects: store.Table<DefectNumber, Defect> = store.Table(),
+  pub defects: store.Table<DefectNumber, Defect, store.InMemory, DefectIndexes> = store.Table(),
   // By the id of the member who wrote it, and the result.
   pub notes: store.Table<(Text, ResultNumber), Private<Remarks>> = store.Table(),
 }
@@ -44,6 +63,8 @@ pub const store_options: saved_state.Options = saved_state.Options {
     // So that an admin who leaves can be removed by another.
     top_role: Role.admin.rank(),
   },
+  // Retiring all that's built on a result may rewrite every row of a full register.
+  max_change_bytes: 1 << 30,
 }
 
 pub State is saved_state.Stored {
@@ -152,6 +173,9 @@ pub State is saved_state.Stored {
     )
     kept_notes = tx.keeps_rule("only its owner can write or remove a note", only_own_notes)
     proved require kept_notes
+
+    full = capacity.overfilled(before, after)
+    tx.guard_rule("the register stays within its limits", full is none, message: full?.refusal)
   }
 }
 

@@ -71,6 +71,15 @@ test "only a maintainer can set someone else's name" {
   expect is_allowed("mo", maintainer, db => db.names.put("ann", "Ann"))
 }
 
+test "no change takes the register over a limit" {
+  count = each(1_000, 1_001)
+  expect (count == 1_000) == is_allowed("mo", maintainer, db => {
+    for number in 1..=count {
+      db.steps.put(StepNumber(number), Step { name: "Step", purpose: "" })
+    }
+  })
+}
+
 test "only a maintainer can list a step, and nobody can delete one" {
   (number, step) = (StepNumber(each(1, 2)), Step { name: "Deblending", purpose: "" })
   expect is_allowed("mo", maintainer, db => db.steps.put(number, step))

@@ -1,7 +1,7 @@
 # Notes
 
 ## Open questions
-- **Should a colleague's result be retired with the one that it was built on?** The ticket says "each result in use", but only its author can retire a result, and we kept that rule. So the box counts and changes only her own results, including those that she built on a colleague's, and the dialog says so. Putting back works the same way. A colleague's suspect result stays in his plan, usually as Blocked, until he retires it or finds another input.
+- **What should a collaboration do once its register is full?** Nothing is ever deleted, so a register that's at a limit stays there, and may refuse a real defect or a rerun. Withdrawing a defect makes some room, but clears its results, so we don't suggest it. Going further would take archiving old results, or keeping the traces between reads.
 
 ## Rules that always hold
 Who may see and do what:
@@ -9,6 +9,7 @@ Who may see and do what:
 - Every member sees every result, correction, defect and step, since a chain runs through other people's work.
 - Every member may record results, and only in her own name.
 - Only its author can correct, replace, retire or edit a result. A maintainer or an admin can't, and her results stay hers after she leaves.
+- The box that retires or puts back what was built on a result changes only her own results, including those that she built on a colleague's.
 - Only maintainers list processing steps, and post, revise or withdraw defects. An admin is a maintainer too.
 - Nobody else can read or change a member's private note on a result.
 - Only maintainers see email addresses.
@@ -69,7 +70,7 @@ What's kept:
 
 Retiring what was built on a result:
 - A result is built on each of its inputs, and on whatever those are built on, even if they're replaced, retired or a colleague's. A replacement isn't built on the result that it replaces, unless its inputs lead there.
-- The Retire dialog has a box, unticked at first, that also retires her results in use that are built on this one, suspect or clear. It counts them, and names the first ten by number and title, lowest number first. With none, there's no box.
+- The Retire dialog has a box, unticked at first, that also retires her results in use that are built on this one, suspect or clear. It counts them, and names the first ten by number and title, lowest number first. With none, there's no box. A colleague's suspect result stays in his plan, usually as Blocked, until he retires it or finds another input.
 - "Put back in use" offers the same for her retired results that are built on this one, however they were retired. With none, it acts at once.
 - The dialog's list stays as it was when she opened it. If those are no longer the results that would go, confirming with the box ticked is refused. She's then shown the new list, with the box still ticked.
 

@@ -2,7 +2,7 @@
 import calls
 import ./records { Defect, DefectNumber, Fault, Recipe, Result, ResultNumber, Step, StepNumber }
 import ./state { State, UserName }
-import ./tracing { Ledger, Suspicion, Trace, is_hit }
+import ./tracing { Ledger, Suspicion, Trace, is_hit, recording_clears_nothing }
 
 pub type Register {
   pub readonly viewer_id: Text,
@@ -134,6 +134,18 @@ pub spec fn keeps_suspicion(before: Register, after: Register) -> Bool {
   every saved in before.ledger {
     after.suspicion.is_suspect(saved.number) == before.suspicion.is_suspect(saved.number)
   }
+}
+
+pub proof fn adding_keeps_suspicion(before: Register, after: Register) {
+  require after.defects == before.defects and after.ledger.size >= before.ledger.size
+  require every i in 0..before.ledger.size { after.ledger[i].recipe == before.ledger[i].recipe }
+  claim keeps_suspicion(before, after)
+
+  prove every number: DefectNumber { after.defects.get(number) == before.defects.get(number) }
+  recording_clears_nothing(
+    before.ledger, after.ledger, before.defects, before.suspicion, after.suspicion,
+    before.ledger.size,
+  )
 }
 
 // A result has to be rerun if it's suspect, and is neither replaced nor retired.

@@ -8,7 +8,7 @@ import ./advice { VersionAdvice, first_safe_version, is_safe }
 import ./chains { Chain, chains_to }
 import ./ordering { Needs, Rounds, comes_before, is_after_its_inputs, rounds_for, share_a_loop }
 import ./records { Recipe, ResultNumber }
-import ./register { Register }
+import ./register { Register, adding_keeps_suspicion }
 import ./rerun_sheet { RerunSheet }
 import ./results { Input }
 import ./stand_ins {
@@ -17,7 +17,7 @@ import ./stand_ins {
 }
 import ./state { State }
 import ./summaries { ResultSummary, status_of, summarize }
-import ./tracing { recording_clears_nothing, used_faulty_step }
+import ./tracing { used_faulty_step }
 
 // A rerun that's `ready` would come out clear. One that's `waiting` will be ready after earlier
 // reruns, and one that's `blocked` needs a fix or another input.
@@ -464,9 +464,7 @@ pub proof fn a_ready_rerun_comes_out_clear(
 
   claim not after.is_suspect(after.ledger[count].number)
 
-  recording_clears_nothing(
-    before.ledger, after.ledger, before.defects, before.suspicion, after.suspicion, count,
-  )
+  adding_keeps_suspicion(before, after)
   made = after.ledger[count].recipe
   prove is_safe(before, made, made.version)
   prove every _, defect in after.defects {
@@ -511,9 +509,7 @@ pub proof fn a_sheet_comes_out_clear(
 
   if done == 0 { return }
   a_sheet_comes_out_clear(planner, rows, after, done - 1)
-  recording_clears_nothing(
-    before.ledger, after.ledger, before.defects, before.suspicion, after.suspicion, count,
-  )
+  adding_keeps_suspicion(before, after)
   (number, made) = (rows[done - 1], after.ledger[count + done - 1].recipe)
   prove is_safe(before, made, made.version)
   prove every _, defect in after.defects {

@@ -61,7 +61,7 @@ What's kept:
 - The card and the replacement form name each stand-in, and the suspect result that it stands in for, and the form fills it in. As with other inputs, a card names five and counts the rest.
 - A rerun is ready if it would come out clear now. It's blocked if no version from its own onward is free of defects in its steps, or if it has a suspect input that no earlier rerun replaces and nothing stands in for. Otherwise it's waiting.
 - An older version is never advised, so a defect with no fix blocks its reruns, even if the version before it was sound.
-- Each defect that reaches a result is shown with one chain, the shortest.
+- Each defect that reaches a result is shown with one chain, the shortest. A card in her plan has the first 20 and counts the rest, and the result's page has them all.
 - An author is mailed when posting, revising or reinstating a defect, or anyone's correction, even her own, makes that defect reach a result of hers that it didn't before. Each such defect has its own mail. The mail lists what the defect reaches when it's sent, and is dropped if that's nothing, or if she has been disabled. Until then it's tried again, however long the relay is down or refuses it.
 - A search of over 1,000 characters finds nothing, and a filter that's far longer than ticking every box could make is refused.
 - README.md has the register's limits. A sheet that wouldn't fit is refused by its preview too. A register that an earlier release left over a limit is refused only the changes that take it further over.

@@ -25,13 +25,14 @@ pub type Readiness = ready | waiting | blocked
 
 // `waits_for` has the suspect inputs that an earlier round replaces, and `dead_ends` has the other
 // suspect ones, unless they have `stand_ins`. `replaced_inputs` already have a clear replacement.
-// A rerun may have thousands of each, so those lists have only the first few, and each has a count.
+// A rerun may have thousands of each, so a list that has a count holds only the first few.
 // `awaited_by` names the colleagues whose reruns wait for this one.
 pub data Rerun {
   summary: ResultSummary,
   round: Int,
   readiness: Readiness,
   chains: List<Chain>,
+  chain_count: Int,
   version: VersionAdvice,
   waits_for: List<ResultSummary>,
   wait_count: Int,
@@ -52,6 +53,7 @@ pub data Plan { tally: Tally, in_sheet: Int, reruns: List<Rerun>, page: Size, pa
 
 const page_size = 30
 const max_chain_length = 4
+const max_chains = 20  // A browser takes minutes to draw a page of cards with a thousand each.
 const max_named = 5
 
 spec fn Plan.is_page_of(self, order: [ResultNumber], asked_for: Int) -> Bool {
@@ -147,7 +149,12 @@ fn Planner.unusable(self, number: ResultNumber) -> Set<ResultNumber> {
   // A plan asks this of every rerun, so only the few inputs that are unusable go in a Set.
   round = @round(number)
   wanted = @register.at(number).recipe.inputs.map(used => @register.wanted_input(number, used))
-  Set.of(wanted.filter(input => @register.is_suspect(input) and not (@register.at(input).fate is :in_use and @round(input) < round)))
+  Set.of(
+    wanted.filter(
+      input => @register.is_suspect(input)
+        and not (@register.at(input).fate is :in_use and @round(input) < round)
+    )
+  )
 }
 
 // A result that needs no rerun gets no stand-ins.
@@ -426,13 +433,15 @@ fn Planner.rerun(self, number: ResultNumber) -> Rerun {
   claim names_and_counts(result.dead_ends, result.dead_end_count, @dead_ends(number))
 
   (awaited, dead_ends, choices) = (@waits_for(number), @dead_ends(number), @choices(number))
+  chains = chains_to(@register, number, max_chain_length)
   stand_ins = stand_ins_among(choices)
   replaced = choices.filter(it => it.wanted != it.used and not @register.is_suspect(it.wanted))
   Rerun {
     summary: ResultSummary(@register, number),
     round: @round(number),
     readiness: @readiness(number),
-    chains: chains_to(@register, number, max_chain_length),
+    chains: chains[..min(chains.size, max_chains)],
+    chain_count: chains.size,
     version: VersionAdvice(@register, @register.at(number).recipe),
     waits_for: summarize(@register, first_few(awaited)),
     wait_count: awaited.size,

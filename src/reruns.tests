@@ -137,6 +137,20 @@ test "a rerun names five of the inputs that it waits for, and counts the rest"
   })
 }
 
+test "a card has twenty chains and counts the rest, and its result's page has them all"
+    with scenarios, test_tabs {
+  play(() => {
+    (ann, _, mo) = collaboration()
+    record(ann, "Stack", recipe("2.0", stacking))
+    for _ in 0..22 { post(mo, "Bad weights", stacking, "2.0", "2.1") }
+    tab = ann.open_tab("/")
+    expect tab.count(css(".chain")) == 20
+    expect tab.is_visible("Its page has the chains from 2 more defects.")
+    tab.visit("/results/1")
+    expect tab.count(css(".chain")) == 22
+  })
+}
+
 // ## Generated registers
 
 // A pick retires a result if it's 0, and otherwise replaces it by a later one, if there is one.

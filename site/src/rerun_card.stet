@@ -27,6 +27,12 @@ pub view RerunCard(rerun: Rerun) {
     </div>
     <Chains chains={rerun.chains}/>
     <ul class="advice">
+      if rerun.chain_count > rerun.chains.size {
+        <li>
+          <Icon name={icons.bug}/>
+          "Its page has the chains from {(rerun.chain_count - rerun.chains.size).with_noun("more defect", "more defects")}."
+        </li>
+      }
       if not rerun.waits_for.is_empty() {
         <li>
           <Icon name={icons.hourglass}/>

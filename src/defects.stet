@@ -77,7 +77,11 @@ export mutation withdraw(
 
   // This alerts nobody, so it traces nothing, and works however large the register is.
   line = Amendment { change: :withdrawn(reason), made_by: user.id, made_at: tx.now }
-  db.defects.put(number, Defect { ..saved, is_withdrawn: true, amendments: saved.amendments + [line] })
+  db.defects.put(number, Defect {
+    ..saved,
+    is_withdrawn: true,
+    amendments: saved.amendments + [line],
+  })
 }
 
 export mutation reinstate(

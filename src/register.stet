@@ -142,6 +142,7 @@ pub proof fn adding_keeps_suspicion(before: Register, after: Register) {
   claim keeps_suspicion(before, after)
 
   prove every number: DefectNumber { after.defects.get(number) == before.defects.get(number) }
+
   recording_clears_nothing(
     before.ledger, after.ledger, before.defects, before.suspicion, after.suspicion,
     before.ledger.size,

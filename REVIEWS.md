@@ -1,5 +1,7 @@
 # Reviews
 
+Of the bugs below, only bug 3 is still open. The open question about colleagues' results is now a rule, and a plan no longer grows slow or huge with shuffled defects or thousands of inputs. A register that would stop opening is now refused as full.
+
 ## 2027-01-08, at de98e43
 I found three bugs, and saw each in the built program. None gives a result the wrong status, or lets anyone change what isn't hers.
 

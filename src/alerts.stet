@@ -86,5 +86,9 @@ fn in_use(register: Register, defect: DefectNumber) -> List<ResultNumber> {
         and reached.has(number))
   }
 
-  register.reached_by(defect).keys().filter(number => register.at(number).fate is :in_use)
+  found = register.reached_by(defect).keys()
+  prove every number: ResultNumber { found.has(number) == register.reaches(defect, number) }
+  prove every number in found { register.suspicion.is_suspect(number) }
+  prove every number in found { 1 <= Int(number) <= register.ledger.size }
+  found.filter(number => register.at(number).fate is :in_use)
 }

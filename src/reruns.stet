@@ -107,8 +107,10 @@ spec fn are_its_needs(register: Register, number: ResultNumber, inputs: [ResultN
 pub fn Planner.new(register: Register) -> Planner {
   claim identical(result.register, register)
 
+  to_rerun = register.numbers_where(saved => status_of(register, saved.number) is :suspect)
+  prove every number: ResultNumber { to_rerun.has(number) == register.needs_rerun(number) }
   var needs = Needs()
-  for number in register.numbers_where(saved => status_of(register, saved.number) is :suspect) {
+  for number in to_rerun {
     needs[number] =
       register.wanted_inputs(number).filter(input => status_of(register, input) is :suspect)
   }

@@ -8,8 +8,8 @@ from large_register import running_server, sheet_of
 STACKS = sheet_of("Stack,2.0.0,Stack,R1")
 
 
-def post_defects(client, count):
-    for minor in range(1, count + 1):
+def post_defects(client, first, last):
+    for minor in range(first, last + 1):
         client.post(1, "1.0", f"1.{minor}")
 
 
@@ -17,7 +17,7 @@ def more_results():
     with running_server("more_results") as (_, ann):
         ann.add_steps(["Flat", "Stack", "Astrometry"])
         ann.record("1.0", [1], [])
-        post_defects(ann, 200)
+        post_defects(ann, 1, 200)
         for _ in range(20):
             ann.call("imports/confirm", sheet=STACKS)
         check_screens(ann)
@@ -42,9 +42,10 @@ def more_defects():
     with running_server("more_defects") as (_, ann):
         ann.add_steps(["Flat", "Stack", "Astrometry"])
         ann.record("1.0", [1], [])
+        post_defects(ann, 1, 240)  # Each traces the register, so most go in while it's small.
         for _ in range(10):
             ann.call("imports/confirm", sheet=STACKS)
-        post_defects(ann, 300)
+        post_defects(ann, 241, 300)
         tally = ann.timed("reruns/plan", page=1)["tally"]
         assert tally == {"ready": 1, "waiting": 10_000, "blocked": 0, "clear": 0}, tally
 

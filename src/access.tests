@@ -78,7 +78,7 @@ test "a visitor can't tell a register from an empty one" with scenarios {
   two_worlds.run(play, worlds => {
     (mo, _) = invited("mo", :maintainer)
     _ = worlds.secretly(owner: mo, outsiders: [anonymous()], () => {
-      step = mo.send(Server.steps.add(Wording { name: "Stacking", purpose: "" }))
+      step = mo.send(Server.steps.add(Wording { name: "Stack", purpose: "" }))
       post(mo, "Bad weights", step, "2.0", "")
       mo.post_call(Server.recording.record(entry("Stack", recipe("2.0", step))))
     })
@@ -90,7 +90,7 @@ test "a visitor can't tell a register from an empty one" with scenarios {
 // two_worlds can't make up arguments that fit these.
 fn send_awkward_writes(outsider: TestClient) {
   _ = outsider.post_call(replacing(1, "Stack", recipe("2.1", stacking)))
-  _ = outsider.post_call(Server.imports.confirm("title,version,steps\nStack,2.1.0,Stacking"))
+  _ = outsider.post_call(Server.imports.confirm("title,version,steps\nStack,2.1.0,Stack"))
   _ = outsider.post_call(correcting(1, recipe("2.2", stacking)))
   fixing = Edit.of(
     report("Bad weights", stacking, "2.0", ""),

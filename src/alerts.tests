@@ -4,8 +4,8 @@ import server/scenarios {
 }
 import ./defects
 import ./helpers {
-  astrometry, collaboration, correcting, flat_fielding, flats_and_stack, made_with, photometry,
-  post, recipe, record, replacing, report, stacking, survey,
+  astrometry, collaboration, correcting, flat_fielding, flats_and_stack, made_with, post, recipe,
+  record, replacing, report, stacking, survey,
 }
 import ./main { play }
 import ./people { invited }
@@ -32,14 +32,14 @@ fn retire(author: TestClient, number: Int, seen: Status) {
 test "a defect is mailed to the authors that it newly reaches, and to nobody else" {
   play(() => {
     (_, bo, mo) = survey()
-    record(bo, "Replaced catalog", recipe("2.0", photometry))
-    _ = bo.send(replacing(5, "Old catalog", recipe("1.0", photometry)))
-    (posted, since) = (report("Bad aperture", photometry, "2.0", ""), checkpoint())
+    record(bo, "Replaced catalog", recipe("2.0", astrometry))
+    _ = bo.send(replacing(5, "Old catalog", recipe("1.0", astrometry)))
+    (posted, since) = (report("Bad epoch", astrometry, "2.0", ""), checkpoint())
     number = mo.send(Server.defects.post(posted))
     expect mail_counts(since) == [1, 0, 0]
     expect last_listed(since, "ann") == ["- R3 Catalog", "- R4 Standards"]
 
-    widened = report("Bad aperture", photometry, "1.0", "")
+    widened = report("Bad epoch", astrometry, "1.0", "")
     _ = mo.send(Server.defects.revise(number, Edit.of(posted, widened)))
     expect mail_counts(since) == [1, 1, 0]
   })
@@ -93,11 +93,11 @@ test "a revision that newly reaches only a retired result mails nobody" {
   play(() => {
     (ann, _, mo) = survey()
     retire(ann, 4, :clear)
-    (posted, since) = (report("Bad aperture", photometry, "2.2", ""), checkpoint())
+    (posted, since) = (report("Bad epoch", astrometry, "2.2", ""), checkpoint())
     number = mo.send(Server.defects.post(posted))
     expect mail_counts(since) == [1, 0, 0]
 
-    widened = report("Bad aperture", photometry, "2.1", "")
+    widened = report("Bad epoch", astrometry, "2.1", "")
     _ = mo.send(Server.defects.revise(number, Edit.of(posted, widened)))
     expect mail_counts(since) == [1, 0, 0]
   })
@@ -108,7 +108,7 @@ test "a mail outlasts an outage and a crash, and says what's so when it's sent" 
     (ann, bo, mo) = survey()
     set_peer("smtp", :down)
     post(mo, "Bad gain", flat_fielding, "2.0", "2.1")
-    post(mo, "Bad aperture", photometry, "2.1", "")
+    post(mo, "Bad epoch", astrometry, "2.1", "")
     wait(1s)
     retire(ann, 1, :suspect)
     retire(bo, 2, :suspect)

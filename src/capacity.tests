@@ -4,8 +4,7 @@ import tasks
 import test_tabs { css }
 import server/scenarios { TestClient }
 import ./helpers {
-  correcting, entry, flat_fielding, post, recipe, record, report, stacking, titled,
-  with_short_names,
+  collaboration, correcting, entry, flat_fielding, post, recipe, record, report, stacking, titled,
 }
 import ./main { play }
 import ./records {
@@ -158,7 +157,7 @@ fn sheet_of(count: Size, steps: Size) -> Text {
 
 // The register has room for just one more result, with one step.
 fn nearly_full() -> (TestClient, TestClient, TestClient) {
-  (ann, bo, mo) = with_short_names()
+  (ann, bo, mo) = collaboration()
   post(mo, "Bad gain", flat_fielding, "1.0", "1.1")
   for i in 0..100 {
     _ = mo.send(Server.steps.add(Wording { name: "S{i}", purpose: "" }))
@@ -205,7 +204,7 @@ const too_long = "The register is full for this record. Its history can have up 
 test "a correction that doesn't fit is refused, and keeps what she typed"
     with scenarios, test_tabs {
   play(() => {
-    (ann, _, _) = with_short_names()
+    (ann, _, _) = collaboration()
     record(ann, "Stack", recipe("1.0", stacking))
     for done in 0..100 {
       ann.send(correcting(1, recipe("2.{done}", stacking), revision: done))
@@ -222,7 +221,7 @@ test "a correction that doesn't fit is refused, and keeps what she typed"
 
 test "a defect whose history is full can still be withdrawn" with scenarios {
   play(() => {
-    (_, _, mo) = with_short_names()
+    (_, _, mo) = collaboration()
     post(mo, "Bad gain", flat_fielding, "1.0", "1.1")
     for done in 0..=100 by 2 {
       mo.send(Server.defects.withdraw(DefectNumber(1), Seen.of(done), "A false alarm"))

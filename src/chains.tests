@@ -1,6 +1,6 @@
 import test_tabs { css }
 import server/scenarios
-import ./helpers { flat_fielding, photometry, post, recipe, record, replacing, stacking, survey }
+import ./helpers { astrometry, flat_fielding, post, recipe, record, replacing, stacking, survey }
 import ./main { play }
 
 with scenarios
@@ -17,7 +17,7 @@ test "a result is suspect through its inputs, and stays so when they're replaced
     tab.reload()
     expect tab.texts(css(".byline .badge")) == ["Suspect"]
     expect tab.texts(css(".chain small")) == [
-      "Flat-fielding, from 2.0.0, fixed in 2.1.0",
+      "Flat, from 2.0.0, fixed in 2.1.0",
       "You · 2.0.0 · replaced",
       "bo · 2.1.0 · replaced",
       "You · 2.2.0",
@@ -34,11 +34,11 @@ test "each defect has a chain of its own, and a long one leaves out its middle" 
       record(ann, "Night", recipe("3.{night}", stacking, [night - 1]))
     }
 
-    post(mo, "Bad aperture", photometry, "2.1", "2.2")
+    post(mo, "Bad epoch", astrometry, "2.1", "2.2")
     post(mo, "Bad weights", stacking, "3.29", "")
     tab = ann.open_tab("/results/29")
     links = tab.texts(css(".chain a"))
-    expect links[..3] == ["D1 Bad aperture", "R4 Standards", "R10 Night"]
+    expect links[..3] == ["D1 Bad epoch", "R4 Standards", "R10 Night"]
     expect tab.texts(css(".skipped")) == ["5 more"]
     expect links[21..] == ["R29 Night", "D2 Bad weights", "R29 Night"]
   })
@@ -50,7 +50,7 @@ test "the form warns that a result will be suspect, and still records it" with t
     post(mo, "Bad gain", flat_fielding, "2.0", "2.1")
     tab = ann.open_tab("/record?input=2")
     tab.type("Title", "More flats")
-    tab.click("Flat-fielding")
+    tab.click("Flat")
     tab.type("Software version", "2.0.5")
     expect tab.texts(css(".forecast a")) == ["D1 Bad gain", "R2 Stack"]
     tab.type("Software version", "2.1")

@@ -1,8 +1,7 @@
 import test_tabs { BrowserTab, css }
 import server/scenarios { TestClient, wait }
 import ./helpers {
-  astrometry, correcting, flat_fielding, flats_and_stack, made_with, post, recipe, replacing,
-  stacking, survey,
+  astrometry, correcting, flat_fielding, flats_and_stack, post, recipe, replacing, survey,
 }
 import ./main { play }
 import ./records { ResultNumber }
@@ -26,7 +25,7 @@ test "an author adds a step from her result's page, and it's saved once on a bad
     tab = ann.open_tab("/results/1")
     tab.click("More")
     tab.click("Correct the record")
-    expect tab.value("Software version") == "2.4.0" and tab.is_checked("Flat-fielding")
+    expect tab.value("Software version") == "2.4.0" and tab.is_checked("Flat")
     expect tab.texts(css(".purpose")) == [
       "This is for a mistake in the record. Anything that you've run again is a replacement, so record a replacement for that.",
     ]
@@ -39,7 +38,7 @@ test "an author adds a step from her result's page, and it's saved once on a bad
     wait(45s)
     expect tab.address() == "/results/1" and correction_count(bo, 1) == 1
     expect tab.texts(css(".byline .badge")) == ["Suspect"]
-    expect tab.texts(css("#corrections .change")) == ["Steps: added Astrometry (was Flat-fielding)"]
+    expect tab.texts(css("#corrections .change")) == ["Steps: added Astrometry (was Flat)"]
 
     // Nothing of that is left in the next form.
     tab.click("More")
@@ -59,7 +58,7 @@ test "a refusal says why, saves nothing and keeps what she typed" {
     save(tab, "A typo")
     expect tab.has_text(css("form"), "That's what R1 already says.")
 
-    tab.click("Stacking")
+    tab.click("Stack")
     for reason in ["  ", "é".repeat(301)] {
       save(tab, reason)
       expect tab.is_visible("Give a reason, in up to 300 characters.")
@@ -69,12 +68,27 @@ test "a refusal says why, saves nothing and keeps what she typed" {
     save(tab, "é".repeat(300))
     expect tab.is_visible("D1 would no longer reach R1. Only a replacement can be clear of it.")
     expect tab.value("Software version") == "2.5" and tab.value("Reason") == "é".repeat(300)
-    expect tab.is_checked("Stacking") and correction_count(ann, 1) == 0
+    expect tab.is_checked("Stack") and correction_count(ann, 1) == 0
 
     tab.type("Software version", "2.3")
     tab.click("Save correction")
-    expect tab.texts(css(".facts dd")) == ["2.3.0", "Flat-fielding, Stacking"]
+    expect tab.texts(css(".facts dd")) == ["2.3.0", "Flat, Stack"]
   })
+}
+
+// Back shows a screen's last data at once, for five minutes. Her draft returns by itself if that's
+// still showing, and otherwise waits to be continued.
+fn come_back(tab: BrowserTab) {
+  if each(true, false) {
+    tab.set_network(:late_reply(2s), only: "/_calls/corrections/correction_start")
+    tab.back()
+    wait(5s)
+    tab.set_network(:ok)
+  } else {
+    wait(6m)
+    tab.back()
+    tab.click("Continue here")
+  }
 }
 
 type Timing = before_typing | after_typing | while_away
@@ -83,27 +97,24 @@ test "a form that was opened before another correction is refused, until she sta
   play(() => {
     (ann, _, _) = flats_and_stack("2.4", "2.6")
     (tab, timing) = (ann.open_tab("/results/1/correct"), Timing.all[each(0..3)])
-    if timing is not :before_typing { tab.click("Stacking") }
+    if timing is not :before_typing { tab.click("Stack") }
     wait(2s)
     if timing is :while_away { tab.click("Defects") }
     ann.send(correcting(1, recipe("2.3", flat_fielding)))
     wait(2s)
-    if timing is :before_typing { tab.click("Stacking") }
-    if timing is :while_away {
-      tab.back()
-      tab.click("Continue here")
-    }
+    if timing is :before_typing { tab.click("Stack") }
+    if timing is :while_away { come_back(tab) }
 
     save(tab, "Left out a step")
     expect tab.is_visible("R1 has been corrected since you opened this form.")
-    expect tab.is_checked("Stacking") and tab.value("Reason") == "Left out a step"
+    expect tab.is_checked("Stack") and tab.value("Reason") == "Left out a step"
     expect correction_count(ann, 1) == 1
 
     tab.click("Start again")
     expect tab.value("Software version") == "2.3.0" and tab.count(css(".outdated")) == 0
-    tab.click("Stacking")
+    tab.click("Stack")
     save(tab, "Left out a step")
-    expect tab.texts(css(".facts dd")) == ["2.3.0", "Flat-fielding, Stacking"]
+    expect tab.texts(css(".facts dd")) == ["2.3.0", "Flat, Stack"]
   })
 }
 

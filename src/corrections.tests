@@ -12,7 +12,7 @@ import ./records { StepNumber }
 import ./reruns { outline }
 import ./results { ResultPage }
 import ./summaries { Status }
-import ./steps
+import ./steps { Wording }
 
 with scenarios
 
@@ -48,14 +48,15 @@ fn after_adding_a_step() -> (TestClient, TestClient, TestClient) {
 
 test "a step that was left out makes the result suspect, and all that was built on it" {
   play(() => {
-    (_, bo, _) = after_adding_a_step()
+    (_, bo, mo) = after_adding_a_step()
     expect statuses(bo, 2) == [:suspect, :suspect]
     expect page(bo, 2).chains.map(chain => {
       (Int(chain.defect.number), Int(chain.source.number), chain.derived.map(it => Int(it.number)))
     }) == [(1, 1, [2])]
 
     expect outline(bo) == ["1 R1 ready", "2 R2 waiting"]
-    expect bo.send(Server.steps.list()).map(step => step.result_count) == [1, 1, 0, 1]
+    _ = mo.send(Server.steps.add(Wording { name: "Unused", purpose: "" }))
+    expect bo.send(Server.steps.list()).map(step => step.result_count) == [1, 1, 1, 0]
   })
 }
 

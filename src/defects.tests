@@ -15,7 +15,7 @@ test "a maintainer posts a defect, once its range makes sense" with test_tabs {
     expect tab.is_visible("No defects have been posted.")
     tab.click("Post a defect")
     tab.type("What goes wrong", "Bad gain")
-    tab.type("Faulty step", "Flat-fielding")
+    tab.type("Faulty step", "Flat")
     tab.type("First version affected", "2.0")
     tab.type("First version with the fix", "2")
     tab.click("Post")
@@ -25,7 +25,7 @@ test "a maintainer posts a defect, once its range makes sense" with test_tabs {
     tab.click("Post")
     tab.visit("/defects")
     expect tab.texts(css("tbody td"))[..5]
-      == ["D1 Bad gain", "Flat-fielding", "2.0.0", "Fixed in 2.1.0", "3 of 3"]
+      == ["D1 Bad gain", "Flat", "2.0.0", "Fixed in 2.1.0", "3 of 3"]
   })
 }
 
@@ -66,7 +66,7 @@ test "revising, withdrawing and reinstating change what's suspect, and go on rec
     expect outline(ann) == ["1 R2 ready", "2 R3 waiting"]
     expect tab.texts(css("#history span")) == [
       "Posted",
-      "Revised. It had been in Stacking, from 2.0.0, no fix yet.",
+      "Revised. It had been in Stack, from 2.0.0, no fix yet.",
       "Withdrawn: It was a bad night.",
       "Reinstated",
     ]
@@ -120,7 +120,7 @@ test "a slow forecast doesn't keep a defect from being posted" with test_tabs {
     tab = survey().2.open_tab("/defects")
     tab.click("Post a defect")
     tab.type("What goes wrong", "Bad gain")
-    tab.type("Faulty step", "Flat-fielding")
+    tab.type("Faulty step", "Flat")
     tab.set_network(:late_request(2s), only: "/_calls/impact/forecast")
     tab.type("First version affected", "2.0")
     tab.click("Post")

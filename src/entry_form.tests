@@ -143,7 +143,7 @@ test "an input that was typed but not picked is still there after a reload" {
     tab.type("Earlier results that fed it", "flats")
     tab.type("Title", "Mosaic")
     tab.type("Software version", "2.2")
-    tab.click("Stacking")
+    tab.click("Stack")
     wait(2s)
     tab.reload()
     tab.click("Record result")

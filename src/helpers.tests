@@ -14,14 +14,12 @@ import ./steps { Wording }
 
 pub const flat_fielding = StepNumber(1)
 pub const stacking = StepNumber(2)
-pub const photometry = StepNumber(3)
-pub const astrometry = StepNumber(4)        // Only `flats_and_stack` lists this.
-pub const short_astrometry = StepNumber(3)  // As `with_short_names` lists it.
+pub const astrometry = StepNumber(3)
 
 // Lists the three steps, and returns two astronomers, Ann and Bo, and a maintainer, Mo.
 pub fn collaboration() -> (TestClient, TestClient, TestClient) {
   (mo, _) = invited("mo", :maintainer)
-  for name in ["Flat-fielding", "Stacking", "Photometry"] {
+  for name in ["Flat", "Stack", "Astrometry"] {
     _ = mo.send(Server.steps.add(Wording { name, purpose: "" }))
   }
 
@@ -87,8 +85,8 @@ pub fn survey() -> (TestClient, TestClient, TestClient) {
   (ann, bo, mo) = collaboration()
   record(ann, "Flats", recipe("2.0", flat_fielding))
   record(bo, "Stack", recipe("2.1", stacking, [1]))
-  record(ann, "Catalog", recipe("2.2", photometry, [2]))
-  record(ann, "Standards", recipe("2.1", photometry))
+  record(ann, "Catalog", recipe("2.2", astrometry, [2]))
+  record(ann, "Standards", recipe("2.1", astrometry))
   (ann, bo, mo)
 }
 
@@ -99,19 +97,9 @@ pub const field_sheet = """
   ,Standards,2.6.0,Astrometry,
   """
 
-// The collaboration, with Flat, Stack and Astrometry as its three steps.
-pub fn with_short_names() -> (TestClient, TestClient, TestClient) {
-  (mo, _) = invited("mo", :maintainer)
-  for name in ["Flat", "Stack", "Astrometry"] {
-    _ = mo.send(Server.steps.add(Wording { name, purpose: "" }))
-  }
-
-  (joined("ann"), joined("bo"), mo)
-}
-
-// The same, once D1 has hit Bo's flats (R1).
+// The collaboration, once D1 has hit Bo's flats (R1).
 pub fn bad_flats() -> (TestClient, TestClient, TestClient) {
-  (ann, bo, mo) = with_short_names()
+  (ann, bo, mo) = collaboration()
   record(bo, "Flats", recipe("2.4", flat_fielding))
   post(mo, "Bad gain", flat_fielding, "2.4", "2.5")
   (ann, bo, mo)
@@ -128,7 +116,7 @@ pub fn imported_field() -> (TestClient, TestClient, TestClient) {
 pub fn two_fields() -> (TestClient, TestClient, TestClient) {
   (ann, bo, mo) = bad_flats()
   record(ann, "North stack", recipe("2.4", stacking, [1]))
-  record(ann, "North catalog", recipe("2.4", short_astrometry, [2]))
+  record(ann, "North catalog", recipe("2.4", astrometry, [2]))
   record(ann, "North figure", recipe("2.4", stacking, [2, 3]))
   record(ann, "South stack", recipe("2.4", stacking, [1]))
   (ann, bo, mo)
@@ -137,7 +125,6 @@ pub fn two_fields() -> (TestClient, TestClient, TestClient) {
 // The collaboration, once Ann's flats (R1) have fed Bo's stack (R2), each made with this version.
 pub fn flats_and_stack(flats_with: Str, stack_with: Str) -> (TestClient, TestClient, TestClient) {
   (ann, bo, mo) = collaboration()
-  _ = mo.send(Server.steps.add(Wording { name: "Astrometry", purpose: "" }))
   record(ann, "Flats", recipe(flats_with, flat_fielding))
   record(bo, "Stack", recipe(stack_with, stacking, [1]))
   (ann, bo, mo)

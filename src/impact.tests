@@ -1,6 +1,6 @@
 import test_tabs { css }
 import server/scenarios { TestClient, wait }
-import ./helpers { flat_fielding, photometry, post, recipe, record, replacing, survey }
+import ./helpers { astrometry, flat_fielding, post, recipe, record, replacing, survey }
 import ./main { play }
 
 with scenarios, test_tabs
@@ -10,7 +10,7 @@ with scenarios, test_tabs
 fn half_rerun() -> TestClient {
   (ann, _, mo) = survey()
   record(ann, "Sky flats", recipe("2.0.3", flat_fielding))
-  record(ann, "Figure", recipe("2.2", photometry, [3, 5]))
+  record(ann, "Figure", recipe("2.2", astrometry, [3, 5]))
   _ = ann.send(replacing(1, "Flats", recipe("2.1", flat_fielding)))
   mo
 }
@@ -37,7 +37,7 @@ test "a maintainer sees what a defect would reach before she posts it" {
   play(() => {
     tab = half_rerun().open_tab("/defects")
     tab.click("Post a defect")
-    tab.type("Faulty step", "Flat-fielding")
+    tab.type("Faulty step", "Flat")
     tab.type("First version affected", "2.0")
     tab.type("First version with the fix", "2.1")
     expect tab.texts(css(".forecast")) == ["This reaches 4 results in use, by 2 people."]
@@ -51,13 +51,13 @@ test "the reach of one fault isn't shown for another, while its reply is on the 
     harmless = "This doesn't reach any result that's in use."
     tab = half_rerun().open_tab("/defects")
     tab.click("Post a defect")
-    tab.type("Faulty step", "Stacking")
+    tab.type("Faulty step", "Stack")
     tab.type("First version affected", "2")
     tab.type("First version with the fix", "2.1")
     expect tab.is_visible(harmless)
 
     tab.set_network(:late_reply(5s), only: "/_calls/impact/forecast")
-    tab.type("Faulty step", "Flat-fielding")
+    tab.type("Faulty step", "Flat")
     wait(1s)
     expect not tab.is_visible(harmless)
     wait(5s)
@@ -69,10 +69,10 @@ test "a defect is found by its number, as a mail gives it" {
   play(() => {
     (ann, _, mo) = survey()
     post(mo, "Bad gain", flat_fielding, "2.0", "2.1")
-    post(mo, "Bad aperture", photometry, "2.1", "")
+    post(mo, "Bad epoch", astrometry, "2.1", "")
     tab = ann.open_tab("/defects")
     tab.type(css("input[type=search]"), each("D2", "d2"))
     wait(1s)
-    expect tab.texts(css("tbody a")) == ["D2 Bad aperture"]
+    expect tab.texts(css("tbody a")) == ["D2 Bad epoch"]
   })
 }

@@ -1,11 +1,10 @@
 import test_tabs { BrowserTab, css }
 import server/scenarios { TestClient, wait }
 import ./helpers {
-  bad_flats, field_sheet, imported_field, post, recipe, record, replacing, stacking,
+  astrometry, bad_flats, field_sheet, imported_field, post, recipe, record, replacing, stacking,
 }
 import ./imports { count_results, outline_of }
 import ./main { play }
-import ./records { StepNumber }
 
 with scenarios, test_tabs
 
@@ -72,7 +71,7 @@ test "confirming checks again, a refusal keeps her sheet, and a lost reply saves
     tab = previewing(ann, sheet)
     expect tab.texts(css(".stats dd")) == ["1", "1", "0"] and cells_of(tab, 4) == ["", "R4"]
 
-    _ = ann.send(replacing(4, "Standards", recipe("2.7", StepNumber(3))))
+    _ = ann.send(replacing(4, "Standards", recipe("2.7", astrometry)))
     tab.click("Confirm import")
     expect tab.is_visible("Nothing was saved, since the sheet has 1 mistake.")
     expect tab.texts(css("#mistakes li"))

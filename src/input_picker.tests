@@ -1,7 +1,7 @@
 // A wrong input is easy to miss among many, and once a defect comes by it, it can't be taken out.
 import test_tabs { BrowserTab, css }
 import server/scenarios { TestClient, wait }
-import ./helpers { recipe, record, stacking, with_short_names }
+import ./helpers { collaboration, recipe, record, stacking }
 import ./main { play }
 
 with scenarios, test_tabs
@@ -10,7 +10,7 @@ const field = "Earlier results that fed it"
 
 // Ann has R1 to R19.
 fn nineteen_results(title: Str) -> TestClient {
-  (ann, _, _) = with_short_names()
+  (ann, _, _) = collaboration()
   for _ in 0..19 { record(ann, title, recipe("2.0", stacking)) }
   ann
 }

@@ -108,11 +108,11 @@ test "an astronomer records a result, and her mistakes are explained" with test_
     expect tab.is_visible("Tick each step that you used.")
 
     tab.type("Software version", "v2.10")
-    tab.click("Stacking")
+    tab.click("Stack")
     pick_input(tab, "flat")
     tab.click("Record result")
     expect tab.address() == "/results/2"
-    expect tab.texts(css(".facts dd")) == ["2.10.0", "Stacking"]
+    expect tab.texts(css(".facts dd")) == ["2.10.0", "Stack"]
     expect tab.texts(css("#inputs a")) == ["R1 Flats"]
   })
 }
@@ -134,7 +134,7 @@ test "a replacement begins with the newest inputs, and is saved once on a bad ne
     wait(45s)
     expect tab.address() == "/"
     tab.visit("/results/4")
-    expect tab.texts(css(".facts dd")) == ["2.1.0", "Stacking", "R2 Stack"]
+    expect tab.texts(css(".facts dd")) == ["2.1.0", "Stack", "R2 Stack"]
     expect tab.texts(css("#inputs a")) == ["R3 Sky flats"]
     expect ann.send(Server.results.page(ResultNumber(5))) fails e and e.kind is :not_found
   })
@@ -188,7 +188,7 @@ test "an input that was typed but not picked isn't silently left out" with test_
     tab = survey().0.open_tab("/record")
     tab.type("Title", "Mosaic")
     tab.type("Software version", "2.2")
-    tab.click("Stacking")
+    tab.click("Stack")
     tab.type("Earlier results that fed it", "flats")
     tab.click("Record result")
     expect tab.address() == "/record"
@@ -208,7 +208,7 @@ test "a half-filled form keeps its inputs through a reload, and is blank once it
     tab = survey().0.open_tab("/record")
     tab.type("Title", "Mosaic")
     tab.type("Software version", "2.2")
-    tab.click("Stacking")
+    tab.click("Stack")
     pick_input(tab, "R2")
     wait(2s)
     tab.reload()

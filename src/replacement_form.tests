@@ -4,8 +4,8 @@ import calls { Edit }
 import test_tabs { BrowserTab, css }
 import server/scenarios { TestClient, wait }
 import ./helpers {
-  correcting, flat_fielding, made_with, post, short_astrometry, recipe, record, stacking, titled,
-  with_short_names, hold_back_news,
+  astrometry, collaboration, correcting, flat_fielding, hold_back_news, made_with, post, recipe,
+  record, stacking, titled,
 }
 import ./main { play }
 import ./records { ResultNumber, StepNumber }
@@ -21,7 +21,7 @@ const fill_in = "Fill in the corrected steps and inputs"
 
 // Ann has begun to replace her stack (R3), whose record leaves out the suspect R1.
 fn begun() -> (TestClient, BrowserTab) {
-  (ann, _, mo) = with_short_names()
+  (ann, _, mo) = collaboration()
   record(ann, "Old flats", recipe("1.0", flat_fielding))
   record(ann, "New flats", recipe("2.0", flat_fielding))
   record(ann, "Stack", recipe("2.0", stacking, [2]))
@@ -119,7 +119,7 @@ type Happening = typing | correction | unheard_correction | reload | leaving
 test "whenever a correction comes, she's told of it, and her replacement has all that it added" {
   set_time_limit(5m)
   play(() => {
-    (ann, _, _) = with_short_names()
+    (ann, _, _) = collaboration()
     for title in ["Old flats", "New flats"] { record(ann, title, recipe("2.0", flat_fielding)) }
     record(ann, "Stack", recipe("2.0", stacking))
     tab = ann.open_tab("/results/3/replace")
@@ -134,7 +134,7 @@ test "whenever a correction comes, she's told of it, and her replacement has all
         }
         :correction | :unheard_correction if inputs.size < 2 => {
           if happening is :unheard_correction { hold_back_news(tab) }
-          steps.push([flat_fielding, short_astrometry][inputs.size])
+          steps.push([flat_fielding, astrometry][inputs.size])
           inputs.push(inputs.size + 1)
           ann.send(correcting(3, made_with("2.0", steps, inputs), revision: inputs.size - 1))
           is_untold = true

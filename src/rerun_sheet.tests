@@ -4,8 +4,8 @@ import server/backend { fake_user }
 import server/saved_state { fake_tx }
 import server/scenarios { wait }
 import ./helpers {
-  flat_fielding, imported_field, made_with, post, recipe, record, replacing, report, stacking,
-  titled, two_fields, with_short_names,
+  astrometry, collaboration, flat_fielding, imported_field, made_with, post, recipe, record,
+  replacing, report, stacking, titled, two_fields,
 }
 import ./import_screen { cells_of, choose_file }
 import ./imports { import_sheet, outline_of, preview_of }
@@ -77,7 +77,7 @@ test "reruns in the same version and place aren't taken for duplicates, but a ne
 test "a sheet has stand-ins, leaves out what's blocked, and runs no formula"
     with scenarios, test_tabs {
   play(() => {
-    ((ann, _, mo), astrometry) = (with_short_names(), StepNumber(3))
+    (ann, _, mo) = collaboration()
     record(ann, "Flats", recipe("2.4", flat_fielding))
     record(ann, `=1+1, "deep"`, recipe("2.4", stacking, [1]))
     _ = ann.send(replacing(1, "Sky flats", recipe("2.5", flat_fielding, [2])))

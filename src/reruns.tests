@@ -1,7 +1,7 @@
 import test_tabs { css }
 import server/scenarios { TestClient, becomes_true, kill, start, wait }
 import ./helpers {
-  collaboration, flat_fielding, photometry, post, recipe, record, replacing, stacking, survey,
+  astrometry, collaboration, flat_fielding, post, recipe, record, replacing, stacking, survey,
 }
 import ./main { play }
 import ./records { Recipe, Result, Step, StepNumber }
@@ -55,9 +55,9 @@ test "a defect appears on her open screen, and she works through her reruns"
     tab = ann.open_tab("/")
     expect tab.is_visible("No known defect reaches your 3 results in use.")
 
-    record(ann, "Figure", recipe("2.2", photometry, [3]))
-    record(ann, "More standards", recipe("2.2", photometry))
-    record(ann, "Yet more", recipe("2.2", photometry))
+    record(ann, "Figure", recipe("2.2", astrometry, [3]))
+    record(ann, "More standards", recipe("2.2", astrometry))
+    record(ann, "Yet more", recipe("2.2", astrometry))
     post(mo, "Bad gain", flat_fielding, "2.0", "2.1")
     expect becomes_true(3s, () => tab.is_visible("Round 1"))
     expect tab.texts(css(".stats dd")) == ["1", "2", "0", "3"]
@@ -93,10 +93,10 @@ test "a rerun is blocked while there's no fix, and is warned of a later defect"
     (ann, _, mo) = survey()
     post(mo, "Bad gain", flat_fielding, "2.0", "2.1")
     post(mo, "Bad mask", flat_fielding, "2.5", "")
-    post(mo, "Bad aperture", photometry, "2.1", "")
+    post(mo, "Bad epoch", astrometry, "2.1", "")
     tab = ann.open_tab("/")
     expect tab.texts(css(".stats dd")) == ["1", "0", "2", "0"]
-    expect tab.texts(css("#rerun-4 .advice li")) == ["Wait for a fix to D3 Bad aperture."]
+    expect tab.texts(css("#rerun-4 .advice li")) == ["Wait for a fix to D3 Bad epoch."]
     expect tab.texts(css("#rerun-1 .advice li"))[0]
       == "Use version 2.1.0 or later, but beware of D2 Bad mask (from 2.5.0, no fix yet)."
   })

@@ -1,6 +1,6 @@
 import test_tabs { css }
 import server/scenarios
-import ./helpers { collaboration, flat_fielding, photometry, recipe, record, replacing, stacking }
+import ./helpers { astrometry, collaboration, flat_fielding, recipe, record, replacing, stacking }
 import ./main { play }
 import ./records { Recipe }
 
@@ -10,12 +10,12 @@ test "a result's page has its recipe, its inputs and what was built on it" with 
   play(() => {
     (ann, bo, _) = collaboration()
     record(ann, "Flats", recipe("2.0", flat_fielding))
-    record(bo, "Catalog", Recipe { ..recipe("2.1", stacking, [1]), steps: [photometry, stacking] })
+    record(bo, "Catalog", Recipe { ..recipe("2.1", stacking, [1]), steps: [astrometry, stacking] })
     _ = ann.send(replacing(1, "Sky flats", recipe("2.2", flat_fielding)))
     _ = ann.send(replacing(3, "Dome flats", recipe("2.2", flat_fielding)))
 
     tab = ann.open_tab("/results/2")
-    expect tab.texts(css(".facts dd")) == ["2.1.0", "Stacking, Photometry"]
+    expect tab.texts(css(".facts dd")) == ["2.1.0", "Stack, Astrometry"]
     expect tab.texts(css("#inputs a")) == ["R1 Flats", "R4 Dome flats"]
     expect tab.is_visible("Nothing has been built on this.")
 

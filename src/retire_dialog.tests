@@ -4,7 +4,7 @@ import server/scenarios { TestClient, checkpoint, wait }
 import ./alerts { last_listed, mail_counts }
 import ./built_on { statuses, together }
 import ./defects
-import ./helpers { recipe, record, replacing, short_astrometry, stacking, two_fields }
+import ./helpers { astrometry, recipe, record, replacing, stacking, two_fields }
 import ./main { play }
 import ./records { DefectNumber, ResultNumber }
 import ./reruns { outline }
@@ -83,7 +83,7 @@ test "the box reaches through retired and replaced results, and undoes no replac
     since = checkpoint()
     choosing(ann, 3, "Retire").click("Retire it")
     _ = ann.send(replacing(4, "South figure", recipe("2.6", stacking, [5])))
-    record(ann, "Positions", recipe("2.6", short_astrometry, [4]))
+    record(ann, "Positions", recipe("2.6", astrometry, [4]))
 
     tab = choosing(ann, 2, "Retire")
     expect listed(tab) == ["That's 1 result of yours:", "R7 Positions"]
@@ -225,7 +225,7 @@ test "with the box unticked, a lost call is sent again, and a refusal is still s
     late = choosing(ann, 3, "Retire")
     late.set_network(:late_request(5s), only: "/_calls/recording/set_retired")
     late.click("Retire it")
-    _ = ann.send(replacing(3, "North catalog", recipe("2.6", short_astrometry)))
+    _ = ann.send(replacing(3, "North catalog", recipe("2.6", astrometry)))
     wait(10s)
     expect late.screen().contains("R3 has already been replaced, by R6.")
   })

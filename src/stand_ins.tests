@@ -3,8 +3,8 @@ import test_tabs { css }
 import server/scenarios { TestClient, wait }
 import ./defects
 import ./helpers {
-  astrometry, collaboration, flat_fielding, flats_and_stack, photometry, post, recipe, record,
-  replacing, report, stacking,
+  astrometry, collaboration, flat_fielding, flats_and_stack, post, recipe, record, replacing,
+  report, stacking,
 }
 import ./main { play }
 import ./recording
@@ -125,7 +125,7 @@ test "a result that was made from its own suspect forerunner can take a clear on
     (ann, _, mo) = collaboration()
     record(ann, "Flats", recipe("2.4", flat_fielding))
     _ = ann.send(replacing(1, "Sky flats", recipe("2.5", flat_fielding)))
-    _ = ann.send(replacing(2, "Smoothed flats", recipe("2.5", photometry, [1])))
+    _ = ann.send(replacing(2, "Smoothed flats", recipe("2.5", astrometry, [1])))
     post(mo, "Bad gain", flat_fielding, "2.4", "2.5")
     expect outline(ann) == ["1 R3 ready"] and stand_ins(ann, 3) == [(2, 1)]
   })

@@ -9,7 +9,7 @@ const maintainer = Role.maintainer.rank()
 // D3, which he withdrew.
 fn sample_state() -> State {
   var sample = State {}
-  sample.steps.insert(stacking, Step { name: "Stacking", purpose: "" })
+  sample.steps.insert(stacking, Step { name: "Stack", purpose: "" })
   put_result(edit sample, 1, "ann", fate: :replaced(ResultNumber(2)))
   put_result(edit sample, 2, "ann")
   put_result(edit sample, 3, "ann", corrections: [corrected_from("1.9")])

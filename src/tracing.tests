@@ -1,6 +1,6 @@
 import graph
 import ../share/versions { Version, VersionRange, range }
-import ./helpers { flat_fielding, photometry, recipe, report, stacking, titled }
+import ./helpers { astrometry, flat_fielding, recipe, report, stacking, titled }
 import ./records { Report, StepNumber }
 
 pub fn ledger_of(recipes: [Recipe]) -> List<Result> {
@@ -32,9 +32,9 @@ test "a fault reaches what used it, and all that's derived from that with fixed 
     recipe("2.0", stacking),
     recipe("2.5", flat_fielding),
     recipe("3.0", stacking, [2, 1]),
-    recipe("3.0", photometry, [4]),
-    recipe("3.0", photometry, [2, 3]),
-    recipe("3.0", photometry, [5, 1, 4]),
+    recipe("3.0", astrometry, [4]),
+    recipe("3.0", astrometry, [2, 3]),
+    recipe("3.0", astrometry, [5, 1, 4]),
   ])
   reached = trace(ledger, Fault { step: flat_fielding, versions: range("2.0", "2.5") })
   through = reached.map((number, link) => (Int(number), link.through.map(input => Int(input))))

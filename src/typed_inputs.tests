@@ -2,7 +2,7 @@
 import test_tabs { BrowserTab, css }
 import extra/data_table { Query }
 import server/scenarios { TestClient, wait }
-import ./helpers { flat_fielding, hold_back_news, post, recipe, record, stacking, with_short_names }
+import ./helpers { collaboration, flat_fielding, hold_back_news, post, recipe, record, stacking }
 import ./main { play }
 import ./records { ResultNumber }
 import ./results
@@ -18,7 +18,7 @@ const irreversible = "no later correction can clear it"
 
 // D1 has hit Bo's R1. Ann's R2 is clear.
 fn one_suspect() -> (TestClient, TestClient, TestClient) {
-  (ann, bo, mo) = with_short_names()
+  (ann, bo, mo) = collaboration()
   record(bo, "Old flats", recipe("1.0", flat_fielding))
   record(ann, "New flats", recipe("2.0", flat_fielding))
   post(mo, "Bad gain", flat_fielding, "1.0", "1.1")

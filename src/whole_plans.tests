@@ -259,7 +259,7 @@ test "each rerun has the model's round, readiness and advice" (seed: u32) {
 test "in a loop, an older rerun does wait for a newer one that comes first anyway" {
   var db = State {}
   db.names.put("ann", "ann")
-  db.steps.put(stacking, Step { name: "Stacking", purpose: "" })
+  db.steps.put(stacking, Step { name: "Stack", purpose: "" })
   posted = report("Bug", stacking, "1", "2")
   db.defects.put(DefectNumber(1), Defect {
     report: posted,

@@ -5,12 +5,10 @@ import server/scenarios {
 import ./defects
 import ./helpers {
   astrometry, collaboration, correcting, flat_fielding, flats_and_stack, made_with, post, recipe,
-  record, replacing, report, stacking, survey,
+  record, replacing, report, retire, stacking, survey,
 }
 import ./main { play }
 import ./people { invited }
-import ./recording
-import ./summaries { Status }
 
 with scenarios
 
@@ -23,10 +21,6 @@ pub fn mail_counts(since: Checkpoint) -> List<Int> {
 pub fn last_listed(since: Checkpoint, name: Str) -> List<Text> {
   body = last_as_reply(since.outgoing_calls("MAIL {name}@example.com")).body
   body.lines().filter(line => line.starts_with("-")).map(line => "{line}")
-}
-
-fn retire(author: TestClient, number: Int, seen: Status) {
-  author.send(Server.recording.set_retired(ResultNumber(number), Seen.of(seen), true))
 }
 
 test "a defect is mailed to the authors that it newly reaches, and to nobody else" {

@@ -4,11 +4,10 @@ import server/backend { fake_user }
 import server/saved_state { fake_tx }
 import server/scenarios { TestClient, anonymous, kill, start }
 import ./account { signed_in }
-import ./helpers { correcting, recipe, record, replacing, stacking, two_fields }
+import ./helpers { correcting, recipe, record, replacing, retire, stacking, statuses, two_fields }
 import ./main { play }
 import ./recording
 import ./records { Result }
-import ./results
 import ./summaries { Status, status_of }
 import ./whole_plans { generated }
 
@@ -23,7 +22,7 @@ test "an offer has her own results, even those that are built on a colleague's" 
     record(ann, "Figure of the fit", recipe("2.6", stacking, [6]))
     expect offered(ann, 2) == [3, 4, 7] and offered(ann, 5) == [] and offered(bo, 1) == [6]
 
-    bo.send(Server.recording.set_retired(ResultNumber(6), Seen.of(Status.suspect), true))
+    retire(bo, 6, :suspect)
     expect offered(ann, 2) == [3, 4, 7] and offered(ann, 2, is_retired: false) == []
 
     for other in [bo, mo, signed_in("admin")] {
@@ -48,10 +47,6 @@ test "a replacement is only built on what its inputs lead to, as they've been co
 }
 
 // ## With the box ticked
-
-pub fn statuses(member: TestClient, numbers: [Int]) -> List<Status> {
-  numbers.map(it => member.send(Server.results.page(ResultNumber(it))).summary.status)
-}
 
 // This retires them, unless she has `seen` that this one is retired, when it puts them back.
 pub fn together(number: Int, seen: Status, counted: [Int]) -> ExportCall<()> {

@@ -4,17 +4,16 @@ import tasks
 import test_tabs { css }
 import server/scenarios { TestClient }
 import ./helpers {
-  collaboration, correcting, entry, flat_fielding, post, recipe, record, report, stacking, titled,
+  collaboration, correcting, entry, flat_fielding, page_of, post, recipe, record, report, retire,
+  saved_defect, saved_result, stacking, titled,
 }
 import ./main { play }
 import ./records {
   Amendment, Correction, DefectNumber, Details, Recipe, ResultNumber, Step, StepNumber,
 }
 import ./steps { Wording }
-import ./summaries { Status }
 import ./imports
 import ./recording
-import ./results
 import ./defects
 
 fn naming(inputs: Size, steps: Size = 1) -> Recipe {
@@ -34,24 +33,16 @@ fn add_results(
   history: List<Correction> = [],
 ) {
   for _ in 0..count {
-    number = ResultNumber(1_000_000 + db.results.size())
-    db.results.insert(number, Result {
-      number,
-      author_id: "ann",
-      recorded_at: Moment.epoch(),
-      details,
-      recipe: made_by,
-      corrections: history,
-    })
+    saved =
+      saved_result(1_000_000 + db.results.size(), made_by, details: details, corrections: history)
+    db.results.insert(saved.number, saved)
   }
 }
 
 fn add_defects(edit db: State, count: Int, is_withdrawn: Bool = false, changes: Size = 0) {
   for _ in 0..count {
     db.defects.insert(DefectNumber(db.defects.size() + 1), Defect {
-      report: report("Bug", stacking, "1.0", ""),
-      posted_by: "mo",
-      posted_at: Moment.epoch(),
+      ..saved_defect(report("Bug", stacking, "1.0", "")),
       is_withdrawn,
       amendments: List.filled(changes, Amendment {
         change: :reinstated,
@@ -192,9 +183,9 @@ test "a full register refuses more, keeps what was typed, and can still be read 
     tab.click("Stack")
     tab.click("Record result")
     expect tab.is_visible(too_many_steps) and tab.value("Title") == "One too many"
-    expect ann.send(Server.results.page(ResultNumber(10_002))) fails e and e.kind is :not_found
+    expect page_of(ann, 10_002) fails e and e.kind is :not_found
 
-    ann.send(Server.recording.set_retired(ResultNumber(2), Seen.of(Status.clear), true))
+    retire(ann, 2, :clear)
     mo.send(Server.defects.withdraw(DefectNumber(1), Seen.of(0), "A false alarm"))
   })
 }
@@ -215,7 +206,7 @@ test "a correction that doesn't fit is refused, and keeps what she typed"
     tab.type("Reason", "One more typo")
     tab.click("Save correction")
     expect tab.is_visible(too_long) and tab.value("Reason") == "One more typo"
-    expect ann.send(Server.results.page(ResultNumber(1))).corrections.size == 100
+    expect page_of(ann, 1).corrections.size == 100
   })
 }
 

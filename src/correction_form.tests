@@ -1,16 +1,15 @@
 import test_tabs { BrowserTab, css }
 import server/scenarios { TestClient, wait }
 import ./helpers {
-  astrometry, correcting, flat_fielding, flats_and_stack, post, recipe, replacing, survey,
+  astrometry, correcting, flat_fielding, flats_and_stack, inputs_field, page_of, post, recipe,
+  replacing, survey,
 }
 import ./main { play }
-import ./records { ResultNumber }
-import ./results
 
 with scenarios, test_tabs
 
 fn correction_count(member: TestClient, number: Int) -> Int {
-  member.send(Server.results.page(ResultNumber(number))).corrections.size
+  page_of(member, number).corrections.size
 }
 
 fn save(tab: BrowserTab, reason: Str) {
@@ -121,11 +120,11 @@ test "a form that was opened before another correction is refused, until she sta
 test "she's offered only earlier results as inputs, and what she enters outlasts a reload" {
   play(() => {
     tab = survey().0.open_tab("/results/3/correct")
-    tab.type("Earlier results that fed it", "s")
+    tab.type(inputs_field, "s")
     expect tab.texts(css("[role=option] > span:first-of-type")).has("R1 Flats")
     expect not tab.screen().contains("R4 Standards")
 
-    tab.type("Earlier results that fed it", "darks")
+    tab.type(inputs_field, "darks")
     tab.type("Reason", "Left out the flats")
     wait(2s)
     tab.reload()
@@ -133,7 +132,7 @@ test "she's offered only earlier results as inputs, and what she enters outlasts
     expect tab.has_text(css("form"), "“darks” isn't a result.")
 
     tab.click(css(".chip:has(.danger) .chip-remove"))
-    tab.type("Earlier results that fed it", "R1")
+    tab.type(inputs_field, "R1")
     tab.click("Save correction")
     expect tab.texts(css("#inputs a")) == ["R2 Stack", "R1 Flats"]
   })

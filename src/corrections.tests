@@ -4,31 +4,21 @@ import server/scenarios { TestClient, anonymous, kill, start }
 import ./account { signed_in }
 import ./defects
 import ./helpers {
-  astrometry, collaboration, correcting, flat_fielding, flats_and_stack, made_with, post, recipe,
-  record, replacing, stacking,
+  astrometry, collaboration, correcting, flat_fielding, flats_and_stack, made_with, page_of, post,
+  recipe, record, replacing, retire, stacking, statuses,
 }
 import ./main { play }
 import ./records { StepNumber }
 import ./reruns { outline }
-import ./results { ResultPage }
-import ./summaries { Status }
 import ./steps { Wording }
 
 with scenarios
 
-fn page(member: TestClient, number: Int) -> ResultPage {
-  member.send(Server.results.page(ResultNumber(number)))
-}
-
-fn statuses(member: TestClient, count: Int) -> List<Status> {
-  List.filled_by(count, i => page(member, i + 1).summary.status)
-}
-
 // Returns the message. Both results have to be just as they were.
 fn refusal(member: TestClient, call: ExportCall<()>) -> Text {
-  before = [page(member, 1), page(member, 2)]
+  before = [page_of(member, 1), page_of(member, 2)]
   member.send(call) catch e {
-    expect [page(member, 1), page(member, 2)] == before
+    expect [page_of(member, 1), page_of(member, 2)] == before
     return e.message
   }
 
@@ -41,7 +31,7 @@ const both_steps: List<StepNumber> = [flat_fielding, astrometry]
 fn after_adding_a_step() -> (TestClient, TestClient, TestClient) {
   (ann, bo, mo) = flats_and_stack("2.4", "2.6")
   post(mo, "Bad fit", astrometry, "2.0", "2.5")
-  expect statuses(bo, 2) == [:clear, :clear]
+  expect statuses(bo, [1, 2]) == [:clear, :clear]
   ann.send(correcting(1, made_with("2.4", both_steps), reason: "Left out a step"))
   (ann, bo, mo)
 }
@@ -49,8 +39,8 @@ fn after_adding_a_step() -> (TestClient, TestClient, TestClient) {
 test "a step that was left out makes the result suspect, and all that was built on it" {
   play(() => {
     (_, bo, mo) = after_adding_a_step()
-    expect statuses(bo, 2) == [:suspect, :suspect]
-    expect page(bo, 2).chains.map(chain => {
+    expect statuses(bo, [1, 2]) == [:suspect, :suspect]
+    expect page_of(bo, 2).chains.map(chain => {
       (Int(chain.defect.number), Int(chain.source.number), chain.derived.map(it => Int(it.number)))
     }) == [(1, 1, [2])]
 
@@ -72,7 +62,7 @@ test "no correction takes a result out of a defect's reach" {
       == "D1 would no longer reach R2. Only a replacement can be clear of it."
 
     ann.send(correcting(1, made_with("2.3", both_steps), revision: 1))
-    expect statuses(bo, 2) == [:suspect, :suspect]
+    expect statuses(bo, [1, 2]) == [:suspect, :suspect]
   })
 }
 
@@ -142,21 +132,23 @@ test "a retired or replaced result stays so, and a later defect goes by its corr
     (ann, bo, mo) = flats_and_stack("2.5", "2.6")
     _ = ann.send(replacing(1, "Flats", recipe("2.6", flat_fielding)))
     ann.send(correcting(1, recipe("2.4", flat_fielding)))
-    expect statuses(bo, 3) == [:replaced, :clear, :clear] and not page(bo, 1).summary.is_suspect
-    expect page(bo, 1).replaced_by?.number == ResultNumber(3)
+    expect statuses(bo, [1, 2, 3]) == [:replaced, :clear, :clear]
+      and not page_of(bo, 1).summary.is_suspect
+    expect page_of(bo, 1).replaced_by?.number == ResultNumber(3)
 
     kill()
     start([])
     post(mo, "Bad gain", flat_fielding, "2.4", "2.5")
-    expect statuses(bo, 3) == [:replaced, :suspect, :clear]
+    expect statuses(bo, [1, 2, 3]) == [:replaced, :suspect, :clear]
     expect outline(bo) == ["1 R2 ready"]
     expect bo.send(Server.reruns.plan(1)).reruns[0].replaced_inputs
         .map(input => (input.used.number, input.newest?.number))
       == [(ResultNumber(1), some(ResultNumber(3)))]
 
-    bo.send(Server.recording.set_retired(ResultNumber(2), Seen.of(Status.suspect), true))
+    retire(bo, 2, :suspect)
     bo.send(correcting(2, recipe("2.7", stacking, [1])))
-    expect page(bo, 2).summary.status is :retired and "{page(bo, 2).summary.version}" == "2.7.0"
+    expect page_of(bo, 2).summary.status is :retired
+      and "{page_of(bo, 2).summary.version}" == "2.7.0"
   })
 }
 
@@ -167,7 +159,7 @@ test "of three corrections that are sent at once, just one is saved" {
     simulate(only: [], () => {
       replies = tasks.map_index(3, i => ann.post_call(correcting(1, recipe("3.{i}", stacking))))
       expect replies.count(reply => reply.status() == 200) == 1
-      expect replies[Int(page(ann, 1).summary.version.minor)].status() == 200
+      expect replies[Int(page_of(ann, 1).summary.version.minor)].status() == 200
     })
   })
 }
@@ -186,7 +178,7 @@ test "a defect that's posted during a correction either refuses it or goes by it
       })
 
       expect replies[1].status() == 200
-      expect page(ann, 2).summary.is_suspect == (replies[0].status() != 200)
+      expect page_of(ann, 2).summary.is_suspect == (replies[0].status() != 200)
     })
   })
 }

@@ -4,10 +4,11 @@ import calls { Edit, Seen }
 import test_tabs { css }
 import server/scenarios { wait }
 import ./defects
-import ./helpers { correcting, flat_fielding, post, recipe, replacing, report, stacking, survey }
+import ./helpers {
+  all_clear, correcting, flat_fielding, inputs_field, page_of, post, recipe, replacing, report,
+  stacking, survey, warning,
+}
 import ./main { play }
-import ./records { ResultNumber }
-import ./results
 
 with scenarios, test_tabs
 
@@ -40,7 +41,7 @@ test "the form says that an input's newest replacement is filled in just if it w
         :typing => tab.type("Title", "New stack")
         :replacement =>
           newest = ann.send(replacing(Int(newest), "Flats", recipe("2.1", flat_fielding)))
-        :removal => tab.press_in("Earlier results that fed it", "backspace")
+        :removal => tab.press_in(inputs_field, "backspace")
         :reload => tab.reload()
       }
 
@@ -51,15 +52,12 @@ test "the form says that an input's newest replacement is filled in just if it w
     expect tab.has_text(css(".swap"), "R{newest}")
     says_filled_in = tab.has_text(css(".swap"), "R{newest} was filled in")
     tab.click("Record replacement")
-    saved = bo.send(Server.results.page(ResultNumber(Int(newest) + 1)))
+    saved = page_of(bo, Int(newest) + 1)
     expect saved.inputs.any(input => input.used.number == newest) == says_filled_in
   })
 }
 
 // ## The forecast
-
-const all_clear = "No known defect reaches this result."
-const warning = "You can record this, but it will be suspect."
 
 test "the form takes back its all-clear when a defect is posted" {
   play(() => {
@@ -129,7 +127,7 @@ test "the forecast is never the opposite of what's saved, whatever has changed s
     at_last = [all_clear, warning].filter(it => tab.is_visible(it))
 
     tab.click("Record replacement")
-    is_suspect = bo.send(Server.results.page(ResultNumber(5))).summary.is_suspect
+    is_suspect = page_of(bo, 5).summary.is_suspect
     expect at_last == [if is_suspect { warning } else { all_clear }]
     expect at_first.is_empty() or at_first == at_last
   })
@@ -140,7 +138,7 @@ test "the forecast is never the opposite of what's saved, whatever has changed s
 test "an input that was typed but not picked is still there after a reload" {
   play(() => {
     tab = survey().0.open_tab("/record")
-    tab.type("Earlier results that fed it", "flats")
+    tab.type(inputs_field, "flats")
     tab.type("Title", "Mosaic")
     tab.type("Software version", "2.2")
     tab.click("Stack")
@@ -156,7 +154,7 @@ test "either form has just the same inputs when she comes back to it" {
   set_time_limit(2m)
   play(() => {
     tab = survey().0.open_tab(each("/record", "/results/3/replace"))
-    tab.paste("Earlier results that fed it", each("R1, R4,", "R1, dark frames, R99,"))
+    tab.paste(inputs_field, each("R1, R4,", "R1, dark frames, R99,"))
     tab.type("Software version", "2.2")
     wait(2s)
     entered = tab.texts(css(".chip"))

@@ -1,5 +1,5 @@
-// What the scenes share. Results, steps and defects go by their numbers, which count from 1.
-import calls { ExportCall }
+// What the tests share. Results, steps and defects go by their numbers, which count from 1.
+import calls { ExportCall, Seen }
 import test_tabs { BrowserTab }
 import server/scenarios { TestClient, wait }
 import ../share/versions { range, version }
@@ -9,22 +9,19 @@ import ./defects
 import ./imports
 import ./people { invited }
 import ./recording { Entry }
-import ./records { Details, Fault, Recipe, Report, ResultNumber, StepNumber }
+import ./records {
+  Correction, Defect, Details, Fate, Fault, Recipe, Report, Result, ResultNumber, StepNumber,
+}
+import ./results { ResultPage }
+import ./state { State }
 import ./steps { Wording }
+import ./summaries { Status }
+
+// ## What a member sends
 
 pub const flat_fielding = StepNumber(1)
 pub const stacking = StepNumber(2)
 pub const astrometry = StepNumber(3)
-
-// Lists the three steps, and returns two astronomers, Ann and Bo, and a maintainer, Mo.
-pub fn collaboration() -> (TestClient, TestClient, TestClient) {
-  (mo, _) = invited("mo", :maintainer)
-  for name in ["Flat", "Stack", "Astrometry"] {
-    _ = mo.send(Server.steps.add(Wording { name, purpose: "" }))
-  }
-
-  (joined("ann"), joined("bo"), mo)
-}
 
 pub fn titled(title: Str) -> Details {
   Details { title, kind: :catalog, location: "", description: "" }
@@ -64,6 +61,10 @@ pub fn correcting(
   })
 }
 
+pub fn retire(author: TestClient, number: Int, seen: Status) {
+  author.send(Server.recording.set_retired(ResultNumber(number), Seen.of(seen), true))
+}
+
 // `fixed_in` is "" if there's no fix.
 pub fn report(title: Str, step: StepNumber, first: Str, fixed_in: Str) -> Report {
   Report { title, description: "", fault: Fault { step, versions: range(first, fixed_in) } }
@@ -73,10 +74,77 @@ pub fn post(maintainer: TestClient, title: Str, step: StepNumber, first: Str, fi
   _ = maintainer.send(Server.defects.post(report(title, step, first, fixed_in)))
 }
 
+// ## What she reads
+
+pub fn page_of(member: TestClient, number: Int) -> ResultPage {
+  member.send(Server.results.page(ResultNumber(number)))
+}
+
+pub fn status(member: TestClient, number: Int) -> Status { page_of(member, number).summary.status }
+
+pub fn statuses(member: TestClient, numbers: [Int]) -> List<Status> {
+  numbers.map(number => status(member, number))
+}
+
+// ## The forms
+
+pub const inputs_field = "Earlier results that fed it"
+pub const all_clear = "No known defect reaches this result."
+pub const warning = "You can record this, but it will be suspect."
+
 // For a while, this page won't hear of changes from elsewhere. Its own calls are answered as usual.
 pub fn hold_back_news(tab: BrowserTab) {
   tab.set_network(:late_reply(1m), only: "/_calls/live")
   wait(30s)  // By then it has begun its next poll, which is the late one.
+}
+
+// ## Saved rows, for tests with no server
+
+pub fn saved_result(
+  number: Int,
+  made_by: Recipe,
+  author_id: Str = "ann",
+  details: Details = titled("Result"),
+  fate: Fate = :in_use,
+  corrections: List<Correction> = [],
+) -> Result {
+  Result {
+    number: ResultNumber(number),
+    author_id,
+    recorded_at: Moment.epoch(),
+    details,
+    recipe: made_by,
+    fate,
+    corrections,
+  }
+}
+
+// Saves a result under the next number.
+pub fn put_next(
+  edit db: State,
+  made_by: Recipe,
+  author_id: Str = "ann",
+  details: Details = titled("Result"),
+  fate: Fate = :in_use,
+) {
+  next = saved_result(db.results.size() + 1, made_by, author_id, details, fate)
+  db.results.insert(next.number, next)
+}
+
+pub fn saved_defect(posted: Report) -> Defect {
+  Defect { report: posted, posted_by: "mo", posted_at: Moment.epoch() }
+}
+
+// ## Collaborations
+
+// Lists the three steps, and returns two astronomers, Ann and Bo, and a maintainer, Mo.
+pub fn collaboration() -> (TestClient, TestClient, TestClient) {
+  (mo, _) = invited("mo", :maintainer)
+  for name in ["Flat", "Stack", "Astrometry"] {
+    _ = mo.send(Server.steps.add(Wording { name, purpose: "" }))
+  }
+
+  (joined("ann"), joined("bo"), mo)
 }
 
 // The collaboration, once Ann's flats (R1) have fed Bo's stack (R2), and that her catalog (R3).

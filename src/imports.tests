@@ -7,13 +7,12 @@ import server/scenarios { TestClient, anonymous, checkpoint, kill, start, wait }
 import ../share/kinds { Kind }
 import ./account { signed_in }
 import ./helpers {
-  bad_flats, field_sheet, flat_fielding, imported_field, made_with, post, recipe, record, replacing,
-  stacking,
+  bad_flats, field_sheet, flat_fielding, imported_field, made_with, page_of, post, recipe, record,
+  replacing, stacking,
 }
 import ./main { play }
 import ./recording { Entry }
 import ./records { Details, StepNumber }
-import ./results
 import ./search
 import ./reruns
 import ./sheet_cells { lines_of }
@@ -25,7 +24,7 @@ pub fn count_results(member: TestClient) -> Int {
 
 // Gives a result's title, status and inputs.
 pub fn outline_of(member: TestClient, number: Int) -> Text {
-  page = member.send(Server.results.page(ResultNumber(number)))
+  page = page_of(member, number)
   inputs = page.inputs.map(it => " R{it.used.number}").join("")
   "{page.summary.title}: {page.summary.status.name}{inputs}"
 }
@@ -44,7 +43,7 @@ test "a sheet's rows become her results, suspect or not, and nobody is mailed" w
     expect [2, 3, 4].map(number => outline_of(ann, number))
       == ["Field 1 stack: suspect R1", "Field 1, stars: suspect R2", "Standards: clear"]
 
-    pages = [2, 3, 4].map(number => ann.send(Server.results.page(ResultNumber(number))))
+    pages = [2, 3, 4].map(number => page_of(ann, number))
     expect pages.all(page => page.summary.is_mine and page.summary.kind is :other)
     expect pages[1].steps == ["Stack", "Astrometry"] and "{pages[1].summary.version}" == "2.10.0"
     expect pages[1].chains.map(

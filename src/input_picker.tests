@@ -1,12 +1,10 @@
 // A wrong input is easy to miss among many, and once a defect comes by it, it can't be taken out.
 import test_tabs { BrowserTab, css }
 import server/scenarios { TestClient, wait }
-import ./helpers { collaboration, recipe, record, stacking }
+import ./helpers { collaboration, inputs_field, recipe, record, stacking }
 import ./main { play }
 
 with scenarios, test_tabs
-
-const field = "Earlier results that fed it"
 
 // Ann has R1 to R19.
 fn nineteen_results(title: Str) -> TestClient {
@@ -18,7 +16,7 @@ fn nineteen_results(title: Str) -> TestClient {
 fn inputs(tab: BrowserTab) -> List<Text> { tab.texts(css(".chip")).map(chip => chip.cut(' ').0) }
 
 fn enter(tab: BrowserTab, typed: Str) {
-  tab.type(field, typed)
+  tab.type(inputs_field, typed)
   wait(1s)
   tab.press("enter")
 }
@@ -29,14 +27,14 @@ test "Enter on an input that's already there adds nothing, and she can still cho
     tab.click("Build on this")
     for typed in ["R1", "r1"] {
       enter(tab, typed)
-      expect inputs(tab) == ["R1"] and tab.value(field) == ""
+      expect inputs(tab) == ["R1"] and tab.value(inputs_field) == ""
     }
 
-    tab.type(field, "R1")
+    tab.type(inputs_field, "R1")
     tab.click(css("[role=option]", showing: "R19"))
     expect inputs(tab) == ["R1", "R19"]
 
-    tab.type(field, "R1")
+    tab.type(inputs_field, "R1")
     tab.press("down")
     tab.press("enter")
     expect inputs(tab) == ["R1", "R19", "R18"]
@@ -72,7 +70,7 @@ test "Enter on a whole number adds that very result or nothing, whatever is sugg
 test "Enter on a whole number doesn't take a suggestion that's left from an earlier search" {
   play(() => {
     tab = nineteen_results("Stack").open_tab("/record")
-    tab.type(field, "R1")
+    tab.type(inputs_field, "R1")
     tab.press("down")
     tab.set_network(:late_reply(each(500ms, 5s)), only: "/_calls/search/inputs")
     enter(tab, "R12")

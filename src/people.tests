@@ -1,13 +1,11 @@
 import test_tabs { open_tab }
 import server/scenarios { TestClient, anonymous, checkpoint }
 import ./account { mailed_code, signed_in }
-import ./helpers { survey }
-import ./records { ResultNumber }
+import ./helpers { page_of, survey }
 import ./main { play }
 import ./people
 import ./reset
 import ./roles { Role }
-import ./results
 
 // Returns someone whom the admin has invited, and their account's id.
 pub fn invited(name: Str, role: Role = :astronomer) -> (TestClient, Text) {
@@ -71,6 +69,6 @@ test "someone who has accepted can't be deleted, and her results outlast her lea
     (ann, _, mo) = survey()
     expect mo.send(Server.people.withdraw(id_of(mo, "bo"))) fails _
     mo.send(Server.people.set_disabled(id_of(mo, "bo"), true))
-    expect ann.send(Server.results.page(ResultNumber(2))).summary.author == "bo"
+    expect page_of(ann, 2).summary.author == "bo"
   })
 }

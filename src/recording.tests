@@ -2,7 +2,9 @@ import tasks
 import test_tabs { BrowserTab, css }
 import server/scenarios { anonymous, kill, start, wait }
 import ./account { signed_in }
-import ./helpers { collaboration, flat_fielding, recipe, replacing, stacking, survey, titled }
+import ./helpers {
+  collaboration, flat_fielding, inputs_field, page_of, recipe, replacing, stacking, survey, titled,
+}
 import ./main { play }
 import ./records { StepNumber }
 import ./reruns { outline }
@@ -90,7 +92,7 @@ test "only its author can edit or retire a result, and a replacement can't be un
 // ## Through the page
 
 fn pick_input(tab: BrowserTab, typed: Str) {
-  tab.type("Earlier results that fed it", typed)
+  tab.type(inputs_field, typed)
   tab.press("down")
   tab.press("enter")
 }
@@ -136,7 +138,7 @@ test "a replacement begins with the newest inputs, and is saved once on a bad ne
     tab.visit("/results/4")
     expect tab.texts(css(".facts dd")) == ["2.1.0", "Stack", "R2 Stack"]
     expect tab.texts(css("#inputs a")) == ["R3 Sky flats"]
-    expect ann.send(Server.results.page(ResultNumber(5))) fails e and e.kind is :not_found
+    expect page_of(ann, 5) fails e and e.kind is :not_found
   })
 }
 
@@ -189,14 +191,14 @@ test "an input that was typed but not picked isn't silently left out" with test_
     tab.type("Title", "Mosaic")
     tab.type("Software version", "2.2")
     tab.click("Stack")
-    tab.type("Earlier results that fed it", "flats")
+    tab.type(inputs_field, "flats")
     tab.click("Record result")
     expect tab.address() == "/record"
     expect tab.has_text(css("form"), "“flats” isn't a result.")
 
     tab.click(css(".chip-remove"))
-    tab.paste("Earlier results that fed it", "R1, r4, R1")
-    tab.type("Earlier results that fed it", "R2")
+    tab.paste(inputs_field, "R1, r4, R1")
+    tab.type(inputs_field, "R2")
     tab.click("Record result")
     expect tab.texts(css("#inputs a")) == ["R1 Flats", "R4 Standards", "R2 Stack"]
   })

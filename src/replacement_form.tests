@@ -4,17 +4,15 @@ import calls { Edit }
 import test_tabs { BrowserTab, css }
 import server/scenarios { TestClient, wait }
 import ./helpers {
-  astrometry, collaboration, correcting, flat_fielding, hold_back_news, made_with, post, recipe,
-  record, stacking, titled,
+  all_clear, astrometry, collaboration, correcting, flat_fielding, hold_back_news, inputs_field,
+  made_with, page_of, post, recipe, record, stacking, titled, warning,
 }
 import ./main { play }
 import ./records { ResultNumber, StepNumber }
-import ./results
 import ./recording
 
 with scenarios, test_tabs
 
-const all_clear = "No known defect reaches this result."
 const outdated = "R3 has been corrected since you began, so this can't be saved as it is."
 const refusal = "R3 has been corrected since you began this replacement."
 const fill_in = "Fill in the corrected steps and inputs"
@@ -36,15 +34,13 @@ fn begun() -> (TestClient, BrowserTab) {
 
 fn add_astrometry_and_old_flats(tab: BrowserTab) {
   tab.click("Astrometry")
-  tab.paste("Earlier results that fed it", "R1,")
+  tab.paste(inputs_field, "R1,")
   tab.type("Reason", "Left them out")
   tab.click("Save correction")
   expect tab.address() == "/results/3"
 }
 
-fn is_in_use(ann: TestClient) -> Bool {
-  ann.send(Server.results.page(ResultNumber(3))).replaced_by is none
-}
+fn is_in_use(ann: TestClient) -> Bool { page_of(ann, 3).replaced_by is none }
 
 test "a replacement that's continued after a correction has to take its steps and inputs" {
   play(() => {
@@ -63,10 +59,10 @@ test "a replacement that's continued after a correction has to take its steps an
     expect ["Flat", "Stack", "Astrometry"].map(it => tab.is_checked(it)) == [false, true, true]
     expect tab.texts(css(".chip")) == ["R2 New flats ×", "R1 Old flats ×"]
     expect tab.value("Software version") == "2.1" and tab.value("Title") == "Second stack"
-    expect tab.is_visible("You can record this, but it will be suspect.")
+    expect tab.is_visible(warning)
 
     tab.click("Record replacement")
-    saved = ann.send(Server.results.page(ResultNumber(4)))
+    saved = page_of(ann, 4)
     expect saved.summary.status is :suspect and saved.details.title == "Second stack"
     expect saved.chains.map(it => (Int(it.defect.number), Int(it.source.number))) == [(1, 1)]
   })
@@ -90,7 +86,7 @@ test "a form that stayed open is refused, whether or not its page has heard of t
     tab.click("Remove: R1 Old flats")
     expect tab.is_visible(all_clear)
     tab.click("Record replacement")
-    saved = ann.send(Server.results.page(ResultNumber(4)))
+    saved = page_of(ann, 4)
     expect saved.summary.status is :clear and saved.steps == ["Stack", "Astrometry"]
     expect saved.inputs.map(it => Int(it.used.number)) == [2]
   })
@@ -167,8 +163,8 @@ test "whenever a correction comes, she's told of it, and her replacement has all
       tab.click("Record replacement")
     }
 
-    saved = ann.send(Server.results.page(ResultNumber(4)))
-    expect saved.steps == ann.send(Server.results.page(ResultNumber(3))).steps
+    saved = page_of(ann, 4)
+    expect saved.steps == page_of(ann, 3).steps
     expect saved.inputs.map(it => Int(it.used.number)) == inputs
     expect not is_untold
   })

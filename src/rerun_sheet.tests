@@ -4,8 +4,8 @@ import server/backend { fake_user }
 import server/saved_state { fake_tx }
 import server/scenarios { wait }
 import ./helpers {
-  astrometry, collaboration, flat_fielding, imported_field, made_with, post, recipe, record,
-  replacing, report, stacking, titled, two_fields,
+  astrometry, collaboration, flat_fielding, imported_field, made_with, post, put_next, recipe,
+  record, replacing, report, saved_defect, stacking, titled, two_fields,
 }
 import ./import_screen { cells_of, choose_file }
 import ./imports { import_sheet, outline_of, preview_of }
@@ -133,24 +133,8 @@ fn with_steps(names: [Text]) -> State {
   var db = State {}
   db.names.put("ann", "ann")
   for at, name in names { db.steps.put(StepNumber(at + 1), Step { name, purpose: "" }) }
-  db.defects.put(DefectNumber(1), Defect {
-    report: report("Bug", StepNumber(1), "1", "2"),
-    posted_by: "ann",
-    posted_at: Moment.epoch(),
-  })
-
+  db.defects.put(DefectNumber(1), saved_defect(report("Bug", StepNumber(1), "1", "2")))
   db
-}
-
-fn add(edit db: State, title: Str, made_by: Recipe) {
-  number = ResultNumber(db.results.size() + 1)
-  db.results.put(number, Result {
-    number,
-    author_id: "ann",
-    recorded_at: Moment.epoch(),
-    details: titled(title),
-    recipe: made_by,
-  })
 }
 
 fn import_as_ann(edit db: State, sheet: Str) -> List<Result> {
@@ -162,7 +146,7 @@ fn import_as_ann(edit db: State, sheet: Str) -> List<Result> {
 fn check_round_trip(title: Str, names: [Text]) {
   var db = with_steps(names)
   steps = List.filled_by(names.size, at => StepNumber(names.size - at))
-  add(edit db, title, made_with("1", steps))
+  put_next(edit db, made_with("1", steps), details: titled(title))
   sheet = download(fake_user("ann"), db)
   for cell in csv.rows(sheet, ',')[1] {
     expect not ["=", "@", "\t", "\r", "+A", "-A"].any(start => cell.starts_with(start))
@@ -230,9 +214,9 @@ test "every title and step comes back unchanged" (
 
 test "a sheet has the first 1,000 reruns, in the plan's order" {
   var db = with_steps(["Flat"])
-  add(edit db, "Flats", recipe("1", StepNumber(1)))
-  add(edit db, "Second round", recipe("1", StepNumber(1), [1]))
-  for _ in 0..each(998, 999, 1_000) { add(edit db, "Flats", recipe("1", StepNumber(1))) }
+  put_next(edit db, recipe("1", StepNumber(1)))
+  put_next(edit db, recipe("1", StepNumber(1), [1]))  // This is in the second round.
+  for _ in 0..each(998, 999, 1_000) { put_next(edit db, recipe("1", StepNumber(1))) }
 
   rows = rows_of(download(fake_user("ann"), db))
   expect reruns.plan(fake_user("ann"), db).in_sheet == 1_000
@@ -245,7 +229,7 @@ test "a sheet ends at the last row that could be imported" {
   names = List.filled_by(5, at => "{at}{"🔭".repeat(59)}")
   var db = with_steps(names)
   for _ in 0..1_000 {
-    add(edit db, "Flats", made_with("1", List.filled_by(5, at => StepNumber(at + 1))))
+    put_next(edit db, made_with("1", List.filled_by(5, at => StepNumber(at + 1))))
   }
 
   filled = download(fake_user("ann"), db)

@@ -1,6 +1,8 @@
 import test_tabs { css }
 import server/scenarios
-import ./helpers { astrometry, collaboration, flat_fielding, recipe, record, replacing, stacking }
+import ./helpers {
+  astrometry, collaboration, flat_fielding, page_of, recipe, record, replacing, stacking,
+}
 import ./main { play }
 import ./records { Recipe }
 
@@ -30,8 +32,7 @@ test "a result's page has its recipe, its inputs and what was built on it" with 
 test "a result that doesn't exist isn't found" {
   play(() => {
     number = each(0, 1, Int.min_value())
-    expect collaboration().0.send(Server.results.page(ResultNumber(number))) fails e
-      and e.kind is :not_found
+    expect page_of(collaboration().0, number) fails e and e.kind is :not_found
   })
 }
 

@@ -2,13 +2,12 @@ import calls { Seen }
 import test_tabs { BrowserTab, css }
 import server/scenarios { TestClient, checkpoint, wait }
 import ./alerts { last_listed, mail_counts }
-import ./built_on { statuses, together }
+import ./built_on { together }
 import ./defects
-import ./helpers { astrometry, recipe, record, replacing, stacking, two_fields }
+import ./helpers { astrometry, page_of, recipe, record, replacing, stacking, statuses, two_fields }
 import ./main { play }
 import ./records { DefectNumber, ResultNumber }
 import ./reruns { outline }
-import ./results
 
 with scenarios, test_tabs
 
@@ -98,7 +97,7 @@ test "the box reaches through retired and replaced results, and undoes no replac
     back.click(put_back_box)
     back.click("Put all 3 back")
     expect statuses(ann, [2, 3, 4, 6, 7]) == [:suspect, :suspect, :replaced, :suspect, :suspect]
-    expect ann.send(Server.results.page(ResultNumber(4))).replaced_by?.number == ResultNumber(6)
+    expect page_of(ann, 4).replaced_by?.number == ResultNumber(6)
     expect mail_counts(since) == [0, 0, 0]
   })
 }

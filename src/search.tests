@@ -3,7 +3,7 @@ import test_tabs { css }
 import server/scenarios { TestClient, anonymous }
 import ../share/kinds { Kind }
 import ./helpers {
-  collaboration, flat_fielding, post, recipe, record, replacing, stacking, survey, titled,
+  collaboration, flat_fielding, post, recipe, record, replacing, retire, stacking, survey, titled,
 }
 import ./main { play }
 import ./recording { Entry }
@@ -46,7 +46,7 @@ test "the Suspect filter leaves out a suspect result that's replaced or retired"
   play(() => {
     (ann, bo, mo) = survey()
     _ = ann.send(replacing(1, "Flats", recipe("2.1", flat_fielding)))
-    bo.send(Server.recording.set_retired(ResultNumber(2), Seen.of(Status.clear), true))
+    retire(bo, 2, :clear)
     post(mo, "Bad gain", flat_fielding, "2.0", "2.1")
     expect found_by(ann, Query {}.with_filter_value("status", "suspect")) == [3]
     expect found_by(ann, Query {}.with_filter_value("status", "clear")) == [5, 4]

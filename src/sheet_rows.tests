@@ -1,5 +1,5 @@
 import server/backend { fake_user }
-import ./helpers { flat_fielding, made_with, recipe, stacking }
+import ./helpers { flat_fielding, made_with, put_next, recipe, stacking }
 import ./records { Fate, Step }
 import ./sheet_cells { lines_of }
 
@@ -19,15 +19,13 @@ fn sample() -> State {
 
   fates: List<Fate> = [:in_use, :in_use, :retired, :replaced(ResultNumber(5)), :in_use]
   for at, fate in fates {
-    number = ResultNumber(at + 1)
-    db.results.put(number, Result {
-      number,
-      author_id: if at == 0 { "bo" } else { "ann" },
-      recorded_at: Moment.epoch(),
-      details: old_details,
-      recipe: recipe("2.4", stacking),
+    put_next(
+      edit db,
+      recipe("2.4", stacking),
+      if at == 0 { "bo" } else { "ann" },
+      old_details,
       fate,
-    })
+    )
   }
 
   db

@@ -4,14 +4,12 @@ import server/scenarios { TestClient, wait }
 import ./defects
 import ./helpers {
   astrometry, collaboration, flat_fielding, flats_and_stack, post, recipe, record, replacing,
-  report, stacking,
+  report, retire, stacking, status,
 }
 import ./main { play }
 import ./recording
 import ./records { DefectNumber }
 import ./reruns { Rerun, outline }
-import ./results
-import ./summaries { Status }
 
 with scenarios
 
@@ -33,14 +31,6 @@ fn form_inputs(author: TestClient, number: Int) -> List<Int> {
   author.send(Server.recording.replacement_start(ResultNumber(number))).inputs.map(it => Int(it))
 }
 
-fn retire(author: TestClient, number: Int, seen: Status = :suspect) {
-  author.send(Server.recording.set_retired(ResultNumber(number), Seen.of(seen), true))
-}
-
-fn is_clear(member: TestClient, number: ResultNumber) -> Bool {
-  member.send(Server.results.page(number)).summary.status is :clear
-}
-
 // Ann has redone her flats (R1) as R3, from the stack that they fed (R2), and D1 has hit that.
 fn redone_from_the_stack() -> (TestClient, TestClient) {
   (ann, bo, mo) = flats_and_stack("2.4", "2.4")
@@ -57,7 +47,7 @@ test "a catalog is rerun from the first calibration, if the second was made from
     expect stand_ins(bo, 2) == [(1, 3)] and form_inputs(bo, 2) == [1]
     expect card(ann, 3).waits_for.map(it => Int(it.number)) == [2]
 
-    expect is_clear(bo, bo.send(replacing(2, "Stack", recipe("2.6", stacking, [1]))))
+    expect status(bo, Int(bo.send(replacing(2, "Stack", recipe("2.6", stacking, [1]))))) is :clear
     expect outline(ann) == ["1 R3 ready"]
     expect card(ann, 3).replaced_inputs.map(it => (it.used.number, it.newest?.number))
       == [(ResultNumber(2), some(ResultNumber(4)))]
@@ -80,7 +70,7 @@ test "once a suspect replacement is retired, the newest clear one stands in, whi
     expect outline(bo) == ["1 R4 blocked", "2 R2 waiting"]
     expect stand_ins(bo, 2) == [] and form_inputs(bo, 2) == [4]
 
-    retire(ann, 4)
+    retire(ann, 4, :suspect)
     expect outline(bo) == ["1 R2 ready"]
     expect stand_ins(bo, 2) == [(3, 4)] and form_inputs(bo, 2) == [3]
 
@@ -110,7 +100,7 @@ test "nothing from before the input that was used stands in for it" {
     (ann, bo, mo) = replaced_twice()
     record(bo, "Mosaic", recipe("2.4", stacking, [3]))
     record(bo, "Both", recipe("2.4", stacking, [1, 3]))
-    retire(ann, 4)
+    retire(ann, 4, :suspect)
     expect stand_ins(bo, 6) == [(3, 4)] and form_inputs(bo, 6) == [3]
 
     post(mo, "Bad gain", flat_fielding, "2.5", "2.6")
@@ -145,9 +135,9 @@ test "a ready rerun comes out clear from its stand-in, even once another has ope
     expect outline(ann) == ["1 R3 ready", "1 R4 ready", "2 R5 waiting", "2 R6 waiting"]
     expect stand_ins(ann, 3) == [(2, 6)] and stand_ins(ann, 4) == [(1, 5)]
 
-    expect is_clear(ann, ann.send(replacing(3, "Stack", recipe("2.6", stacking, [2]))))
+    expect status(ann, Int(ann.send(replacing(3, "Stack", recipe("2.6", stacking, [2]))))) is :clear
     expect outline(ann) == ["1 R5 ready", "2 R4 waiting", "3 R6 waiting"]
-    expect is_clear(ann, ann.send(replacing(4, "Stack", recipe("2.6", stacking, [1]))))
+    expect status(ann, Int(ann.send(replacing(4, "Stack", recipe("2.6", stacking, [1]))))) is :clear
   })
 }
 
@@ -183,7 +173,7 @@ test "the form doesn't claim to have filled in a stand-in that came after she be
     (ann, bo, _) = replaced_twice()
     tab = bo.open_tab("/results/2/replace")
     tab.type("Software version", "2.6")
-    retire(ann, 4)
+    retire(ann, 4, :suspect)
     wait(2s)
     expect tab.texts(css(".chip")) == ["R4 Star flats ×"]
     expect tab.texts(css(".swap")) == [

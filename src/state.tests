@@ -1,6 +1,6 @@
 // These tests break each rule in `State.rules` on purpose. The mutations never do, so nothing else
 // would notice if a rule were weakened or removed.
-import ./helpers { recipe, report, stacking, titled }
+import ./helpers { recipe, report, saved_defect, saved_result, stacking }
 import ./records { Amendment, Change, Correction, Fate, Recipe }
 
 const maintainer = Role.maintainer.rank()
@@ -19,9 +19,7 @@ fn sample_state() -> State {
   sample
 }
 
-fn sample_defect() -> Defect {
-  Defect { report: report("Bug", stacking, "2.0", ""), posted_by: "mo", posted_at: Moment.epoch() }
-}
+fn sample_defect() -> Defect { saved_defect(report("Bug", stacking, "2.0", "")) }
 
 fn line_of(change: Change) -> Amendment {
   Amendment { change, made_by: "mo", made_at: Moment.epoch() }
@@ -43,17 +41,10 @@ fn put_result(
   fate: Fate = :in_use,
   corrections: List<Correction> = [],
 ) {
-  number = ResultNumber(at)
-  details = titled("Stack")
-  db.results.put(number, Result {
-    number,
-    author_id,
-    recorded_at: Moment.epoch(),
-    details,
-    recipe: made_by,
-    fate,
-    corrections,
-  })
+  db.results.put(
+    ResultNumber(at),
+    saved_result(at, made_by, author_id, fate: fate, corrections: corrections),
+  )
 }
 
 // Returns whether the rules let `user_id` make this edit to the sample.

@@ -1,27 +1,15 @@
 import graph
 import ../share/versions { Version, VersionRange, range }
-import ./helpers { astrometry, flat_fielding, recipe, report, stacking, titled }
+import ./helpers { astrometry, flat_fielding, recipe, report, saved_defect, saved_result, stacking }
 import ./records { Report, StepNumber }
 
 pub fn ledger_of(recipes: [Recipe]) -> List<Result> {
-  List.filled_by(recipes.size, i => Result {
-    number: ResultNumber(i + 1),
-    author_id: "ann",
-    recorded_at: Moment.epoch(),
-    details: titled("Result"),
-    recipe: recipes[i],
-  })
+  List.filled_by(recipes.size, i => saved_result(i + 1, recipes[i]))
 }
 
 pub fn defects_of(reports: [Report]) -> Map<DefectNumber, Defect> {
   var defects = Map<DefectNumber, Defect>()
-  for i, posted in reports {
-    defects[DefectNumber(i + 1)] = Defect {
-      report: posted,
-      posted_by: "mo",
-      posted_at: Moment.epoch(),
-    }
-  }
+  for i, posted in reports { defects[DefectNumber(i + 1)] = saved_defect(posted) }
 
   defects
 }

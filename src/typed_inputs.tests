@@ -2,18 +2,15 @@
 import test_tabs { BrowserTab, css }
 import extra/data_table { Query }
 import server/scenarios { TestClient, wait }
-import ./helpers { collaboration, flat_fielding, hold_back_news, post, recipe, record, stacking }
+import ./helpers {
+  all_clear, collaboration, flat_fielding, hold_back_news, inputs_field, page_of, post, recipe,
+  record, stacking, status, statuses, warning,
+}
 import ./main { play }
-import ./records { ResultNumber }
-import ./results
 import ./search
-import ./summaries { Status }
 
 with scenarios, test_tabs
 
-const field = "Earlier results that fed it"
-const all_clear = "No known defect reaches this result."
-const warning = "You can record this, but it will be suspect."
 const irreversible = "no later correction can clear it"
 
 // D1 has hit Bo's R1. Ann's R2 is clear.
@@ -23,10 +20,6 @@ fn one_suspect() -> (TestClient, TestClient, TestClient) {
   record(ann, "New flats", recipe("2.0", flat_fielding))
   post(mo, "Bad gain", flat_fielding, "1.0", "1.1")
   (ann, bo, mo)
-}
-
-fn status(member: TestClient, number: Int) -> Status {
-  member.send(Server.results.page(ResultNumber(number))).summary.status
 }
 
 fn warns_of_old_flats(tab: BrowserTab) -> Bool {
@@ -43,16 +36,16 @@ test "a suspect input that's typed but not picked is warned of, and saved" {
     tab.type("Software version", "2.0")
     tab.click("Stack")
     for typed in ["R1", "R2, R1"] {
-      tab.type(field, typed)
+      tab.type(inputs_field, typed)
       expect warns_of_old_flats(tab) and not tab.is_visible(all_clear)
-      tab.type(field, "")
+      tab.type(inputs_field, "")
       expect tab.is_visible(all_clear)
     }
 
     tab.click("Remove: R2 New flats")
-    tab.type(field, "R1")
+    tab.type(inputs_field, "R1")
     tab.click(css("footer .primary"))
-    saved = ann.send(Server.results.page(ResultNumber(3)))
+    saved = page_of(ann, 3)
     expect saved.summary.status is :suspect and saved.inputs.map(it => Int(it.used.number)) == [1]
   })
 }
@@ -65,14 +58,14 @@ test "a correction isn't saved by a click that comes before its warning" {
     tab = ann.open_tab("/results/2/correct")
     tab.type("Reason", "Left out the flats")
     tab.set_network(:late_reply(5s), only: "/_calls/results/forecast")
-    tab.type(field, "R1")
+    tab.type(inputs_field, "R1")
     tab.click("Save correction")
     wait(10s)
-    expect [2, 3].map(number => status(ann, number)) == [:clear, :clear]
+    expect statuses(ann, [2, 3]) == [:clear, :clear]
     expect tab.has_text(css(".forecast"), irreversible) and warns_of_old_flats(tab)
 
     tab.click("Save correction")
-    expect [2, 3].map(number => status(ann, number)) == [:suspect, :suspect]
+    expect statuses(ann, [2, 3]) == [:suspect, :suspect]
   })
 }
 
@@ -97,7 +90,7 @@ test "whatever is typed, the all-clear means a clear result, and a suspect one w
     tab.type("Title", "Hers")
     tab.type("Software version", "2.0")
     tab.click("Stack")
-    tab.type(field, typed)
+    tab.type(inputs_field, typed)
     wait(2s)
     match each(0..3) {
       1 => record(bo, "His", recipe("2.0", stacking, [1]))
@@ -131,8 +124,8 @@ test "however a correction comes to be suspect, only a click after its warning s
     }
 
     match cause {
-      :typed_input => tab.type(field, "R1")
-      :pasted_input => tab.paste(field, "R1,")
+      :typed_input => tab.type(inputs_field, "R1")
+      :pasted_input => tab.paste(inputs_field, "R1,")
       :old_version => tab.type("Software version", "1")
       :unheard_defect => post(mo, "Bad weights", stacking, "2.0", "")
     }
@@ -165,7 +158,7 @@ test "one click saves a correction whose warning is showing, or that has none to
     (tab, is_suspect) = (ann.open_tab("/results/2/correct"), each(true, false))
     tab.type("Reason", "A typo")
     if is_suspect {
-      tab.type(field, "R1")
+      tab.type(inputs_field, "R1")
     } else {
       tab.set_network(:late_reply(1m), only: "/_calls/results/forecast")
       tab.type("Software version", "3")

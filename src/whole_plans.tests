@@ -4,7 +4,7 @@ import random
 import server/backend { fake_user }
 import server/saved_state { fake_tx }
 import ../share/versions { Version }
-import ./helpers { report, stacking, titled }
+import ./helpers { put_next, report, saved_defect, stacking }
 import ./records { Defect, DefectNumber, Recipe, Result, ResultNumber, Step, StepNumber }
 import ./imports
 import ./recording
@@ -32,9 +32,7 @@ pub fn generated(seed: u32) -> State {
     first = rng.below(version_count)
     fixed_in = if rng.below(5) == 0 { "" } else { "{first + 1 + rng.below(2)}" }
     db.defects.put(DefectNumber(number), Defect {
-      report: report("Bug", StepNumber(rng.below(step_count)), "{first}", fixed_in),
-      posted_by: "ann",
-      posted_at: Moment.epoch(),
+      ..saved_defect(report("Bug", StepNumber(rng.below(step_count)), "{first}", fixed_in)),
       is_withdrawn: rng.below(6) == 0,
     })
   }
@@ -52,24 +50,18 @@ pub fn generated(seed: u32) -> State {
         replace(edit db, earlier, made_by)
       (4, some(earlier)) if earlier.fate is :in_use => {
         db.results.put(earlier.number, Result { ..earlier, fate: :retired })
-        _ = record(edit db, earlier.author_id, made_by)
+        put_next(edit db, made_by, earlier.author_id)
       }
-      else => _ = record(edit db, members[rng.below(members.size)], made_by)
+      else => put_next(edit db, made_by, members[rng.below(members.size)])
     }
   }
 
   db
 }
 
-fn record(edit db: State, author_id: Str, recipe: Recipe) -> ResultNumber {
-  number = ResultNumber(db.results.size() + 1)
-  details = titled("Result")
-  db.results.put(number, Result { number, author_id, recorded_at: Moment.epoch(), details, recipe })
-  number
-}
-
 fn replace(edit db: State, previous: Result, recipe: Recipe) {
-  replacement = record(edit db, previous.author_id, recipe)
+  put_next(edit db, recipe, previous.author_id)
+  replacement = ResultNumber(db.results.size())
   db.results.put(previous.number, Result { ..previous, fate: :replaced(replacement) })
 }
 
@@ -260,17 +252,10 @@ test "in a loop, an older rerun does wait for a newer one that comes first anywa
   var db = State {}
   db.names.put("ann", "ann")
   db.steps.put(stacking, Step { name: "Stack", purpose: "" })
-  posted = report("Bug", stacking, "1", "2")
-  db.defects.put(DefectNumber(1), Defect {
-    report: posted,
-    posted_by: "ann",
-    posted_at: Moment.epoch(),
-  })
+  db.defects.put(DefectNumber(1), saved_defect(report("Bug", stacking, "1", "2")))
 
   first_inputs: List<List<Int>> = [[], [], [1], [], [4]]
-  for inputs in first_inputs {
-    _ = record(edit db, "ann", helpers.recipe("1", stacking, inputs))
-  }
+  for inputs in first_inputs { put_next(edit db, helpers.recipe("1", stacking, inputs)) }
 
   replace(edit db, saved(db, ResultNumber(1)), helpers.recipe("1", stacking, [2, 5]))
   replace(edit db, saved(db, ResultNumber(2)), helpers.recipe("1", stacking, [3]))

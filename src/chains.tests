@@ -43,19 +43,3 @@ test "each defect has a chain of its own, and a long one leaves out its middle" 
     expect links[21..] == ["R29 Night", "D2 Bad weights", "R29 Night"]
   })
 }
-
-test "the form warns that a result will be suspect, and still records it" with test_tabs {
-  play(() => {
-    (ann, _, mo) = survey()
-    post(mo, "Bad gain", flat_fielding, "2.0", "2.1")
-    tab = ann.open_tab("/record?input=2")
-    tab.type("Title", "More flats")
-    tab.click("Flat")
-    tab.type("Software version", "2.0.5")
-    expect tab.texts(css(".forecast a")) == ["D1 Bad gain", "R2 Stack"]
-    tab.type("Software version", "2.1")
-    expect tab.texts(css(".forecast a")) == ["R2 Stack"]
-    tab.click("Record result")
-    expect tab.texts(css(".chain a")) == ["D1 Bad gain", "R1 Flats", "R2 Stack", "R5 More flats"]
-  })
-}

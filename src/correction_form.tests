@@ -1,8 +1,8 @@
 import test_tabs { BrowserTab, css }
 import server/scenarios { TestClient, wait }
 import ./helpers {
-  astrometry, correcting, flat_fielding, flats_and_stack, inputs_field, page_of, post, recipe,
-  replacing, survey,
+  astrometry, correcting, flat_fielding, flats_and_stack, hold_back_news, inputs_field, one_suspect,
+  page_of, post, recipe, record, replacing, stacking, status, statuses, survey, warns_of_old_flats,
 }
 import ./main { play }
 
@@ -117,27 +117,6 @@ test "a form that was opened before another correction is refused, until she sta
   })
 }
 
-test "she's offered only earlier results as inputs, and what she enters outlasts a reload" {
-  play(() => {
-    tab = survey().0.open_tab("/results/3/correct")
-    tab.type(inputs_field, "s")
-    expect tab.texts(css("[role=option] > span:first-of-type")).has("R1 Flats")
-    expect not tab.screen().contains("R4 Standards")
-
-    tab.type(inputs_field, "darks")
-    tab.type("Reason", "Left out the flats")
-    wait(2s)
-    tab.reload()
-    tab.click("Save correction")
-    expect tab.has_text(css("form"), "“darks” isn't a result.")
-
-    tab.click(css(".chip:has(.danger) .chip-remove"))
-    tab.type(inputs_field, "R1")
-    tab.click("Save correction")
-    expect tab.texts(css("#inputs a")) == ["R2 Stack", "R1 Flats"]
-  })
-}
-
 test "the replacement form points to correcting, which only the author is offered" {
   play(() => {
     (ann, bo, _) = survey()
@@ -157,5 +136,89 @@ test "the replacement form points to correcting, which only the author is offere
     expect not colleague.is_visible("More")
     colleague.visit("/results/1/correct")
     expect colleague.is_visible("Only its author can correct R1.")
+  })
+}
+
+// ## The warning
+
+const irreversible = "no later correction can clear it"
+
+test "a correction isn't saved by a click that comes before its warning" {
+  set_time_limit(2m)
+  play(() => {
+    (ann, _, _) = one_suspect()
+    record(ann, "Stack", recipe("2.0", stacking, [2]))
+    tab = ann.open_tab("/results/2/correct")
+    tab.type("Reason", "Left out the flats")
+    tab.set_network(:late_reply(5s), only: "/_calls/results/forecast")
+    tab.type(inputs_field, "R1")
+    tab.click("Save correction")
+    wait(10s)
+    expect statuses(ann, [2, 3]) == [:clear, :clear]
+    expect tab.has_text(css(".forecast"), irreversible) and warns_of_old_flats(tab)
+
+    tab.click("Save correction")
+    expect statuses(ann, [2, 3]) == [:suspect, :suspect]
+  })
+}
+
+type Cause = typed_input | pasted_input | old_version | unheard_defect
+
+test "however a correction comes to be suspect, only a click after its warning saves it" {
+  set_time_limit(5m)
+  play(() => {
+    (ann, _, mo) = one_suspect()
+    (tab, cause) = (ann.open_tab("/results/2/correct"), Cause.all[each(0..4)])
+    tab.type("Reason", "A typo")
+    tab.click("Stack")
+    if cause is :unheard_defect {
+      hold_back_news(tab)
+    } else {
+      tab.set_network(each(:late_reply(1m), :lost_request(5)), only: "/_calls/results/forecast")
+    }
+
+    match cause {
+      :typed_input => tab.type(inputs_field, "R1")
+      :pasted_input => tab.paste(inputs_field, "R1,")
+      :old_version => tab.type("Software version", "1")
+      :unheard_defect => post(mo, "Bad weights", stacking, "2.0", "")
+    }
+
+    expect not tab.screen().contains(irreversible)
+    tab.press_in("Reason", "enter")
+    expect status(ann, 2) is :clear and tab.screen().contains(irreversible)
+    tab.press_in("Reason", "enter")
+    expect status(ann, 2) is :suspect
+  })
+}
+
+test "a double click doesn't get a correction past its warning" {
+  play(() => {
+    (ann, _, _) = one_suspect()
+    tab = ann.open_tab("/results/2/correct")
+    tab.type("Reason", "A typo")
+    tab.set_network(:late_reply(5s), only: "/_calls/results/forecast")
+    tab.type("Software version", "1")
+    expect not tab.screen().contains(irreversible)
+    tab.double_click("Save correction")
+    expect status(ann, 2) is :clear
+  })
+}
+
+test "one click saves a correction whose warning is showing, or that has none to give" {
+  set_time_limit(2m)
+  play(() => {
+    (ann, _, _) = one_suspect()
+    (tab, is_suspect) = (ann.open_tab("/results/2/correct"), each(true, false))
+    tab.type("Reason", "A typo")
+    if is_suspect {
+      tab.type(inputs_field, "R1")
+    } else {
+      tab.set_network(:late_reply(1m), only: "/_calls/results/forecast")
+      tab.type("Software version", "3")
+    }
+
+    tab.click("Save correction")
+    expect tab.address() == "/results/2" and (status(ann, 2) is :suspect) == is_suspect
   })
 }

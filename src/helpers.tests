@@ -1,6 +1,6 @@
 // What the tests share. Results, steps and defects go by their numbers, which count from 1.
 import calls { ExportCall, Seen }
-import test_tabs { BrowserTab }
+import test_tabs { BrowserTab, css }
 import server/scenarios { TestClient, wait }
 import ../share/versions { range, version }
 import ./account { joined, signed_in }
@@ -196,4 +196,19 @@ pub fn flats_and_stack(flats_with: Str, stack_with: Str) -> (TestClient, TestCli
   record(ann, "Flats", recipe(flats_with, flat_fielding))
   record(bo, "Stack", recipe(stack_with, stacking, [1]))
   (ann, bo, mo)
+}
+
+// The collaboration, once D1 has hit Bo's old flats (R1). Ann's new ones (R2) are clear.
+pub fn one_suspect() -> (TestClient, TestClient, TestClient) {
+  (ann, bo, mo) = collaboration()
+  record(bo, "Old flats", recipe("1.0", flat_fielding))
+  record(ann, "New flats", recipe("2.0", flat_fielding))
+  post(mo, "Bad gain", flat_fielding, "1.0", "1.1")
+  (ann, bo, mo)
+}
+
+// Whether a form warns of the suspect input in `one_suspect`.
+pub fn warns_of_old_flats(tab: BrowserTab) -> Bool {
+  tab.screen().contains("This input is suspect")
+    and tab.texts(css(".forecast a")) == ["R1 Old flats"]
 }

@@ -1,17 +1,105 @@
-// A replacement's form begins with the old result's steps and inputs, which may be corrected while
-// she's filling it in.
+// A replacement's form begins with the old result's steps and inputs. Those may be replaced or
+// corrected while she's filling it in. What it says of stand-ins is in stand_ins.tests.
 import calls { Edit }
 import test_tabs { BrowserTab, css }
 import server/scenarios { TestClient, wait }
 import ./helpers {
   all_clear, astrometry, collaboration, correcting, flat_fielding, hold_back_news, inputs_field,
-  made_with, page_of, post, recipe, record, stacking, titled, warning,
+  made_with, page_of, post, recipe, record, replacing, stacking, survey, titled, warning,
 }
 import ./main { play }
 import ./records { ResultNumber, StepNumber }
 import ./recording
 
 with scenarios, test_tabs
+
+test "a colleague isn't offered a replacement, and a form that's out of date is refused" {
+  play(() => {
+    (ann, bo, _) = collaboration()
+    record(ann, "Stack", recipe("2.0", stacking))
+    colleague = bo.open_tab("/results/1")
+    expect not colleague.is_visible("Record a replacement")
+    colleague.visit("/results/1/replace")
+    expect colleague.is_visible("Only its author can replace R1.")
+
+    tab = ann.open_tab("/results/1/replace")
+    tab.type("Software version", "2.1")
+    _ = ann.send(replacing(1, "Stack", recipe("2.2", stacking)))
+    wait(2s)
+    expect tab.is_visible("This result already has a replacement.")
+    tab.click("Record replacement")
+    expect tab.is_visible("R1 has already been replaced, by R2.")
+  })
+}
+
+// ## Inputs that have been replaced
+
+test "a replacement begins with the newest inputs, and is saved once on a bad network" {
+  play(() => {
+    (ann, bo, _) = collaboration()
+    record(bo, "Flats", recipe("2.0", flat_fielding))
+    record(ann, "Stack", recipe("2.0", stacking, [1]))
+    _ = bo.send(replacing(1, "Sky flats", recipe("2.1", flat_fielding)))
+
+    tab = ann.open_tab("/results/2")
+    tab.click("Record a replacement")
+    expect tab.has_text(css(".swap"), "R1 has been replaced, so R3 was filled in.")
+    tab.type("Software version", "2.1")
+    tab.set_network(each(:lost_request(1), :lost_reply(1)))
+    tab.click("Record replacement")
+    wait(45s)
+    expect tab.address() == "/"
+    tab.visit("/results/4")
+    expect tab.texts(css(".facts dd")) == ["2.1.0", "Stack", "R2 Stack"]
+    expect tab.texts(css("#inputs a")) == ["R3 Sky flats"]
+    expect page_of(ann, 5) fails e and e.kind is :not_found
+  })
+}
+
+test "the form doesn't claim to have filled in a replacement that came after she began" {
+  play(() => {
+    (ann, bo, _) = survey()
+    tab = bo.open_tab("/results/2/replace")
+    tab.type("Software version", "2.1")
+    _ = ann.send(replacing(1, "Sky flats", recipe("2.1", flat_fielding)))
+    wait(2s)
+    expect tab.texts(css(".chip")) == ["R1 Flats ×"]
+    expect tab.texts(css(".swap")) == [
+      "R1 has been replaced by R5, which isn't among these inputs. Pick it if your rerun used it.",
+    ]
+  })
+}
+
+type Turn = typing | replacement | removal | reload
+
+test "the form says that an input's newest replacement is filled in just if it will be saved" {
+  set_time_limit(2m)
+  play(() => {
+    (ann, bo, _) = survey()
+    var newest = ann.send(replacing(1, "Flats", recipe("2.1", flat_fielding)))
+    tab = bo.open_tab("/results/2/replace")
+    for turn in [Turn.all[each(0..4)], Turn.all[each(0..4)]] {
+      match turn {
+        :typing => tab.type("Title", "New stack")
+        :replacement =>
+          newest = ann.send(replacing(Int(newest), "Flats", recipe("2.1", flat_fielding)))
+        :removal => tab.press_in(inputs_field, "backspace")
+        :reload => tab.reload()
+      }
+
+      wait(2s)
+    }
+
+    tab.type("Software version", "2.1")
+    expect tab.has_text(css(".swap"), "R{newest}")
+    says_filled_in = tab.has_text(css(".swap"), "R{newest} was filled in")
+    tab.click("Record replacement")
+    saved = page_of(bo, Int(newest) + 1)
+    expect saved.inputs.any(input => input.used.number == newest) == says_filled_in
+  })
+}
+
+// ## A record that has been corrected
 
 const outdated = "R3 has been corrected since you began, so this can't be saved as it is."
 const refusal = "R3 has been corrected since you began this replacement."

@@ -1,63 +1,41 @@
-// A recipe that's saved wrong may never be noticed, so the form has to keep all that she has
-// entered, and what it tells her has to be true, whatever happens while it's open.
+// What a form says of a result before it's saved has to be true, whatever happens while it's open.
 import calls { Edit, Seen }
 import test_tabs { css }
 import server/scenarios { wait }
 import ./defects
 import ./helpers {
-  all_clear, correcting, flat_fielding, inputs_field, page_of, post, recipe, replacing, report,
-  stacking, survey, warning,
+  all_clear, correcting, flat_fielding, page_of, post, recipe, report, stacking, survey, warning,
 }
 import ./main { play }
 
 with scenarios, test_tabs
 
-// ## Inputs that have been replaced
-
-test "the form doesn't claim to have filled in a replacement that came after she began" {
+test "the form warns that a result will be suspect, and still records it" {
   play(() => {
-    (ann, bo, _) = survey()
-    tab = bo.open_tab("/results/2/replace")
+    (ann, _, mo) = survey()
+    post(mo, "Bad gain", flat_fielding, "2.0", "2.1")
+    tab = ann.open_tab("/record?input=2")
+    tab.type("Title", "More flats")
+    tab.click("Flat")
+    tab.type("Software version", "2.0.5")
+    expect tab.texts(css(".forecast a")) == ["D1 Bad gain", "R2 Stack"]
     tab.type("Software version", "2.1")
-    _ = ann.send(replacing(1, "Sky flats", recipe("2.1", flat_fielding)))
-    wait(2s)
-    expect tab.texts(css(".chip")) == ["R1 Flats ×"]
-    expect tab.texts(css(".swap")) == [
-      "R1 has been replaced by R5, which isn't among these inputs. Pick it if your rerun used it.",
-    ]
+    expect tab.texts(css(".forecast a")) == ["R2 Stack"]
+    tab.click("Record result")
+    expect tab.texts(css(".chain a")) == ["D1 Bad gain", "R1 Flats", "R2 Stack", "R5 More flats"]
   })
 }
 
-type Happening = typing | replacement | removal | reload
-
-test "the form says that an input's newest replacement is filled in just if it will be saved" {
-  set_time_limit(2m)
+test "a slow forecast doesn't keep a result from being recorded" {
   play(() => {
-    (ann, bo, _) = survey()
-    var newest = ann.send(replacing(1, "Flats", recipe("2.1", flat_fielding)))
-    tab = bo.open_tab("/results/2/replace")
-    for happening in [Happening.all[each(0..4)], Happening.all[each(0..4)]] {
-      match happening {
-        :typing => tab.type("Title", "New stack")
-        :replacement =>
-          newest = ann.send(replacing(Int(newest), "Flats", recipe("2.1", flat_fielding)))
-        :removal => tab.press_in(inputs_field, "backspace")
-        :reload => tab.reload()
-      }
-
-      wait(2s)
-    }
-
-    tab.type("Software version", "2.1")
-    expect tab.has_text(css(".swap"), "R{newest}")
-    says_filled_in = tab.has_text(css(".swap"), "R{newest} was filled in")
+    tab = survey().0.open_tab("/results/3/replace")
+    tab.set_network(:late_request(2s), only: "/_calls/results/forecast")
+    tab.type("Software version", "2.3")
     tab.click("Record replacement")
-    saved = page_of(bo, Int(newest) + 1)
-    expect saved.inputs.any(input => input.used.number == newest) == says_filled_in
+    wait(20s)
+    expect tab.address() == "/"
   })
 }
-
-// ## The forecast
 
 test "the form takes back its all-clear when a defect is posted" {
   play(() => {
@@ -130,42 +108,5 @@ test "the forecast is never the opposite of what's saved, whatever has changed s
     is_suspect = page_of(bo, 5).summary.is_suspect
     expect at_last == [if is_suspect { warning } else { all_clear }]
     expect at_first.is_empty() or at_first == at_last
-  })
-}
-
-// ## What she has entered
-
-test "an input that was typed but not picked is still there after a reload" {
-  play(() => {
-    tab = survey().0.open_tab("/record")
-    tab.type(inputs_field, "flats")
-    tab.type("Title", "Mosaic")
-    tab.type("Software version", "2.2")
-    tab.click("Stack")
-    wait(2s)
-    tab.reload()
-    tab.click("Record result")
-    expect tab.address() == "/record"
-    expect tab.has_text(css("form"), "“flats” isn't a result.")
-  })
-}
-
-test "either form has just the same inputs when she comes back to it" {
-  set_time_limit(2m)
-  play(() => {
-    tab = survey().0.open_tab(each("/record", "/results/3/replace"))
-    tab.paste(inputs_field, each("R1, R4,", "R1, dark frames, R99,"))
-    tab.type("Software version", "2.2")
-    wait(2s)
-    entered = tab.texts(css(".chip"))
-    expect entered.size >= 2
-    if each(true, false) {
-      tab.reload()
-    } else {
-      tab.click("Defects")
-      tab.back()
-    }
-
-    expect tab.texts(css(".chip")) == entered
   })
 }

@@ -1,7 +1,8 @@
 import test_tabs { BrowserTab, css }
 import server/scenarios { TestClient, wait }
 import ./helpers {
-  astrometry, bad_flats, field_sheet, imported_field, post, recipe, record, replacing, stacking,
+  astrometry, bad_flats, collaboration, field_sheet, flat_fielding, imported_field, post, recipe,
+  record, replacing, stacking,
 }
 import ./imports { count_results, outline_of }
 import ./main { play }
@@ -89,6 +90,19 @@ test "confirming checks again, a refusal keeps her sheet, and a lost reply saves
     expect (cells_of(tab, 1), cells_of(tab, 2), cells_of(tab, 3))
       == (["2"], ["R7 Mosaic"], ["Suspect"])
     expect count_results(ann) == 7
+  })
+}
+
+test "a replacing row keeps the old title, but has only the inputs that it names" {
+  play(() => {
+    (ann, bo, mo) = collaboration()
+    record(bo, "Flats", recipe("1.0", flat_fielding))
+    record(ann, "Deep stack", recipe("2.0", stacking, [1]))
+    post(mo, "Bad gain", flat_fielding, "1.0", "1.1")
+    tab = previewing(ann, "title,version,steps,replaces\n,2.1.0,Stack,R2")
+    expect tab.texts(css(".stats dd")) == ["0", "1", "0"]
+    tab.click("Confirm import")
+    expect outline_of(ann, 3) == "Deep stack: clear"
   })
 }
 

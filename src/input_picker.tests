@@ -116,6 +116,29 @@ test "she's offered only earlier results as inputs, and what she enters outlasts
   })
 }
 
+test "a correction's suggestions mark an input that's already there, and one that came too late" {
+  play(() => {
+    (ann, _, _) = collaboration()
+    record(ann, "North", recipe("2.0", stacking))
+    record(ann, "Mosaic", recipe("2.0", stacking, [1]))
+    record(ann, "South", recipe("2.0", stacking))
+    tab = ann.open_tab("/results/2/correct")
+    tab.type("Reason", "Left one out")
+    for (typed, label, mark) in [
+      ("R1", "R1 North", "Already an input"),
+      ("R3", "R3", "No earlier result has this number"),
+    ] {
+      tab.type(inputs_field, typed)
+      expect tab.texts(css("[role=option] > span:first-of-type")) == [label]
+      expect tab.texts(css("[role=option] > small")) == [mark]
+    }
+
+    tab.click("Save correction")
+    expect tab.is_visible("R3 can't be an input, since it wasn't recorded before R2.")
+    expect tab.value("Reason") == "Left one out" and page_of(ann, 2).corrections.is_empty()
+  })
+}
+
 // ## What's typed but not picked
 // Saving a form takes that in, so its warning and its draft have to as well.
 

@@ -5,7 +5,7 @@ import test_tabs { BrowserTab, css }
 import server/scenarios { TestClient, wait }
 import ./helpers {
   all_clear, astrometry, collaboration, correcting, flat_fielding, hold_back_news, inputs_field,
-  made_with, page_of, post, recipe, record, replacing, stacking, survey, titled, warning,
+  made_with, page_of, post, recipe, record, replacing, stacking, status, survey, titled, warning,
 }
 import ./main { play }
 import ./records { ResultNumber, StepNumber }
@@ -102,6 +102,10 @@ test "the form says that an input's newest replacement is filled in just if it w
 // ## A record that has been corrected
 
 const outdated = "R3 has been corrected since you began, so this can't be saved as it is."
+
+const filled_in =
+  "R3 has been corrected since you began, and its corrected steps and inputs were filled in."
+
 const refusal = "R3 has been corrected since you began this replacement."
 const fill_in = "Fill in the corrected steps and inputs"
 
@@ -143,7 +147,7 @@ test "a replacement that's continued after a correction has to take its steps an
     expect tab.is_visible(refusal) and is_in_use(ann)
 
     tab.click(fill_in)
-    expect not tab.is_visible(outdated)
+    expect not tab.is_visible(outdated) and tab.is_visible(filled_in)
     expect ["Flat", "Stack", "Astrometry"].map(it => tab.is_checked(it)) == [false, true, true]
     expect tab.texts(css(".chip")) == ["R2 New flats ×", "R1 Old flats ×"]
     expect tab.value("Software version") == "2.1" and tab.value("Title") == "Second stack"
@@ -177,6 +181,30 @@ test "a form that stayed open is refused, whether or not its page has heard of t
     saved = page_of(ann, 4)
     expect saved.summary.status is :clear and saved.steps == ["Stack", "Astrometry"]
     expect saved.inputs.map(it => Int(it.used.number)) == [2]
+  })
+}
+
+test "a record that's corrected and then corrected back still has to be filled in" {
+  play(() => {
+    (ann, _, _) = collaboration()
+    record(ann, "Deep stack", recipe("2.0", stacking))
+    tab = ann.open_tab("/results/1/replace")
+    tab.type("Software version", "2.1")
+    ann.send(correcting(1, recipe("2.0.1", stacking)))
+    ann.send(correcting(1, recipe("2.0", stacking), revision: 1))
+    wait(2s)
+    expect tab.is_visible("R1 has been corrected since you began, so this can't be saved as it is.")
+    tab.click("Record replacement")
+    expect tab.is_visible("R1 has been corrected since you began this replacement.")
+    expect status(ann, 1) is :clear and not tab.is_visible(all_clear)
+
+    tab.click(fill_in)
+    expect tab.is_visible(
+      "R1 has been corrected since you began, and its corrected steps and inputs were filled in."
+    )
+    expect tab.is_visible(all_clear)
+    tab.click("Record replacement")
+    expect "{page_of(ann, 2).summary.version}" == "2.1.0"
   })
 }
 

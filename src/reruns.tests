@@ -1,7 +1,8 @@
 import test_tabs { css }
 import server/scenarios { TestClient, becomes_true, kill, start, wait }
 import ./helpers {
-  astrometry, collaboration, flat_fielding, post, recipe, record, replacing, stacking, survey,
+  astrometry, collaboration, flat_fielding, post, recipe, record, replacing, retire, stacking,
+  survey,
 }
 import ./main { play }
 import ./records { Recipe, Result, Step, StepNumber }
@@ -134,6 +135,54 @@ test "a rerun names five of the inputs that it waits for, and counts the rest"
     record(ann, "Mosaic", recipe("2.1", stacking, [1, 2, 3, 4, 5, 6, 7]))
     post(mo, "Bad weights", stacking, "2.0", "2.1")
     expect ann.open_tab("/").has_text(css("#rerun-8 .advice"), "R4 Tile, R5 Tile and 2 more.")
+  })
+}
+
+// D1 has hit Bo's seven flats (R1 to R7), which are the inputs of Ann's mosaic (R8).
+fn seven_bad_flats() -> (TestClient, TestClient) {
+  (ann, bo, mo) = collaboration()
+  for _ in 0..7 { record(bo, "Flats", recipe("1.0", flat_fielding)) }
+  record(ann, "Mosaic", recipe("2.0", stacking, [1, 2, 3, 4, 5, 6, 7]))
+  post(mo, "Bad gain", flat_fielding, "1.0", "1.1")
+  (ann, bo)
+}
+
+test "a card names five inputs that have been replaced, and the form has them all"
+    with scenarios, test_tabs {
+  play(() => {
+    (ann, bo) = seven_bad_flats()
+    for number in 1..=7 {
+      _ = bo.send(replacing(number, "Sky", recipe("1.1", flat_fielding)))
+    }
+
+    tab = ann.open_tab("/")
+    expect tab.texts(css("#rerun-8 .badge")) == ["Ready"]
+    expect tab.texts(css("#rerun-8 .advice li"))
+      == List.filled_by(5, i => "Use R{i + 9} Sky in place of R{i + 1}.") + [
+        "Its page lists the other inputs that have been replaced.",
+        "Use version 2.0.0 or later.",
+      ]
+
+    tab.click("Record a replacement for R8")
+    expect tab.texts(css(".chip")) == List.filled_by(7, i => "R{i + 9} Sky ×")
+    expect tab.texts(css(".swap")) == List.filled_by(7, i => {
+      "R{i + 1} has been replaced, so R{i + 9} was filled in. Change that if your rerun used the old one."
+    })
+  })
+}
+
+test "a card names five inputs that nothing will replace, and counts the rest"
+    with scenarios, test_tabs {
+  play(() => {
+    (ann, bo) = seven_bad_flats()
+    for number in 1..=7 { retire(bo, number, :suspect) }
+    tab = ann.open_tab("/")
+    expect tab.texts(css("#rerun-8 .badge")) == ["Blocked"]
+    expect tab.texts(css(".obstacle")) == [
+      "No earlier rerun will replace R1 Flats, R2 Flats, R3 Flats, R4 Flats, R5 Flats and 2 more, so find a clear input to use instead.",
+    ]
+    expect tab.texts(css(".sheet-offer p"))
+      == ["You have no rerun to download. 1 of yours is left out."]
   })
 }
 

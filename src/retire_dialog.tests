@@ -4,10 +4,14 @@ import server/scenarios { TestClient, checkpoint, wait }
 import ./alerts { last_listed, mail_counts }
 import ./built_on { together }
 import ./defects
-import ./helpers { astrometry, page_of, recipe, record, replacing, stacking, statuses, two_fields }
+import ./helpers {
+  astrometry, collaboration, page_of, recipe, record, replacing, stacking, statuses, two_fields,
+}
 import ./main { play }
 import ./records { DefectNumber, ResultNumber }
 import ./reruns { outline }
+import ./summaries { Status }
+import ./recording
 
 with scenarios, test_tabs
 
@@ -108,6 +112,25 @@ test "she can put back just the one" {
     ann.send(together(2, :suspect, [3, 4]))
     choosing(ann, 2, "Put back in use").click("Put it back")
     expect statuses(ann, [2, 3, 4]) == [:suspect, :retired, :retired]
+  })
+}
+
+test "only its author can put a result back, which needs no dialog once the rest are replaced" {
+  play(() => {
+    (ann, bo, _) = collaboration()
+    record(ann, "Tile", recipe("2.0", stacking))
+    record(ann, "Mosaic", recipe("2.0", stacking, [1]))
+    tab = choosing(ann, 1, "Retire")
+    tab.click(retire_box)
+    tab.click("Retire all 2")
+    putting_back = Server.recording.set_retired(ResultNumber(1), Seen.of(Status.retired), false)
+    for call in [putting_back, together(1, :retired, [2])] {
+      expect bo.send(call) fails e and e.message == "Only its author can restore R1."
+    }
+
+    _ = ann.send(replacing(2, "Mosaic", recipe("2.1", stacking, [1])))
+    expect is_finished(choosing(ann, 1, "Put back in use"))
+    expect statuses(ann, [1, 2, 3]) == [:clear, :replaced, :clear]
   })
 }
 

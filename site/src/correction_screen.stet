@@ -7,8 +7,9 @@ import ../../src/corrections { CorrectionEntry }
 import ../../src/records { Recipe, ResultNumber }
 import ../../src/results
 import ../../src/steps
+import ./input_picker { InputPicker, inputs_field }
 import ./layout { Field, Shell }
-import ./result_form { Forecast, RecipeFields }
+import ./result_form { Forecast, SoftwareFields }
 import ./result_parts { ResultLink }
 
 view CorrectionScreen(number: ResultNumber) at "/results/{number}/correct" in Shell {
@@ -23,7 +24,11 @@ view CorrectionScreen(number: ResultNumber) at "/results/{number}/correct" in Sh
     new.revision.set(@opened.revision)
   })
 
-  var typed = ""
+  live inputs = inputs_field(@draft.recipe, @draft.strays, on.pick: {
+    @draft.recipe.inputs.set(value.chosen)
+    @draft.strays.set(value.strays)
+  })
+
   var warned_of: Recipe? = none
 
   <title>"Correct R{number}"</title>
@@ -61,13 +66,8 @@ view CorrectionScreen(number: ResultNumber) at "/results/{number}/correct" in Sh
         "."
       </span>
     </p>
-    <RecipeFields
-      recipe={edit @draft.recipe}
-      strays={edit @draft.strays}
-      typed={edit @typed}
-      listed={@listed}
-      before={number}
-    />
+    <SoftwareFields recipe={edit @draft.recipe} listed={@listed}/>
+    <InputPicker inputs={@inputs} before={number}/>
     <Field label="Reason" value={edit @draft.reason} required autocomplete="off"/>
     if @draft.revision.value() != @start.revision {
       <div class="alert warning outdated" role="status">
@@ -86,11 +86,10 @@ view CorrectionScreen(number: ResultNumber) at "/results/{number}/correct" in Sh
     }
     <footer>
       // Here the suggestions for an input can't cover the warning and leave the button in reach.
-      if @draft.recipe.value() is some(recipe) {
+      if @inputs.recipe_to_save is some(recipe) {
         <Forecast
           recipe={recipe}
-          strays={@draft.strays.value() else []}
-          typed={@typed}
+          has_strays={@inputs.has_strays}
           reach_changes={@reach_changes}
           is_correction={true}
           on.warn={@warned_of = value}

@@ -2,11 +2,11 @@
 import editing { Draft }
 import ../../share/kinds { Kind }
 import ../../src/recording { Entry }
-import ../../src/records { Details, Recipe, ResultNumber }
+import ../../src/records { Details, Recipe }
 import ../../src/results
 import ../../src/steps { ListedStep }
 import ./defect_parts { DefectLink }
-import ./input_picker { InputPicker, Picked }
+import ./input_picker { InputPicker, inputs_field }
 import ./layout { Field }
 import ./result_parts { ResultLink }
 
@@ -39,37 +39,25 @@ pub view EntryFields(
   is_outdated: Bool = false,
   children: view(),
 ) {
-  var typed = ""
+  live inputs = inputs_field(@entry.recipe, @entry.strays, on.pick: {
+    @entry.recipe.inputs.set(value.chosen)
+    @entry.strays.set(value.strays)
+  })
 
   <DetailsFields details={edit @entry.details}/>
   <hgroup>
     <h2>"How it was made"</h2>
     <p>"Defects are traced through this, so check it. A later correction can't clear a result."</p>
   </hgroup>
-  <RecipeFields
-    recipe={edit @entry.recipe}
-    strays={edit @entry.strays}
-    typed={edit @typed}
-    listed={listed}
-  />
+  <SoftwareFields recipe={edit @entry.recipe} listed={listed}/>
+  <InputPicker inputs={@inputs}/>
   children()
-  if not is_outdated and @entry.recipe.value() is some(recipe) {
-    <Forecast
-      recipe={recipe}
-      strays={@entry.strays.value() else []}
-      typed={@typed}
-      reach_changes={reach_changes}
-    />
+  if not is_outdated and @inputs.recipe_to_save is some(recipe) {
+    <Forecast recipe={recipe} has_strays={@inputs.has_strays} reach_changes={reach_changes}/>
   }
 }
 
-pub view RecipeFields(
-  edit recipe: Draft<Recipe>,
-  edit strays: Draft<List<Text>>,
-  edit typed: Text,
-  listed: List<ListedStep>,
-  before: ResultNumber? = none,
-) {
+pub view SoftwareFields(edit recipe: Draft<Recipe>, listed: List<ListedStep>) {
   <Field
     label="Software version"
     class="version"
@@ -92,16 +80,6 @@ pub view RecipeFields(
       </p>
     }
   </fieldset>
-  <InputPicker
-    chosen={@recipe.inputs.value() else []}
-    strays={@strays.value() else []}
-    typed={edit @typed}
-    before={before}
-    on.change={
-      @recipe.inputs.set(value.chosen)
-      @strays.set(value.strays)
-    }
-  />
 }
 
 // A correction gets no all-clear, since one that would clear its result is refused. Nor do inputs
@@ -109,22 +87,19 @@ pub view RecipeFields(
 // clear.
 pub view Forecast(
   recipe: Recipe,
-  strays: List<Text>,
-  typed: Str,
+  has_strays: Bool,
   reach_changes: Int,
   is_correction: Bool = false,
   on.warn: Recipe?,
 ) {
-  live picked = Picked { chosen: recipe.inputs, strays }.with_typed(typed)
-  live to_save = Recipe { ..recipe, inputs: @picked.chosen }
   var latest: results.Forecast? = none
   var is_stale = false
 
   // This isn't a live query, since a form that has a list can't be sent while one is loading.
   task look_ahead {
-    restart on @to_save, reach_changes
+    restart on recipe, reach_changes
 
-    asked = @to_save
+    asked = recipe
     @is_stale = true
     loop {
       found = await Server.results.forecast(asked) catch _ {
@@ -145,7 +120,7 @@ pub view Forecast(
 
   if not is_warning(forecast) {
     if is_correction { return }
-    is_withheld = @is_stale or forecast.has_unknown_input or not @picked.strays.is_empty()
+    is_withheld = @is_stale or forecast.has_unknown_input or has_strays
     <p class="alert success forecast" class.stale={is_withheld} role="status">
       "No known defect reaches this result."
     </p>

@@ -7,9 +7,10 @@ import ../../src/corrections { CorrectionEntry }
 import ../../src/records { Recipe, ResultNumber }
 import ../../src/results
 import ../../src/steps
+import ./forecast { Warning, look_ahead }
 import ./input_picker { InputPicker, inputs_field }
 import ./layout { Field, Shell }
-import ./result_form { Forecast, SoftwareFields }
+import ./result_form { SoftwareFields }
 import ./result_parts { ResultLink }
 
 view CorrectionScreen(number: ResultNumber) at "/results/{number}/correct" in Shell {
@@ -87,12 +88,10 @@ view CorrectionScreen(number: ResultNumber) at "/results/{number}/correct" in Sh
     <footer>
       // Here the suggestions for an input can't cover the warning and leave the button in reach.
       if @inputs.recipe_to_save is some(recipe) {
-        <Forecast
+        <CorrectionWarning
           recipe={recipe}
-          has_strays={@inputs.has_strays}
           reach_changes={@reach_changes}
-          is_correction={true}
-          on.warn={@warned_of = value}
+          warned_of={edit @warned_of}
         />
       }
       <button
@@ -110,4 +109,24 @@ view CorrectionScreen(number: ResultNumber) at "/results/{number}/correct" in Sh
       </button>
     </footer>
   </form>
+}
+
+// A correction gets no all-clear, since one that would clear its result is refused. `warned_of` is
+// the recipe that she was last warned of, or none once the form's is clear.
+view CorrectionWarning(recipe: Recipe, reach_changes: Int, edit warned_of: Recipe?) {
+  live ahead = look_ahead(recipe, reach_changes)
+
+  task note_warning {
+    restart on @ahead.latest, @ahead.is_stale
+
+    if @ahead.latest is some(answer) and not @ahead.is_stale {
+      @warned_of = if answer.is_suspect() { answer.asked } else { none }
+    }
+  }
+
+  if @ahead.latest is some(answer) and answer.is_suspect() {
+    <Warning forecast={answer.forecast} is_stale={@ahead.is_stale}>
+      "With this record it's suspect, and no later correction can clear it."
+    </Warning>
+  }
 }

@@ -3,12 +3,10 @@ import editing { Draft }
 import ../../share/kinds { Kind }
 import ../../src/recording { Entry }
 import ../../src/records { Details, Recipe }
-import ../../src/results
 import ../../src/steps { ListedStep }
-import ./defect_parts { DefectLink }
+import ./forecast { EntryForecast }
 import ./input_picker { InputPicker, inputs_field }
 import ./layout { Field }
-import ./result_parts { ResultLink }
 
 pub view DetailsFields(edit details: Draft<Details>) {
   <div class="field-pair">
@@ -53,7 +51,7 @@ pub view EntryFields(
   <InputPicker inputs={@inputs}/>
   children()
   if not is_outdated and @inputs.recipe_to_save is some(recipe) {
-    <Forecast recipe={recipe} has_strays={@inputs.has_strays} reach_changes={reach_changes}/>
+    <EntryForecast recipe={recipe} has_strays={@inputs.has_strays} reach_changes={reach_changes}/>
   }
 }
 
@@ -80,71 +78,4 @@ pub view SoftwareFields(edit recipe: Draft<Recipe>, listed: List<ListedStep>) {
       </p>
     }
   </fieldset>
-}
-
-// A correction gets no all-clear, since one that would clear its result is refused. Nor do inputs
-// that name no result. `on.warn` is given the recipe that it has warned of, or none once it's
-// clear.
-pub view Forecast(
-  recipe: Recipe,
-  has_strays: Bool,
-  reach_changes: Int,
-  is_correction: Bool = false,
-  on.warn: Recipe?,
-) {
-  var latest: results.Forecast? = none
-  var is_stale = false
-
-  // This isn't a live query, since a form that has a list can't be sent while one is loading.
-  task look_ahead {
-    restart on recipe, reach_changes
-
-    asked = recipe
-    @is_stale = true
-    loop {
-      found = await Server.results.forecast(asked) catch _ {
-        await sleep(5s)
-        continue
-      }
-
-      (@latest, @is_stale) = (found, false)
-      on.warn(if is_warning(found) { asked } else { none })
-
-      // Someone may yet record the result that has that number.
-      if not found.has_unknown_input { return }
-      await sleep(5s)
-    }
-  }
-
-  forecast = @latest else return
-
-  if not is_warning(forecast) {
-    if is_correction { return }
-    is_withheld = @is_stale or forecast.has_unknown_input or has_strays
-    <p class="alert success forecast" class.stale={is_withheld} role="status">
-      "No known defect reaches this result."
-    </p>
-  } else {
-    <div class="alert warning forecast" class.stale={@is_stale} role="status">
-      <div>
-        <strong>
-          if is_correction {
-            "With this record it's suspect, and no later correction can clear it."
-          } else {
-            "You can record this, but it will be suspect."
-          }
-        </strong>
-        for defect in forecast.defects {
-          <p>"{defect.step} has a defect in this version: " <DefectLink shown={defect}/></p>
-        }
-        for input in forecast.suspect_inputs {
-          <p>"This input is suspect: " <ResultLink shown={input}/></p>
-        }
-      </div>
-    </div>
-  }
-}
-
-fn is_warning(forecast: results.Forecast) -> Bool {
-  not forecast.defects.is_empty() or not forecast.suspect_inputs.is_empty()
 }

@@ -5,8 +5,7 @@ import router
 import widgets/toasts
 import ../../src/recording { Entry, ReplacementStart }
 import ../../src/records { ResultNumber }
-import ../../src/results { Input }
-import ../../src/stand_ins { StandIn }
+import ../../src/results
 import ../../src/steps
 import ./layout { Shell }
 import ./result_form { EntryFields }
@@ -49,6 +48,9 @@ view RecordScreen(input: ResultNumber? = none) at "/record" in Shell {
   </form>
 }
 
+// How a replacement's form stands to the corrections of its result.
+type Freshness = as_opened | outdated | filled_in
+
 // The version is left blank, so that she gives the one that she really ran.
 view ReplaceScreen(number: ResultNumber) at "/results/{number}/replace" in Shell {
   live start = await Server.recording.replacement_start(number)
@@ -59,10 +61,16 @@ view ReplaceScreen(number: ResultNumber) at "/results/{number}/replace" in Shell
     fill_in_recipe(edit new, @start)
   })
 
-  // Until she has entered something, the form takes in a correction by itself.
-  var opened_revision = @start.revision
-  var has_filled_in = false
-  live is_outdated = @draft.revision.value() != @start.revision
+  // This is none once she has had a correction filled in. Until she has entered something, the form
+  // takes one in by itself.
+  var opened_revision: Int? = @start.revision
+  live freshness: Freshness = if @draft.revision.value() != @start.revision {
+    :outdated
+  } else if @opened_revision != @start.revision {
+    :filled_in
+  } else {
+    :as_opened
+  }
 
   <title>"Replace R{number}"</title>
   <hgroup>
@@ -97,35 +105,17 @@ view ReplaceScreen(number: ResultNumber) at "/results/{number}/replace" in Shell
       entry={edit @draft}
       listed={@listed}
       reach_changes={@reach_changes}
-      is_outdated={@is_outdated}
+      is_outdated={@freshness is :outdated}
     >
-      for input in @start.old_inputs key input.used.number {
-        <SwapNotice input={input} chosen={@draft.recipe.inputs.value() else []}/>
-      }
-      for stand_in in @start.stand_ins key stand_in.suspect.number {
-        <StandInNotice stand_in={stand_in} chosen={@draft.recipe.inputs.value() else []}/>
-      }
-      if @is_outdated {
-        <div class="alert warning outdated" role="status">
-          <span>
-            "R{number} has been corrected since you began, so this can't be saved as it is."
-          </span>
-          <button
-            type="button"
-            class="small end"
-            on.click={
-              fill_in_recipe(edit @draft, @start)
-              @has_filled_in = true
-            }
-          >
-            "Fill in the corrected steps and inputs"
-          </button>
-        </div>
-      } else if @has_filled_in or @opened_revision != @start.revision {
-        <p class="alert" role="status">
-          "R{number} has been corrected since you began, and its corrected steps and inputs were filled in."
-        </p>
-      }
+      <SwapNotices start={@start} chosen={@draft.recipe.inputs.value() else []}/>
+      <CorrectionNotice
+        number={number}
+        freshness={@freshness}
+        on.fill_in={
+          fill_in_recipe(edit @draft, @start)
+          @opened_revision = none
+        }
+      />
     </EntryFields>
     <footer>
       <button
@@ -149,28 +139,52 @@ fn fill_in_recipe(edit entry: Draft<Entry>, start: ReplacementStart) {
   entry.revision.set(start.revision)
 }
 
-// Points out an input that has been replaced, since a wrong one could clear a bad result. Once she
-// has begun the form, a newer replacement is no longer filled in.
-view SwapNotice(input: Input, chosen: List<ResultNumber>) {
-  newest = input.newest else return
-
-  <p class="alert swap">
-    if chosen.has(newest.number) {
-      "R{input.used.number} has been replaced, so R{newest.number} was filled in. Change that if your rerun used the old one."
-    } else {
-      "R{input.used.number} has been replaced by R{newest.number}, which isn't among these inputs. Pick it if your rerun used it."
-    }
-  </p>
+view CorrectionNotice(number: ResultNumber, freshness: Freshness, on.fill_in) {
+  match freshness {
+    :as_opened => {}
+    :outdated => <div class="alert warning outdated" role="status">
+      <span>"R{number} has been corrected since you began, so this can't be saved as it is."</span>
+      <button type="button" class="small end" on.click={on.fill_in()}>
+        "Fill in the corrected steps and inputs"
+      </button>
+    </div>
+    :filled_in => <p class="alert" role="status">
+      "R{number} has been corrected since you began, and its corrected steps and inputs were filled in."
+    </p>
+  }
 }
 
-view StandInNotice(stand_in: StandIn, chosen: List<ResultNumber>) {
-  (clear, suspect) = (stand_in.clear.number, stand_in.suspect.number)
+// Points out each input that's advised in place of another, since a wrong one could clear a bad
+// result. Once she has begun the form, newer advice is no longer filled in.
+view SwapNotices(start: ReplacementStart, chosen: List<ResultNumber>) {
+  live swaps = swaps_in(start)
 
-  <p class="alert swap">
-    if chosen.has(clear) {
-      "R{clear} stands in for the suspect R{suspect}, so it was filled in. Change that if your rerun used another."
-    } else {
-      "R{clear} stands in for the suspect R{suspect}, but isn't among these inputs. Pick it if your rerun used it."
-    }
-  </p>
+  for i, swap in @swaps key i {
+    <p class="alert swap">{swap.notice(is_chosen: chosen.has(swap.advised))}</p>
+  }
+}
+
+type Cause = replacement | stand_in
+
+data Swap { cause: Cause, advised: ResultNumber, other: ResultNumber }
+
+fn swaps_in(start: ReplacementStart) -> List<Swap> {
+  replacements = start.old_inputs.filter_map(input => {
+    some(Swap { cause: :replacement, advised: (try input.newest).number, other: input.used.number })
+  })
+
+  replacements + start.stand_ins.map(it => Swap {
+    cause: :stand_in,
+    advised: it.clear.number,
+    other: it.suspect.number,
+  })
+}
+
+fn Swap.notice(self, is_chosen: Bool) -> Text {
+  match (@cause, is_chosen) {
+    (:replacement, true) => "R{@other} has been replaced, so R{@advised} was filled in. Change that if your rerun used the old one."
+    (:replacement, false) => "R{@other} has been replaced by R{@advised}, which isn't among these inputs. Pick it if your rerun used it."
+    (:stand_in, true) => "R{@advised} stands in for the suspect R{@other}, so it was filled in. Change that if your rerun used another."
+    (:stand_in, false) => "R{@advised} stands in for the suspect R{@other}, but isn't among these inputs. Pick it if your rerun used it."
+  }
 }

@@ -11,32 +11,38 @@ import sys
 
 sys.dont_write_bytecode = True
 sys.path.append(str(pathlib.Path(__file__).resolve().parent.parent / "test"))
-import large_register
-from large_register import SHEET_ROWS, running_server, sheet_of
+from client import SHEET_ROWS, RegisterFull, fault, running_server, sheet_of
 
-large_register.LONGEST_WAIT = 15  # Half of what the server allows a request.
+LONGEST_WAIT = 15  # In seconds, which is half of what the server allows a request.
 WIDE = "𝕨"  # The most bytes that a character can take.
+FRAME = "Frame,1.0.0,Step 1,"
 
 
-def accepts(client, export, **arguments):
+def fits(change):
     """The only refusal that's allowed says that the register is full."""
-    status, body = client.send(export, arguments)
-    assert status == 200 or b"The register is full" in body, (export, status, body)
-    return status == 200
+    try:
+        change()
+    except RegisterFull:
+        return False
+    return True
 
 
-def records(client, version, steps, inputs, description="", replacing=None):
-    details = {"title": WIDE * 120, "kind": "catalog", "location": "", "description": description}
-    entry = {"details": details, "recipe": {"version": version, "steps": steps, "inputs": list(inputs)}}
-    if replacing:
-        return accepts(client, "recording/replace", number=replacing, entry=entry)
-    return accepts(client, "recording/record", entry=entry)
+def until_refused(client, change):
+    """Returns how many changes were accepted. Her plan has to open on the way, too."""
+    for done in itertools.count():
+        if not fits(lambda: change(done)):
+            return done
+        if done.bit_count() == 1:
+            client.call("reruns/plan", page=1)
 
 
-def posts(client, step, minor):
+def record_wide(client, version, steps, inputs, **details):
+    client.record(version, steps, inputs, title=WIDE * 120, **details)
+
+
+def post_wide(client, minor):
     """Each is fixed in the version where the next begins, so only the first reaches 1.0."""
-    fault = {"step": step, "versions": {"first": f"1.{minor}", "fixed_in": f"1.{minor + 1}"}}
-    return accepts(client, "defects/post", report={"title": WIDE * 120, "description": WIDE * 2000, "fault": fault})
+    client.post(1, f"1.{minor}", f"1.{minor + 1}", title=WIDE * 120, description=WIDE * 2000)
 
 
 def post_shuffled(client, count):
@@ -45,104 +51,85 @@ def post_shuffled(client, count):
         client.post(1, "1.0", f"1.{minor + 1}")
 
 
-def import_frames(client, count):
-    for done in range(0, count, SHEET_ROWS):
-        client.call("imports/confirm", sheet=sheet_of("Frame,1.0.0,Step 1,", min(SHEET_ROWS, count - done)))
-
-
-def until_refused(client, change):
-    """Returns how many changes were accepted. Her plan has to open on the way, too."""
-    for done in itertools.count():
-        if not change(done):
-            return done
-        if done.bit_count() == 1:
-            client.call("reruns/plan", page=1)
-
-
 def many_results(client):
     """Each has many steps and inputs and a long location, and 100 defects reach them all."""
     post_shuffled(client, 100)
-    import_frames(client, 50)
+    client.import_copies(FRAME, 50)
     steps = ";".join(f"Step {step}" for step in range(1, 11))
     inputs = ";".join(f"R{number}" for number in range(1, 50))
     sheet = "title,version,steps,inputs,location\n" + f"{'é' * 120},1.0.0,{steps},{inputs},{'é' * 200}\n" * SHEET_ROWS
-    until_refused(client, lambda _: accepts(client, "imports/confirm", sheet=sheet))
-    until_refused(client, lambda _: records(client, "1.0", [1], [1]))
+    until_refused(client, lambda _: client.call("imports/confirm", sheet=sheet))
+    until_refused(client, lambda _: record_wide(client, "1.0", [1], [1]))
 
 
 def long_chains(client):
     """Each card has a long chain from each defect. A Map has most room to spare at 16,385 keys."""
     client.call("account/rename", edited={"was": "Admin", "now": WIDE * 100})
     post_shuffled(client, 610)
-    records(client, "1.0", [1], [])
-    until_refused(client, lambda done: records(client, "2.0", [2], [done + 1]))
+    record_wide(client, "1.0", [1], [])
+    until_refused(client, lambda done: record_wide(client, "2.0", [2], [done + 1]))
 
 
 def defects_out_of_order(client):
     """The advised version is found by stepping through all of them, and the last was posted first."""
-    until_refused(client, lambda done: posts(client, 1, 999 - done if done < 1000 else done))
-    until_refused(client, lambda _: accepts(client, "imports/confirm", sheet=sheet_of("Frame,1.0.0,Step 1,")))
+    until_refused(client, lambda done: post_wide(client, 999 - done if done < 1000 else done))
+    until_refused(client, lambda _: client.import_copies(FRAME, SHEET_ROWS))
 
 
 def a_wide_survey(client):
-    import_frames(client, 3650)
-    until_refused(client, lambda _: records(client, "1.0", [2], range(1, 3651)))
-    until_refused(client, lambda done: accepts(client, "defects/post", report=in_step_one(done)))
-
-
-def in_step_one(minor):
-    fault = {"step": 1, "versions": {"first": "1.0", "fixed_in": f"1.{minor + 1}"}}
-    return {"title": "Bug", "description": "", "fault": fault}
+    client.import_copies(FRAME, 3650)
+    until_refused(client, lambda _: record_wide(client, "1.0", [2], range(1, 3651)))
+    until_refused(client, lambda done: client.post(1, "1.0", f"1.{done + 1}"))
 
 
 def stand_ins_for_everything(client):
     """Each clear frame was replaced by a suspect one, which was retired. Mosaics use all that they may."""
     post_shuffled(client, 50)
-    records(client, "1.0", [1], [])
+    record_wide(client, "1.0", [1], [])
     count = 30_000
     for _ in range(count):
-        records(client, "2.0", [2], [])
+        record_wide(client, "2.0", [2], [])
     for number in range(2, count + 2):
-        records(client, "2.0", [2], [1], replacing=number)
+        record_wide(client, "2.0", [2], [1], replacing=number)
     client.call("recording/set_retired", client.ticking_the_box(1))
-    widest = next(width for width in range(count, 0, -1000) if records(client, "1.0", [1], range(2, width + 2)))
-    until_refused(client, lambda _: records(client, "1.0", [1], range(2, widest + 2)))
+
+    def record_mosaic(width):
+        record_wide(client, "1.0", [1], range(2, width + 2))
+
+    widest = next(width for width in range(count, 0, -1000) if fits(lambda: record_mosaic(width)))
+    until_refused(client, lambda _: record_mosaic(widest))
 
 
 def many_steps(client):
-    def adds(done):
-        return accepts(client, "steps/add", wording={"name": f"{done:04}{WIDE * 56}", "purpose": ""})
-
-    every_step = list(range(20 + until_refused(client, adds), 0, -1))
-    until_refused(client, lambda done: posts(client, 1, done))
-    records(client, "1.0", every_step, [])
-    until_refused(client, lambda _: records(client, "1.0", every_step, [1]))
+    added = until_refused(client, lambda done: client.add_steps([f"{done:04}{WIDE * 56}"]))
+    every_step = list(range(20 + added, 0, -1))
+    until_refused(client, lambda done: post_wide(client, done))
+    record_wide(client, "1.0", every_step, [])
+    until_refused(client, lambda _: record_wide(client, "1.0", every_step, [1]))
 
 
 def long_descriptions(client):
     client.post(1, "1.0", "1.1")
-    records(client, "1.0", [1], [])
-    until_refused(client, lambda _: records(client, "2.0", [2], [1], description="\x01" * 2000))
+    record_wide(client, "1.0", [1], [])
+    until_refused(client, lambda _: record_wide(client, "2.0", [2], [1], description="\x01" * 2000))
 
 
 def long_histories(client):
     """Each correction swaps all of a mosaic's inputs for others."""
-    import_frames(client, 40_000)
-    records(client, "1.0", [2], [])
+    client.import_copies(FRAME, 40_000)
+    record_wide(client, "1.0", [2], [])
 
-    def corrects(done):
-        inputs = list(range(1 + done % 2, 40_001, 2))
-        entry = {"recipe": {"version": "1.0", "steps": [2], "inputs": inputs}, "reason": WIDE * 300, "revision": done}
-        return accepts(client, "corrections/correct", number=40_001, entry=entry)
+    def correct(done):
+        client.correct(40_001, reason=WIDE * 300, inputs=list(range(1 + done % 2, 40_001, 2)))
 
-    def reinstates(done):
-        client.call("defects/withdraw", number=2, revision=2 * done, reason=WIDE * 300)
-        return accepts(client, "defects/reinstate", number=2, revision=2 * done + 1)
+    def reinstate(done):
+        assert fits(lambda: client.call("defects/withdraw", number=2, revision=2 * done, reason=WIDE * 300))
+        client.call("defects/reinstate", number=2, revision=2 * done + 1)
 
-    until_refused(client, corrects)
+    until_refused(client, correct)
     client.post(1, "1.0", "1.1")
     client.post(3, "1.0", "1.1")
-    until_refused(client, reinstates)
+    until_refused(client, reinstate)
 
 
 def open_every_screen(client):
@@ -161,19 +148,18 @@ def open_every_screen(client):
     for export in ["steps/list", "impact/list", "results/reach_changes"]:
         client.timed(export)
     client.timed("impact/affected", number=1, query={})
-    client.timed("impact/forecast", fault=in_step_one(0)["fault"])
-    entry = {"recipe": recipe | {"version": "1.0.1"}, "reason": "A typo", "revision": start["revision"]}
-    accepts(client, "corrections/correct", number=last, entry=entry)
+    client.timed("impact/forecast", fault=fault(1, "1.0", "1.1"))
+    fits(lambda: client.correct(last, reason="A typo", version="1.0.1"))
     return client.timed("impact/page", number=1)
 
 
 def check(shape):
     print(shape.__name__)
-    with running_server(shape.__name__) as (_, client):
+    with running_server(shape.__name__, LONGEST_WAIT) as (_, client):
         client.add_steps(f"Step {step}" for step in range(1, 21))
         shape(client)
 
-    with running_server(shape.__name__) as (server, client):
+    with running_server(shape.__name__, LONGEST_WAIT) as (server, client):
         defect = open_every_screen(client)
         client.timed("recording/set_retired", client.ticking_the_box(1))
         client.timed("defects/withdraw", number=1, revision=defect["revision"], reason=WIDE * 300)

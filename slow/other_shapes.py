@@ -9,7 +9,7 @@ import sys
 
 sys.dont_write_bytecode = True
 sys.path.append(str(pathlib.Path(__file__).resolve().parent.parent / "test"))
-from large_register import LONG_PATH, RESULTS, STEPS, on_a_new_server
+from checks import LONG_PATH, RESULTS, STEPS, on_a_new_server
 
 
 def one_long_loop(client):
@@ -35,7 +35,7 @@ def a_defect_in_each_release(client):
 
 
 def a_correction_that_reaches_everything(client):
-    """Two million links nearly fill a request's memory, so a correction can't hold them twice."""
+    """One correction brings 200 defects to every result, which makes two million links."""
     client.record("1.0", [1], [])
     for previous in range(1, RESULTS):
         client.record("1.0", [1], [previous])

@@ -6,7 +6,8 @@ import threading
 import time
 
 sys.dont_write_bytecode = True
-from large_register import DEFECTS, RESULTS, running_server, time_retiring
+from checks import DEFECTS, RESULTS, time_retiring
+from client import running_server
 
 
 def record_chain(client):

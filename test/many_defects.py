@@ -3,9 +3,9 @@
 import sys
 
 sys.dont_write_bytecode = True
-from large_register import running_server, sheet_of
+from client import running_server
 
-STACKS = sheet_of("Stack,2.0.0,Stack,R1")
+STACK = "Stack,2.0.0,Stack,R1"
 
 
 def post_defects(client, first, last):
@@ -18,8 +18,7 @@ def more_results():
         ann.add_steps(["Flat", "Stack", "Astrometry"])
         ann.record("1.0", [1], [])
         post_defects(ann, 1, 200)
-        for _ in range(20):
-            ann.call("imports/confirm", sheet=STACKS)
+        ann.import_copies(STACK, 20_000)
         check_screens(ann)
 
     with running_server("more_results") as (_, ann):
@@ -43,8 +42,7 @@ def more_defects():
         ann.add_steps(["Flat", "Stack", "Astrometry"])
         ann.record("1.0", [1], [])
         post_defects(ann, 1, 240)  # Each traces the register, so most go in while it's small.
-        for _ in range(10):
-            ann.call("imports/confirm", sheet=STACKS)
+        ann.import_copies(STACK, 10_000)
         post_defects(ann, 241, 300)
         tally = ann.timed("reruns/plan", page=1)["tally"]
         assert tally == {"ready": 1, "waiting": 10_000, "blocked": 0, "clear": 0}, tally

@@ -5,14 +5,13 @@ import io
 import sys
 
 sys.dont_write_bytecode = True
-from large_register import SHEET_ROWS, running_server, sheet_of
+from client import running_server
 
 
 def record_survey(ann, frames, curves):
-    for done in range(0, frames, SHEET_ROWS):
-        ann.call("imports/confirm", sheet=sheet_of("Frame,1.0.0,Flat,", min(SHEET_ROWS, frames - done)))
+    ann.import_copies("Frame,1.0.0,Flat,", frames)
     for _ in range(curves):
-        ann.record("1.0", [2], list(range(1, frames + 1)), title="Light curve")
+        ann.record("1.0", [2], range(1, frames + 1), title="Light curve")
 
 
 def check_survey(frames, curves):
@@ -36,6 +35,5 @@ def check_survey(frames, curves):
         return [(row["replaces"], row["advised"]) for row in rows]
 
 
-if __name__ == "__main__":
-    assert check_survey(3650, 1000) == [(f"R{number}", "1.1.0") for number in range(1, 1001)]
-    assert check_survey(365, 10_000)[364:366] == [("R365", "1.1.0"), ("R366", "1.0.0")]
+assert check_survey(3650, 1000) == [(f"R{number}", "1.1.0") for number in range(1, 1001)]
+assert check_survey(365, 10_000)[364:366] == [("R365", "1.1.0"), ("R366", "1.0.0")]

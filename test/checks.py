@@ -1,0 +1,105 @@
+"""What the scripts here and in slow/ check of a large register, whatever its shape."""
+import csv
+import io
+import time
+
+from client import SHEET_BYTES, SHEET_ROWS, fault, running_server
+
+RESULTS, DEFECTS, STEPS = 10_000, 60, 20
+LONG_PATH = "".join(f"/{folder}" for folder in range(100, 175))
+
+
+def time_retiring(client):
+    """Retires the first result that's in use, with all that's built on it, and puts them back.
+    Returns how long the retiring took."""
+    in_use = client.call("search/results", query={"filter": "status:suspect,status:clear", "sort": "recorded_at"})
+    first = in_use["rows"][0]["number"]
+    retiring = client.ticking_the_box(first)
+    began = time.monotonic()
+    client.timed("recording/set_retired", retiring)
+    taken = time.monotonic() - began
+    assert client.count_retired() == 1 + len(retiring["counted"])
+    client.timed("recording/set_retired", client.ticking_the_box(first))
+    assert client.count_retired() == 0
+    return taken
+
+
+def time_corrections(client):
+    """Gives the first result every step, and the last every input, which brings in most defects."""
+    last = client.count_results()
+    every_step = list(range(1, STEPS + 1))
+    if len(client.call("corrections/correction_start", number=1)["recipe"]["steps"]) < STEPS:
+        client.correct(1, steps=every_step)
+    client.correct(last, inputs=list(range(1, last)))
+    refusal = client.correct(last, status=400, version="0", inputs=[])
+    assert "Only a replacement can be clear" in refusal["message"], refusal
+    assert len(client.timed("results/page", number=last)["corrections"]) == 1
+
+
+def time_every_read(client):
+    """Calls each query that reads the whole register, with nearly all that a request can hold."""
+    last = client.timed("search/results", query={"sort": "status"})["total"]
+    every_result = list(range(1, last + 1))
+    client.timed("reruns/plan", page=last)
+    client.timed("rerun_sheet/download")
+    for number in [1, last]:
+        for export in ["results/page", "lineage/around", "recording/replacement_start"]:
+            client.timed(export, number=number)
+        client.timed("built_on/offer", number=number, is_retired=True)
+
+    client.timed("results/reach_changes")
+    client.timed("impact/list")
+    client.timed("impact/page", number=1)
+    client.timed("impact/affected", number=1, query={"page_size": last})
+    client.timed("impact/forecast", fault=fault(1, "0", None))
+
+    unlisted = list(range(100, 80_000))
+    client.timed("results/forecast", recipe={"version": "1", "steps": unlisted, "inputs": every_result})
+    long_filter = ",".join(f"step:{step}" for step in unlisted)
+    client.timed("search/results", status=400, query={"filter": long_filter})
+    pieces = " ".join(LONG_PATH[at : at + size] for at in range(100, 300) for size in range(1, 100))
+    for words in [pieces, pieces[:1000], " ".join(f"{word:x}" for word in range(160_000))]:
+        client.timed("search/results", query={"search": words})
+        client.timed("search/inputs", typed=words, chosen=every_result)
+
+
+def chained_sheet(first_input):
+    """Each row has the one before it as its input."""
+    inputs = [f"R{first_input}"] + [f"row{row}" for row in range(SHEET_ROWS - 1)]
+    rows = [f"row{row},Field {row},9.0.0,Step 0,{name}" for row, name in enumerate(inputs)]
+    return "\n".join(["label,title,version,steps,inputs"] + rows)
+
+
+def time_sheets(client):
+    """Imports her reruns as they're advised, and then the largest sheets of several kinds."""
+    rows = list(csv.reader(io.StringIO(client.timed("rerun_sheet/download"))))
+    assert len(rows) - 1 == client.call("reruns/plan", page=1)["in_sheet"]
+    if rows[1:]:
+        filled = io.StringIO()
+        csv.writer(filled).writerows(rows[:1] + [row[:3] + [row[4]] + row[4:] for row in rows[1:]])
+        assert [made["status"] for made in client.import_sheet(filled.getvalue())] == ["clear"] * len(rows[1:])
+
+    last = client.count_results()
+    made = client.import_sheet(chained_sheet(last))
+    assert [it["number"] for it in made] == list(range(last + 1, last + 1 + SHEET_ROWS))
+
+    header = "title,version,steps,inputs\n"
+    many_inputs = ";".join(f"R{number}" for number in range(last - 138, last))
+    assert len(client.import_sheet(header + f"Mosaic,9.0.0,Step 0,{many_inputs}\n" * SHEET_ROWS)) == SHEET_ROWS
+
+    row = header + "Mosaic,9.0.0,"
+    for start, filler in [("", ","), (header, "\n"), (row, "; "), (row, ";"), (row, "é"), (row + "Step 0,", "R1;")]:
+        sheet = start + filler * ((SHEET_BYTES - len(start)) // len(filler.encode()))
+        assert "refused" in client.timed("imports/preview", sheet=sheet)
+        client.timed("imports/confirm", status=400, sheet=sheet)
+
+
+def on_a_new_server(check):
+    print(check.__name__)
+    with running_server(check.__name__) as (_, client):
+        client.add_steps(f"Step {step}" for step in range(STEPS))
+        check(client)
+        time_every_read(client)
+        time_retiring(client)
+        time_corrections(client)
+        time_sheets(client)

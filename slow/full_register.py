@@ -11,7 +11,8 @@ import sys
 
 sys.dont_write_bytecode = True
 sys.path.append(str(pathlib.Path(__file__).resolve().parent.parent / "test"))
-from client import SHEET_ROWS, RegisterFull, fault, running_server, sheet_of
+from checks import time_every_read
+from client import SHEET_ROWS, RegisterFull, running_server
 
 LONGEST_WAIT = 15  # In seconds, which is half of what the server allows a request.
 WIDE = "𝕨"  # The most bytes that a character can take.
@@ -132,27 +133,6 @@ def long_histories(client):
     until_refused(client, reinstate)
 
 
-def open_every_screen(client):
-    last = client.timed("search/results", query={"sort": "title"})["total"]
-    for page in [1, last]:
-        client.timed("reruns/plan", page=page)
-    client.timed("rerun_sheet/download")
-    for number in [1, last]:
-        for export in ["results/page", "lineage/around", "recording/replacement_start"]:
-            client.timed(export, number=number)
-    start = client.timed("corrections/correction_start", number=last)
-    recipe = start["recipe"]
-    client.timed("results/forecast", recipe=recipe)
-    client.timed("search/inputs", typed="R1", chosen=recipe["inputs"])
-    client.timed("imports/preview", sheet=sheet_of(f"Stack,1.0.0,Step 1,R{last}"))
-    for export in ["steps/list", "impact/list", "results/reach_changes"]:
-        client.timed(export)
-    client.timed("impact/affected", number=1, query={})
-    client.timed("impact/forecast", fault=fault(1, "1.0", "1.1"))
-    fits(lambda: client.correct(last, reason="A typo", version="1.0.1"))
-    return client.timed("impact/page", number=1)
-
-
 def check(shape):
     print(shape.__name__)
     with running_server(shape.__name__, LONGEST_WAIT) as (_, client):
@@ -160,7 +140,8 @@ def check(shape):
         shape(client)
 
     with running_server(shape.__name__, LONGEST_WAIT) as (server, client):
-        defect = open_every_screen(client)
+        [defect] = time_every_read(client)["impact/page"]
+        fits(lambda: client.correct(client.count_results(), reason="A typo", version="1.0.1"))
         client.timed("recording/set_retired", client.ticking_the_box(1))
         client.timed("defects/withdraw", number=1, revision=defect["revision"], reason=WIDE * 300)
         status = pathlib.Path(f"/proc/{server.pid}/status").read_text()

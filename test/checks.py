@@ -1,9 +1,11 @@
 """What the scripts here and in slow/ check of a large register, whatever its shape."""
 import csv
 import io
+import pathlib
+import re
 import time
 
-from client import SHEET_BYTES, SHEET_ROWS, fault, running_server
+from client import SHEET_BYTES, SHEET_ROWS, fault, running_server, sheet_of
 
 RESULTS, DEFECTS, STEPS = 10_000, 60, 20
 LONG_PATH = "".join(f"/{folder}" for folder in range(100, 175))
@@ -36,22 +38,54 @@ def time_corrections(client):
     assert len(client.timed("results/page", number=last)["corrections"]) == 1
 
 
-def time_every_read(client):
-    """Calls each query that reads the whole register, with nearly all that a request can hold."""
-    last = client.timed("search/results", query={"sort": "status"})["total"]
-    every_result = list(range(1, last + 1))
-    client.timed("reruns/plan", page=last)
-    client.timed("rerun_sheet/download")
-    for number in [1, last]:
-        for export in ["results/page", "lineage/around", "recording/replacement_start"]:
-            client.timed(export, number=number)
-        client.timed("built_on/offer", number=number, is_retired=True)
+def every_read(client):
+    """Returns each of the server's queries, with the arguments of each call to make of it."""
+    last = client.count_results()
+    recipe = client.call("corrections/correction_start", number=last)["recipe"]
+    step_name = client.call("steps/list")[0]["wording"]["name"]
+    first_and_last = [{"number": 1}, {"number": last}]
+    return {
+        "account/me": [{}],
+        "built_on/offer": [asked | {"is_retired": True} for asked in first_and_last],
+        "corrections/correction_start": [{"number": last}],
+        "impact/affected": [{"number": 1, "query": {}}],
+        "impact/forecast": [{"fault": fault(1, "0", None)}],
+        "impact/list": [{}],
+        "impact/page": [{"number": 1}],
+        "imports/outcome": [{"imported": [{"row": 2, "number": last}]}],
+        "imports/preview": [{"sheet": sheet_of(f"Stack,1.0.0,{step_name},R{last}")}],
+        "lineage/around": first_and_last,
+        "notes/mine": [{"number": last}],
+        "people/list": [{}],
+        "recording/replacement_start": first_and_last,
+        "rerun_sheet/download": [{}],
+        "reruns/plan": [{"page": 1}, {"page": last}],
+        "results/forecast": [{"recipe": recipe}],
+        "results/page": first_and_last,
+        "results/reach_changes": [{}],
+        "search/inputs": [{"typed": "R1", "chosen": recipe["inputs"]}],
+        "search/results": [{"query": {"sort": "status"}}, {"query": {"sort": "title"}}],
+        "steps/list": [{}],
+    }
 
-    client.timed("results/reach_changes")
-    client.timed("impact/list")
-    client.timed("impact/page", number=1)
+
+def exported_queries():
+    sources = (pathlib.Path(__file__).resolve().parent.parent / "src").glob("*.stet")
+    return {f"{it.stem}/{name}" for it in sources for name in re.findall(r"(?m)^export query (\w+)", it.read_text())}
+
+
+def time_every_read(client):
+    """Returns each query's answers, in the order of its calls."""
+    reads = every_read(client)
+    assert reads.keys() == exported_queries(), f"Bring every_read up to date: {reads.keys() ^ exported_queries()}"
+    return {export: [client.timed(export, given) for given in calls] for export, calls in reads.items()}
+
+
+def time_largest_requests(client):
+    """Sends nearly all that a request can hold to the queries that take a list or a search."""
+    last = client.count_results()
+    every_result = list(range(1, last + 1))
     client.timed("impact/affected", number=1, query={"page_size": last})
-    client.timed("impact/forecast", fault=fault(1, "0", None))
 
     unlisted = list(range(100, 80_000))
     client.timed("results/forecast", recipe={"version": "1", "steps": unlisted, "inputs": every_result})
@@ -100,6 +134,7 @@ def on_a_new_server(check):
         client.add_steps(f"Step {step}" for step in range(STEPS))
         check(client)
         time_every_read(client)
+        time_largest_requests(client)
         time_retiring(client)
         time_corrections(client)
         time_sheets(client)

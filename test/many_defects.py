@@ -3,6 +3,7 @@
 import sys
 
 sys.dont_write_bytecode = True
+from checks import time_every_read
 from client import running_server
 
 STACK = "Stack,2.0.0,Stack,R1"
@@ -19,22 +20,21 @@ def more_results():
         ann.record("1.0", [1], [])
         post_defects(ann, 1, 200)
         ann.import_copies(STACK, 20_000)
-        check_screens(ann)
+        check_answers(time_every_read(ann))
 
     with running_server("more_results") as (_, ann):
-        check_screens(ann)
+        check_answers(time_every_read(ann))
         ann.timed("recording/set_retired", {"status": "suspect"}, number=2, is_retired=True)
         ann.timed("defects/withdraw", number=1, revision=0, reason="A false alarm")
 
 
-def check_screens(ann):
-    assert ann.timed("reruns/plan", page=1)["tally"] == {"ready": 1, "waiting": 20_000, "blocked": 0, "clear": 0}
-    assert "new-R2," in ann.timed("rerun_sheet/download")
-    assert ann.timed("search/results", query={})["total"] == 20_001
-    assert len(ann.timed("impact/list")) == len(ann.timed("results/page", number=2)["chains"]) == 200
-    ann.timed("lineage/around", number=2)
-    assert ann.timed("impact/page", number=1)["impact"]["reached"] == 20_001
-    ann.timed("impact/affected", number=1, query={})
+def check_answers(answers):
+    assert answers["reruns/plan"][0]["tally"] == {"ready": 1, "waiting": 20_000, "blocked": 0, "clear": 0}
+    assert "new-R2," in answers["rerun_sheet/download"][0]
+    assert [found["total"] for found in answers["search/results"]] == [20_001, 20_001]
+    assert len(answers["impact/list"][0]) == 200
+    assert [len(page["chains"]) for page in answers["results/page"]] == [200, 200]
+    assert answers["impact/page"][0]["impact"]["reached"] == 20_001
 
 
 def more_defects():

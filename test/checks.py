@@ -1,8 +1,10 @@
 """What the scripts here and in slow/ check of a large register, whatever its shape."""
 import csv
+import http.client
 import io
 import pathlib
 import re
+import threading
 import time
 
 from client import SHEET_BYTES, SHEET_ROWS, fault, running_server, sheet_of
@@ -138,3 +140,26 @@ def on_a_new_server(check):
         time_retiring(client)
         time_corrections(client)
         time_sheets(client)
+
+
+def kill_during(folder, taken, count, at_first, prepare):
+    """Kills the server at moments spread over the time that a change has `taken`, and a little after.
+    It has to start again with all of the change or none, which `count` tells apart. `prepare` returns
+    the change's export and arguments, and the count once it's made."""
+    possible = [at_first]
+    for eighths in range(12):
+        with running_server(folder) as (server, client):
+            assert count(client) in possible, (count(client), possible)
+            export, arguments, after = prepare(client)
+            before = count(client)
+            killer = threading.Timer(taken * eighths / 8, server.kill)
+            killer.start()
+            try:
+                client.call(export, arguments)
+                possible = [after]
+            except (OSError, http.client.HTTPException):
+                possible = [before, after]
+            killer.join()
+
+    with running_server(folder) as (_, client):
+        assert count(client) in possible, (count(client), possible)

@@ -1,14 +1,12 @@
 #!/usr/bin/env python3
 """Fills the built server with large registers of several shapes, and checks its answers and its speed."""
-import http.client
 import random
 import sys
-import threading
 import time
 
 sys.dont_write_bytecode = True
-from checks import DEFECTS, RESULTS, STEPS, chained_sheet, on_a_new_server
-from client import SHEET_ROWS, running_server
+from checks import DEFECTS, RESULTS, STEPS, chained_sheet, kill_during, on_a_new_server
+from client import SHEET_ROWS, Client, running_server
 
 
 def record_results(client, draw):
@@ -86,28 +84,15 @@ def the_last_flat_redone(client):
 
 
 def kill_during_imports(folder):
-    """Kills the server at moments spread over an import, which then has to be all there or not at all."""
+    def one_more_sheet(client):
+        return "imports/confirm", {"sheet": chained_sheet(1)}, client.count_results() + SHEET_ROWS
+
     with running_server(folder) as (_, client):
         began = time.monotonic()
         client.call("imports/confirm", sheet=chained_sheet(1))
         taken = time.monotonic() - began
-        possible = [client.count_results()]
-
-    for eighths in range(12):
-        with running_server(folder) as (server, client):
-            count = client.count_results()
-            assert count in possible, (count, possible)
-            killer = threading.Timer(taken * eighths / 8, server.kill)
-            killer.start()
-            try:
-                client.call("imports/confirm", sheet=chained_sheet(1))
-                possible = [count + SHEET_ROWS]
-            except (OSError, http.client.HTTPException):
-                possible = [count, count + SHEET_ROWS]
-            killer.join()
-
-    with running_server(folder) as (_, client):
-        assert client.count_results() in possible
+        count = client.count_results()
+    kill_during(folder, taken, Client.count_results, count, one_more_sheet)
 
 
 on_a_new_server(years_of_a_survey)

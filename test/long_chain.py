@@ -1,13 +1,10 @@
 #!/usr/bin/env python3
 """Retires a chain of 10,000 results in the built server, puts it back, and kills the server meanwhile."""
-import http.client
 import sys
-import threading
-import time
 
 sys.dont_write_bytecode = True
-from checks import DEFECTS, RESULTS, time_retiring
-from client import running_server
+from checks import DEFECTS, RESULTS, kill_during, time_retiring
+from client import Client, running_server
 
 
 def record_chain(client):
@@ -26,32 +23,15 @@ def check_offer(client):
     assert [(it["number"], it["title"]) for it in offer["named"]] == [(n, f"Field {n}") for n in range(2, 12)]
 
 
-def kill_while_retiring(folder, taken):
-    """Kills the server at moments spread over the time that retiring has `taken`, and a little after."""
-    possible = [0]
-    for eighths in range(12):
-        with running_server(folder) as (server, client):
-            count = client.count_retired()
-            assert count in possible, (count, possible)
-            if count > 0:
-                client.call("recording/set_retired", client.ticking_the_box(1))
-
-            retiring = client.ticking_the_box(1)
-            killer = threading.Timer(taken * eighths / 8, server.kill)
-            killer.start()
-            try:
-                client.call("recording/set_retired", retiring)
-                possible = [RESULTS]
-            except (OSError, http.client.HTTPException):
-                possible = [0, RESULTS]
-            killer.join()
-
-    with running_server(folder) as (_, client):
-        assert client.count_retired() in possible
+def retiring_them_all(client):
+    if client.count_retired() > 0:
+        client.call("recording/set_retired", client.ticking_the_box(1))
+    assert client.count_retired() == 0
+    return "recording/set_retired", client.ticking_the_box(1), RESULTS
 
 
 with running_server("chain") as (_, client):
     record_chain(client)
     check_offer(client)
     taken = time_retiring(client)
-kill_while_retiring("chain", taken)
+kill_during("chain", taken, Client.count_retired, 0, retiring_them_all)

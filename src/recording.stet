@@ -3,9 +3,9 @@ import calls { Edit, Seen }
 import server/backend { Tx, User }
 import ./access
 import ./built_on { are_all_that_go_with, going_with }
+import ./planner { Planner }
 import ./records { Details, Fate, Recipe, Result, ResultNumber, StepsUsed }
 import ./register { Register, keeps_suspicion }
-import ./reruns { Planner }
 import ./results { Input }
 import ./stand_ins { StandIn, inputs_taken, stand_ins_among }
 import ./state { State }

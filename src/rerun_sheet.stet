@@ -4,16 +4,16 @@ import server/backend { User }
 import ../share/sheet_format { Column, max_sheet_bytes }
 import ./access
 import ./advice { first_safe_version }
+import ./doable_reruns { Source, doable_alone, sources }
+import ./planner { Planner }
 import ./records { ResultNumber }
-import ./register { Register }
-import ./reruns { Planner, Source }
 import ./sheet_rows { join_names }
 import ./state { State }
 
 export query download(user: User, db: State) -> Text {
   register = access.register(db, user)
   planner = Planner(register)
-  RerunSheet(register, planner, planner.in_order()).text
+  RerunSheet(planner, planner.in_order()).text
 }
 
 pub data RerunSheet { text: Text, row_count: Int }
@@ -25,18 +25,15 @@ const columns: List<Column> = [
 // Without this, Excel doesn't read the file as UTF-8.
 const byte_order_mark = "\u{feff}"
 
-pub fn RerunSheet.new(
-  register: Register,
-  planner: Planner,
-  in_order: [ResultNumber],
-) -> RerunSheet {
+pub fn RerunSheet.new(planner: Planner, in_order: [ResultNumber]) -> RerunSheet {
+  register = planner.register
   formats =
     columns.map(column => if column is :title | :steps { csv.ColumnFormat.words } else { :general })
   var writer = csv.Writer.for_people(',', formats)
   writer.write_row(columns.map(column => column.name))
   var sheet = RerunSheet { text: byte_order_mark + writer.take_text(), row_count: 0 }
   var room = max_sheet_bytes - sheet.text.size
-  for number in planner.doable_alone(in_order) {
+  for number in doable_alone(planner, in_order) {
     saved = register.at(number)
     advised = first_safe_version(register, saved.recipe) else panic("it isn't blocked")
     writer.write_row(columns.map(column => match column {
@@ -45,7 +42,7 @@ pub fn RerunSheet.new(
       :title => saved.details.title
       :advised => "{advised}"
       :steps => join_names(saved.recipe.steps.map(step => register.step_name(step)))
-      :inputs => planner.sources(number).map(name_of).join("; ")
+      :inputs => sources(planner, number).map(name_of).join("; ")
       else => ""
     }))
 

@@ -9,7 +9,8 @@ import ./helpers {
 import ./main { play }
 import ./recording
 import ./records { DefectNumber }
-import ./reruns { Rerun, outline }
+import ./rerun_cards { Rerun }
+import ./reruns { outline }
 
 with scenarios
 

@@ -7,9 +7,11 @@ import ../share/versions { Version }
 import ./helpers { put_next, report, saved_defect, stacking }
 import ./records { Defect, DefectNumber, Recipe, Result, ResultNumber, Step, StepNumber }
 import ./imports
+import ./planner { Readiness }
 import ./recording
+import ./rerun_cards { Rerun }
 import ./rerun_sheet { as_advised, rows_of }
-import ./reruns { Readiness, Rerun, Tally }
+import ./reruns { Tally }
 import ./state { State }
 import ./summaries { ResultSummary }
 

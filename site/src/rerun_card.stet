@@ -3,7 +3,8 @@ import avatar { Avatar }
 import icons { Icon }
 import locale
 import ../../src/advice { VersionAdvice }
-import ../../src/reruns { Readiness, Rerun }
+import ../../src/planner { Readiness }
+import ../../src/rerun_cards { Rerun }
 import ../../src/summaries { ResultSummary }
 import ./chain { Chains }
 import ./defect_parts { DefectLink }

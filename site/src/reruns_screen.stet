@@ -1,8 +1,9 @@
 // The first screen: which of the member's results are suspect, in the order to rerun them.
 import icons { Icon }
 import extra/data_table/pagination { Pagination }
+import ../../src/rerun_cards { Rerun }
 import ../../src/rerun_sheet
-import ../../src/reruns { Rerun, Tally }
+import ../../src/reruns { Tally }
 import ./layout { Shell }
 import ./rerun_card { ColleagueCard, RerunCard }
 

@@ -5,6 +5,7 @@ import smtp
 import server/backend { Tx }
 import server/jobs
 import server/mail
+import ../share/few { first_few }
 import ./mail_settings { Mailer }
 import ./records { DefectNumber, ResultNumber }
 import ./register { Register }
@@ -70,11 +71,9 @@ fn alert_text(
 ) -> Text {
   var text = "D{defect.number}: {defect.title}\n{defect.step}, {defect.versions.describe()}\n\n"
   text.add("These results of yours are suspect:\n")
-  for number in hers[..min(hers.size, max_listed)] {
-    text.add("- R{number} {register.at(number).details.title}\n")
-  }
-
-  if hers.size > max_listed { text.add("- and {hers.size - max_listed} more\n") }
+  lines = first_few(hers, max_listed, number => "- R{number} {register.at(number).details.title}\n")
+  text.add(lines.first.join(""))
+  if lines.left_out() > 0 { text.add("- and {lines.left_out()} more\n") }
   "{text}\nSee why, and what to rerun first, at {site_url}\n"
 }
 

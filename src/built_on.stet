@@ -47,7 +47,7 @@ export query offer(user: User, db: State, number: ResultNumber, is_retired: Bool
   _ = access.own_result(db, user, number, if is_retired { "retire" } else { "restore" })
   register = access.register(db, user)
   counted = going_with(register, number, is_retired)
-  Offer { named: summarize(register, counted[..min(counted.size, max_named)]), counted }
+  Offer { named: summarize(register, counted.first_items(max_named)), counted }
 }
 
 // Only its author can retire a result, so a colleague's stays as it is.

@@ -141,7 +141,7 @@ test "a retired or replaced result stays so, and a later defect goes by its corr
     post(mo, "Bad gain", flat_fielding, "2.4", "2.5")
     expect statuses(bo, [1, 2, 3]) == [:replaced, :suspect, :clear]
     expect outline(bo) == ["1 R2 ready"]
-    expect bo.send(Server.reruns.plan(1)).reruns[0].replaced_inputs
+    expect bo.send(Server.reruns.plan(1)).reruns[0].replaced_inputs.first
         .map(input => (input.used.number, input.newest?.number))
       == [(ResultNumber(1), some(ResultNumber(3)))]
 

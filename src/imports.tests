@@ -143,7 +143,7 @@ test "an input is that very result, even if the sheet replaces it" with scenario
 
     [rerun] = ann.send(Server.reruns.plan(1)).reruns else panic("only R7 is left to rerun")
     expect Int(rerun.summary.number) == 7 and rerun.readiness is :ready
-    expect rerun.replaced_inputs.map(it => (it.used.number, it.newest?.number))
+    expect rerun.replaced_inputs.first.map(it => (it.used.number, it.newest?.number))
       == [(ResultNumber(2), some(ResultNumber(6)))]
   })
 }

@@ -45,7 +45,5 @@ fn users_of(register: Register) -> Map<ResultNumber, List<ResultNumber>> {
 
 // A search lists where it started, and then the rest by their distance.
 fn nearest(found: Set<ResultNumber>) -> List<ResultNumber> {
-  var numbers = found.keys()
-  numbers.truncate(1 + max_each_way)
-  numbers
+  found.keys().first_items(1 + max_each_way)
 }

@@ -1,4 +1,5 @@
 // What a plan says of one rerun.
+import ../share/few { Few, first_few }
 import ./advice { VersionAdvice, is_safe }
 import ./chains { Chain, chains_to }
 import ./planner { Planner, Readiness }
@@ -6,28 +7,22 @@ import ./records { ResultNumber }
 import ./register { Register, adding_keeps_suspicion }
 import ./results { Input }
 import ./stand_ins { StandIn, stand_ins_among }
-import ./summaries { ResultSummary, summarize }
+import ./summaries { ResultSummary }
 import ./tracing { used_faulty_step }
 
 // `waits_for` has the suspect inputs that an earlier round replaces, and `dead_ends` has the other
 // suspect ones, unless they have `stand_ins`. `replaced_inputs` already have a clear replacement.
-// A rerun may have thousands of each, so a list that has a count holds only the first few.
 // `awaited_by` names the colleagues whose reruns wait for this one.
 pub data Rerun {
   summary: ResultSummary,
   round: Int,
   readiness: Readiness,
-  chains: List<Chain>,
-  chain_count: Int,
+  chains: Few<Chain>,
   version: VersionAdvice,
-  waits_for: List<ResultSummary>,
-  wait_count: Int,
-  dead_ends: List<ResultSummary>,
-  dead_end_count: Int,
-  stand_ins: List<StandIn>,
-  stand_in_count: Int,
-  replaced_inputs: List<Input>,
-  replaced_count: Int,
+  waits_for: Few<ResultSummary>,
+  dead_ends: Few<ResultSummary>,
+  stand_ins: Few<StandIn>,
+  replaced_inputs: Few<Input>,
   awaited_by: List<Text>,
 }
 
@@ -35,10 +30,9 @@ const max_chain_length = 4
 const max_chains = 20  // A browser takes minutes to draw a page of cards with a thousand each.
 const max_named = 5
 
-fn first_few<T>(items: [T]) -> [T] { items[..min(items.size, max_named)] }
-
-spec fn names_and_counts(named: [ResultSummary], count: Int, numbers: [ResultNumber]) -> Bool {
-  count == numbers.size and named.map(it => it.number) == numbers[..min(count, 5)]
+spec fn names_and_counts(named: Few<ResultSummary>, numbers: [ResultNumber]) -> Bool {
+  named.count == numbers.size
+    and named.first.map(it => it.number) == numbers[..min(numbers.size, 5)]
 }
 
 pub fn Rerun.new(planner: Planner, number: ResultNumber) -> Rerun {
@@ -58,30 +52,22 @@ pub fn Rerun.new(planner: Planner, number: ResultNumber) -> Rerun {
     }
   }
 
-  claim names_and_counts(result.waits_for, result.wait_count, planner.waits_for(number))
-  claim names_and_counts(result.dead_ends, result.dead_end_count, planner.dead_ends(number))
+  claim names_and_counts(result.waits_for, planner.waits_for(number))
+  claim names_and_counts(result.dead_ends, planner.dead_ends(number))
 
-  (awaited, dead_ends, choices) =
-    (planner.waits_for(number), planner.dead_ends(number), planner.choices(number))
-  chains = chains_to(planner.register, number, max_chain_length)
-  stand_ins = stand_ins_among(choices)
-  replaced =
-    choices.filter(it => it.wanted != it.used and not planner.register.is_suspect(it.wanted))
+  register = planner.register
+  choices = planner.choices(number)
+  replaced = choices.filter(it => it.wanted != it.used and not register.is_suspect(it.wanted))
   Rerun {
-    summary: ResultSummary(planner.register, number),
+    summary: ResultSummary(register, number),
     round: planner.round(number),
     readiness: planner.readiness(number),
-    chains: chains[..min(chains.size, max_chains)],
-    chain_count: chains.size,
-    version: VersionAdvice(planner.register, planner.register.at(number).recipe),
-    waits_for: summarize(planner.register, first_few(awaited)),
-    wait_count: awaited.size,
-    dead_ends: summarize(planner.register, first_few(dead_ends)),
-    dead_end_count: dead_ends.size,
-    stand_ins: first_few(stand_ins).map(it => StandIn(planner.register, it)),
-    stand_in_count: stand_ins.size,
-    replaced_inputs: first_few(replaced).map(it => Input(planner.register, number, it.used)),
-    replaced_count: replaced.size,
+    chains: first_few(chains_to(register, number, max_chain_length), max_chains, chain => chain),
+    version: VersionAdvice(register, register.at(number).recipe),
+    waits_for: first_few(planner.waits_for(number), max_named, it => ResultSummary(register, it)),
+    dead_ends: first_few(planner.dead_ends(number), max_named, it => ResultSummary(register, it)),
+    stand_ins: first_few(stand_ins_among(choices), max_named, it => StandIn(register, it)),
+    replaced_inputs: first_few(replaced, max_named, it => Input(register, number, it.used)),
     awaited_by: planner.awaited_by(number),
   }
 }

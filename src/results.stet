@@ -1,5 +1,6 @@
 // All that the register knows about one result.
 import server/backend { User }
+import ../share/few { Few, first_few }
 import ./access
 import ./advice { is_safe }
 import ./chains { Chain, chains_to }
@@ -12,21 +13,19 @@ import ./summaries { DefectSummary, ResultSummary, summarize }
 // `newest` is what stands in an input's place now, if it has been replaced.
 pub data Input { used: ResultSummary, newest: ResultSummary? }
 
-// A calibration can feed thousands of results, so `used_by` has only the first of `use_count`.
 pub data ResultPage {
   summary: ResultSummary,
   details: Details,
   steps: List<Text>,
   chains: List<Chain>,
   inputs: List<Input>,
-  used_by: List<ResultSummary>,
-  use_count: Int,
+  used_by: Few<ResultSummary>,
   replaces: ResultSummary?,
   replaced_by: ResultSummary?,
   corrections: List<ShownCorrection>,
 }
 
-const max_uses_listed = 50
+const max_uses_listed = 50  // A calibration can feed thousands of results.
 const max_chain_length = 20
 
 export query page(user: User, db: State, number: ResultNumber) -> ResultPage {
@@ -40,8 +39,7 @@ export query page(user: User, db: State, number: ResultNumber) -> ResultPage {
     steps: saved.recipe.steps.sorted().map(step => register.step_name(step)),
     chains: chains_to(register, number, max_chain_length),
     inputs: saved.recipe.inputs.map(input => Input(register, number, input)),
-    used_by: summarize(register, users[..min(users.size, max_uses_listed)]),
-    use_count: users.size,
+    used_by: first_few(users, max_uses_listed, it => ResultSummary(register, it)),
     replaces: predecessor.map(other => ResultSummary(register, other.number)),
     replaced_by: if saved.fate is :replaced(by) { ResultSummary(register, by) } else { none },
     corrections: history_of(register, saved),

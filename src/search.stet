@@ -38,9 +38,8 @@ export query inputs(
   var found = matching(register, Query { search: typed }).filter(number => not picked.has(number))
   if before is some(limit) { found.retain(number => number < limit) }
   found.sort_by(number => ("R{number}" != exact, register.at(number).fate != :in_use, -Int(number)))
-  found.truncate(max_offered)
   InputChoices {
-    offered: summarize(register, found),
+    offered: summarize(register, found.first_items(max_offered)),
     chosen: summarize(register, register.numbers_where(saved => picked.has(saved.number))),
   }
 }

@@ -21,11 +21,11 @@ fn card(member: TestClient, number: Int) -> Rerun {
 
 // Gives each stand-in, and the suspect result that it stands in for.
 fn stand_ins(author: TestClient, number: Int) -> List<(Int, Int)> {
-  card(author, number).stand_ins.map(it => (Int(it.clear.number), Int(it.suspect.number)))
+  card(author, number).stand_ins.first.map(it => (Int(it.clear.number), Int(it.suspect.number)))
 }
 
 fn dead_ends(author: TestClient, number: Int) -> List<Int> {
-  card(author, number).dead_ends.map(it => Int(it.number))
+  card(author, number).dead_ends.first.map(it => Int(it.number))
 }
 
 fn form_inputs(author: TestClient, number: Int) -> List<Int> {
@@ -46,11 +46,11 @@ test "a catalog is rerun from the first calibration, if the second was made from
     expect outline(ann) == ["1 R2 ready", "2 R3 waiting"]
     expect "{card(bo, 2).version.safe else panic("it has a version")}" == "2.6.0"
     expect stand_ins(bo, 2) == [(1, 3)] and form_inputs(bo, 2) == [1]
-    expect card(ann, 3).waits_for.map(it => Int(it.number)) == [2]
+    expect card(ann, 3).waits_for.first.map(it => Int(it.number)) == [2]
 
     expect status(bo, Int(bo.send(replacing(2, "Stack", recipe("2.6", stacking, [1]))))) is :clear
     expect outline(ann) == ["1 R3 ready"]
-    expect card(ann, 3).replaced_inputs.map(it => (it.used.number, it.newest?.number))
+    expect card(ann, 3).replaced_inputs.first.map(it => (it.used.number, it.newest?.number))
       == [(ResultNumber(2), some(ResultNumber(4)))]
   })
 }

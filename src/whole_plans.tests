@@ -212,12 +212,12 @@ fn check_each_rerun(db: State) {
       number = rerun.summary.number
       expect (rerun.round, rerun.readiness) == (round(db, number), readiness(db, number))
       expect rerun.version.safe == safe_version(db, number)
-      expect numbers_of(rerun.waits_for) == Set.of(waits_for(db, number))
-      expect numbers_of(rerun.dead_ends) == Set.of(dead_ends(db, number))
+      expect numbers_of(rerun.waits_for.first) == Set.of(waits_for(db, number))
+      expect numbers_of(rerun.dead_ends.first) == Set.of(dead_ends(db, number))
 
       stand_ins = saved(db, number).recipe.inputs
         .filter_map(used => some((try stand_in(db, number, used), new_input(db, number, used))))
-      expect rerun.stand_ins.map(it => (it.clear.number, it.suspect.number))
+      expect rerun.stand_ins.first.map(it => (it.clear.number, it.suspect.number))
         == Set.of(stand_ins).keys()
 
       form = recording.replacement_start(fake_user(saved(db, number).author_id), db, number)
@@ -227,12 +227,13 @@ fn check_each_rerun(db: State) {
 
       swaps = saved(db, number).recipe.inputs
         .filter(input => newest(db, input) != input and not is_suspect(db, newest(db, input)))
-      expect rerun.replaced_inputs.map(input => (input.used.number, input.newest?.number))
+      expect rerun.replaced_inputs.first.map(input => (input.used.number, input.newest?.number))
         == swaps.map(input => (input, some(newest(db, input))))
 
-      expect rerun.wait_count == Set.of(waits_for(db, number)).size
-      expect rerun.dead_end_count == Set.of(dead_ends(db, number)).size
-      expect (rerun.stand_in_count, rerun.replaced_count) == (Set.of(stand_ins).size, swaps.size)
+      expect rerun.waits_for.count == Set.of(waits_for(db, number)).size
+      expect rerun.dead_ends.count == Set.of(dead_ends(db, number)).size
+      expect (rerun.stand_ins.count, rerun.replaced_inputs.count)
+        == (Set.of(stand_ins).size, swaps.size)
 
       held_up = db.results.all().values().filter(other => {
         other.author_id != member
@@ -272,7 +273,7 @@ fn check_working_through(seed: u32) {
   var db = generated(seed), stuck = Set<ResultNumber>()
   own = members.flat_map(member => reruns_of(db, member).filter(rerun => rerun.summary.is_mine))
   for rerun in own.sorted_by(it => it.round) {
-    if rerun.readiness is :blocked or rerun.waits_for.any(input => stuck.has(input.number)) {
+    if rerun.readiness is :blocked or rerun.waits_for.first.any(input => stuck.has(input.number)) {
       stuck.add(rerun.summary.number)
       continue
     }
@@ -284,7 +285,7 @@ fn check_working_through(seed: u32) {
     // She keeps the stand-ins that her card gave her. If another rerun has opened their loop since,
     // the form has gone back to the suspect input, which she could now wait for.
     inputs = form.inputs.map(
-      input => rerun.stand_ins.first_where(it => it.suspect.number == input)?.clear.number
+      input => rerun.stand_ins.first.first_where(it => it.suspect.number == input)?.clear.number
         else input
     )
     replace(edit db, previous, Recipe { version, steps: form.steps, inputs })

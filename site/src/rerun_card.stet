@@ -2,6 +2,7 @@
 import avatar { Avatar }
 import icons { Icon }
 import locale
+import ../../share/few { Few }
 import ../../src/advice { VersionAdvice }
 import ../../src/planner { Readiness }
 import ../../src/rerun_cards { Rerun }
@@ -26,33 +27,33 @@ pub view RerunCard(rerun: Rerun) {
         "Record a replacement"
       </a>
     </div>
-    <Chains chains={rerun.chains}/>
+    <Chains chains={rerun.chains.first}/>
     <ul class="advice">
-      if rerun.chain_count > rerun.chains.size {
+      if rerun.chains.left_out() > 0 {
         <li>
           <Icon name={icons.bug}/>
-          "Its page has the chains from {(rerun.chain_count - rerun.chains.size).with_noun("more defect", "more defects")}."
+          "Its page has the chains from {rerun.chains.left_out().with_noun("more defect", "more defects")}."
         </li>
       }
-      if not rerun.waits_for.is_empty() {
+      if rerun.waits_for.count > 0 {
         <li>
           <Icon name={icons.hourglass}/>
           <span>
-            "Wait for the rerun of " <Named inputs={rerun.waits_for} count={rerun.wait_count}/> "."
+            "Wait for the rerun of " <Named inputs={rerun.waits_for}/> "."
           </span>
         </li>
       }
-      if not rerun.dead_ends.is_empty() {
+      if rerun.dead_ends.count > 0 {
         <li class="obstacle">
           <Icon name={icons.triangle_alert}/>
           <span>
             "No earlier rerun will replace "
-            <Named inputs={rerun.dead_ends} count={rerun.dead_end_count}/>
+            <Named inputs={rerun.dead_ends}/>
             ", so find a clear input to use instead."
           </span>
         </li>
       }
-      for stand_in in rerun.stand_ins key stand_in.suspect.number {
+      for stand_in in rerun.stand_ins.first key stand_in.suspect.number {
         <li>
           <Icon name={icons.arrow_right_left}/>
           <span>
@@ -64,20 +65,20 @@ pub view RerunCard(rerun: Rerun) {
           </span>
         </li>
       }
-      if rerun.stand_in_count > rerun.stand_ins.size {
+      if rerun.stand_ins.left_out() > 0 {
         <li>
           <Icon name={icons.arrow_right_left}/>
-          "The replacement form names {(rerun.stand_in_count - rerun.stand_ins.size).with_noun("more stand-in", "more stand-ins")}."
+          "The replacement form names {rerun.stand_ins.left_out().with_noun("more stand-in", "more stand-ins")}."
         </li>
       }
-      for input in rerun.replaced_inputs key input.used.number {
+      for input in rerun.replaced_inputs.first key input.used.number {
         newest = input.newest else continue
         <li>
           <Icon name={icons.arrow_right_left}/>
           <span>"Use " <ResultLink shown={newest}/> " in place of R{input.used.number}."</span>
         </li>
       }
-      if rerun.replaced_count > rerun.replaced_inputs.size {
+      if rerun.replaced_inputs.left_out() > 0 {
         <li>
           <Icon name={icons.arrow_right_left}/>
           "Its page lists the other inputs that have been replaced."
@@ -138,12 +139,12 @@ view VersionLine(advice: VersionAdvice) {
   </li>
 }
 
-view Named(inputs: List<ResultSummary>, count: Int) {
-  for i, input in inputs {
+view Named(inputs: Few<ResultSummary>) {
+  for i, input in inputs.first {
     if i > 0 {
-      if i == count - 1 { " and " } else { ", " }
+      if i == inputs.count - 1 { " and " } else { ", " }
     }
     <ResultLink shown={input}/>
   }
-  if count > inputs.size { " and {count - inputs.size} more" }
+  if inputs.left_out() > 0 { " and {inputs.left_out()} more" }
 }

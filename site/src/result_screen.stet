@@ -94,12 +94,12 @@ view Inputs(page: ResultPage) {
 view Uses(page: ResultPage) {
   <section id="uses">
     <h2>"Used by"</h2>
-    if page.used_by.is_empty() { <p class="muted">"Nothing has been built on this."</p> }
+    if page.used_by.count == 0 { <p class="muted">"Nothing has been built on this."</p> }
     <ul class="list">
-      for user in page.used_by { <ResultRow shown={user}/> }
+      for user in page.used_by.first { <ResultRow shown={user}/> }
     </ul>
-    if page.use_count > page.used_by.size {
-      <p class="muted">"And {(page.use_count - page.used_by.size).with_commas()} more."</p>
+    if page.used_by.left_out() > 0 {
+      <p class="muted">"And {page.used_by.left_out().with_commas()} more."</p>
     }
   </section>
 }

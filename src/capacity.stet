@@ -3,8 +3,8 @@
 import ./records { Defect, Result }
 import ./state { State }
 
-// `State.rules` refuses a change that takes one of these over its limit. A pair is a standing
-// defect with a result or an input, which is what tracing goes through.
+// README.md has these in the same order, and a change that passes several is told of the first. A
+// pair is a standing defect with a result or an input, which is what tracing goes through.
 pub table Measure | limit: Int  | refusal: Literal {
   members         | 10_000      | "The register is full. It holds up to 10,000 members."
   steps           | 1_000       | "The register is full. It holds up to 1,000 steps."
@@ -15,15 +15,53 @@ pub table Measure | limit: Int  | refusal: Literal {
   text_bytes      | 100_000_000 | "The register is full. Its results can have up to 100 MB of text in all."
   result_pairs    | 10_000_000  | "The register is full. Its results times its standing defects can be up to 10,000,000."
   input_pairs     | 500_000_000 | "The register is full. Its inputs times its standing defects can be up to 500,000,000."
-  extra_inputs    | 0           | "The register is full for this result. One can have up to 20,000 inputs."
-  extra_history   | 0           | "The register is full for this record. Its history can have up to 100 changes."
+  inputs_of_one   | 20_000      | "The register is full for this result. One can have up to 20,000 inputs."
+  history_of_one  | 100         | "The register is full for this record. Its history can have up to 100 changes."
 }
 
-const max_inputs_each = 20_000
-const max_history_each = 100
+// `State.rules` refuses a change for which this finds a measure. An earlier release may have left
+// a register over a limit, which only stops it from going further.
+pub fn overfilled(before: State, after: State) -> Measure? {
+  claim (result is none)
+    == (every measure: Measure { measure.excess(after) <= measure.excess(before) })
 
-// The store's indexes add up these amounts, so measuring the register reads none of its rows.
-pub fn amounts_of_result(saved: Result) -> List<(Measure, Size)> {
+  Measure.all.first_where(it => it.excess(after) > it.excess(before))
+}
+
+// How far the register is over this limit. For a limit on one record, that's summed over them all.
+fn Measure.excess(self, db: State) -> i128 {
+  match self {
+    :members => @excess_of(db.names.size())
+    :steps => @excess_of(db.steps.size())
+    :defects => @excess_of(db.defects.size())
+    :results => @excess_of(db.results.size())
+    :steps_used => @excess_of(total(db, :steps_used))
+    :inputs => @excess_of(total(db, :inputs))
+    :text_bytes => @excess_of(total(db, :text_bytes))
+    :result_pairs => @excess_of(total(db, :standing_defects) * db.results.size())
+    :input_pairs => @excess_of(total(db, :standing_defects) * total(db, :inputs))
+    :inputs_of_one => total(db, :excess_inputs)
+    :history_of_one => total(db, :excess_history)
+  }
+}
+
+fn Measure.excess_of(self, amount: i128) -> i128 { max(0, amount - @limit) }
+
+// The store's indexes add these up, so measuring the register reads none of its rows.
+pub type Total =
+  | steps_used
+  | inputs
+  | text_bytes
+  | standing_defects
+  | excess_inputs
+  | excess_history
+
+fn total(db: State, wanted: Total) -> i128 {
+  i128(db.results.sum_by(it => it.total, Int(wanted)))
+    + db.defects.sum_by(it => it.total, Int(wanted))
+}
+
+pub fn amounts_of_result(saved: Result) -> List<(Total, Size)> {
   (details, history) = (saved.details, saved.corrections)
   [
     (:steps_used, saved.recipe.steps.size + history.sum(line => line.was.steps.size)),
@@ -35,33 +73,17 @@ pub fn amounts_of_result(saved: Result) -> List<(Measure, Size)> {
         + details.description.size
         + history.sum(line => line.reason.size),
     ),
-    (:extra_inputs, max(0, saved.recipe.inputs.size - max_inputs_each)),
-    (:extra_history, max(0, history.size - max_history_each)),
+    (:excess_inputs, Size(Measure.inputs_of_one.excess_of(saved.recipe.inputs.size))),
+    (:excess_history, Size(Measure.history_of_one.excess_of(history.size))),
   ]
 }
 
-pub fn extra_history_of(saved: Defect) -> Size { max(0, saved.amendments.size - max_history_each) }
+// A withdrawn defect's history doesn't count, so that withdrawing is never refused.
+pub fn amounts_of_defect(saved: Defect) -> List<(Total, Size)> {
+  if saved.is_withdrawn { return [] }
 
-pub fn Measure.of(self, db: State) -> i128 {
-  standing = i128(db.defects.count_by(it => it.standing, 0))
-  in_results = i128(db.results.sum_by(it => it.amount, Int(self)))
-  match self {
-    :members => db.names.size()
-    :steps => db.steps.size()
-    :defects => db.defects.size()
-    :results => db.results.size()
-    :steps_used | :inputs | :text_bytes | :extra_inputs => in_results
-    :result_pairs => standing * db.results.size()
-    :input_pairs => standing * db.results.sum_by(it => it.amount, Int(Measure.inputs))
-    :extra_history => in_results + db.defects.sum_by(it => it.standing, 0)
-  }
-}
-
-// An earlier release may have left a register over a limit. That only stops it from going further.
-pub fn overfilled(before: State, after: State) -> Measure? {
-  claim (result is none) == (every measure: Measure {
-    measure.of(after) <= measure.limit or measure.of(after) <= measure.of(before)
-  })
-
-  Measure.all.first_where(it => it.of(after) > it.limit and it.of(after) > it.of(before))
+  [
+    (:standing_defects, 1),
+    (:excess_history, Size(Measure.history_of_one.excess_of(saved.amendments.size))),
+  ]
 }

@@ -100,8 +100,8 @@ fn filled(measure: Measure, extra: Size) -> State {
       add_results(edit db, 100, naming(10_000))
       add_results(edit db, 1, naming(extra))
     }
-    :extra_inputs => add_results(edit db, 1, naming(20_000 + extra))
-    :extra_history => {
+    :inputs_of_one => add_results(edit db, 1, naming(20_000 + extra))
+    :history_of_one => {
       add_results(edit db, 1, history: corrected(100 + extra))
       add_defects(edit db, 1, changes: 100)
     }
@@ -115,6 +115,13 @@ test "a register can reach each limit, and not pass it" {
   measure = Measure.all[each(0..Measure.all.size)]
   expect overfilled(State {}, filled(measure, 0)) is none
   expect overfilled(State {}, filled(measure, 1)) == measure
+}
+
+test "a register that's already over a limit can't go further over" {
+  set_time_limit(5m)
+  measure = Measure.all[each(0..Measure.all.size)]
+  over = filled(measure, 1)
+  expect overfilled(over, over) is none and overfilled(over, filled(measure, 2)) == measure
 }
 
 test "a register that's already over a limit can have a result retired and a defect withdrawn" {

@@ -13,30 +13,26 @@ pub type UserName = Text
   where not it.is_blank() and it.char_count() <= 100, "Enter a name of up to 100 characters."
 
 // `correction` has a key for each correction, so that they're counted without reading every result.
-// `amount` has a total for each of the register's measures.
+// `total` has a key for each capacity.Total, as the defects' does.
 pub data ResultIndexes {
   step: store.Index<StepNumber>,
   correction: store.Index<Int>,
-  amount: store.Index<Int>,
+  total: store.Index<Int>,
 }
 
 pub ResultIndexes is store.Indexes<ResultNumber, Result> {
   fn add_keys(edit self, _number: ResultNumber, saved: Result) {
     for used in saved.recipe.steps { @step.add(used) }
     for line in 0..saved.corrections.size { @correction.add(line) }
-    for (measure, amount) in capacity.amounts_of_result(saved) {
-      @amount.add_amount(Int(measure), amount)
-    }
+    for (kind, amount) in capacity.amounts_of_result(saved) { @total.add_amount(Int(kind), amount) }
   }
 }
 
-// The defects that aren't withdrawn all have the key 0. A withdrawn one counts toward no limit on
-// its history, so that withdrawing is never refused.
-pub data DefectIndexes { standing: store.Index<Int> }
+pub data DefectIndexes { total: store.Index<Int> }
 
 pub DefectIndexes is store.Indexes<DefectNumber, Defect> {
   fn add_keys(edit self, _number: DefectNumber, saved: Defect) {
-    if not saved.is_withdrawn { @standing.add_amount(0, capacity.extra_history_of(saved)) }
+    for (kind, amount) in capacity.amounts_of_defect(saved) { @total.add_amount(Int(kind), amount) }
   }
 }
 

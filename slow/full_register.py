@@ -92,7 +92,7 @@ def stand_ins_for_everything(client):
         record_wide(client, "2.0", [2], [])
     for number in range(2, count + 2):
         record_wide(client, "2.0", [2], [1], replacing=number)
-    client.call("recording/set_retired", client.ticking_the_box(1))
+    client.call("retiring/confirm", client.ticking_the_box(1))
 
     def record_mosaic(width):
         record_wide(client, "1.0", [1], range(2, width + 2))
@@ -142,7 +142,7 @@ def check(shape):
     with running_server(shape.__name__, LONGEST_WAIT) as (server, client):
         [defect] = time_every_read(client)["impact/page"]
         fits(lambda: client.correct(client.count_results(), reason="A typo", version="1.0.1"))
-        client.timed("recording/set_retired", client.ticking_the_box(1))
+        client.timed("retiring/confirm", client.ticking_the_box(1))
         client.timed("defects/withdraw", number=1, revision=defect["revision"], reason=WIDE * 300)
         status = pathlib.Path(f"/proc/{server.pid}/status").read_text()
         print(next(line for line in status.splitlines() if line.startswith("VmHWM")))

@@ -14,7 +14,7 @@ import ./steps { Wording }
 import ./recording
 import ./notes
 import ./defects
-import ./built_on
+import ./retiring
 
 // This fails if a member can see or change what's another's, or use what's only for maintainers.
 // It finds each export by itself, so whatever is meant to be shared has to be listed here.
@@ -127,7 +127,7 @@ fn set_up_users(name: Str) -> Customer {
   _ = user.send(Server.notes.save(mistyped, Edit.of("", "Note of {name}")))
   _ = user.send(Server.imports.confirm("title,version,steps\nRow of {name},2.0.0,First of {name}"))
   record(user, "Figure of {name}", recipe("2.0", listed[0], [Int(mistyped)]))
-  _ = user.send(Server.built_on.offer(mistyped, true))
+  _ = user.send(Server.retiring.offer(mistyped, :retire))
   posted = report("Defect of {name}", listed[0], "2.0", "2.1")
   defect = clerk.send(Server.defects.post(posted))
   widened = report("Defect of {name}", listed[0], "2.0", "2.2")

@@ -13,6 +13,7 @@ import ./records {
   Correction, Defect, Details, Fate, Fault, Recipe, Report, Result, ResultNumber, StepNumber,
 }
 import ./results { ResultPage }
+import ./retiring
 import ./state { State }
 import ./steps { Wording }
 import ./summaries { Status }
@@ -62,7 +63,7 @@ pub fn correcting(
 }
 
 pub fn retire(author: TestClient, number: Int, seen: Status) {
-  author.send(Server.recording.set_retired(ResultNumber(number), Seen.of(seen), true))
+  author.send(Server.retiring.confirm(ResultNumber(number), Seen.of(seen), :retire))
 }
 
 // `fixed_in` is "" if there's no fix.

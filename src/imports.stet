@@ -8,12 +8,11 @@ import ./access
 import ./capacity
 import ./recording { add_replacement, add_result }
 import ./records { DefectNumber, Details, Recipe, Result, ResultNumber }
-import ./register { Register, keeps_suspicion }
+import ./register { Register, adding_keeps_suspicion, keeps_suspicion }
 import ./sheet_cells { Mistakes, one_mistake }
 import ./sheet_rows { Row, read_rows }
 import ./state { State }
 import ./summaries { DefectSummary, ResultSummary }
-import ./tracing { recording_clears_nothing }
 
 // `defects` would make the row suspect, and it `matches` a result that she already has. A row that
 // replaces a result matches none, since it can't be imported twice.
@@ -89,11 +88,7 @@ export mutation confirm(user: User, edit db: State, edit tx: Tx, sheet: Text) ->
   rows = read_rows(db, user, sheet) catch mistakes { fail calls.invalid(refusal_for(mistakes)) }
   spec before = Register(db, user.id)
   imported = add_rows(edit db, user, tx.now, rows)
-  spec after = Register(db, user.id)
-  proof recording_clears_nothing(
-    before.ledger, after.ledger, before.defects, before.suspicion, after.suspicion,
-    before.ledger.size,
-  )
+  proof adding_keeps_suspicion(before, Register(db, user.id))
   imported
 }
 

@@ -1,16 +1,14 @@
-// What an astronomer does to her own results.
-import calls { Edit, Seen }
+// Recording a result, replacing it, and editing its details.
+import calls { Edit }
 import server/backend { Tx, User }
 import ./access
-import ./built_on { are_all_that_go_with, going_with }
 import ./planner { Planner }
-import ./records { Details, Fate, Recipe, Result, ResultNumber, StepsUsed }
-import ./register { Register, keeps_suspicion }
+import ./records { Details, Recipe, Result, ResultNumber, StepsUsed }
+import ./register { Register }
 import ./results { Input }
 import ./stand_ins { StandIn, inputs_taken, stand_ins_among }
 import ./state { State }
-import ./summaries { ResultSummary, Status, status_of }
-import ./tracing { recording_clears_nothing }
+import ./summaries { ResultSummary }
 
 // `strays` has the words that were typed among the inputs and name no result. For a replacement,
 // `revision` is how many corrections the old result had when its steps and inputs were filled in.
@@ -109,105 +107,6 @@ export mutation edit_details(
   details = edited.over(saved.details)
   db.results.put(number, Result { ..saved, details })
   details
-}
-
-// If she has ticked the dialog's box, `counted` has the results that it counted, which go with this
-// one. It's one change to the store, so they all do or none does.
-export mutation set_retired(
-  user: User,
-  edit db: State,
-  number: ResultNumber,
-  status: Seen<Status>,
-  is_retired: Bool,
-  counted: List<ResultNumber>? = none,
-) {
-  claim if succeeds {
-    (old db).results.row(number) is some(was)
-      and db.results.row(number)
-        == Result { ..was, fate: if is_retired { :retired } else { :in_use } }
-  }
-
-  claim if succeeds and counted is some(others) {
-    are_all_that_go_with(Register(old db, user.id), number, is_retired, others)
-  }
-
-  claim if succeeds {
-    has_set_fates(
-      old db,
-      db,
-      user.id,
-      [number] + (counted else []),
-      if is_retired { :retired } else { :in_use },
-    )
-  }
-
-  // The harms: a replacement is undone, or a result gets out from under a defect.
-  claim if succeeds {
-    every other: ResultNumber {
-      if (old db).results.row(other)?.fate is some(:replaced(by)) {
-        db.results.row(other)?.fate == :replaced(by)
-      }
-    }
-  }
-
-  claim if succeeds
-      and Register(old db, user.id) returns earlier
-      and Register(db, user.id) returns later {
-    keeps_suspicion(earlier, later)
-  }
-
-  saved = access.own_result(db, user, number, if is_retired { "retire" } else { "restore" })
-  check_not_replaced(saved)
-  register = access.register(db, user)
-  status.check_unchanged(status_of(register, number))
-  if counted is some(others) and others != going_with(register, number, is_retired) {
-    fail calls.invalid(
-      "Nothing was saved, since the results built on R{number} have changed. Please look again."
-    )
-  }
-
-  fate: Fate = if is_retired { :retired } else { :in_use }
-  set_fates(edit db, user, [number] + (counted else []), fate)
-  spec after = Register(db, user.id)
-  proof recording_clears_nothing(
-    register.ledger, after.ledger, register.defects, register.suspicion, after.suspicion,
-    register.ledger.size,
-  )
-}
-
-// These results are hers, weren't replaced, and now have this fate. Nothing else has changed.
-spec fn has_set_fates(
-  before: State,
-  after: State,
-  author_id: Str,
-  numbers: [ResultNumber],
-  fate: Fate,
-) -> Bool {
-  identical(after, State { ..before, results: after.results })
-    and after.results.size() == before.results.size()
-    and every number: ResultNumber {
-      if numbers.has(number) {
-        before.results.row(number) is some(was)
-          and was.author_id == author_id
-          and was.fate is not :replaced(_)
-          and after.results.row(number) == Result { ..was, fate }
-      } else {
-        after.results.row(number) == before.results.row(number)
-      }
-    }
-}
-
-// Each is checked as it would be if it were changed alone.
-fn set_fates(edit db: State, user: User, numbers: [ResultNumber], fate: Fate) {
-  claim if succeeds { has_set_fates(old db, db, user.id, numbers, fate) }
-
-  for at, number in numbers {
-    invariant has_set_fates(old db, db, user.id, numbers[..at], fate)
-
-    saved = access.own_result(db, user, number, "retire")
-    check_not_replaced(saved)
-    db.results.put(number, Result { ..saved, fate })
-  }
 }
 
 pub fn check_not_replaced(saved: Result) {

@@ -1,3 +1,4 @@
+import calls { Seen }
 import tasks
 import test_tabs { BrowserTab, css }
 import server/scenarios { anonymous, kill, start, wait }
@@ -6,6 +7,8 @@ import ./helpers { collaboration, flat_fielding, recipe, replacing, stacking, su
 import ./main { play }
 import ./records { StepNumber }
 import ./reruns { outline }
+import ./retiring
+import ./summaries { Status }
 
 with scenarios
 
@@ -77,12 +80,12 @@ test "only its author can edit or retire a result, and a replacement can't be un
     for other in [bo, mo] {
       expect other.send(Server.recording.edit_details(flats, renaming)) fails e
         and e.message == "Only its author can edit R1."
-      expect other.send(Server.recording.set_retired(flats, Seen.of(Status.clear), true)) fails e
+      expect other.send(Server.retiring.confirm(flats, Seen.of(Status.clear), :retire)) fails e
         and e.message == "Only its author can retire R1."
     }
 
     _ = ann.send(replacing(1, "Flats", recipe("2.1", flat_fielding)))
-    expect ann.send(Server.recording.set_retired(flats, Seen.of(Status.replaced), false)) fails e
+    expect ann.send(Server.retiring.confirm(flats, Seen.of(Status.replaced), :put_back)) fails e
       and e.message == "R1 has already been replaced, by R5."
   })
 }

@@ -2,7 +2,6 @@ import calls { Seen }
 import test_tabs { BrowserTab, css }
 import server/scenarios { TestClient, checkpoint, wait }
 import ./alerts { last_listed, mail_counts }
-import ./built_on { together }
 import ./defects
 import ./helpers {
   astrometry, collaboration, page_of, recipe, record, replacing, stacking, statuses, two_fields,
@@ -10,8 +9,8 @@ import ./helpers {
 import ./main { play }
 import ./records { DefectNumber, ResultNumber }
 import ./reruns { outline }
+import ./retiring { together }
 import ./summaries { Status }
-import ./recording
 
 with scenarios, test_tabs
 
@@ -123,7 +122,7 @@ test "only its author can put a result back, which needs no dialog once the rest
     tab = choosing(ann, 1, "Retire")
     tab.click(retire_box)
     tab.click("Retire all 2")
-    putting_back = Server.recording.set_retired(ResultNumber(1), Seen.of(Status.retired), false)
+    putting_back = Server.retiring.confirm(ResultNumber(1), Seen.of(Status.retired), :put_back)
     for call in [putting_back, together(1, :retired, [2])] {
       expect bo.send(call) fails e and e.message == "Only its author can restore R1."
     }
@@ -245,7 +244,7 @@ test "with the box unticked, a lost call is sent again, and a refusal is still s
     expect is_finished(tab) and statuses(ann, [2, 3]) == [:retired, :suspect]
 
     late = choosing(ann, 3, "Retire")
-    late.set_network(:late_request(5s), only: "/_calls/recording/set_retired")
+    late.set_network(:late_request(5s), only: "/_calls/retiring/confirm")
     late.click("Retire it")
     _ = ann.send(replacing(3, "North catalog", recipe("2.6", astrometry)))
     wait(10s)

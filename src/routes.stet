@@ -5,7 +5,6 @@ import ../share/sheet_format { max_sheet_bytes }
 import ./account
 import ./account_mail
 import ./alerts
-import ./built_on
 import ./corrections
 import ./defects
 import ./impact
@@ -18,6 +17,7 @@ import ./rerun_sheet
 import ./reruns
 import ./reset
 import ./results
+import ./retiring
 import ./search
 import ./state { database }
 import ./steps
@@ -35,7 +35,6 @@ pub fn config() -> http.Config {
 // A file's add_routes serves its queries and mutations.
 pub fn add(edit router: backend.Router) {
   account.add_routes(edit router)
-  built_on.add_routes(edit router)
   corrections.add_routes(edit router)
   defects.add_routes(edit router)
   impact.add_routes(edit router)
@@ -53,6 +52,7 @@ pub fn add(edit router: backend.Router) {
   reruns.add_routes(edit router)
   reset.add_routes(edit router)
   results.add_routes(edit router)
+  retiring.add_routes(edit router)
   search.add_routes(edit router)
   steps.add_routes(edit router)
   backend.add_sign_out(edit router, database)

@@ -20,10 +20,10 @@ def time_retiring(client):
     first = in_use["rows"][0]["number"]
     retiring = client.ticking_the_box(first)
     began = time.monotonic()
-    client.timed("recording/set_retired", retiring)
+    client.timed("retiring/confirm", retiring)
     taken = time.monotonic() - began
     assert client.count_retired() == 1 + len(retiring["counted"])
-    client.timed("recording/set_retired", client.ticking_the_box(first))
+    client.timed("retiring/confirm", client.ticking_the_box(first))
     assert client.count_retired() == 0
     return taken
 
@@ -48,7 +48,6 @@ def every_read(client):
     first_and_last = [{"number": 1}, {"number": last}]
     return {
         "account/me": [{}],
-        "built_on/offer": [asked | {"is_retired": True} for asked in first_and_last],
         "corrections/correction_start": [{"number": last}],
         "impact/affected": [{"number": 1, "query": {}}],
         "impact/forecast": [{"fault": fault(1, "0", None)}],
@@ -65,6 +64,7 @@ def every_read(client):
         "results/forecast": [{"recipe": recipe}],
         "results/page": first_and_last,
         "results/reach_changes": [{}],
+        "retiring/offer": [asked | {"move": "retire"} for asked in first_and_last],
         "search/inputs": [{"typed": "R1", "chosen": recipe["inputs"]}],
         "search/results": [{"query": {"sort": "status"}}, {"query": {"sort": "title"}}],
         "steps/list": [{}],

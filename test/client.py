@@ -87,8 +87,8 @@ class Client:
     def ticking_the_box(self, number):
         """Returns the arguments that retire this result and all that's offered, or put them back."""
         status = self.call("results/page", number=number)["summary"]["status"]
-        asked = {"number": number, "is_retired": status != "retired"}
-        return asked | {"status": status, "counted": self.call("built_on/offer", **asked)["counted"]}
+        asked = {"number": number, "move": "put_back" if status == "retired" else "retire"}
+        return asked | {"status": status, "counted": self.call("retiring/offer", **asked)["counted"]}
 
     def import_sheet(self, sheet):
         """Returns each row's summary."""

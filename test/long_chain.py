@@ -18,16 +18,16 @@ def record_chain(client):
 
 
 def check_offer(client):
-    offer = client.timed("built_on/offer", number=1, is_retired=True)
+    offer = client.timed("retiring/offer", number=1, move="retire")
     assert offer["counted"] == list(range(2, RESULTS + 1))
     assert [(it["number"], it["title"]) for it in offer["named"]] == [(n, f"Field {n}") for n in range(2, 12)]
 
 
 def retiring_them_all(client):
     if client.count_retired() > 0:
-        client.call("recording/set_retired", client.ticking_the_box(1))
+        client.call("retiring/confirm", client.ticking_the_box(1))
     assert client.count_retired() == 0
-    return "recording/set_retired", client.ticking_the_box(1), RESULTS
+    return "retiring/confirm", client.ticking_the_box(1), RESULTS
 
 
 with running_server("chain") as (_, client):

@@ -24,7 +24,7 @@ def more_results():
 
     with running_server("more_results") as (_, ann):
         check_answers(time_every_read(ann))
-        ann.timed("recording/set_retired", {"status": "suspect"}, number=2, is_retired=True)
+        ann.timed("retiring/confirm", {"status": "suspect"}, number=2, move="retire")
         ann.timed("defects/withdraw", number=1, revision=0, reason="A false alarm")
 
 

@@ -5,28 +5,28 @@ import icons { Icon }
 import router
 import widgets/dialog
 import widgets/menus
-import ../../src/built_on { Offer }
 import ../../src/recording
 import ../../src/records { Details, ResultNumber }
+import ../../src/retiring { Move, Offer }
 import ../../src/summaries { ResultSummary }
 import ./result_form { DetailsFields }
 import ./retire_dialog { RetireDialog }
 
-data Question { is_retired: Bool, offer: Offer }
+data Question { move: Move, offer: Offer }
 
 pub view AuthorActions(shown: ResultSummary, details: Details) {
   live decision = calls.deciding_on(shown.status)
   var is_editing = false
   var asking: Question? = none
 
-  action ask(is_retired: Bool) {
+  action ask(move: Move) {
     skip if running
 
-    offer = await Server.built_on.offer(shown.number, is_retired)
-    if not is_retired and offer.counted.is_empty() {
-      await Server.recording.set_retired(shown.number, @decision.seen, false)
+    offer = await Server.retiring.offer(shown.number, move)
+    if move is :put_back and offer.counted.is_empty() {
+      await Server.retiring.confirm(shown.number, @decision.seen, move)
     } else {
-      @asking = Question { is_retired, offer }
+      @asking = Question { move, offer }
     }
   }
 
@@ -46,8 +46,8 @@ pub view AuthorActions(shown: ResultSummary, details: Details) {
       "Correct the record"
     </menus.MenuItem>
     match shown.status {
-      :suspect | :clear => <menus.MenuItem on.click={ask(true)}>"Retire"</menus.MenuItem>
-      :retired => <menus.MenuItem on.click={ask(false)}>"Put back in use"</menus.MenuItem>
+      :suspect | :clear => <menus.MenuItem on.click={ask(:retire)}>"Retire"</menus.MenuItem>
+      :retired => <menus.MenuItem on.click={ask(:put_back)}>"Put back in use"</menus.MenuItem>
       :replaced => {}
     }
   </menus.Menu>
@@ -55,7 +55,7 @@ pub view AuthorActions(shown: ResultSummary, details: Details) {
     <RetireDialog
       number={shown.number}
       status={@decision.seen}
-      is_retired={question.is_retired}
+      move={question.move}
       first_offer={question.offer}
       on.close={@asking = none}
     />

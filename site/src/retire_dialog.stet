@@ -1,16 +1,14 @@
 // Asks whether to retire a result or put it back, and whether those built on it should go too.
 import calls { Seen }
 import widgets/dialog
-import ../../src/built_on { Offer }
-import ../../src/recording
 import ../../src/records { ResultNumber }
+import ../../src/retiring { Move, Offer }
 import ../../src/summaries { Status }
 
-// `is_retired` is what she's about to make it.
 pub view RetireDialog(
   number: ResultNumber,
   status: Seen<Status>,
-  is_retired: Bool,
+  move: Move,
   first_offer: Offer,
   on.close,
 ) {
@@ -23,18 +21,18 @@ pub view RetireDialog(
     none
   }
 
-  live question = if is_retired { "Retire R{number}?" } else { "Put R{number} back in use?" }
+  live question = if move is :retire { "Retire R{number}?" } else { "Put R{number} back in use?" }
   live them = if @counted is some(others) { "all {(others.size + 1).with_commas()}" } else { "it" }
 
   fn confirm() {
     if @counted is none {
       on.close()
-      await Server.recording.set_retired(number, status, is_retired)
+      await Server.retiring.confirm(number, status, move)
       return
     }
 
-    await Server.recording.set_retired(number, status, is_retired, @counted) catch refusal {
-      if refusal.kind is :invalid { @offer = await Server.built_on.offer(number, is_retired) }
+    await Server.retiring.confirm(number, status, move, @counted) catch refusal {
+      if refusal.kind is :invalid { @offer = await Server.retiring.offer(number, move) }
       fail refusal
     }
 
@@ -45,7 +43,7 @@ pub view RetireDialog(
     <form data-never-store="" on.submit={await confirm()}>
       <h2>{@question}</h2>
       <p>
-        if is_retired {
+        if move is :retire {
           "It leaves your reruns, but stays in the register. If it's suspect, so is everything that was built on it."
         } else {
           "If it's suspect, it returns to your reruns."
@@ -54,26 +52,26 @@ pub view RetireDialog(
       if not @offer.counted.is_empty() {
         <label>
           <input type="checkbox" checked={edit @is_ticked}/>
-          if is_retired {
+          if move is :retire {
             "Also retire everything built on it"
           } else {
             "Also put back everything built on it"
           }
         </label>
-        <Counted offer={@offer} is_retired={is_retired}/>
+        <Counted offer={@offer} move={move}/>
       }
       <footer>
         <button type="button" on.click={on.close()}>"Cancel"</button>
         <button class="primary">
-          if is_retired { "Retire {@them}" } else { "Put {@them} back" }
+          if move is :retire { "Retire {@them}" } else { "Put {@them} back" }
         </button>
       </footer>
     </form>
   </dialog.AlertDialog>
 }
 
-view Counted(offer: Offer, is_retired: Bool) {
-  live noun = if is_retired { "result" } else { "retired result" }
+view Counted(offer: Offer, move: Move) {
+  live noun = if move is :retire { "result" } else { "retired result" }
   live unnamed = offer.counted.size - offer.named.size
 
   <div class="counted">

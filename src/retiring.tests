@@ -1,4 +1,4 @@
-import calls { ExportCall, Seen }
+import calls { ExportCall }
 import tasks
 import server/backend { fake_user }
 import server/saved_state { fake_tx }
@@ -6,13 +6,10 @@ import server/scenarios { TestClient, anonymous, kill, start }
 import ./account { signed_in }
 import ./helpers { correcting, recipe, record, replacing, retire, stacking, statuses, two_fields }
 import ./main { play }
-import ./recording
-import ./records { Result }
-import ./summaries { Status, status_of }
 import ./whole_plans { generated }
 
-pub fn offered(author: TestClient, number: Int, is_retired: Bool = true) -> List<Int> {
-  author.send(Server.built_on.offer(ResultNumber(number), is_retired)).counted.map(it => Int(it))
+pub fn offered(author: TestClient, number: Int, move: Move = :retire) -> List<Int> {
+  author.send(Server.retiring.offer(ResultNumber(number), move)).counted.map(it => Int(it))
 }
 
 test "an offer has her own results, even those that are built on a colleague's" with scenarios {
@@ -23,7 +20,7 @@ test "an offer has her own results, even those that are built on a colleague's" 
     expect offered(ann, 2) == [3, 4, 7] and offered(ann, 5) == [] and offered(bo, 1) == [6]
 
     retire(bo, 6, :suspect)
-    expect offered(ann, 2) == [3, 4, 7] and offered(ann, 2, is_retired: false) == []
+    expect offered(ann, 2) == [3, 4, 7] and offered(ann, 2, move: :put_back) == []
 
     for other in [bo, mo, signed_in("admin")] {
       expect offered(other, 2) fails e and e.message == "Only its author can retire R2."
@@ -50,10 +47,10 @@ test "a replacement is only built on what its inputs lead to, as they've been co
 
 // This retires them, unless she has `seen` that this one is retired, when it puts them back.
 pub fn together(number: Int, seen: Status, counted: [Int]) -> ExportCall<()> {
-  Server.recording.set_retired(
+  Server.retiring.confirm(
     ResultNumber(number),
     Seen.of(seen),
-    seen is not :retired,
+    if seen is :retired { :put_back } else { :retire },
     some(counted.map(it => ResultNumber(it))),
   )
 }
@@ -133,17 +130,17 @@ fn leads_to(db: State, number: ResultNumber, base: ResultNumber) -> Bool {
   saved.recipe.inputs.any(input => input == base or leads_to(db, input, base))
 }
 
-test "an offer agrees with following each result's inputs back" (seed: u32, is_retired: Bool) {
+test "an offer agrees with following each result's inputs back" (seed: u32, move: Move) {
   db = generated(seed)
   every_result = db.results.all().values()
   for base in every_result {
     wanted = every_result.filter(it => {
       it.author_id == base.author_id
-        and (if is_retired { it.fate is :in_use } else { it.fate is :retired })
+        and (if move is :retire { it.fate is :in_use } else { it.fate is :retired })
         and leads_to(db, it.number, base.number)
     })
 
-    made = offer(fake_user(base.author_id), db, base.number, is_retired)
+    made = offer(fake_user(base.author_id), db, base.number, move)
     expect made.counted == wanted.map(it => it.number)
     expect made.named.map(it => it.number) == made.counted[..min(wanted.size, 10)]
   }
@@ -151,25 +148,19 @@ test "an offer agrees with following each result's inputs back" (seed: u32, is_r
 
 test "what's offered is accepted, and ends as if each had been changed by itself" (
   seed: u32,
-  is_retired: Bool,
+  move: Move,
 ) {
   before = generated(seed)
   for base in before.results.all().values() {
     if base.fate is :replaced(_) { continue }
     author = fake_user(base.author_id)
     register = access.register(before, author)
-    counted = offer(author, before, base.number, is_retired).counted
+    counted = offer(author, before, base.number, move).counted
     var at_once = copy before, singly = copy before, tx = fake_tx(author.id, Moment.epoch(), 0)
     seen = Seen.of(status_of(register, base.number))
-    recording.set_retired(author, edit at_once, base.number, seen, is_retired, some(counted))
+    confirm(author, edit at_once, base.number, seen, move, some(counted))
     for number in [base.number] + counted {
-      recording.set_retired(
-        author,
-        edit singly,
-        number,
-        Seen.of(status_of(register, number)),
-        is_retired,
-      )
+      confirm(author, edit singly, number, Seen.of(status_of(register, number)), move)
     }
 
     expect at_once.results.all().values() == singly.results.all().values()

@@ -3,6 +3,7 @@ import ../share/versions { Version, first_outside }
 import ./records { Defect, Recipe }
 import ./register { Register }
 import ./summaries { DefectSummary }
+import ./tracing { used_faulty_step }
 
 // `safe` is the first version, from the one that was used, in which none of the steps has a defect.
 // `ahead` has the defects in later versions than that. If no version is safe, it has those that are
@@ -15,6 +16,18 @@ pub spec fn is_safe(register: Register, recipe: Recipe, version: Version) -> Boo
     defect.is_withdrawn
       or not recipe.steps.has(defect.report.fault.step)
       or not defect.report.fault.versions.has(version)
+  }
+}
+
+// By the suspect rule, nothing else could make it suspect.
+pub proof fn safe_with_clear_inputs_is_clear(before: Register, after: Register, at: Size) {
+  require after.defects == before.defects and at < after.ledger.size
+  require is_safe(before, after.ledger[at].recipe, after.ledger[at].recipe.version)
+  require every input in after.ledger[at].recipe.inputs { not after.is_suspect(input) }
+  claim not after.is_suspect(after.ledger[at].number)
+
+  prove every _, defect in after.defects {
+    defect.is_withdrawn or not used_faulty_step(after.ledger[at].recipe, defect.report.fault)
   }
 }
 

@@ -1,11 +1,10 @@
 // Which reruns go in a member's downloaded sheet, and what each takes as its inputs.
 import ../share/sheet_format { max_sheet_rows }
-import ./advice { first_safe_version, is_safe }
+import ./advice { first_safe_version, safe_with_clear_inputs_is_clear }
 import ./planner { Planner }
 import ./records { Recipe, ResultNumber }
 import ./register { Register, adding_keeps_suspicion }
 import ./stand_ins { inputs_taken }
-import ./tracing { used_faulty_step }
 
 // It's her own, it isn't blocked, and it waits for none but these.
 spec fn can_follow(planner: Planner, number: ResultNumber, earlier: [ResultNumber]) -> Bool {
@@ -91,11 +90,6 @@ pub proof fn a_sheet_comes_out_clear(
   a_sheet_comes_out_clear(planner, rows, after, done - 1)
   adding_keeps_suspicion(before, after)
   (number, made) = (rows[done - 1], after.ledger[count + done - 1].recipe)
-  prove is_safe(before, made, made.version)
-  prove every _, defect in after.defects {
-    defect.is_withdrawn or not used_faulty_step(made, defect.report.fault)
-  }
-
   prove every input in made.inputs { not after.is_suspect(input) } by {
     prove after.ledger[Int(input) - 1].number == input
     if Int(input) <= count {
@@ -103,4 +97,6 @@ pub proof fn a_sheet_comes_out_clear(
       prove before.ledger[Int(input) - 1].number == input
     }
   }
+
+  safe_with_clear_inputs_is_clear(before, after, count + done - 1)
 }

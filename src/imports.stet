@@ -88,7 +88,8 @@ export mutation confirm(user: User, edit db: State, edit tx: Tx, sheet: Text) ->
   rows = read_rows(db, user, sheet) catch mistakes { fail calls.invalid(refusal_for(mistakes)) }
   spec before = Register(db, user.id)
   imported = add_rows(edit db, user, tx.now, rows)
-  proof adding_keeps_suspicion(before, Register(db, user.id))
+  spec after = Register(db, user.id)
+  proof adding_keeps_suspicion(before, after)
   imported
 }
 

@@ -137,11 +137,10 @@ pub spec fn keeps_suspicion(before: Register, after: Register) -> Bool {
 }
 
 pub proof fn adding_keeps_suspicion(before: Register, after: Register) {
-  require after.defects == before.defects and after.ledger.size >= before.ledger.size
+  require every number: DefectNumber { after.defects.get(number) == before.defects.get(number) }
+  require after.ledger.size >= before.ledger.size
   require every i in 0..before.ledger.size { after.ledger[i].recipe == before.ledger[i].recipe }
   claim keeps_suspicion(before, after)
-
-  prove every number: DefectNumber { after.defects.get(number) == before.defects.get(number) }
 
   recording_clears_nothing(
     before.ledger, after.ledger, before.defects, before.suspicion, after.suspicion,

@@ -1,6 +1,6 @@
 // What a plan says of one rerun.
 import ../share/few { Few, first_few }
-import ./advice { VersionAdvice, is_safe }
+import ./advice { VersionAdvice, is_safe, safe_with_clear_inputs_is_clear }
 import ./chains { Chain, chains_to }
 import ./planner { Planner, Readiness }
 import ./records { ResultNumber }
@@ -8,7 +8,6 @@ import ./register { Register, adding_keeps_suspicion }
 import ./results { Input }
 import ./stand_ins { StandIn, stand_ins_among }
 import ./summaries { ResultSummary }
-import ./tracing { used_faulty_step }
 
 // `waits_for` has the suspect inputs that an earlier round replaces, and `dead_ends` has the other
 // suspect ones, unless they have `stand_ins`. `replaced_inputs` already have a clear replacement.
@@ -92,13 +91,10 @@ pub proof fn a_ready_rerun_comes_out_clear(
 
   adding_keeps_suspicion(before, after)
   made = after.ledger[count].recipe
-  prove is_safe(before, made, made.version)
-  prove every _, defect in after.defects {
-    defect.is_withdrawn or not used_faulty_step(made, defect.report.fault)
-  }
-
   prove every input in made.inputs { not after.is_suspect(input) } by {
     prove not planner.takes_suspect(number, input)
     prove before.ledger[Int(input) - 1].number == input
   }
+
+  safe_with_clear_inputs_is_clear(before, after, count)
 }

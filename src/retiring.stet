@@ -138,7 +138,33 @@ export mutation confirm(
 
   db.results.put(number, Result { ..saved, fate: move.to })
   move_each(edit db, user, counted else [], move)
-  proof adding_keeps_suspicion(register, Register(db, user.id))
+  proof fates_keep_suspicion(old db, db, user.id, [number] + (counted else []), fate_after(move))
+}
+
+proof fn fates_keep_suspicion(
+  before: State,
+  after: State,
+  author_id: Str,
+  numbers: [ResultNumber],
+  fate: Fate,
+) {
+  require has_set_fates(before, after, author_id, numbers, fate)
+  claim if Register(before, author_id) returns earlier
+      and Register(after, author_id) returns later {
+    keeps_suspicion(earlier, later)
+  }
+
+  if Register(before, author_id) returns earlier and Register(after, author_id) returns later {
+    prove every i in 0..later.ledger.size {
+      later.ledger[i].recipe == earlier.ledger[i].recipe
+    } by {
+      key = after.results.entries()[i].0
+      prove before.results.row(key)?.number == later.ledger[i].number
+      prove any entry in before.results.entries() { entry.0 == key }
+    }
+
+    adding_keeps_suspicion(earlier, later)
+  }
 }
 
 // These results are hers, weren't replaced, and now have this fate. Nothing else has changed.

@@ -86,6 +86,8 @@ fn in_use(register: Register, defect: DefectNumber) -> List<ResultNumber> {
   }
 
   found = register.reached_by(defect).keys()
+
+  // A search that starts with nothing cached needs this.
   prove every number: ResultNumber { found.has(number) == register.reaches(defect, number) }
   prove every number in found { register.suspicion.is_suspect(number) }
   prove every number in found { 1 <= Int(number) <= register.ledger.size }

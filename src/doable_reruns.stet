@@ -92,10 +92,7 @@ pub proof fn a_sheet_comes_out_clear(
   (number, made) = (rows[done - 1], after.ledger[count + done - 1].recipe)
   prove every input in made.inputs { not after.is_suspect(input) } by {
     prove after.ledger[Int(input) - 1].number == input
-    if Int(input) <= count {
-      prove not planner.takes_suspect(number, input)
-      prove before.ledger[Int(input) - 1].number == input
-    }
+    if Int(input) <= count { prove not planner.takes_suspect(number, input) }
   }
 
   safe_with_clear_inputs_is_clear(before, after, count + done - 1)

@@ -229,6 +229,8 @@ fn Planner.by_round(self, numbers: [ResultNumber]) -> List<ResultNumber> {
   )
   prove ranked.map(rank => rank.3) == numbers
   prove every rank in ranked { @rounds.get(rank.3) == rank.0 }
+
+  // Sorting the ranks loses no rerun.
   proof permutation_map(ranked.sorted(), ranked, rank => rank.3)
   ranked.sorted().map(rank => rank.3)
 }
@@ -250,6 +252,8 @@ pub fn Planner.in_order(self) -> List<ResultNumber> {
   prove @are_all_she_needs(ordered)
   prove every number in ordered { @needs.has(number) }
   prove every number in ordered { not @register.rerun_wants(number, number) }
+
+  // What a rerun waits for is in an earlier round, and so is earlier in the list.
   prove every at, number in ordered {
     every input: ResultNumber {
       if @awaits(number, input) { ordered[..at].has(input) }

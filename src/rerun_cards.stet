@@ -93,7 +93,6 @@ pub proof fn a_ready_rerun_comes_out_clear(
   made = after.ledger[count].recipe
   prove every input in made.inputs { not after.is_suspect(input) } by {
     prove not planner.takes_suspect(number, input)
-    prove before.ledger[Int(input) - 1].number == input
   }
 
   safe_with_clear_inputs_is_clear(before, after, count)

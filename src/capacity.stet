@@ -45,7 +45,11 @@ fn Measure.excess(self, db: State) -> i128 {
   }
 }
 
-fn Measure.excess_of(self, amount: i128) -> i128 { max(0, amount - @limit) }
+fn Measure.excess_of(self, amount: i128) -> i128 {
+  claim if amount <= @limit { result == 0 } else { @limit + result == amount }
+
+  max(0, amount - @limit)
+}
 
 // The store's indexes add these up, so measuring the register reads none of its rows.
 pub type Total =

@@ -141,6 +141,7 @@ export mutation confirm(
   proof fates_keep_suspicion(old db, db, user.id, [number] + (counted else []), fate_after(move))
 }
 
+// No recipe has changed, and each result is still at its place in the ledger.
 proof fn fates_keep_suspicion(
   before: State,
   after: State,
